@@ -1,0 +1,30 @@
+// Counts how often each label occurs.
+
+pub type Tally { counts: Map<Text, Int> }
+  claim every _, count in @counts { count > 0 }
+
+pub fn Tally.new() -> Tally {
+  claim every label: Text { result.count_of(label) == 0 }
+
+  Tally { counts: Map() }
+}
+
+pub fn Tally.count_of(self, label: Str) -> Int { @counts.get(label) else 0 }
+
+pub fn Tally.add(edit self, label: Str) {
+  claim @count_of(label) == (old self).count_of(label) + 1
+  claim every other: Text {
+    other == label or @count_of(other) == (old self).count_of(other)
+  }
+
+  @counts.get_or_insert(label, 0) += 1
+}
+
+// Returns the counts in the order of their labels, which leaves no trace of the order of the rows.
+pub fn Tally.sorted(self) -> Map<Text, Int> {
+  claim every label: Text { (result.get(label) else 0) == @count_of(label) }
+
+  var sorted = Map<Text, Int>()
+  for label in @counts.keys().sorted() { sorted[label] = @counts[label] }
+  sorted
+}
