@@ -4,6 +4,9 @@ pub module
 
 import ./profile
 import ./profiler
+import ./summary
+
+pub type Number = summary.Number
 
 pub type Schema = profiler.Schema
 pub type Profiler = profiler.Profiler
@@ -13,6 +16,8 @@ pub type RowError = profiler.RowError
 pub type Profile = profile.Profile
 pub type Field = profile.Field
 pub type Values = profile.Values
+pub type Numbers = profile.Numbers
+pub type Summary = summary.Summary
 
 // Profiles a batch that's all in memory. For one that isn't, use a Profiler.
 pub fn profile_of(schema: Schema, header: [Text], rows: [List<Text>]) -> Profile

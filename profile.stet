@@ -1,8 +1,16 @@
 // What's kept of a batch once its rows have been read.
 
+import ./summary { Summary }
+
 pub data Profile { rows: Size, fields: Map<Text, Field> }
 
 pub data Field { blanks: Size, values: Values }
 
 // What's known about a field's values, apart from the blank ones.
-pub type Values = categories(Map<Text, Int>) | texts
+pub type Values = categories(Map<Text, Int>) | numbers(Numbers) | texts
+
+// A row's cells in the fields that the batch is grouped by. A blank one is empty.
+pub type Group = List<Text>
+
+// `all` is none if every cell was blank, and a group is only listed if it has a value.
+pub data Numbers { all: Summary?, grouped_by: List<Text>, groups: Map<Group, Summary> }

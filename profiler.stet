@@ -1,12 +1,17 @@
 // Reduces a batch to a profile, a row at a time.
 
-import ./profile { Field, Profile }
+import ./profile { Field, Group, Numbers, Profile }
+import ./summary { Number, Summary, max_magnitude, read_number, summarize }
 import ./tally { Tally }
 
 // The columns to watch, by name. Any others are ignored.
 pub data Schema {
+  // Categories that also divide the rows into groups, one for each combination of their values.
+  groups: List<Text> = [],
   // Fields whose values recur from batch to batch, such as a region or a status.
   categories: List<Text> = [],
+  // Measurements that have a usual level, such as a price or a weight.
+  numbers: List<Text> = [],
   // Fields whose values needn't recur, such as an id, a timestamp or a comment.
   texts: List<Text> = [],
 }
@@ -23,33 +28,54 @@ pub HeaderError is Shown {
   }
 }
 
-pub type RowError = wrong_width(expected: Size, found: Size)
+pub type RowError = wrong_width(expected: Size, found: Size) | bad_number(row: Size, field: Text)
 
 pub RowError is Shown {
   fn text(self) -> Text {
     match self {
       :wrong_width(expected, found) => "a row has {found} cells, and the header has {expected}"
+      :bad_number(row, field) => "{field} in row {row} isn't a number within ±{max_magnitude}"
     }
   }
 }
 
 type LabelColumn { name: Text, position: Size, is_category: Bool, blanks: Size = 0, tally: Tally }
 
-pub type Profiler { width: Size, rows: Size = 0, labels: List<LabelColumn> }
+type NumberColumn {
+  name: Text,
+  position: Size,
+  blanks: Size = 0,
+  groups: Map<Group, List<Number>> = Map(),
+}
+
+pub type Profiler {
+  width: Size,
+  grouped_by: List<Text>,
+  group_positions: List<Size>,
+  rows: Size = 0,
+  labels: List<LabelColumn>,
+  numbers: List<NumberColumn>,
+}
 
 // Starts a profile of rows whose cells are in the order of `header`.
 pub fn Profiler.new(schema: Schema, header: [Text]) -> Profiler fails HeaderError {
   // Sorting makes the profile the same however the schema is ordered.
-  names = (schema.categories + schema.texts).sorted()
-  var labels = List<LabelColumn>()
+  names = (schema.groups + schema.categories + schema.numbers + schema.texts).sorted()
+  var labels = List<LabelColumn>(), numbers = List<NumberColumn>()
   for index, name in names {
     if index > 0 and names[index - 1] == name { fail :listed_twice(name) }
     position = position_of(name, header)
-    is_category = schema.categories.has(name)
-    labels.push(LabelColumn { name, position, is_category, tally: Tally() })
+    if schema.numbers.has(name) {
+      numbers.push(NumberColumn { name, position })
+    } else {
+      is_category = not schema.texts.has(name)
+      labels.push(LabelColumn { name, position, is_category, tally: Tally() })
+    }
   }
 
-  Profiler { width: header.size, labels }
+  grouped_by = schema.groups.sorted()
+  group_positions = grouped_by.map(name => position_of(name, header))
+  Profiler { width: header.size, grouped_by, group_positions, labels, numbers }
 }
 
 fn position_of(name: Str, header: [Text]) -> Size fails HeaderError {
@@ -60,13 +86,19 @@ fn position_of(name: Str, header: [Text]) -> Size fails HeaderError {
 // Counts a row. One that's refused leaves the profiler as it was.
 pub fn Profiler.add(edit self, row: [Text]) fails RowError {
   if row.size != @width { fail :wrong_width(@width, row.size) }
+  values = @numbers.map(column => column.read(row[column.position], @rows + 1))
+  group = @group_positions.map(position => label_of(row[position]))
+
   for edit column in @labels { column.add(row[column.position]) }
+  for index, edit column in @numbers { column.add(group, values[index]) }
   @rows += 1
 }
 
 // Returns the profile of the rows that have been added.
 pub fn Profiler.profile(self) -> Profile {
-  Profile { rows: @rows, fields: Map.of(@labels, column => (column.name, column.field())) }
+  var fields = Map.of(@labels, column => (column.name, column.field()))
+  for column in @numbers { fields[column.name] = column.field(@grouped_by) }
+  Profile { rows: @rows, fields }
 }
 
 // Profiles a batch that's all in memory.
@@ -74,6 +106,10 @@ pub fn profile_of(schema: Schema, header: [Text], rows: [List<Text>]) -> Profile
   var profiler = Profiler(schema, header)
   for row in rows { profiler.add(row) }
   profiler.profile()
+}
+
+fn label_of(cell: Str) -> Text {
+  if cell.is_blank() { "" } else { cell }
 }
 
 fn LabelColumn.add(edit self, cell: Str) {
@@ -84,5 +120,28 @@ fn LabelColumn.field(self) -> Field {
   Field {
     blanks: @blanks,
     values: if @is_category { :categories(@tally.sorted()) } else { :texts },
+  }
+}
+
+// Returns none if the cell is blank.
+fn NumberColumn.read(self, cell: Str, row: Size) -> Number? fails RowError {
+  if cell.is_blank() { return none }
+  some(read_number(cell) else fail :bad_number(row, @name))
+}
+
+fn NumberColumn.add(edit self, group: Group, value: Number?) {
+  if value is some(number) { @groups.get_or_insert(group, []).push(number) } else { @blanks += 1 }
+}
+
+fn NumberColumn.field(self, grouped_by: List<Text>) -> Field {
+  var values = List<Number>(), groups = Map<Group, Summary>()
+  for group in @groups.keys().sorted() {
+    values.extend(@groups[group])
+    groups[group] = summarize(@groups[group]) else panic("a group starts with its first value")
+  }
+
+  Field {
+    blanks: @blanks,
+    values: :numbers(Numbers { all: summarize(values), grouped_by, groups }),
   }
 }

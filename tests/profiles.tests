@@ -31,3 +31,32 @@ test "a row of the wrong width is refused, and isn't counted" {
   expect profiler.add(["late", "north"]) fails :wrong_width(3, 2)
   expect profiler.profile() == profile_of(schema, header, [])
 }
+
+const priced = Schema { groups: ["region", "channel"], numbers: ["price"] }
+const priced_header: List<Text> = ["region", "channel", "price"]
+
+test "numbers are summarized as a whole, and for each combination of groups" {
+  profile = profile_of(priced, priced_header, [
+    ["north", "web", "10"],
+    ["north", "shop", "1"],
+    ["north", "web", "30"],
+    ["south", "web", ""],
+    [" ", "web", "-1"],
+  ])
+
+  :numbers(prices) = profile.fields["price"].values else panic("a price is a number")
+  expect profile.fields["price"].blanks == 1
+  expect prices.all is some(all)
+    and (all.count, all.low, all.mean, all.high) == (4, -1.0, 10.0, 30.0)
+  expect prices.grouped_by == ["channel", "region"]
+  expect prices.groups.map((group, summary) => "{group.join("/")} {summary.count} {summary.mean}")
+    == ["shop/north 1 1", "web/ 1 -1", "web/north 2 20"]
+}
+
+test "a row with a bad number is refused, and none of its cells is counted" {
+  var profiler = Profiler(priced, priced_header)
+  profiler.add(["north", "web", "10"])
+  before = profiler.profile()
+  expect profiler.add(["south", "web", "ten"]) fails :bad_number(2, "price")
+  expect profiler.profile() == before
+}
