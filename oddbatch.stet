@@ -2,6 +2,7 @@
 
 pub module
 
+import ./history
 import ./profile
 import ./profiler
 import ./summary
@@ -18,6 +19,10 @@ pub type Field = profile.Field
 pub type Values = profile.Values
 pub type Numbers = profile.Numbers
 pub type Summary = summary.Summary
+
+pub type Batch = history.Batch
+pub type History = history.History
+pub type AcceptError = history.AcceptError
 
 // Profiles a batch that's all in memory. For one that isn't, use a Profiler.
 pub fn profile_of(schema: Schema, header: [Text], rows: [List<Text>]) -> Profile

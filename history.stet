@@ -1,0 +1,108 @@
+// Remembers which batches were accepted and rejected, and chooses the baseline for another.
+
+import time
+import ./profile { Profile }
+
+// `id` names one delivery, and `time` is the moment that it covers. Batches are comparable if they
+// have the same `period`, which can be any label, such as "weekday", "month end" or "14:00".
+pub data Batch { id: Text, time: Moment, period: Text, profile: Profile }
+
+const weekdays: List<Text> = [
+  "Monday", "Tuesday", "Wednesday", "Thursday", "Friday", "Saturday", "Sunday",
+]
+
+// Makes a batch that's comparable with those from the same day of the week.
+pub fn Batch.daily(id: Str, date: time.Date, take profile: Profile) -> Batch {
+  Batch { id, time: date.start_of_day(), period: weekdays[date.weekday() - 1], profile }
+}
+
+pub type History { accepted: Map<Text, Batch>, rejected: Set<Text> }
+  claim every id, batch in @accepted { batch.id == id }, "must list each batch under its own id"
+  claim every id, _ in @accepted { not @rejected.has(id) }, "can't accept a rejected batch"
+
+pub type AcceptError = was_rejected(Text) | id_in_use(Text)
+
+pub AcceptError is Shown {
+  fn text(self) -> Text {
+    match self {
+      :was_rejected(id) => "batch {id} was rejected, so a corrected one needs a new id"
+      :id_in_use(id) => "a different batch has already been accepted as {id}"
+    }
+  }
+}
+
+pub fn History.new() -> History {
+  claim every id: Text { not result.is_accepted(id) and not result.is_rejected(id) }
+
+  History { accepted: Map(), rejected: Set() }
+}
+
+pub fn History.is_accepted(self, id: Str) -> Bool { @accepted.has(id) }
+pub fn History.is_rejected(self, id: Str) -> Bool { @rejected.has(id) }
+
+// Lets a batch into the baselines of later ones. Accepting the same batch again changes nothing, so
+// a job can be run twice.
+pub fn History.accept(edit self, take batch: Batch) fails AcceptError {
+  claim if (old self).is_rejected(old batch.id) {
+    fails
+  } else if not (old self).is_accepted(old batch.id) {
+    succeeds
+  }
+
+  claim if succeeds { @is_accepted(old batch.id) } else { identical(self, old self) }
+  claim identical(@rejected, old @rejected)
+
+  if @rejected.has(batch.id) { fail :was_rejected(batch.id) }
+  if @accepted.get(batch.id) is some(earlier) {
+    if earlier != batch { fail :id_in_use(batch.id) }
+    return
+  }
+
+  id = copy batch.id
+  @accepted[id] = batch
+}
+
+// Keeps a batch out of every baseline from now on, even if it had been accepted.
+pub fn History.reject(edit self, id: Str) {
+  claim @is_rejected(id) and not @is_accepted(id)
+  claim every other: Text {
+    other == id
+      or (@is_rejected(other) == (old self).is_rejected(other)
+        and @is_accepted(other) == (old self).is_accepted(other))
+  }
+
+  @accepted.retain((other, _) => other != id)
+  @rejected.add(id)
+}
+
+// Drops the accepted batches from before a moment, to save space. Rejections are never forgotten.
+pub fn History.forget_before(edit self, moment: Moment) {
+  claim identical(@rejected, old @rejected)
+
+  @accepted.retain((_, batch) => batch.time >= moment)
+}
+
+// Returns the latest accepted batches from the same period that came before this one, oldest
+// first. There are at most `window` of them.
+pub fn History.baseline(self, batch: Batch, window: Size) -> List<Batch> {
+  claim every past in result { past.id != batch.id and past.time < batch.time }
+  claim every past in result { @is_accepted(past.id) and not @is_rejected(past.id) }
+  claim every past in result { past.period == batch.period }
+  claim result.size == min(window, @count_comparable(batch))
+
+  // The id settles ties, so the order in which batches were accepted makes no difference.
+  var comparable =
+    @accepted.filter_map((_, past) => if can_judge(past, batch) { some(past) } else { none })
+  comparable.sort_by(past => (past.time, past.id[..]))
+  copy comparable.last_items(window)
+}
+
+fn can_judge(past: Batch, batch: Batch) -> Bool {
+  past.id != batch.id and past.time < batch.time and past.period == batch.period
+}
+
+pub spec fn History.count_comparable(self, batch: Batch) -> Int {
+  @accepted.count(
+    (id, past) => id != batch.id and past.period == batch.period and past.time < batch.time
+  )
+}
