@@ -2,12 +2,13 @@
 
 pub module
 
+import ./finding
 import ./history
+import ./judging
 import ./profile
 import ./profiler
 import ./summary
-
-pub type Number = summary.Number
+import ./usual
 
 pub type Schema = profiler.Schema
 pub type Profiler = profiler.Profiler
@@ -19,13 +20,26 @@ pub type Field = profile.Field
 pub type Values = profile.Values
 pub type Numbers = profile.Numbers
 pub type Summary = summary.Summary
+pub type Number = summary.Number
 
 pub type Batch = history.Batch
 pub type History = history.History
 pub type AcceptError = history.AcceptError
 
+pub type Options = usual.Options
+pub type Usual = usual.Usual
+pub type Report = judging.Report
+pub type Verdict = judging.Verdict
+pub type Finding = finding.Finding
+pub type OddVolume = finding.OddVolume
+
 // Profiles a batch that's all in memory. For one that isn't, use a Profiler.
 pub fn profile_of(schema: Schema, header: [Text], rows: [List<Text>]) -> Profile
-    fails profiler.HeaderError | profiler.RowError {
+    fails HeaderError | RowError {
   profiler.profile_of(schema, header, rows)
+}
+
+// Compares a batch with its baseline. This records nothing, so accept or reject it afterward.
+pub fn judge(past: History, batch: Batch, options: Options = Options {}) -> Report {
+  judging.judge(past, batch, options)
 }

@@ -1,0 +1,29 @@
+// What can be unusual about a batch. Each Size is an exact count of the batch's rows.
+
+import ./profile { Profile }
+import ./usual { Usual }
+
+pub type Finding = odd_volume(OddVolume)
+
+pub data OddVolume { rows: Size, usual: Usual }
+
+// Whether a finding's counts are the profile's own.
+pub spec fn Finding.is_exact(self, profile: Profile) -> Bool {
+  match self {
+    :odd_volume(found) => found.rows == profile.rows
+  }
+}
+
+pub Finding is Shown {
+  fn text(self) -> Text {
+    match self {
+      :odd_volume(found) => "the batch has {rows_text(found.rows)}, {usual_rows_text(found.usual)}"
+    }
+  }
+}
+
+fn rows_text(count: Size) -> Text { count.with_noun("row", "rows") }
+
+fn usual_rows_text(usual: Usual) -> Text {
+  "where {usual.low.ceil()} to {usual.high.floor()} is usual"
+}

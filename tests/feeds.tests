@@ -1,0 +1,21 @@
+// Helpers that make batches for the other tests.
+
+import oddbatch { Batch, History, Options, Profile, Report, Schema, judge, profile_of }
+
+pub type Rows = List<List<Text>>
+
+pub fn batch_on(day: Int, take profile: Profile) -> Batch {
+  Batch { id: "day {day}", time: Moment.epoch() + 24h * day, period: "any", profile }
+}
+
+pub fn history_of(past: [Profile]) -> History {
+  var history = History()
+  for day, profile in past { history.accept(batch_on(day, profile)) }
+  history
+}
+
+pub fn judged(today: Profile, past: [Profile], options: Options = Options {}) -> Report {
+  judge(history_of(past), batch_on(past.size, today), options)
+}
+
+pub fn sentences(report: Report) -> List<Text> { report.findings.map(finding => "{finding}") }

@@ -1,0 +1,69 @@
+// Works out what would be no surprise, from the medians and typical deviations of earlier batches.
+
+import sorted
+
+pub data Options {
+  // The most batches that a baseline has.
+  window: Size = 12,
+  // The fewest batches that can judge another. It takes three to have a typical deviation.
+  min_history: Size = 6,
+  // How many typical deviations from the median it takes to be a surprise.
+  threshold: F64 = 5.0,
+  // Smaller changes aren't reported, however steady the feed is. It's a fraction of the usual
+  // count, or for a mean, of the values' standard deviation.
+  min_change: F64 = 0.1,
+}
+  where 3 <= min_history <= window
+    and threshold > 0.0
+    and threshold.is_finite()
+    and 0.0 <= min_change < 1.0
+
+// The baseline's median, and the range around it in which a value is no surprise.
+pub data Usual { median: F64, low: F64, high: F64 }
+
+pub fn Usual.excludes(self, value: F64) -> Bool { value < @low or value > @high }
+
+// Chance alone can add or remove a handful of rows, so it takes this many to be evidence.
+pub const telling_rows = 10.0
+
+// On a square root scale, chance moves a count of any size by about this much.
+const chance_deviation = 0.5
+
+// Scales a median absolute deviation to match a normal distribution's standard deviation.
+const normal_scale = 1.4826
+
+pub fn median(samples: [F64]) -> F64 {
+  middle = sorted.quantiles(samples, [0.5]) else panic("there's a sample, and none is NaN")
+  middle[0]
+}
+
+// The median distance from the median. A few samples often agree by luck, so it's widened for them.
+fn typical_deviation(samples: [F64]) -> F64 {
+  require samples.size >= 3
+
+  center = median(samples)
+  widening = F64(samples.size) / F64(samples.size - 2)
+  median(samples.map(sample => (sample - center).abs())) * normal_scale * widening
+}
+
+// Counts are compared by their square roots. Otherwise a feed that varies by a fifth could lose
+// nearly all of its rows, and still be within five deviations.
+pub fn usual_count(counts: [F64], options: Options) -> Usual {
+  center = median(counts)
+  (chance, few) = if is_steady(counts) { (0.0, 0.0) } else { (chance_deviation, telling_rows) }
+  reach = options.threshold * max(typical_deviation(counts.map(count => count.sqrt())), chance)
+  slack = max(options.min_change * center, few)
+  Usual {
+    median: center,
+    low: max(min(max(center.sqrt() - reach, 0.0).powi(2), center - slack), 0.0),
+    high: max((center.sqrt() + reach).powi(2), center + slack),
+  }
+}
+
+// Whether counts agree far too closely to be left to chance, as with one row for each store.
+fn is_steady(counts: [F64]) -> Bool {
+  counts.min() is some(least)
+    and counts.max() is some(most)
+    and least >= telling_rows
+    and most.sqrt() - least.sqrt() < chance_deviation / 4.0
+}
