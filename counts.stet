@@ -1,7 +1,8 @@
 // The checks that compare counts of rows.
 
-import ./finding { Finding, OddVolume }
-import ./usual { Options, usual_count }
+import ./finding { OddBlanks, OddVolume }
+import ./profile { PastField }
+import ./usual { Options, Share, Usual, median, usual_count, usual_share }
 
 pub fn check_volume(rows: Size, past_rows: [Size], options: Options) -> OddVolume? {
   claim if result is some(found) { found.rows == rows }
@@ -11,4 +12,43 @@ pub fn check_volume(rows: Size, past_rows: [Size], options: Options) -> OddVolum
   // However small or erratic a feed is, its first empty batch is a surprise.
   if not past_rows.has(0) { usual.low = max(usual.low, 1.0) }
   if usual.excludes(F64(rows)) { OddVolume { rows, usual } } else { none }
+}
+
+pub fn check_blanks(
+  field: Str,
+  blanks: Size,
+  rows: Size,
+  past: [PastField],
+  options: Options,
+) -> OddBlanks? {
+  claim if result is some(found) {
+    found.field == field and found.blanks == blanks and found.rows == rows
+  }
+
+  usual = usual_blanks(rows, past, options)
+  if usual.excludes(F64(blanks)) { OddBlanks { field, blanks, rows, usual } } else { none }
+}
+
+// This goes by whichever are rarer, the blanks or the values, since a change shows most in those.
+fn usual_blanks(rows: Size, past: [PastField], options: Options) -> Usual {
+  total = F64(rows)
+  if median(past.map(then => F64(then.field.blanks) / F64(then.rows))) > 0.5 {
+    shares = past.map(then => Share { count: then.rows - then.field.blanks, rows: then.rows })
+    filled = usual_share(shares, rows, options)
+    return Usual {
+      median: total - filled.median,
+      low: total - filled.high,
+      high: total - filled.low,
+    }
+  }
+
+  var usual = usual_share(
+    past.map(then => Share { count: then.field.blanks, rows: then.rows }),
+    rows,
+    options,
+  )
+
+  // However small a batch is, it's a surprise to lose the whole of a field that's always filled.
+  if past.all(then => then.field.blanks == 0) { usual.high = min(usual.high, total - 1.0) }
+  usual
 }

@@ -3,12 +3,19 @@
 import ./counts
 import ./finding { Finding }
 import ./history { Batch, History }
+import ./profile { Field, PastField, Profile }
 import ./usual { Options }
 
 pub type Verdict = normal | unusual | undecided
 
-// `baseline` has the ids of the batches that this one was compared with, oldest first.
-pub data Report { verdict: Verdict, findings: List<Finding>, baseline: List<Text> }
+pub data Report {
+  verdict: Verdict,
+  findings: List<Finding>,
+  // The fields that have too little history for some check, such as one that's new to the schema.
+  unjudged: List<Text>,
+  // The ids of the batches that this one was compared with, oldest first.
+  baseline: List<Text>,
+}
 
 pub fn judge(history: History, batch: Batch, options: Options) -> Report {
   claim every id in result.baseline { id != batch.id and not history.is_rejected(id) }
@@ -17,19 +24,72 @@ pub fn judge(history: History, batch: Batch, options: Options) -> Report {
   }
 
   claim (result.verdict == :unusual) == not result.findings.is_empty()
+  claim if result.verdict == :normal { result.unjudged.is_empty() }
   claim every finding in result.findings { finding.is_exact(batch.profile) }
 
   baseline = history.baseline(batch, options.window)
   ids = baseline.map(past => past.id)
+  profile = batch.profile
   if baseline.size < options.min_history {
-    return Report { verdict: :undecided, findings: [], baseline: ids }
+    return Report {
+      verdict: :undecided,
+      findings: [],
+      unjudged: profile.fields.keys(),
+      baseline: ids,
+    }
   }
 
-  var findings = List<Finding>()
-  past_rows = baseline.map(past => past.profile.rows)
-  if counts.check_volume(batch.profile.rows, past_rows, options) is some(found) {
+  var findings = List<Finding>(), unjudged = List<Text>()
+  if counts.check_volume(profile.rows, baseline.map(past => past.profile.rows), options)
+      is some(found) {
     findings.push(:odd_volume(found))
   }
 
-  Report { verdict: if findings.is_empty() { :normal } else { :unusual }, findings, baseline: ids }
+  // An empty batch says nothing about its fields, so it's judged by its volume alone.
+  if profile.rows > 0 {
+    for name, field in profile.fields {
+      past = past_fields(name, field, baseline)
+      if past.size < options.min_history {
+        unjudged.push(name)
+        continue
+      }
+
+      findings.append(check_field(name, profile, past, options))
+    }
+  }
+
+  Report { verdict: verdict_of(findings.size, unjudged.size), findings, unjudged, baseline: ids }
+}
+
+// A finding stands whatever else is unknown, but a batch is only normal if all of it was judged.
+table verdict_of(findings: Size, unjudged: Size) -> Verdict {
+  0 | 0 => :normal
+  0 | _ => :undecided
+  _ | _ => :unusual
+}
+
+// Returns the field as it was in each baseline batch that had rows, and had it as the same kind.
+fn past_fields(name: Str, field: Field, baseline: [Batch]) -> List<PastField> {
+  var past = List<PastField>()
+  for batch in baseline {
+    then = batch.profile.fields.get(name) else continue
+    if batch.profile.rows > 0 and then.values.kind() == field.values.kind() {
+      past.push(PastField { rows: batch.profile.rows, field: then })
+    }
+  }
+
+  past
+}
+
+fn check_field(name: Str, profile: Profile, past: [PastField], options: Options) -> List<Finding> {
+  require profile.fields.has(name)
+  claim every finding in result { finding.is_exact(profile) }
+
+  field = profile.fields[name]
+  var findings = List<Finding>()
+  if counts.check_blanks(name, field.blanks, profile.rows, past, options) is some(found) {
+    findings.push(:odd_blanks(found))
+  }
+
+  findings
 }

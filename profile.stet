@@ -9,6 +9,19 @@ pub data Field { blanks: Size, values: Values }
 // What's known about a field's values, apart from the blank ones.
 pub type Values = categories(Map<Text, Int>) | numbers(Numbers) | texts
 
+internal fn Values.kind(self) -> Kind {
+  match self {
+    :categories(_) => :categories
+    :numbers(_) => :numbers
+    :texts => :texts
+  }
+}
+
+pub type Kind = categories | numbers | texts
+
+// A field as it was in an earlier batch, which had `rows` rows.
+pub data PastField { rows: Size, field: read Field }
+
 // A row's cells in the fields that the batch is grouped by. A blank one is empty.
 pub type Group = List<Text>
 

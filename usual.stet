@@ -46,11 +46,27 @@ fn typical_deviation(samples: [F64]) -> F64 {
   median(samples.map(sample => (sample - center).abs())) * normal_scale * widening
 }
 
+pub fn usual_count(counts: [F64], options: Options) -> Usual {
+  count_range(counts, is_steady(counts), options)
+}
+
+// How many of an earlier batch's rows were of some kind, such as blank.
+pub data Share { count: Int, rows: Size } where rows > 0
+
+// Returns how many such rows would be usual in a batch that has `rows` in all.
+pub fn usual_share(shares: [Share], rows: Size, options: Options) -> Usual {
+  scaled = shares.map(share => F64(share.count) * F64(rows) / F64(share.rows))
+
+  // Scaling down would make any counts look steady, so that's decided from the real ones.
+  usual = count_range(scaled, is_steady(shares.map(share => F64(share.count))), options)
+  Usual { ..usual, high: min(usual.high, F64(rows)) }
+}
+
 // Counts are compared by their square roots. Otherwise a feed that varies by a fifth could lose
 // nearly all of its rows, and still be within five deviations.
-pub fn usual_count(counts: [F64], options: Options) -> Usual {
+fn count_range(counts: [F64], is_steady_count: Bool, options: Options) -> Usual {
   center = median(counts)
-  (chance, few) = if is_steady(counts) { (0.0, 0.0) } else { (chance_deviation, telling_rows) }
+  (chance, few) = if is_steady_count { (0.0, 0.0) } else { (chance_deviation, telling_rows) }
   reach = options.threshold * max(typical_deviation(counts.map(count => count.sqrt())), chance)
   slack = max(options.min_change * center, few)
   Usual {

@@ -19,3 +19,10 @@ pub fn judged(today: Profile, past: [Profile], options: Options = Options {}) ->
 }
 
 pub fn sentences(report: Report) -> List<Text> { report.findings.map(finding => "{finding}") }
+
+// Profiles a batch that has a single column, given each of its values and how many rows have it.
+pub fn column(schema: Schema, name: Text, counts: [(Text, Int)]) -> Profile {
+  var rows = Rows()
+  for (value, count) in counts { rows.grow_by(count, [value]) }
+  profile_of(schema, [name], rows)
+}

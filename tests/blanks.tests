@@ -1,0 +1,52 @@
+import oddbatch { Profile, Schema }
+import ./feeds { column, judged, sentences }
+
+fn notes(blanks: Int, rows: Int = 1000, schema: Schema = Schema { texts: ["note"] }) -> Profile {
+  column(schema, "note", [("", blanks), ("a", rows - blanks)])
+}
+
+fn past(blanks: [Int]) -> List<Profile> { blanks.map(count => notes(count)) }
+
+test "many more blanks, or many fewer, are unusual" {
+  usual = past([95, 100, 100, 100, 105, 110])
+  expect judged(notes(120), usual).verdict == :normal
+  expect judged(notes(0), usual).verdict == :unusual
+  expect sentences(judged(notes(403), usual))
+    == ["note is blank in 403 of 1000 rows, where 57 to 156 is usual"]
+}
+
+test "blanks are judged as a share of the batch" {
+  report = judged(notes(300, rows: 3000), past([95, 100, 100, 100, 105, 110]))
+  expect report.findings is [:odd_volume(_)]
+}
+
+test "a field that's mostly blank can't lose its few values unnoticed" {
+  sparse = past([960, 965, 955, 960, 970, 950])
+  expect judged(notes(968), sparse).verdict == :normal
+  expect judged(notes(1000), sparse).findings is [:odd_blanks(_)]
+}
+
+test "a tiny batch may have a blank, but not lose a whole field" {
+  tiny = List.filled(6, notes(0, rows: 4))
+  expect judged(notes(1, rows: 4), tiny).verdict == :normal
+  expect judged(notes(4, rows: 4), tiny).findings is [:odd_blanks(_)]
+}
+
+test "an empty batch is judged by its volume alone" {
+  expect judged(notes(0, rows: 0), past([100; 6])).findings is [:odd_volume(_)]
+}
+
+test "a field with too little history leaves the batch undecided" {
+  without = each(
+    notes(0, schema: Schema {}),
+    notes(0, schema: Schema { categories: ["note"] }),
+    notes(0, rows: 0),
+  )
+
+  short = past([0; 5]) + [without]
+  report = judged(notes(0), short)
+  expect report.verdict == :undecided and report.unjudged == ["note"]
+
+  // That doesn't hold back a finding about the rest of the batch.
+  expect judged(notes(0, rows: 10), short).verdict == :unusual
+}
