@@ -1,14 +1,31 @@
 // What can be unusual about a batch. Each Size is an exact count of the batch's rows.
 
+import json
 import ./profile { Profile }
 import ./usual { Usual }
 
-pub type Finding = odd_volume(OddVolume) | odd_blanks(OddBlanks)
+pub type Finding =
+  | odd_volume(OddVolume)
+  | odd_blanks(OddBlanks)
+  | vanished_category(VanishedCategory)
+  | odd_category(OddCategory)
 
 pub data OddVolume { rows: Size, usual: Usual }
 
 // `usual` is for a batch of this one's size.
 pub data OddBlanks { field: Text, blanks: Size, rows: Size, usual: Usual }
+
+// No row has this category, though `seen_in` of the baseline's batches did.
+pub data VanishedCategory {
+  field: Text,
+  category: Text,
+  seen_in: Size,
+  batches: Size,
+  median_rows: F64,
+}
+
+// A category, which may be a new one, has too many rows or too few for a batch of this size.
+pub data OddCategory { field: Text, category: Text, count: Size, rows: Size, usual: Usual }
 
 // Whether a finding's counts are the profile's own.
 pub spec fn Finding.is_exact(self, profile: Profile) -> Bool {
@@ -16,6 +33,24 @@ pub spec fn Finding.is_exact(self, profile: Profile) -> Bool {
     :odd_volume(found) => found.rows == profile.rows
     :odd_blanks(found) =>
       found.rows == profile.rows and profile.fields.get(found.field)?.blanks == found.blanks
+    :vanished_category(VanishedCategory { field, .. }) | :odd_category(OddCategory { field, .. }) =>
+      profile.fields.get(field) is some(named)
+        and named.values is :categories(counts)
+        and @counts_category(field, counts, profile.rows)
+  }
+}
+
+internal spec fn Finding.counts_category(
+  self,
+  field: Str,
+  counts: Map<Text, Size>,
+  rows: Size,
+) -> Bool {
+  match self {
+    :vanished_category(found) => found.field == field and (counts.get(found.category) else 0) == 0
+    :odd_category(found) =>
+      found.field == field and counts.get(found.category) == found.count and found.rows == rows
+    else => false
   }
 }
 
@@ -24,6 +59,11 @@ pub Finding is Shown {
     match self {
       :odd_volume(found) => "the batch has {rows_text(found.rows)}, {usual_rows_text(found.usual)}"
       :odd_blanks(found) => "{found.field} is blank in {found.blanks} of {rows_text(found.rows)}, "
+        + usual_rows_text(found.usual)
+      :vanished_category(found) =>
+        "{found.field} {json.quote(found.category)} has vanished: it was in {found.seen_in} of "
+          + "{found.batches} earlier batches, typically in {found.median_rows} of their rows"
+      :odd_category(found) => "{found.field} is {json.quote(found.category)} in {found.count} of {rows_text(found.rows)}, "
         + usual_rows_text(found.usual)
     }
   }

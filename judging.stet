@@ -1,5 +1,6 @@
 // Runs the checks on a batch, and reaches a verdict.
 
+import ./categories
 import ./counts
 import ./finding { Finding }
 import ./history { Batch, History }
@@ -89,6 +90,10 @@ fn check_field(name: Str, profile: Profile, past: [PastField], options: Options)
   var findings = List<Finding>()
   if counts.check_blanks(name, field.blanks, profile.rows, past, options) is some(found) {
     findings.push(:odd_blanks(found))
+  }
+
+  if field.values is :categories(by_category) {
+    findings.append(categories.check(name, by_category, profile.rows, past, options))
   }
 
   findings

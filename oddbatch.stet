@@ -33,6 +33,8 @@ pub type Verdict = judging.Verdict
 pub type Finding = finding.Finding
 pub type OddVolume = finding.OddVolume
 pub type OddBlanks = finding.OddBlanks
+pub type VanishedCategory = finding.VanishedCategory
+pub type OddCategory = finding.OddCategory
 
 // Profiles a batch that's all in memory. For one that isn't, use a Profiler.
 pub fn profile_of(schema: Schema, header: [Text], rows: [List<Text>]) -> Profile

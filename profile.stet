@@ -7,7 +7,7 @@ pub data Profile { rows: Size, fields: Map<Text, Field> }
 pub data Field { blanks: Size, values: Values }
 
 // What's known about a field's values, apart from the blank ones.
-pub type Values = categories(Map<Text, Int>) | numbers(Numbers) | texts
+pub type Values = categories(Map<Text, Size>) | numbers(Numbers) | texts
 
 internal fn Values.kind(self) -> Kind {
   match self {

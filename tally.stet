@@ -1,6 +1,6 @@
 // Counts how often each label occurs.
 
-pub type Tally { counts: Map<Text, Int> }
+pub type Tally { counts: Map<Text, Size> }
   claim every _, count in @counts { count > 0 }
 
 pub fn Tally.new() -> Tally {
@@ -9,7 +9,7 @@ pub fn Tally.new() -> Tally {
   Tally { counts: Map() }
 }
 
-pub fn Tally.count_of(self, label: Str) -> Int { @counts.get(label) else 0 }
+pub fn Tally.count_of(self, label: Str) -> Size { @counts.get(label) else 0 }
 
 pub fn Tally.add(edit self, label: Str) {
   claim @count_of(label) == (old self).count_of(label) + 1
@@ -21,10 +21,10 @@ pub fn Tally.add(edit self, label: Str) {
 }
 
 // Returns the counts in the order of their labels, which leaves no trace of the order of the rows.
-pub fn Tally.sorted(self) -> Map<Text, Int> {
+pub fn Tally.sorted(self) -> Map<Text, Size> {
   claim every label: Text { (result.get(label) else 0) == @count_of(label) }
 
-  var sorted = Map<Text, Int>()
+  var sorted = Map<Text, Size>()
   for label in @counts.keys().sorted() { sorted[label] = @counts[label] }
   sorted
 }

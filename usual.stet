@@ -18,6 +18,13 @@ pub data Options {
     and threshold.is_finite()
     and 0.0 <= min_change < 1.0
 
+// The more things are checked, the further the oddest of them strays by chance. This raises the
+// threshold so that all of them together give about as many false alarms as one would.
+internal fn Options.for_each_of(self, checks: Size) -> Options {
+  if checks <= 1 { return self }
+  Options { ..self, threshold: @threshold.hypot((2.0 * F64(checks).ln()).sqrt()) }
+}
+
 // The baseline's median, and the range around it in which a value is no surprise.
 pub data Usual { median: F64, low: F64, high: F64 }
 

@@ -1,0 +1,101 @@
+// Finds the categories that have vanished, and those with far too many or too few rows.
+
+import ./finding { Finding, OddCategory, VanishedCategory }
+import ./profile { PastField }
+import ./usual { Options, Share, median, telling_rows, usual_count, usual_share }
+
+// A category's rows in each batch of the baseline.
+data Track { category: Text, counts: List<Size> }
+
+fn Track.typical(self) -> F64 { median(@counts.map(count => F64(count))) }
+fn Track.absences(self) -> Int { @counts.count(count => count == 0) }
+
+pub fn check(
+  field: Str,
+  counts: Map<Text, Size>,
+  rows: Size,
+  past: [PastField],
+  options: Options,
+) -> List<Finding> {
+  claim every finding in result { finding.counts_category(field, counts, rows) }
+
+  tracks = tracks_of(counts, past)
+  losses = losses_of(tracks, counts, past.size, options)
+  strict = options.for_each_of(tracks.size)
+  var findings = List<Finding>()
+  for track in tracks {
+    (category, count) = (track.category, counts.get(track.category) else 0)
+    shares = List.filled_by(past.size, at => Share { count: track.counts[at], rows: past[at].rows })
+    expected = usual_share(shares, rows, strict)
+    if count == 0 {
+      if expected.excludes(0.0) or is_missed(track, losses) {
+        findings.push(:vanished_category(VanishedCategory {
+          field,
+          category,
+          seen_in: past.size - track.absences(),
+          batches: past.size,
+          median_rows: track.typical(),
+        }))
+      }
+    } else if expected.excludes(F64(count))
+        and moved_by_itself(F64(count), expected.median, track.typical()) {
+      findings.push(:odd_category(OddCategory { field, category, count, rows, usual: expected }))
+    }
+  }
+
+  findings
+}
+
+// Returns a track for each category that's in this batch or the baseline, in order.
+fn tracks_of(counts: Map<Text, Size>, past: [PastField]) -> List<Track> {
+  var categories = Set.of(counts.keys())
+  for then in past { categories.extend(counts_in(then).keys()) }
+  categories.keys().sorted().map(category => Track {
+    category,
+    counts: past.map(then => counts_in(then).get(category) else 0),
+  })
+}
+
+fn counts_in(then: PastField) -> read Map<Text, Size> {
+  :categories(counts) = then.field.values else panic("a field is only compared with its own kind")
+  counts
+}
+
+// A regular category is one that every batch of the baseline had.
+data Losses {
+  // No batch of the baseline lacked a category that all of the others had.
+  are_unheard_of: Bool,
+  // Together, the regular categories that this batch lacks have too many rows to be chance.
+  are_surprising: Bool,
+}
+
+// A field with many rare categories loses some every time, so this batch's losses are compared with
+// what each earlier one lacked of the categories that all of the others had.
+fn losses_of(tracks: [Track], counts: Map<Text, Size>, batches: Size, options: Options) -> Losses {
+  var lost = 0.0, lost_before = List.filled(batches, 0.0)
+  for track in tracks {
+    if track.counts.find(0) is some(batch) {
+      if track.absences() == 1 { lost_before[batch] += track.typical() }
+    } else if not counts.has(track.category) {
+      lost += track.typical()
+    }
+  }
+
+  Losses {
+    are_unheard_of: lost_before.all(rows => rows == 0.0),
+    are_surprising: lost > usual_count(lost_before, options).high,
+  }
+}
+
+// Whether a category that's absent was too dependable for that to be chance.
+fn is_missed(track: Track, losses: Losses) -> Bool {
+  if track.absences() > 0 { return false }
+  is_fixture = losses.are_unheard_of and track.counts.min() == track.counts.max()
+  track.typical() >= telling_rows or losses.are_surprising or is_fixture
+}
+
+// When other categories vanish, this one's share grows though nothing has happened to it. So a
+// change in its own count has to account for at least half of the surprise.
+fn moved_by_itself(count: F64, expected_by_share: F64, typical_count: F64) -> Bool {
+  (count - typical_count) / (count - expected_by_share) >= 0.5
+}
