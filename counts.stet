@@ -1,8 +1,8 @@
 // The checks that compare counts of rows.
 
-import ./finding { OddBlanks, OddVolume }
-import ./profile { PastField }
-import ./usual { Options, Share, Usual, median, usual_count, usual_share }
+import ./finding { FrozenField, OddBlanks, OddVolume }
+import ./profile { Field, PastField }
+import ./usual { Options, Share, Usual, median, telling_rows, usual_count, usual_share }
 
 pub fn check_volume(rows: Size, past_rows: [Size], options: Options) -> OddVolume? {
   claim if result is some(found) { found.rows == rows }
@@ -51,4 +51,42 @@ fn usual_blanks(rows: Size, past: [PastField], options: Options) -> Usual {
   // However small a batch is, it's a surprise to lose the whole of a field that's always filled.
   if past.all(then => then.field.blanks == 0) { usual.high = min(usual.high, total - 1.0) }
   usual
+}
+
+pub fn check_frozen(
+  name: Str,
+  field: Field,
+  rows: Size,
+  past: [PastField],
+  options: Options,
+) -> FrozenField? {
+  claim if result is some(found) {
+    found.field == name and field.sole_value == found.value and found.count == rows - field.blanks
+  }
+
+  value = try field.sole_value
+  count = rows - field.blanks
+  if should_vary(count, past, options) { FrozenField { field: name, value, count } } else { none }
+}
+
+// Whether it would be a surprise for this many values to be all alike.
+fn should_vary(count: Size, past: [PastField], options: Options) -> Bool {
+  // Each share is of the values that differed from their batch's commonest.
+  var shares = List<Share>()
+  for then in past {
+    filled = then.rows - then.field.blanks
+    if filled > 0 {
+      shares.push(Share { count: filled - then.field.commonest, rows: filled })
+    }
+  }
+
+  if shares.size < options.min_history { return false }
+  differing = usual_share(shares, count, options)
+  always_varied = shares.all(share => share.count > 0)
+
+  // In a field that has never repeated a value, even three alike are a surprise.
+  never_repeated = always_varied and past.all(then => then.field.commonest <= 1)
+  differing.excludes(0.0)
+    or (always_varied and differing.median >= telling_rows)
+    or (never_repeated and count >= 3)
 }

@@ -9,6 +9,7 @@ pub type Finding =
   | odd_blanks(OddBlanks)
   | vanished_category(VanishedCategory)
   | odd_category(OddCategory)
+  | frozen_field(FrozenField)
 
 pub data OddVolume { rows: Size, usual: Usual }
 
@@ -27,6 +28,9 @@ pub data VanishedCategory {
 // A category, which may be a new one, has too many rows or too few for a batch of this size.
 pub data OddCategory { field: Text, category: Text, count: Size, rows: Size, usual: Usual }
 
+// A field that usually varies has this value in `count` rows, and is blank in any others.
+pub data FrozenField { field: Text, value: Text, count: Size }
+
 // Whether a finding's counts are the profile's own.
 pub spec fn Finding.is_exact(self, profile: Profile) -> Bool {
   match self {
@@ -37,6 +41,9 @@ pub spec fn Finding.is_exact(self, profile: Profile) -> Bool {
       profile.fields.get(field) is some(named)
         and named.values is :categories(counts)
         and @counts_category(field, counts, profile.rows)
+    :frozen_field(found) => profile.fields.get(found.field) is some(named)
+      and named.sole_value == found.value
+      and found.count == profile.rows - named.blanks
   }
 }
 
@@ -65,6 +72,8 @@ pub Finding is Shown {
           + "{found.batches} earlier batches, typically in {found.median_rows} of their rows"
       :odd_category(found) => "{found.field} is {json.quote(found.category)} in {found.count} of {rows_text(found.rows)}, "
         + usual_rows_text(found.usual)
+      :frozen_field(found) => "{found.field} is frozen at {json.quote(found.value)}, in all "
+        + "{rows_text(found.count)} that have a value"
     }
   }
 }

@@ -92,6 +92,10 @@ fn check_field(name: Str, profile: Profile, past: [PastField], options: Options)
     findings.push(:odd_blanks(found))
   }
 
+  if counts.check_frozen(name, field, profile.rows, past, options) is some(found) {
+    findings.push(:frozen_field(found))
+  }
+
   if field.values is :categories(by_category) {
     findings.append(categories.check(name, by_category, profile.rows, past, options))
   }

@@ -35,6 +35,7 @@ pub type OddVolume = finding.OddVolume
 pub type OddBlanks = finding.OddBlanks
 pub type VanishedCategory = finding.VanishedCategory
 pub type OddCategory = finding.OddCategory
+pub type FrozenField = finding.FrozenField
 
 // Profiles a batch that's all in memory. For one that isn't, use a Profiler.
 pub fn profile_of(schema: Schema, header: [Text], rows: [List<Text>]) -> Profile

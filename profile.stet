@@ -4,7 +4,14 @@ import ./summary { Summary }
 
 pub data Profile { rows: Size, fields: Map<Text, Field> }
 
-pub data Field { blanks: Size, values: Values }
+pub data Field {
+  blanks: Size,
+  // How many rows have the value that's most common. A blank isn't a value.
+  commonest: Size,
+  // The field's value, if it has exactly one.
+  sole_value: Text?,
+  values: Values,
+}
 
 // What's known about a field's values, apart from the blank ones.
 pub type Values = categories(Map<Text, Size>) | numbers(Numbers) | texts

@@ -119,6 +119,8 @@ fn LabelColumn.add(edit self, cell: Str) {
 fn LabelColumn.field(self) -> Field {
   Field {
     blanks: @blanks,
+    commonest: @tally.commonest(),
+    sole_value: @tally.sole_label(),
     values: if @is_category { :categories(@tally.sorted()) } else { :texts },
   }
 }
@@ -140,8 +142,22 @@ fn NumberColumn.field(self, grouped_by: List<Text>) -> Field {
     groups[group] = summarize(@groups[group]) else panic("a group starts with its first value")
   }
 
+  all = summarize(values)
+  values.sort()
   Field {
     blanks: @blanks,
-    values: :numbers(Numbers { all: summarize(values), grouped_by, groups }),
+    commonest: longest_run(values),
+    sole_value: if all is some(range) and range.low == range.high { "{range.low}" } else { none },
+    values: :numbers(Numbers { all, grouped_by, groups }),
   }
+}
+
+fn longest_run(values: [Number]) -> Size {
+  var longest = 0, start = 0
+  for at, value in values {
+    if value != values[start] { start = at }
+    longest = max(longest, at + 1 - start)
+  }
+
+  longest
 }

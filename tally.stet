@@ -28,3 +28,10 @@ pub fn Tally.sorted(self) -> Map<Text, Size> {
   for label in @counts.keys().sorted() { sorted[label] = @counts[label] }
   sorted
 }
+
+// Returns the highest count, or 0 if there are no labels.
+pub fn Tally.commonest(self) -> Size { @counts.values().max() else 0 }
+
+pub fn Tally.sole_label(self) -> Text? {
+  if @counts.size == 1 { @counts.key_at(0) } else { none }
+}

@@ -50,6 +50,7 @@ test "a feed with one row for each store misses a single store" {
 test "a large category is missed even if it was once accepted as absent" {
   past = around([900, 200], 10) + [regions([900, 0])]
   expect sentences(judged(regions([1100, 0]), past)) == [
+    `region is frozen at "r0", in all 1100 rows that have a value`,
     `region is "r0" in 1100 of 1100 rows, where 751 to 1058 is usual`,
     `region "r1" has vanished: it was in 6 of 7 earlier batches, typically in 200 of their rows`,
   ]

@@ -1,0 +1,43 @@
+import oddbatch { Profile, Schema }
+import ./feeds { column, judged, sentences }
+
+const as_text = Schema { texts: ["code"] }
+const as_number = Schema { numbers: ["code"] }
+const as_category = Schema { categories: ["code"] }
+
+fn frozen(today: Profile, usual: Profile) -> List<Text> {
+  report = judged(today, List.filled(6, usual))
+  report.findings.filter(finding => finding is :frozen_field(_)).map(finding => "{finding}")
+}
+
+test "a field of any kind is frozen if it stops varying" {
+  schema = each(as_text, as_number, as_category)
+  usual = column(schema, "code", [("1", 30), ("2", 40), ("3", 30), ("", 5)])
+  expect frozen(column(schema, "code", [("2", 99), ("", 6)]), usual)
+    == [`code is frozen at "2", in all 99 rows that have a value`]
+  expect frozen(column(schema, "code", [("2", 98), ("1", 1)]), usual) == []
+  expect frozen(column(schema, "code", [("", 105)]), usual) == []
+}
+
+test "a number is the same value however it's spelled" {
+  usual = column(as_number, "code", [("1", 50), ("2", 50)])
+  expect frozen(column(as_number, "code", [("2.0", 50), ("+2", 50)]), usual)
+    == [`code is frozen at "2", in all 100 rows that have a value`]
+}
+
+test "a field that's always or nearly always constant isn't frozen" {
+  schema = each(as_text, as_number, as_category)
+  usual = column(schema, "code", [("1", each(0, 1)), ("2", 200), ("3", each(0, 2))])
+  expect frozen(column(schema, "code", [("2", 200)]), usual) == []
+}
+
+test "a field that's constant in each batch may change between them" {
+  past = List.filled_by(6, day => column(as_text, "code", [("run {day}", 100)]))
+  expect judged(column(as_text, "code", [("run 6", 100)]), past).verdict == :normal
+}
+
+test "even a tiny batch can't have the same id throughout" {
+  usual = column(as_text, "code", [("a", 1), ("b", 1), ("c", 1)])
+  expect sentences(judged(column(as_text, "code", [("a", 3)]), List.filled(6, usual)))
+    == [`code is frozen at "a", in all 3 rows that have a value`]
+}
