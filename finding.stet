@@ -1,7 +1,7 @@
 // What can be unusual about a batch. Each Size is an exact count of the batch's rows.
 
 import json
-import ./profile { Profile }
+import ./profile { Group, Numbers, Profile }
 import ./usual { Usual }
 
 pub type Finding =
@@ -10,6 +10,7 @@ pub type Finding =
   | vanished_category(VanishedCategory)
   | odd_category(OddCategory)
   | frozen_field(FrozenField)
+  | shifted_values(Shift)
 
 pub data OddVolume { rows: Size, usual: Usual }
 
@@ -31,6 +32,32 @@ pub data OddCategory { field: Text, category: Text, count: Size, rows: Size, usu
 // A field that usually varies has this value in `count` rows, and is blank in any others.
 pub data FrozenField { field: Text, value: Text, count: Size }
 
+// The mean of a field's `count` values has shifted, overall or within groups.
+pub data Shift {
+  field: Text,
+  count: Size,
+  mean: F64,
+  usual: Usual,
+  cause: Cause,
+  // These three add up to `mean - usual.median`, apart from rounding. The first is due to values
+  // within groups, the second to the mix of groups, and the third to groups with too little
+  // history.
+  within: F64,
+  mix: F64,
+  unexplained: F64,
+  // The groups that have shifted enough to be a surprise by themselves.
+  groups: List<GroupShift>,
+}
+
+pub data GroupShift { group: Group, count: Size, mean: F64, usual: Usual }
+
+pub table Cause | explanation: Str {
+  within_groups | "its values shifted within groups"
+  mix           | "it only appears to have shifted, because the mix of groups changed"
+  both          | "its values shifted within groups, and the mix of groups changed too"
+  unknown       | "it shifted, and there's too little history of its groups to say why"
+}
+
 // Whether a finding's counts are the profile's own.
 pub spec fn Finding.is_exact(self, profile: Profile) -> Bool {
   match self {
@@ -44,7 +71,15 @@ pub spec fn Finding.is_exact(self, profile: Profile) -> Bool {
     :frozen_field(found) => profile.fields.get(found.field) is some(named)
       and named.sole_value == found.value
       and found.count == profile.rows - named.blanks
+    :shifted_values(shift) => profile.fields.get(shift.field) is some(named)
+      and named.values is :numbers(numbers)
+      and shift.counts(numbers)
   }
+}
+
+internal spec fn Shift.counts(self, numbers: Numbers) -> Bool {
+  numbers.all?.count == @count
+    and every shift in @groups { numbers.groups.get(shift.group)?.count == shift.count }
 }
 
 internal spec fn Finding.counts_category(
@@ -74,6 +109,7 @@ pub Finding is Shown {
         + usual_rows_text(found.usual)
       :frozen_field(found) => "{found.field} is frozen at {json.quote(found.value)}, in all "
         + "{rows_text(found.count)} that have a value"
+      :shifted_values(shift) => shift_text(shift)
     }
   }
 }
@@ -84,4 +120,28 @@ fn rows_text(count: Size) -> Text {
 
 fn usual_rows_text(usual: Usual) -> Text {
   "where {usual.low.ceil()} to {usual.high.floor()} is usual"
+}
+
+fn shift_text(shift: Shift) -> Text {
+  var text =
+    "{shift.field} {mean_text(shift.mean, shift.count, shift.usual)}: {shift.cause.explanation}"
+  for each in shift.groups {
+    name = each.group.map(label => json.quote(label)).join("/")
+    text.add("; {name} {mean_text(each.mean, each.count, each.usual)}")
+  }
+
+  text
+}
+
+fn mean_text(mean: F64, count: Size, usual: Usual) -> Text {
+  width = usual.high - usual.low
+  "averages {rounded(mean, width)} in {rows_text(count)}, where {rounded(usual.low, width)} to "
+    + "{rounded(usual.high, width)} is usual"
+}
+
+// Shows as many decimal places as give `width` three digits, or all of them if it's tiny.
+fn rounded(number: F64, width: F64) -> Text {
+  if width < 1e-9 or width >= 1e15 { return "{number}" }
+  places = (2.0 - width.log10().floor()).to_int() else panic("a width has a small exponent")
+  "{number.round_to(max(places, 0))}"
 }

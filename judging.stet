@@ -4,7 +4,8 @@ import ./categories
 import ./counts
 import ./finding { Finding }
 import ./history { Batch, History }
-import ./profile { Field, PastField, Profile }
+import ./profile { Field, Numbers, PastField, Profile }
+import ./shifts
 import ./usual { Options }
 
 pub type Verdict = normal | unusual | undecided
@@ -50,12 +51,10 @@ pub fn judge(history: History, batch: Batch, options: Options) -> Report {
   if profile.rows > 0 {
     for name, field in profile.fields {
       past = past_fields(name, field, baseline)
-      if past.size < options.min_history {
-        unjudged.push(name)
-        continue
+      if batches_to_judge(field, past) < options.min_history { unjudged.push(name) }
+      if past.size >= options.min_history {
+        findings.append(check_field(name, profile, past, options))
       }
-
-      findings.append(check_field(name, profile, past, options))
     }
   }
 
@@ -82,6 +81,22 @@ fn past_fields(name: Str, field: Field, baseline: [Batch]) -> List<PastField> {
   past
 }
 
+// Numbers can only be compared with the batches that had some.
+fn batches_to_judge(field: Field, past: [PastField]) -> Size {
+  if has_numbers(field) { past.count(then => has_numbers(then.field)) } else { past.size }
+}
+
+fn has_numbers(field: Field) -> Bool {
+  field.values is :numbers(numbers) and numbers.all is not none
+}
+
+fn past_numbers(past: [PastField]) -> List<Numbers> {
+  past.filter_map(then => match then.field.values {
+    :numbers(numbers) if numbers.all is not none => numbers
+    else => none
+  })
+}
+
 fn check_field(name: Str, profile: Profile, past: [PastField], options: Options) -> List<Finding> {
   require profile.fields.has(name)
   claim every finding in result { finding.is_exact(profile) }
@@ -98,6 +113,13 @@ fn check_field(name: Str, profile: Profile, past: [PastField], options: Options)
 
   if field.values is :categories(by_category) {
     findings.append(categories.check(name, by_category, profile.rows, past, options))
+  }
+
+  earlier = past_numbers(past)
+  if field.values is :numbers(numbers) and earlier.size >= options.min_history {
+    if shifts.check(name, numbers, earlier, options) is some(shift) {
+      findings.push(:shifted_values(shift))
+    }
   }
 
   findings

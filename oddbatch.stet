@@ -36,6 +36,9 @@ pub type OddBlanks = finding.OddBlanks
 pub type VanishedCategory = finding.VanishedCategory
 pub type OddCategory = finding.OddCategory
 pub type FrozenField = finding.FrozenField
+pub type Shift = finding.Shift
+pub type GroupShift = finding.GroupShift
+pub type Cause = finding.Cause
 
 // Profiles a batch that's all in memory. For one that isn't, use a Profiler.
 pub fn profile_of(schema: Schema, header: [Text], rows: [List<Text>]) -> Profile

@@ -53,6 +53,19 @@ fn typical_deviation(samples: [F64]) -> F64 {
   median(samples.map(sample => (sample - center).abs())) * normal_scale * widening
 }
 
+// Where a measurement has tended to be, how far it strays, and how widely its values are spread.
+pub data Level { median: F64, deviation: F64, spread: F64 }
+
+// `chance` is the least that the measurement is taken to stray, however well the samples agree.
+pub fn level_of(samples: [F64], chance: F64, spread: F64) -> Level {
+  Level { median: median(samples), deviation: max(typical_deviation(samples), chance), spread }
+}
+
+pub fn Level.usual(self, options: Options) -> Usual {
+  reach = max(options.threshold * @deviation, options.min_change * @spread)
+  Usual { median: @median, low: @median - reach, high: @median + reach }
+}
+
 pub fn usual_count(counts: [F64], options: Options) -> Usual {
   count_range(counts, is_steady(counts), options)
 }

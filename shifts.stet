@@ -1,0 +1,133 @@
+// Finds a number whose mean has shifted, and works out whether its values did or only the mix of
+// groups.
+
+import ./finding { Cause, GroupShift, Shift }
+import ./profile { Group, Numbers }
+import ./summary { Summary }
+import ./usual { Level, Options, Usual, level_of, median, telling_rows }
+
+// A group that's in this batch, and in enough of the baseline to have a usual mean.
+data Familiar { group: Group, now: Summary, level: Level }
+
+// `past` has the field from each baseline batch that had a value in it.
+pub fn check(field: Str, numbers: Numbers, past: [Numbers], options: Options) -> Shift? {
+  claim if result is some(shift) { shift.field == field and shift.counts(numbers) }
+
+  all = try numbers.all
+  level = level_of_mean(all, past.filter_map(then => then.all))
+  overall = level.usual(options)
+
+  alike = past.filter(then => then.grouped_by == numbers.grouped_by)
+  familiar = familiar_groups(numbers, alike, options)
+  groups = shifted_groups(familiar, options)
+  parts = split_change(all, level, familiar, alike, options)
+  values_moved = parts.is_within_surprising or not groups.is_empty()
+  if not values_moved and not overall.excludes(all.mean) { return none }
+
+  Shift {
+    field,
+    count: all.count,
+    mean: all.mean,
+    usual: overall,
+    cause: cause_of(parts, values_moved, overall.high - overall.median),
+    within: parts.within,
+    mix: parts.mix,
+    unexplained: parts.unexplained,
+    groups,
+  }
+}
+
+// A mean strays by at least its standard error. Using this batch's own error too keeps one wild
+// value from passing for a shift.
+fn level_of_mean(now: Summary, past: [Summary]) -> Level {
+  spread = median(past.map(then => then.deviation))
+  error_now = max(now.deviation, spread) / F64(now.count).sqrt()
+  error_then = median(past.map(then => then.deviation / F64(then.count).sqrt()))
+  level_of(past.map(then => F64(then.mean)), max(error_now, error_then), spread)
+}
+
+fn familiar_groups(numbers: Numbers, past: [Numbers], options: Options) -> List<Familiar> {
+  claim every each in result {
+    numbers.groups.get(each.group) is some(now) and now.count == each.now.count
+  }
+
+  // Without groups, there's no telling whether the mix has changed.
+  var familiar = List<Familiar>()
+  if numbers.grouped_by.is_empty() { return familiar }
+  for group, now in numbers.groups {
+    seen = past.filter_map(then => then.groups.get(group))
+    if seen.size >= options.min_history {
+      familiar.push(Familiar { group, now, level: level_of_mean(now, seen) })
+    }
+  }
+
+  familiar
+}
+
+// A group with only a handful of values isn't judged alone, but counts toward `within`.
+fn shifted_groups(familiar: [Familiar], options: Options) -> List<GroupShift> {
+  large = familiar.filter(each => F64(each.now.count) >= telling_rows)
+  strict = options.for_each_of(large.size)
+  large
+    .map(each => GroupShift {
+      group: each.group,
+      count: each.now.count,
+      mean: each.now.mean,
+      usual: each.level.usual(strict),
+    })
+    .filter(shift => shift.usual.excludes(shift.mean))
+}
+
+// The three amounts add up to the change in the mean.
+data Parts { within: F64, mix: F64, unexplained: F64, is_within_surprising: Bool }
+
+// Gives each baseline batch this one's mix of familiar groups. How far that moves their means is
+// due to the mix, and how far this batch is from them even then is due to the values.
+fn split_change(
+  all: Summary,
+  level: Level,
+  familiar: [Familiar],
+  past: [Numbers],
+  options: Options,
+) -> Parts {
+  change = all.mean - level.median
+  if familiar.is_empty() {
+    return Parts { within: 0.0, mix: 0.0, unexplained: change, is_within_surprising: false }
+  }
+
+  var now = 0.0, mix = 0.0, chance = 0.0, remixed = List.filled(past.size, 0.0)
+  for each in familiar {
+    weight = F64(each.now.count) / F64(all.count)
+    now += weight * (each.now.mean - each.level.median)
+    mix += weight * (each.level.median - level.median)
+    chance = chance.hypot(weight * each.level.deviation)
+    for at, then in past {
+      if then.groups.get(each.group) is some(summary) {
+        remixed[at] += weight * (summary.mean - each.level.median)
+      }
+    }
+  }
+
+  // This is seldom quite zero, since the median of a skewed group's means is below their average.
+  offset = level_of(remixed, chance, level.spread)
+  is_all_familiar = familiar.sum(each => each.now.count) == all.count
+  Parts {
+    within: now - offset.median,
+    mix: mix + offset.median,
+    unexplained: if is_all_familiar { 0.0 } else { change - now - mix },
+    is_within_surprising: offset.usual(options).excludes(now),
+  }
+}
+
+// `tolerance` is how far the overall mean can move without being a surprise.
+fn cause_of(parts: Parts, values_moved: Bool, tolerance: F64) -> Cause {
+  claim if values_moved { result == :within_groups or result == :both }
+
+  (within, mix, unexplained) = (parts.within.abs(), parts.mix.abs(), parts.unexplained.abs())
+  if values_moved {
+    return if mix > tolerance { :both } else { :within_groups }
+  }
+
+  if unexplained > min(tolerance, max(within, mix)) { return :unknown }
+  if mix > within { :mix } else { :within_groups }
+}

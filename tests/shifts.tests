@@ -1,0 +1,115 @@
+import oddbatch { Profile, Report, Schema, Shift, profile_of }
+import ./feeds { Rows, judged, sentences }
+
+const by_channel = Schema { groups: ["channel"], numbers: ["price"] }
+
+// Each channel is given with its number of rows and its mean price. Half of its prices are 2 below
+// that, and half are 2 above.
+fn sales(channels: [(Text, Int, Int)], schema: Schema = by_channel) -> Profile {
+  var rows = Rows()
+  for (channel, count, mean) in channels {
+    for row in 0..count { rows.push([channel, "{mean - 2 + 4 * (row % 2)}"]) }
+  }
+
+  profile_of(schema, ["channel", "price"], rows)
+}
+
+fn two(web: (Int, Int), shop: (Int, Int), schema: Schema = by_channel) -> Profile {
+  sales([("web", web.0, web.1), ("shop", shop.0, shop.1)], schema)
+}
+
+// The mean price is 60.
+fn usual(schema: Schema = by_channel) -> List<Profile> {
+  List.filled(6, two((500, 20), (500, 100), schema))
+}
+
+fn shift_in(report: Report) -> Shift? {
+  for finding in report.findings {
+    if finding is :shifted_values(shift) { return shift }
+  }
+
+  none
+}
+
+fn is_split(shift: Shift, within: F64, mix: F64, unexplained: F64) -> Bool {
+  shift.within.is_near(within, 1e-9)
+    and shift.mix.is_near(mix, 1e-9)
+    and shift.unexplained.is_near(unexplained, 1e-9)
+}
+
+test "a batch like the others has no shift" {
+  expect judged(two((500, 20), (500, 100)), usual()).verdict == :normal
+}
+
+test "a shift within a group is real, and the group is named" {
+  report = judged(two((500, 40), (500, 100)), usual())
+  expect shift_in(report) is some(shift)
+    and shift.cause == :within_groups
+    and is_split(shift, 10.0, 0.0, 0.0)
+  expect sentences(report) == [
+    "price averages 70 in 1000 rows, where 53.7 to 66.3 is usual: its values shifted within groups; "
+      + `"web" averages 40 in 500 rows, where 19.541 to 20.459 is usual`,
+  ]
+}
+
+test "a mean that moves with the mix only appears to shift" {
+  expect shift_in(judged(two((800, 20), (200, 100)), usual())) is some(shift)
+    and shift.cause == :mix
+    and shift.groups.is_empty()
+    and is_split(shift, 0.0, -24.0, 0.0)
+}
+
+test "a vanished group changes the mix" {
+  expect shift_in(judged(two((500, 20), (0, 100)), usual()))?.cause == :mix
+}
+
+test "every group's prices rise, while the overall mean falls or stays put" {
+  (web_rows, mix) = each((800, -24.0), (600, -8.0))
+  expect shift_in(judged(two((web_rows, 28), (1000 - web_rows, 108)), usual())) is some(shift)
+    and shift.cause == :both
+    and is_split(shift, 8.0, mix, 0.0)
+    and shift.groups.map(group => (group.group[0], group.count))
+      == [("shop", 1000 - web_rows), ("web", web_rows)]
+}
+
+test "shifts that cancel out are still found" {
+  expect shift_in(judged(two((500, 30), (500, 90)), usual())) is some(shift)
+    and shift.cause == :within_groups
+    and shift.mean == 60.0
+    and shift.groups.size == 2
+}
+
+test "groups that are too small to judge alone are judged together" {
+  before = sales(List.filled_by(100, store => ("s{store}", 2, store)))
+  after = sales(List.filled_by(100, store => ("s{store}", 2, store + 5)))
+  expect shift_in(judged(after, List.filled(6, before))) is some(shift)
+    and shift.cause == :within_groups
+    and shift.groups.is_empty()
+    and is_split(shift, 5.0, 0.0, 0.0)
+}
+
+test "a shift in a group with no history isn't excused as a change of mix" {
+  renamed = sales([("web", 500, 20), ("SHOP", 500, 10_000)])
+  expect shift_in(judged(renamed, usual())) is some(shift)
+    and shift.cause == :unknown
+    and is_split(shift, 0.0, -20.0, 4970.0)
+}
+
+test "the cause is unknown without groups, or without a history of them" {
+  ungrouped = Schema { categories: ["channel"], numbers: ["price"] }
+  today = two((800, 20), (200, 100), each(ungrouped, by_channel))
+  expect shift_in(judged(today, usual(ungrouped)))?.cause == :unknown
+}
+
+test "one wild value isn't a shift" {
+  expect shift_in(
+    judged(sales([("web", 500, 20), ("shop", 500, 100), ("web", 1, 1_000_000)]), usual())
+  ) is none
+}
+
+test "numbers in a field that has been blank can't be judged yet" {
+  blank = profile_of(by_channel, ["channel", "price"], [["web", ""], ["web", ""]])
+  expect judged(blank, List.filled(6, blank)).verdict == :normal
+  report = judged(sales([("web", 2, 20)]), List.filled(6, blank))
+  expect report.verdict == :undecided and report.unjudged == ["price"]
+}
