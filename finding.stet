@@ -11,6 +11,7 @@ pub type Finding =
   | odd_category(OddCategory)
   | frozen_field(FrozenField)
   | shifted_values(Shift)
+  | odd_range(OddRange)
 
 pub data OddVolume { rows: Size, usual: Usual }
 
@@ -58,6 +59,9 @@ pub table Cause | explanation: Str {
   unknown       | "it shifted, and there's too little history of its groups to say why"
 }
 
+// A field's values run from `low` to `high`, and weren't expected outside `floor` to `ceiling`.
+pub data OddRange { field: Text, low: F64, high: F64, floor: F64, ceiling: F64 }
+
 // Whether a finding's counts are the profile's own.
 pub spec fn Finding.is_exact(self, profile: Profile) -> Bool {
   match self {
@@ -74,6 +78,7 @@ pub spec fn Finding.is_exact(self, profile: Profile) -> Bool {
     :shifted_values(shift) => profile.fields.get(shift.field) is some(named)
       and named.values is :numbers(numbers)
       and shift.counts(numbers)
+    :odd_range(_) => true
   }
 }
 
@@ -110,6 +115,8 @@ pub Finding is Shown {
       :frozen_field(found) => "{found.field} is frozen at {json.quote(found.value)}, in all "
         + "{rows_text(found.count)} that have a value"
       :shifted_values(shift) => shift_text(shift)
+      :odd_range(found) => "{found.field} runs from {found.low} to {found.high}, "
+        + bounds_text(found.floor, found.ceiling)
     }
   }
 }
@@ -134,9 +141,12 @@ fn shift_text(shift: Shift) -> Text {
 }
 
 fn mean_text(mean: F64, count: Size, usual: Usual) -> Text {
-  width = usual.high - usual.low
-  "averages {rounded(mean, width)} in {rows_text(count)}, where {rounded(usual.low, width)} to "
-    + "{rounded(usual.high, width)} is usual"
+  "averages {rounded(mean, usual.high - usual.low)} in {rows_text(count)}, "
+    + bounds_text(usual.low, usual.high)
+}
+
+fn bounds_text(low: F64, high: F64) -> Text {
+  "where {rounded(low, high - low)} to {rounded(high, high - low)} is usual"
 }
 
 // Shows as many decimal places as give `width` three digits, or all of them if it's tiny.

@@ -5,6 +5,7 @@ import ./counts
 import ./finding { Finding }
 import ./history { Batch, History }
 import ./profile { Field, Numbers, PastField, Profile }
+import ./ranges
 import ./shifts
 import ./usual { Options }
 
@@ -116,9 +117,15 @@ fn check_field(name: Str, profile: Profile, past: [PastField], options: Options)
   }
 
   earlier = past_numbers(past)
-  if field.values is :numbers(numbers) and earlier.size >= options.min_history {
+  if field.values is :numbers(numbers)
+      and numbers.all is some(all)
+      and earlier.size >= options.min_history {
     if shifts.check(name, numbers, earlier, options) is some(shift) {
       findings.push(:shifted_values(shift))
+    }
+
+    if ranges.check(name, all, earlier.filter_map(then => then.all), options) is some(found) {
+      findings.push(:odd_range(found))
     }
   }
 

@@ -39,6 +39,7 @@ pub type FrozenField = finding.FrozenField
 pub type Shift = finding.Shift
 pub type GroupShift = finding.GroupShift
 pub type Cause = finding.Cause
+pub type OddRange = finding.OddRange
 
 // Profiles a batch that's all in memory. For one that isn't, use a Profiler.
 pub fn profile_of(schema: Schema, header: [Text], rows: [List<Text>]) -> Profile
