@@ -1,8 +1,9 @@
 // Finds the categories that have vanished, and those with far too many or too few rows.
 
 import ./finding { Finding, OddCategory, VanishedCategory }
+import ./peers { Peer, shared_variations }
 import ./profile { PastField }
-import ./usual { Options, Share, median, telling_rows, usual_count, usual_share }
+import ./usual { CountLevel, Options, Share, median, share_level, telling_rows, usual_count }
 
 // A category's rows in each batch of the baseline.
 data Track { category: Text, counts: List<Size> }
@@ -22,11 +23,11 @@ pub fn check(
   tracks = tracks_of(counts, past)
   losses = losses_of(tracks, counts, past.size, options)
   strict = options.for_each_of(tracks.size)
+  levels = levels_of(tracks, rows, past)
   var findings = List<Finding>()
-  for track in tracks {
+  for at, track in tracks {
     (category, count) = (track.category, counts.get(track.category) else 0)
-    shares = List.filled_by(past.size, at => Share { count: track.counts[at], rows: past[at].rows })
-    expected = usual_share(shares, rows, strict)
+    expected = levels[at].usual(strict).at_most(rows)
     if count == 0 {
       if expected.excludes(0.0) or is_missed(track, losses) {
         findings.push(:vanished_category(VanishedCategory {
@@ -59,6 +60,24 @@ fn tracks_of(counts: Map<Text, Size>, past: [PastField]) -> List<Track> {
 fn counts_in(then: PastField) -> read Map<Text, Size> {
   :categories(counts) = then.field.values else panic("a field is only compared with its own kind")
   counts
+}
+
+// Returns what to expect of each category in a batch that has `rows` in all.
+fn levels_of(tracks: [Track], rows: Size, past: [PastField]) -> List<CountLevel> {
+  var levels = tracks.map(track => {
+    share_level(
+      List.filled_by(past.size, at => Share { count: track.counts[at], rows: past[at].rows }),
+      rows,
+    )
+  })
+
+  shared = shared_variations(levels.map(level => Peer {
+    rows: level.median,
+    variation: level.root_deviation,
+  }))
+
+  for at, edit level in levels { level.root_deviation = max(level.root_deviation, shared[at]) }
+  levels
 }
 
 // A regular category is one that every batch of the baseline had.

@@ -2,6 +2,7 @@
 // groups.
 
 import ./finding { Cause, GroupShift, Shift }
+import ./peers { Peer, shared_variations }
 import ./profile { Group, Numbers }
 import ./summary { Summary }
 import ./usual { Level, Options, Usual, level_of, median, telling_rows }
@@ -66,7 +67,16 @@ fn familiar_groups(numbers: Numbers, past: [Numbers], options: Options) -> List<
 
 // A group with only a handful of values isn't judged alone, but counts toward `within`.
 fn shifted_groups(familiar: [Familiar], options: Options) -> List<GroupShift> {
-  large = familiar.filter(each => F64(each.now.count) >= telling_rows)
+  claim every shift in result {
+    any each in familiar { each.group == shift.group and each.now.count == shift.count }
+  }
+
+  var large = familiar.filter(each => F64(each.now.count) >= telling_rows)
+  shared = shared_variations(large.map(as_peer))
+  for at, edit each in large {
+    each.level.deviation = max(each.level.deviation, shared[at] * each.level.spread)
+  }
+
   strict = options.for_each_of(large.size)
   large
     .map(each => GroupShift {
@@ -76,6 +86,14 @@ fn shifted_groups(familiar: [Familiar], options: Options) -> List<GroupShift> {
       usual: each.level.usual(strict),
     })
     .filter(shift => shift.usual.excludes(shift.mean))
+}
+
+// Groups may be in different units, so each one's variation is a fraction of its own spread.
+fn as_peer(group: Familiar) -> Peer {
+  fraction = group.level.deviation / group.level.spread
+
+  // A group whose values are all alike has no spread to measure by.
+  Peer { rows: F64(group.now.count), variation: if fraction.is_finite() { fraction } else { 0.0 } }
 }
 
 // The three amounts add up to the change in the mean.

@@ -67,7 +67,7 @@ pub fn Level.usual(self, options: Options) -> Usual {
 }
 
 pub fn usual_count(counts: [F64], options: Options) -> Usual {
-  count_range(counts, is_steady(counts), options)
+  count_level(counts, is_steady(counts)).usual(options)
 }
 
 // How many of an earlier batch's rows were of some kind, such as blank.
@@ -75,24 +75,37 @@ pub data Share { count: Int, rows: Size } where rows > 0
 
 // Returns how many such rows would be usual in a batch that has `rows` in all.
 pub fn usual_share(shares: [Share], rows: Size, options: Options) -> Usual {
-  scaled = shares.map(share => F64(share.count) * F64(rows) / F64(share.rows))
+  share_level(shares, rows).usual(options).at_most(rows)
+}
 
-  // Scaling down would make any counts look steady, so that's decided from the real ones.
-  usual = count_range(scaled, is_steady(shares.map(share => F64(share.count))), options)
-  Usual { ..usual, high: min(usual.high, F64(rows)) }
+internal fn Usual.at_most(self, rows: Size) -> Usual {
+  Usual { ..self, high: min(@high, F64(rows)) }
 }
 
 // Counts are compared by their square roots. Otherwise a feed that varies by a fifth could lose
 // nearly all of its rows, and still be within five deviations.
-fn count_range(counts: [F64], is_steady_count: Bool, options: Options) -> Usual {
-  center = median(counts)
-  (chance, few) = if is_steady_count { (0.0, 0.0) } else { (chance_deviation, telling_rows) }
-  reach = options.threshold * max(typical_deviation(counts.map(count => count.sqrt())), chance)
-  slack = max(options.min_change * center, few)
+pub data CountLevel { median: F64, root_deviation: F64, is_steady: Bool }
+
+pub fn share_level(shares: [Share], rows: Size) -> CountLevel {
+  scaled = shares.map(share => F64(share.count) * F64(rows) / F64(share.rows))
+
+  // Scaling down would make any counts look steady, so that's decided from the real ones.
+  count_level(scaled, is_steady(shares.map(share => F64(share.count))))
+}
+
+fn count_level(counts: [F64], steady: Bool) -> CountLevel {
+  root_deviation = typical_deviation(counts.map(count => count.sqrt()))
+  CountLevel { median: median(counts), root_deviation, is_steady: steady }
+}
+
+pub fn CountLevel.usual(self, options: Options) -> Usual {
+  (chance, handful) = if @is_steady { (0.0, 0.0) } else { (chance_deviation, telling_rows) }
+  reach = options.threshold * max(@root_deviation, chance)
+  slack = max(options.min_change * @median, handful)
   Usual {
-    median: center,
-    low: max(min(max(center.sqrt() - reach, 0.0).powi(2), center - slack), 0.0),
-    high: max((center.sqrt() + reach).powi(2), center + slack),
+    median: @median,
+    low: max(min(max(@median.sqrt() - reach, 0.0).powi(2), @median - slack), 0.0),
+    high: max((@median.sqrt() + reach).powi(2), @median + slack),
   }
 }
 
