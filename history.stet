@@ -84,15 +84,19 @@ pub fn History.forget_before(edit self, moment: Moment) {
 
 // Returns the latest accepted batches from the same period that came before this one, oldest
 // first. There are at most `window` of them.
-pub fn History.baseline(self, batch: Batch, window: Size) -> List<Batch> {
+pub fn History.baseline(self, batch: Batch, window: Size) -> List<read Batch> {
+  from self
   claim every past in result { past.id != batch.id and past.time < batch.time }
   claim every past in result { @is_accepted(past.id) and not @is_rejected(past.id) }
   claim every past in result { past.period == batch.period }
   claim result.size == min(window, @count_comparable(batch))
 
+  var comparable = List<read Batch>()
+  for _, past in @accepted {
+    if can_judge(past, batch) { comparable.push(past) }
+  }
+
   // The id settles ties, so the order in which batches were accepted makes no difference.
-  var comparable =
-    @accepted.filter_map((_, past) => if can_judge(past, batch) { some(past) } else { none })
   comparable.sort_by(past => (past.time, past.id[..]))
   copy comparable.last_items(window)
 }

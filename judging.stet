@@ -70,7 +70,7 @@ table verdict_of(findings: Size, unjudged: Size) -> Verdict {
 }
 
 // Returns the field as it was in each baseline batch that had rows, and had it as the same kind.
-fn past_fields(name: Str, field: Field, baseline: [Batch]) -> List<PastField> {
+fn past_fields(name: Str, field: Field, baseline: [read Batch]) -> List<PastField> {
   var past = List<PastField>()
   for batch in baseline {
     then = batch.profile.fields.get(name) else continue
