@@ -1,6 +1,6 @@
 // What can be unusual about a batch. Each Size is an exact count of the batch's rows.
 
-import json
+import json { Json }
 import ./profile { Group, Numbers, Profile }
 import ./usual { Usual }
 
@@ -12,6 +12,8 @@ pub type Finding =
   | frozen_field(FrozenField)
   | shifted_values(Shift)
   | odd_range(OddRange)
+
+pub Finding is Json { tag = :member("kind") }
 
 pub data OddVolume { rows: Size, usual: Usual }
 

@@ -1,5 +1,6 @@
 // Remembers which batches were accepted and rejected, and chooses the baseline for another.
 
+import json { Json }
 import time
 import ./profile { Profile }
 
@@ -19,6 +20,8 @@ pub fn Batch.daily(id: Str, date: time.Date, take profile: Profile) -> Batch {
 pub type History { accepted: Map<Text, Batch>, rejected: Set<Text> }
   claim every id, batch in @accepted { batch.id == id }, "must list each batch under its own id"
   claim every id, _ in @accepted { not @rejected.has(id) }, "can't accept a rejected batch"
+
+pub History is Json { is_saved = true }
 
 pub type AcceptError = was_rejected(Text) | id_in_use(Text)
 

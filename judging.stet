@@ -1,5 +1,6 @@
 // Runs the checks on a batch, and reaches a verdict.
 
+import json { Json }
 import ./categories
 import ./counts
 import ./finding { Finding }
@@ -19,6 +20,8 @@ pub data Report {
   // The ids of the batches that this one was compared with, oldest first.
   baseline: List<Text>,
 }
+
+pub Report is Json
 
 pub fn judge(history: History, batch: Batch, options: Options) -> Report {
   claim every id in result.baseline { id != batch.id and not history.is_rejected(id) }

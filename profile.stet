@@ -2,7 +2,9 @@
 
 import ./summary { Summary }
 
+// A profile may have been read from a file, so its counts are checked against each other.
 pub data Profile { rows: Size, fields: Map<Text, Field> }
+  where fields.all((_, field) => adds_up(field, rows)), "must have counts that add up to its rows"
 
 pub data Field {
   blanks: Size,
@@ -34,3 +36,23 @@ pub type Group = List<Text>
 
 // `all` is none if every cell was blank, and a group is only listed if it has a value.
 pub data Numbers { all: Summary?, grouped_by: List<Text>, groups: Map<Group, Summary> }
+
+fn adds_up(field: Field, rows: Size) -> Bool {
+  filled = rows - field.blanks
+  field.commonest <= filled and match field.values {
+    :categories(counts) => are_parts_of(counts.values(), filled)
+    :numbers(numbers) => (numbers.all?.count else 0) == filled
+      and are_parts_of(numbers.groups.map((_, group) => group.count), filled)
+    :texts => true
+  }
+}
+
+fn are_parts_of(counts: [Size], total: Int) -> Bool {
+  var left = total
+  for count in counts {
+    if count == 0 or count > left { return false }
+    left -= count
+  }
+
+  left == 0
+}
