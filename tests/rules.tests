@@ -1,0 +1,154 @@
+// Tries the rules in NOTES.md on generated batches, working from the rows and not the profiles.
+
+import json
+import oddbatch { Finding, Number, Options, Profile, Report, Schema, profile_of }
+import random
+import ./feeds { Rows, history_of, judged }
+
+const header: List<Text> = ["region", "status", "price", "note"]
+
+const schema = Schema {
+  groups: ["region"],
+  categories: ["status"],
+  numbers: ["price"],
+  texts: ["note"],
+}
+
+// With so few labels, batches often share them.
+table Label | cell: Str {
+  blank     | ""
+  spaces    | "  "
+  a         | "a"
+  b         | "b"
+  c         | "c"
+}
+
+// A run of equal rows, so that a short list makes a batch that's large enough to have findings.
+data Run { region: Label, status: Label, price: Number?, note: Label, length: u8 }
+
+fn rows_of(runs: [Run]) -> Rows {
+  var rows = Rows()
+  for run in runs {
+    price: Text = if run.price is some(number) { "{number}" } else { "" }
+    rows.grow_by(run.length, [run.region.cell, run.status.cell, price, run.note.cell])
+  }
+
+  rows
+}
+
+fn profile(rows: Rows) -> Profile { profile_of(schema, header, rows) }
+
+// Each baseline batch has the same runs, and one of its own.
+data Past { shared: List<Run>, own: [Run; 3] }
+
+fn report_on(rows: Rows, past: Past) -> Report {
+  profiles = past.own.map(run => profile(rows_of(past.shared + [run])))
+  judged(profile(rows), profiles, Options { min_history: 3, threshold: 1.0 })
+}
+
+test "the order of rows makes no difference to a profile or a report" (
+  runs: List<Run>,
+  past: Past,
+  seed: Int,
+) {
+  rows = rows_of(runs)
+  var shuffled = copy rows, rng = random.new(seed)
+  rng.shuffle(edit shuffled)
+  expect json.encode(report_on(shuffled, past)) == json.encode(report_on(rows, past))
+  expect identical_profiles(profile(shuffled), profile(rows))
+}
+
+// Maps are equal whatever their order, but the saved text has to match too.
+fn identical_profiles(a: Profile, b: Profile) -> Bool {
+  json.encode(history_of([a])) == json.encode(history_of([b]))
+}
+
+fn cells(rows: Rows, field: Str) -> List<Text> {
+  position = header.find_where(name => name == field) else panic("that's a field")
+  rows.map(row => row[position].trim())
+}
+
+fn filled(rows: Rows, field: Str) -> List<Text> { cells(rows, field).filter(cell => cell != "") }
+
+fn prices(rows: Rows) -> List<F64> { filled(rows, "price").filter_map(cell => cell.to_float()) }
+
+fn agrees_with(finding: Finding, rows: Rows) -> Bool {
+  match finding {
+    :odd_volume(found) => found.rows == rows.size
+    :odd_blanks(found) =>
+      found.rows == rows.size and found.blanks == rows.size - filled(rows, found.field).size
+    :vanished_category(found) => not cells(rows, found.field).has(found.category)
+    :odd_category(found) => found.rows == rows.size
+      and found.count == cells(rows, found.field).count(cell => cell == found.category)
+    :frozen_field(found) => found.count == filled(rows, found.field).size
+      and filled(rows, found.field).all(cell => cell == found.value)
+    :shifted_values(shift) => shift.count == prices(rows).size
+      and shift.groups.all(
+        each => each.count == prices(rows.filter(row => row[0].trim() == each.group[0])).size
+      )
+    :odd_range(found) => prices(rows).min() == found.low and prices(rows).max() == found.high
+  }
+}
+
+test "every count in a finding is what counting the rows gives" (runs: List<Run>, past: Past) {
+  rows = rows_of(runs)
+  for finding in report_on(rows, past).findings {
+    expect agrees_with(finding, rows) and not "{finding}".contains("NaN")
+    if finding is :vanished_category(found) {
+      counts = past.own
+        .map(run => rows_of(past.shared + [run]))
+        .filter(then => not then.is_empty())
+        .map(then => cells(then, found.field).count(cell => cell == found.category))
+      expect (found.seen_in, found.batches) == (counts.count(count => count > 0), counts.size)
+    }
+  }
+}
+
+test "a batch that's just like its baseline is normal" (runs: List<Run>) {
+  same = profile(rows_of(runs))
+  expect judged(same, List.filled(6, same)).verdict == :normal
+}
+
+test "losing a region that every baseline batch had in numbers is never normal" (
+  runs: List<Run>,
+  past: Past,
+) {
+  regular = Run { region: :a, status: :a, price: 1.0, note: :a, length: 10 }
+  today = profile(rows_of(runs.filter(run => run.region != :a)))
+  baseline = past.own.map(run => profile(rows_of(past.shared + [run, regular])))
+  expect judged(today, baseline, Options { min_history: 3 }).verdict == :unusual
+}
+
+type Price = Int where 0 <= it <= 1000
+type GroupSize = Int where 10 <= it <= 300
+
+fn sales(prices_by_region: [Price; 3], sizes: [GroupSize; 3]) -> Profile {
+  var rows = Rows()
+  for region, price in prices_by_region {
+    rows.grow_by(sizes[region], ["r{region}", "", "{price - 1}", ""])
+    rows.grow_by(sizes[region], ["r{region}", "", "{price + 1}", ""])
+  }
+
+  profile(rows)
+}
+
+test "whatever the mix, values are blamed exactly when a group's have moved" (
+  usual: [Price; 3],
+  sizes_before: [GroupSize; 3],
+  sizes_now: [GroupSize; 3],
+  has_moved: Bool,
+) {
+  var now = usual
+  if has_moved {
+    now[1] = if usual[1] < 500 { usual[1] + 5 } else { usual[1] - 5 }
+  }
+
+  report = judged(sales(now, sizes_now), List.filled(6, sales(usual, sizes_before)))
+  causes = report.findings.filter_map(finding => if finding is :shifted_values(shift) {
+    shift.cause
+  } else {
+    none
+  })
+
+  expect if has_moved { causes is [:within_groups | :both] } else { causes is [] | [:mix] }
+}
