@@ -15,15 +15,20 @@ pub fn check(field: Str, numbers: Numbers, past: [Numbers], options: Options) ->
   claim if result is some(shift) { shift.field == field and shift.counts(numbers) }
 
   all = try numbers.all
-  level = level_of_mean(all, past.filter_map(then => then.all))
+  level = level_of_mean(all.count, past.filter_map(then => then.all))
   overall = level.usual(options)
 
   alike = past.filter(then => then.grouped_by == numbers.grouped_by)
   familiar = familiar_groups(numbers, alike, options)
   groups = shifted_groups(familiar, options)
   parts = split_change(all, level, familiar, alike, options)
-  values_moved = parts.is_within_surprising or not groups.is_empty()
-  if not values_moved and not overall.excludes(all.mean) { return none }
+  has_shifted_within = parts.has_shifted_within or not groups.is_empty()
+  if not has_shifted_within and not has_shifted(all.mean, standard_error(all), level, options) {
+    return none
+  }
+
+  // A few wild values aren't a shift by themselves, but they do stop one being put down to the mix.
+  values_moved = has_shifted_within or not parts.is_usual_within
 
   Shift {
     field,
@@ -38,13 +43,19 @@ pub fn check(field: Str, numbers: Numbers, past: [Numbers], options: Options) ->
   }
 }
 
-// A mean strays by at least its standard error. Using this batch's own error too keeps one wild
-// value from passing for a shift.
-fn level_of_mean(now: Summary, past: [Summary]) -> Level {
+// A mean of `count` values strays by at least its standard error.
+fn level_of_mean(count: Size, past: [Summary]) -> Level {
   spread = median(past.map(then => then.deviation))
-  error_now = max(now.deviation, spread) / F64(now.count).sqrt()
-  error_then = median(past.map(then => then.deviation / F64(then.count).sqrt()))
-  level_of(past.map(then => F64(then.mean)), max(error_now, error_then), spread)
+  chance = max(spread / F64(count).sqrt(), median(past.map(standard_error)))
+  level_of(past.map(then => F64(then.mean)), chance, spread)
+}
+
+fn standard_error(values: Summary) -> F64 { values.deviation / F64(values.count).sqrt() }
+
+// A mean also has to stand out from its own standard error, or one wild value would pass for a
+// shift.
+fn has_shifted(mean: F64, error: F64, level: Level, options: Options) -> Bool {
+  level.usual(options).excludes(mean) and (mean - level.median).abs() > options.threshold * error
 }
 
 fn familiar_groups(numbers: Numbers, past: [Numbers], options: Options) -> List<Familiar> {
@@ -58,7 +69,7 @@ fn familiar_groups(numbers: Numbers, past: [Numbers], options: Options) -> List<
   for group, now in numbers.groups {
     seen = past.filter_map(then => then.groups.get(group))
     if seen.size >= options.min_history {
-      familiar.push(Familiar { group, now, level: level_of_mean(now, seen) })
+      familiar.push(Familiar { group, now, level: level_of_mean(now.count, seen) })
     }
   }
 
@@ -79,13 +90,13 @@ fn shifted_groups(familiar: [Familiar], options: Options) -> List<GroupShift> {
 
   strict = options.for_each_of(large.size)
   large
+    .filter(each => has_shifted(each.now.mean, standard_error(each.now), each.level, strict))
     .map(each => GroupShift {
       group: each.group,
       count: each.now.count,
       mean: each.now.mean,
       usual: each.level.usual(strict),
     })
-    .filter(shift => shift.usual.excludes(shift.mean))
 }
 
 // Groups may be in different units, so each one's variation is a fraction of its own spread.
@@ -97,7 +108,13 @@ fn as_peer(group: Familiar) -> Peer {
 }
 
 // The three amounts add up to the change in the mean.
-data Parts { within: F64, mix: F64, unexplained: F64, is_within_surprising: Bool }
+data Parts {
+  within: F64,
+  mix: F64,
+  unexplained: F64,
+  is_usual_within: Bool,
+  has_shifted_within: Bool,
+}
 
 // Gives each baseline batch this one's mix of familiar groups. How far that moves their means is
 // due to the mix, and how far this batch is from them even then is due to the values.
@@ -110,15 +127,22 @@ fn split_change(
 ) -> Parts {
   change = all.mean - level.median
   if familiar.is_empty() {
-    return Parts { within: 0.0, mix: 0.0, unexplained: change, is_within_surprising: false }
+    return Parts {
+      within: 0.0,
+      mix: 0.0,
+      unexplained: change,
+      is_usual_within: true,
+      has_shifted_within: false,
+    }
   }
 
-  var now = 0.0, mix = 0.0, chance = 0.0, remixed = List.filled(past.size, 0.0)
+  var now = 0.0, mix = 0.0, chance = 0.0, error = 0.0, remixed = List.filled(past.size, 0.0)
   for each in familiar {
     weight = F64(each.now.count) / F64(all.count)
     now += weight * (each.now.mean - each.level.median)
     mix += weight * (each.level.median - level.median)
     chance = chance.hypot(weight * each.level.deviation)
+    error = error.hypot(weight * standard_error(each.now))
     for at, then in past {
       if then.groups.get(each.group) is some(summary) {
         remixed[at] += weight * (summary.mean - each.level.median)
@@ -133,7 +157,8 @@ fn split_change(
     within: now - offset.median,
     mix: mix + offset.median,
     unexplained: if is_all_familiar { 0.0 } else { change - now - mix },
-    is_within_surprising: offset.usual(options).excludes(now),
+    is_usual_within: not offset.usual(options).excludes(now),
+    has_shifted_within: has_shifted(now, error, offset, options),
   }
 }
 

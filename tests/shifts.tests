@@ -113,3 +113,14 @@ test "numbers in a field that has been blank can't be judged yet" {
   report = judged(sales([("web", 2, 20)]), List.filled(6, blank))
   expect report.verdict == :undecided and report.unjudged == ["price"]
 }
+
+test "what's usual comes from the baseline, and not from the broken batch" {
+  expect shift_in(judged(two((500, each(40, 40_000)), (500, 100)), usual())) is some(shift)
+    and shift.usual.low.round() == 54.0
+    and shift.usual.high.round() == 66.0
+}
+
+test "wild values that move the mean aren't hidden by a larger change of mix" {
+  today = sales([("web", 100, 20), ("shop", 895, 100), ("shop", 5, 2000)])
+  expect shift_in(judged(today, usual()))?.cause == :both
+}
