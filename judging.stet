@@ -29,6 +29,10 @@ pub fn judge(history: History, batch: Batch, options: Options) -> Report {
     result.verdict == :undecided and result.findings.is_empty()
   }
 
+  claim if result.verdict == :undecided {
+    history.count_comparable(batch) < options.min_history or not result.unjudged.is_empty()
+  }
+
   claim (result.verdict == :unusual) == not result.findings.is_empty()
   claim if result.verdict == :normal { result.unjudged.is_empty() }
   claim every finding in result.findings { finding.is_exact(batch.profile) }

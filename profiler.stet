@@ -59,10 +59,20 @@ pub type Profiler {
 
 // Starts a profile of rows whose cells are in the order of `header`.
 pub fn Profiler.new(schema: Schema, header: [Text]) -> Profiler fails HeaderError {
+  claim if succeeds { result.has_read([]) and result.follows(header) }
+
   // Sorting makes the profile the same however the schema is ordered.
   names = (schema.groups + schema.categories + schema.numbers + schema.texts).sorted()
   var labels = List<LabelColumn>(), numbers = List<NumberColumn>()
   for index, name in names {
+    invariant every column in labels {
+      column.has_read([]) and is_at(column.name, column.position, header)
+    }
+
+    invariant every column in numbers {
+      column.blanks == 0 and is_at(column.name, column.position, header)
+    }
+
     if index > 0 and names[index - 1] == name { fail :listed_twice(name) }
     position = position_of(name, header)
     if schema.numbers.has(name) {
@@ -79,12 +89,21 @@ pub fn Profiler.new(schema: Schema, header: [Text]) -> Profiler fails HeaderErro
 }
 
 fn position_of(name: Str, header: [Text]) -> Size fails HeaderError {
+  claim if succeeds { is_at(name, result, header) }
+
   if header.count(column => column == name) > 1 { fail :repeated_column(name) }
   header.find_where(column => column == name) else fail :missing_column(name)
 }
 
 // Counts a row. One that's refused leaves the profiler as it was.
 pub fn Profiler.add(edit self, row: [Text]) fails RowError {
+  claim if fails { identical(self, old self) } else { @rows == old @rows + 1 }
+  claim @labels.size == old @labels.size and @numbers.size == old @numbers.size
+  claim if succeeds {
+    (every at, column in @labels { column.has_added(old @labels[at], row) })
+      and every at, column in @numbers { column.has_added(old @numbers[at], row) }
+  }
+
   if row.size != @width { fail :wrong_width(@width, row.size) }
   values = @numbers.map(column => column.read(row[column.position], @rows + 1))
   group = @group_positions.map(position => label_of(row[position]))
@@ -96,6 +115,14 @@ pub fn Profiler.add(edit self, row: [Text]) fails RowError {
 
 // Returns the profile of the rows that have been added.
 pub fn Profiler.profile(self) -> Profile {
+  claim result.rows == @rows
+  claim every name, field in result.fields {
+    (any column in @labels { column.name == name and column.is_reported_by(field) })
+      or any column in @numbers {
+        column.name == name and field.blanks == column.blanks and field.values is :numbers(_)
+      }
+  }
+
   var fields = Map.of(@labels, column => (column.name, column.field()))
   for column in @numbers { fields[column.name] = column.field(@grouped_by) }
   Profile { rows: @rows, fields }
@@ -103,8 +130,22 @@ pub fn Profiler.profile(self) -> Profile {
 
 // Profiles a batch that's all in memory.
 pub fn profile_of(schema: Schema, header: [Text], rows: [List<Text>]) -> Profile {
+  claim if succeeds { result.rows == rows.size }
+  claim if succeeds {
+    every name, field in result.fields {
+      any position in 0..header.size {
+        header[position] == name and counts_column(field, rows, position)
+      }
+    }
+  }
+
   var profiler = Profiler(schema, header)
-  for row in rows { profiler.add(row) }
+  for at, row in rows {
+    invariant profiler.has_read(rows[..at]) and profiler.follows(header)
+
+    profiler.add(row)
+  }
+
   profiler.profile()
 }
 
@@ -160,4 +201,69 @@ fn longest_run(values: [Number]) -> Size {
   }
 
   longest
+}
+
+// The claims above are written in terms of these definitions.
+
+spec fn is_blank_at(row: [Text], position: Int) -> Bool {
+  row.get(position) is some(cell) and cell.is_blank()
+}
+
+spec fn has_label_at(row: [Text], position: Int, label: Str) -> Bool {
+  row.get(position) is some(cell) and cell == label and not cell.is_blank()
+}
+
+spec fn counts_column(field: Field, rows: [List<Text>], position: Int) -> Bool {
+  field.blanks == rows.count(row => is_blank_at(row, position))
+    and if field.values is :categories(counts) {
+      every label: Text {
+        (counts.get(label) else 0) == rows.count(row => has_label_at(row, position, label))
+      }
+    }
+}
+
+spec fn is_at(name: Str, position: Size, header: [Text]) -> Bool {
+  position < header.size and header[position] == name
+}
+
+spec fn Profiler.follows(self, header: [Text]) -> Bool {
+  (every column in @labels { is_at(column.name, column.position, header) })
+    and every column in @numbers { is_at(column.name, column.position, header) }
+}
+
+spec fn Profiler.has_read(self, rows: [List<Text>]) -> Bool {
+  @rows == rows.size
+    and (every column in @labels { column.has_read(rows) })
+    and every column in @numbers {
+      column.blanks == rows.count(row => is_blank_at(row, column.position))
+    }
+}
+
+spec fn LabelColumn.has_read(self, rows: [List<Text>]) -> Bool {
+  @blanks == rows.count(row => is_blank_at(row, @position)) and every label: Text {
+    @tally.count_of(label) == rows.count(row => has_label_at(row, @position, label))
+  }
+}
+
+spec fn LabelColumn.has_added(self, before: LabelColumn, row: [Text]) -> Bool {
+  @name == before.name
+    and @position == before.position
+    and @blanks == before.blanks + (if is_blank_at(row, @position) { 1 } else { 0 })
+    and every label: Text {
+      @tally.count_of(label)
+        == before.tally.count_of(label) + (if has_label_at(row, @position, label) { 1 } else { 0 })
+    }
+}
+
+spec fn NumberColumn.has_added(self, before: NumberColumn, row: [Text]) -> Bool {
+  @name == before.name
+    and @position == before.position
+    and @blanks == before.blanks + (if is_blank_at(row, @position) { 1 } else { 0 })
+}
+
+spec fn LabelColumn.is_reported_by(self, field: Field) -> Bool {
+  field.blanks == @blanks
+    and if field.values is :categories(counts) {
+      every label: Text { (counts.get(label) else 0) == @tally.count_of(label) }
+    }
 }
