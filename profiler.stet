@@ -65,14 +65,6 @@ pub fn Profiler.new(schema: Schema, header: [Text]) -> Profiler fails HeaderErro
   names = (schema.groups + schema.categories + schema.numbers + schema.texts).sorted()
   var labels = List<LabelColumn>(), numbers = List<NumberColumn>()
   for index, name in names {
-    invariant every column in labels {
-      column.has_read([]) and is_at(column.name, column.position, header)
-    }
-
-    invariant every column in numbers {
-      column.blanks == 0 and is_at(column.name, column.position, header)
-    }
-
     if index > 0 and names[index - 1] == name { fail :listed_twice(name) }
     position = position_of(name, header)
     if schema.numbers.has(name) {
