@@ -13,3 +13,18 @@
 5. The order of the rows never affects a verdict.
 6. A feed that has lost its regular categories isn't called normal.
 7. A change in the mix of groups isn't blamed on the values, and a real shift isn't excused as a change of mix.
+
+## Other rules
+- A cell is blank if it's empty or only ASCII white space. Categories are compared exactly as they're spelled, and rows with a blank group form a group of their own.
+- A row is refused, and leaves the profiler as it was, if it has the wrong number of cells or a number that can't be read. So is a number beyond ±1e100, whose sums could overflow.
+- Accepting the same batch twice changes nothing, but a different batch can't take an accepted id.
+- A batch with the same time isn't earlier, so a copy under another id doesn't judge its original. A baseline has no age limit.
+- A field is compared with the baseline batches that had rows, and had it under the same name and as the same kind. A number that has values is only compared with the batches in which it had some. A field that's dropped from the schema is no longer checked.
+- An empty batch is judged by its volume alone. It's unusual if no baseline batch was empty.
+- Counts are compared by their square roots. A change of 10 rows or fewer is put down to chance, unless the count has been all but constant at 10 or more.
+- Blanks and categories are judged as shares of the batch. A category whose share only changed because others did isn't reported.
+- However small a batch is, it's unusual if a field that was never blank is wholly blank, or if a field that never repeated a value has three or more that are all alike.
+- A category has vanished if having no rows is a surprise by the usual rule. So has one that every baseline batch had, if it typically had 10 rows, if such absentees together had surprisingly many, or if its count never varied in a field whose regular categories never missed a batch.
+- The threshold rises a little with the number of categories or groups, and each is taken to vary at least as much as others of its size.
+- A group needs 10 values to be named in a shift. Smaller ones are judged together. A group with too little history doesn't make the batch undecided, but its part of a shift is reported as unexplained.
+- A few wild values aren't a shifted mean. They're an odd range if they're over three times as far from the usual mean as any value in the baseline, and the batch's extreme is a surprise by the usual rule.
