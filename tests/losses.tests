@@ -1,6 +1,7 @@
 // A feed that loses many of its regular categories at once, though each has only a few rows.
 
 import oddbatch { Profile, Report, Schema }
+import random
 import ./feeds { column, judged, sentences }
 
 const by_store = Schema { groups: ["store"] }
@@ -54,4 +55,73 @@ test "just over a quarter of the regular stores are missing" {
 test "a smaller loss passes as chance" {
   open = each(stores(1, 7) + stores(10, 50), stores(1, 40))
   expect judged(night(open, 4), six_nights()).verdict == :normal
+}
+
+// The regular stores that are missing tonight, or none at all if that may be chance. A night is the
+// list of its rows' stores.
+fn must_be_named(tonight: [Text], history: [List<Text>]) -> List<Text> {
+  nights = history.filter(then => not then.is_empty()).map(then => Set.of(then))
+  known = Set.of(history.flat_map(then => then)).keys()
+  regular = known.filter(store => nights.all(then => then.has(store)))
+  lost = regular.filter(store => not tonight.has(store))
+  for then in nights {
+    lacked = known.count(
+      store => not then.has(store) and nights.count(other => other.has(store)) == nights.size - 1
+    )
+
+    if lost.size <= 2 * lacked { return [] }
+  }
+
+  if lost.size >= 5 and F64(lost.size) >= F64(regular.size) / 4.0 { lost } else { [] }
+}
+
+table Closures | chance: F64 {
+  rare         | 0.01
+  common       | 0.05
+  constant     | 0.2
+}
+
+// Each store that's open has from one row to `most_rows`.
+data Feed { stores: Int, most_rows: Int, closures: Closures, nights: Int, empty_nights: Int }
+  where 1 <= stores <= 80 and 1 <= most_rows <= 12 and 6 <= nights <= 10 and 0 <= empty_nights <= 2
+
+fn Feed.draw(self, edit rng: random.Rng, closed: F64) -> List<Text> {
+  var rows = List<Text>()
+  for store in stores(1, @stores) {
+    if not rng.chance(closed) { rows.grow_by(rng.between(1, @most_rows), store) }
+  }
+
+  rows
+}
+
+test "any feed that has lost many of its regular stores is unusual, and each is named" (
+  feed: Feed,
+  seed: Int,
+) {
+  var rng = random.new(seed)
+  var history = List.filled_by(feed.nights, _ => feed.draw(edit rng, feed.closures.chance))
+  for _ in 0..feed.empty_nights { history.insert(rng.below(history.size), []) }
+
+  // With fewer than six nights to go by, a field isn't judged.
+  if history.count(then => not then.is_empty()) < 6 { return }
+  past = history.map(then => night(then, 1))
+  for closed in [0.15, 0.3, 0.5, 0.8, 1.0] {
+    tonight = feed.draw(edit rng, closed)
+    report = judged(night(tonight, 1), past)
+    for store in must_be_named(tonight, history) {
+      expect report.verdict == :unusual and vanished(report).has(store)
+    }
+  }
+}
+
+// At most ten rows go missing, which is too few for any other rule to name a store.
+test "a loss is reported from just where the rule says" {
+  (regular, closed_once) = (each(10, 19, 20, 21, 36, 37, 41), each(0..=5))
+  all = stores(1, regular + closed_once)
+  history = [stores(1, regular), all, all, all, all, all + all]
+  past = history.map(then => night(then, 1))
+  for lost in 0..=10 {
+    tonight = all[lost..]
+    expect vanished(judged(night(tonight, 1), past)) == must_be_named(tonight, history).sorted()
+  }
 }
