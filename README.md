@@ -71,7 +71,14 @@ A verdict is `unusual` if there's any finding. Otherwise it's `undecided` if the
 ## What's surprising
 The baseline is the latest 12 accepted batches that came earlier and have the same period, and it needs at least 6. A measure is surprising if it's more than 5 typical deviations from the baseline's median, and has moved by more than a tenth of the usual count, or for a mean, a tenth of the values' standard deviation. Those four numbers are the `Options`: `window`, `min_history`, `threshold` and `min_change`. The typical deviation is the scaled median absolute deviation, and is raised where a short or quiet baseline would understate chance. NOTES.md has the finer rules.
 
-On simulated noisy feeds, up to 3% of healthy nights raised an alarm with 6 batches of history, and under 1% with 12. Small or very skewed batches only show large shifts: a 30% rise in prices was found every time in 2,000 rows, half the time if the prices were very skewed, and seldom in 60 rows.
+A field's regular categories are those that were in every baseline batch that it's compared with. However few rows they usually have, each one that a batch lacks has vanished if it lacks many. That means all of these:
+- at least five;
+- at least a quarter of the regular categories;
+- more than twice as many as any one of those batches lacked, of the categories that all of the others had.
+
+A smaller loss of rare categories may pass as chance.
+
+On simulated noisy feeds, up to 3% of healthy nights raised an alarm with 6 batches of history, and under 1% with 12. A feed of 200 rows scattered over 50 stores had about 1% with either, and 5 to 6% if its volume also swung by 30% from night to night. Small or very skewed batches only show large shifts: a 30% rise in prices was found every time in 2,000 rows, half the time if the prices were very skewed, and seldom in 60 rows.
 
 A million rows of four fields take about 2 seconds to profile. A profiler holds each number and each distinct text in memory, while a profile only keeps an entry for each category and group.
 
@@ -86,5 +93,6 @@ Reading a saved history checks that no batch is both accepted and rejected, and 
 ## What's only tested
 - That row order never changes a profile or a report, by shuffling generated batches.
 - That a profile has every field of the schema, how many numbers it counts in all and by group, that a frozen field has just one value, and how many earlier batches had a vanished category. Findings are compared with recounts of generated rows.
+- That a batch that has lost many regular categories is unusual and names each one, against a plain model on generated feeds.
 - That the baseline is the latest of the comparable batches, against a plain list.
 - Everything statistical: what counts as surprising, and the cause of a shift. These are tested on examples, generated batches and simulated feeds.

@@ -11,6 +11,19 @@ data Track { category: Text, counts: List<Size> }
 fn Track.typical(self) -> F64 { median(@counts.map(count => F64(count))) }
 fn Track.absences(self) -> Int { @counts.count(count => count == 0) }
 
+// A regular category is one that every batch of the baseline had.
+fn Track.is_regular(self) -> Bool { @absences() == 0 }
+
+fn Track.vanished(self, field: Str) -> Finding {
+  :vanished_category(VanishedCategory {
+    field,
+    category: @category,
+    seen_in: @counts.size - @absences(),
+    batches: @counts.size,
+    median_rows: @typical(),
+  })
+}
+
 pub fn check(
   field: Str,
   counts: Map<Text, Size>,
@@ -29,15 +42,7 @@ pub fn check(
     (category, count) = (track.category, counts.get(track.category) else 0)
     expected = levels[at].usual(strict).at_most(rows)
     if count == 0 {
-      if expected.excludes(0.0) or is_missed(track, losses) {
-        findings.push(:vanished_category(VanishedCategory {
-          field,
-          category,
-          seen_in: past.size - track.absences(),
-          batches: past.size,
-          median_rows: track.typical(),
-        }))
-      }
+      if expected.excludes(0.0) or is_missed(track, losses) { findings.push(track.vanished(field)) }
     } else if expected.excludes(F64(count))
         and moved_by_itself(F64(count), expected.median, track.typical()) {
       findings.push(:odd_category(OddCategory { field, category, count, rows, usual: expected }))
@@ -45,6 +50,17 @@ pub fn check(
   }
 
   findings
+}
+
+// An empty batch has no shares to compare, but it has lost every regular category.
+pub fn check_empty(field: Str, counts: Map<Text, Size>, past: [PastField]) -> List<Finding> {
+  claim every finding in result { finding.counts_category(field, counts, 0) }
+
+  tracks = tracks_of(counts, past)
+  if not has_lost_many(tracks, counts, past.size) { return [] }
+  tracks
+    .filter(track => track.is_regular() and not counts.has(track.category))
+    .map(track => track.vanished(field))
 }
 
 // Returns a track for each category that's in this batch or the baseline, in order.
@@ -80,12 +96,13 @@ fn levels_of(tracks: [Track], rows: Size, past: [PastField]) -> List<CountLevel>
   levels
 }
 
-// A regular category is one that every batch of the baseline had.
 data Losses {
   // No batch of the baseline lacked a category that all of the others had.
   are_unheard_of: Bool,
   // Together, the regular categories that this batch lacks have too many rows to be chance.
   are_surprising: Bool,
+  // However few rows they have, there are too many of them to be chance.
+  are_many: Bool,
 }
 
 // A field with many rare categories loses some every time, so this batch's losses are compared with
@@ -103,14 +120,31 @@ fn losses_of(tracks: [Track], counts: Map<Text, Size>, batches: Size, options: O
   Losses {
     are_unheard_of: lost_before.all(rows => rows == 0.0),
     are_surprising: lost > usual_count(lost_before, options).high,
+    are_many: has_lost_many(tracks, counts, batches),
   }
+}
+
+// This counts categories and not rows, since a few closures in the baseline can make the rows that
+// go missing so erratic that no loss of them is a surprise.
+fn has_lost_many(tracks: [Track], counts: Map<Text, Size>, batches: Size) -> Bool {
+  var regular = 0, lost = 0, lost_before = List.filled(batches, 0)
+  for track in tracks {
+    if track.counts.find(0) is some(batch) {
+      if track.absences() == 1 { lost_before[batch] += 1 }
+    } else {
+      regular += 1
+      if not counts.has(track.category) { lost += 1 }
+    }
+  }
+
+  lost >= 5 and 4 * lost >= regular and lost_before.all(before => lost > 2 * before)
 }
 
 // Whether a category that's absent was too dependable for that to be chance.
 fn is_missed(track: Track, losses: Losses) -> Bool {
-  if track.absences() > 0 { return false }
+  if not track.is_regular() { return false }
   is_fixture = losses.are_unheard_of and track.counts.min() == track.counts.max()
-  track.typical() >= telling_rows or losses.are_surprising or is_fixture
+  track.typical() >= telling_rows or losses.are_surprising or losses.are_many or is_fixture
 }
 
 // When other categories vanish, this one's share grows though nothing has happened to it. So a

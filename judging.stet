@@ -55,14 +55,16 @@ pub fn judge(history: History, batch: Batch, options: Options) -> Report {
     findings.push(:odd_volume(found))
   }
 
-  // An empty batch says nothing about its fields, so it's judged by its volume alone.
-  if profile.rows > 0 {
-    for name, field in profile.fields {
-      past = past_fields(name, field, baseline)
+  for name, field in profile.fields {
+    past = past_fields(name, field, baseline)
+    if profile.rows > 0 {
       if batches_to_judge(field, past) < options.min_history { unjudged.push(name) }
       if past.size >= options.min_history {
         findings.append(check_field(name, profile, past, options))
       }
+    } else if field.values is :categories(by_category) and past.size >= options.min_history {
+      // All that an empty batch says about its fields is that their categories are gone.
+      findings.append(categories.check_empty(name, by_category, past))
     }
   }
 

@@ -32,7 +32,7 @@ test "a tiny batch may have a blank, but not lose a whole field" {
   expect judged(notes(4, rows: 4), tiny).findings is [:odd_blanks(_)]
 }
 
-test "an empty batch is judged by its volume alone" {
+test "an empty batch isn't judged by its blanks" {
   expect judged(notes(0, rows: 0), past([100; 6])).findings is [:odd_volume(_)]
 }
 

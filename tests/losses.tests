@@ -57,6 +57,21 @@ test "a smaller loss passes as chance" {
   expect judged(night(open, 4), six_nights()).verdict == :normal
 }
 
+test "a night with no stores at all names them, even where empty nights are usual" {
+  empty = night([], 0)
+  report = judged(empty, List.filled(each(0, 1, 6), empty) + six_nights())
+  expect report.verdict == :unusual and vanished(report) == stores(8, 50).sorted()
+}
+
+test "an empty night has no other findings about its stores" {
+  (empty, few) = (night([], 0), List.filled(6, night(stores(1, 4), 100)))
+  expect judged(empty, few).findings is [:odd_volume(_)]
+  expect judged(empty, few + List.filled(6, empty)).verdict == :normal
+
+  // Five nights with rows are too little history for the field.
+  expect vanished(judged(empty, [empty] + six_nights()[1..])).is_empty()
+}
+
 // The regular stores that are missing tonight, or none at all if that may be chance. A night is the
 // list of its rows' stores.
 fn must_be_named(tonight: [Text], history: [List<Text>]) -> List<Text> {
@@ -124,4 +139,35 @@ test "a loss is reported from just where the rule says" {
     tonight = all[lost..]
     expect vanished(judged(night(tonight, 1), past)) == must_be_named(tonight, history).sorted()
   }
+}
+
+// Each of the rows is from any of the stores.
+fn scattered(edit rng: random.Rng, open: [Text], rows: Int) -> List<Text> {
+  List.filled_by(rows, _ => open[rng.below(open.size)])
+}
+
+test "of 200 rows scattered over 50 stores, half of the stores are always missed" {
+  var rng = random.new(1)
+  rows = each(100, 200)
+  for _ in 0..100 {
+    history = List.filled_by(12, _ => scattered(edit rng, stores(1, 50), 200))
+    tonight = scattered(edit rng, stores(1, 25), rows)
+    report = judged(night(tonight, 1), history.map(then => night(then, 1)))
+    regular = stores(26, 50).filter(store => history.all(then => then.has(store)))
+    expect report.verdict == :unusual and regular.all(store => vanished(report).has(store))
+  }
+}
+
+// These few are nights on which the absent stores had surprisingly many rows between them.
+test "about one in a hundred of that feed's healthy nights raises an alarm" {
+  set_time_limit(120s)
+  var rng = random.new(1)
+  nights = List.filled_by(1012, _ => night(scattered(edit rng, stores(1, 50), 200), 1))
+  (window, most_alarms) = each((6, 8), (12, 11))
+  var alarms = 0
+  for day in 12..1012 {
+    if judged(nights[day], nights[day - window..day]).verdict != :normal { alarms += 1 }
+  }
+
+  expect alarms <= most_alarms
 }
