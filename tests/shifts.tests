@@ -1,4 +1,4 @@
-import oddbatch { Profile, Report, Schema, Shift, profile_of }
+import oddbatch { Cause, Profile, Report, Schema, Shift, profile_of }
 import ./feeds { Rows, judged, sentences }
 
 const by_channel = Schema { groups: ["channel"], numbers: ["price"] }
@@ -123,4 +123,44 @@ test "what's usual comes from the baseline, and not from the broken batch" {
 test "wild values that move the mean aren't hidden by a larger change of mix" {
   today = sales([("web", 100, 20), ("shop", 895, 100), ("shop", 5, 2000)])
   expect shift_in(judged(today, usual()))?.cause == :both
+}
+
+// Each region is given as its number of rows and its mean price. Half of its prices are 1 below
+// that, and half are 1 above.
+fn regions(north: (Int, Int), south: (Int, Int)) -> Profile {
+  var rows = Rows()
+  for (region, (count, mean)) in [("north", north), ("south", south)] {
+    for row in 0..count { rows.push([region, "{mean - 1 + 2 * (row % 2)}"]) }
+  }
+
+  profile_of(Schema { groups: ["region"], numbers: ["price"] }, ["region", "price"], rows)
+}
+
+// Judges a night against six whose prices wander by 5%, which is too noisy to be sure of much.
+fn noisy_shift(north: (Int, Int), south: (Int, Int)) -> Shift {
+  past = List.filled_by(6, day => regions((100, 19 + day % 3), (100, 76 + 4 * (day % 3))))
+  shift_in(judged(regions(north, south), past)) else panic("the mean has shifted")
+}
+
+test "prices that fell by 40% in every region don't only appear to have" {
+  shift = noisy_shift((160, 12), (40, 48))
+  expect shift.cause == :unknown
+  expect shift.mean.is_near(19.2, 1e-9) and is_split(shift, -12.8, -18.0, 0.0)
+}
+
+test "the mix is only the cause if the part within groups is at most a quarter of it" {
+  (north, south, within, mix, cause) = each(
+    ((180, 15), (20, 60), -6.5, -24.0, Cause.unknown),
+    ((180, 16), (20, 60), -5.6, -24.0, Cause.mix),
+    ((196, 19), (4, 76), -1.06, -28.8, Cause.mix),
+  )
+
+  shift = noisy_shift(north, south)
+  expect shift.cause == cause and is_split(shift, within, mix, 0.0)
+}
+
+test "a fall that stands out from the noise is within groups" {
+  shift = noisy_shift((100, 8), (100, 32))
+  expect shift.cause == :within_groups
+  expect shift.groups.map(each => each.group[0]) == ["north", "south"]
 }
