@@ -84,6 +84,9 @@ pub spec fn Finding.is_exact(self, profile: Profile) -> Bool {
   }
 }
 
+// A shift that's called only apparent has a part within groups of at most a quarter of the mix's.
+internal spec fn Shift.is_fair(self) -> Bool { @cause != :mix or @within.abs() <= @mix.abs() / 4.0 }
+
 internal spec fn Shift.counts(self, numbers: Numbers) -> Bool {
   numbers.all?.count == @count
     and every shift in @groups { numbers.groups.get(shift.group)?.count == shift.count }

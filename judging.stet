@@ -36,6 +36,9 @@ pub fn judge(history: History, batch: Batch, options: Options) -> Report {
   claim (result.verdict == :unusual) == not result.findings.is_empty()
   claim if result.verdict == :normal { result.unjudged.is_empty() }
   claim every finding in result.findings { finding.is_exact(batch.profile) }
+  claim every finding in result.findings {
+    if finding is :shifted_values(shift) { shift.is_fair() }
+  }
 
   baseline = history.baseline(batch, options.window)
   ids = baseline.map(past => past.id)
@@ -110,6 +113,9 @@ fn past_numbers(past: [PastField]) -> List<Numbers> {
 fn check_field(name: Str, profile: Profile, past: [PastField], options: Options) -> List<Finding> {
   require profile.fields.has(name)
   claim every finding in result { finding.is_exact(profile) }
+  claim every finding in result {
+    if finding is :shifted_values(shift) { shift.is_fair() }
+  }
 
   field = profile.fields[name]
   var findings = List<Finding>()

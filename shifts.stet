@@ -13,6 +13,7 @@ data Familiar { group: Group, now: Summary, level: Level }
 // `past` has the field from each baseline batch that had a value in it.
 pub fn check(field: Str, numbers: Numbers, past: [Numbers], options: Options) -> Shift? {
   claim if result is some(shift) { shift.field == field and shift.counts(numbers) }
+  claim if result is some(shift) { shift.is_fair() }
 
   all = try numbers.all
   level = level_of_mean(all.count, past.filter_map(then => then.all))
