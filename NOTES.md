@@ -14,7 +14,7 @@
 4. With too little history, the answer is undecided.
 5. The order of the rows never affects a verdict.
 6. A feed that has lost many of its regular categories, as README.md counts them, is never normal, and each one is named.
-7. A change in the mix of groups isn't blamed on the values, and a real shift isn't excused as a change of mix.
+7. A change in the mix of groups isn't blamed on the values, and a real shift isn't excused as a change of mix. I'm never told that a shift is only apparent when its part within groups is more than a quarter of its part from the mix.
 8. Healthy nights raise false alarms no more often than README.md says.
 
 ## Other rules
@@ -30,4 +30,5 @@
 - A category has vanished if having no rows is a surprise by the usual rule. So has one that every baseline batch had, if it typically had 10 rows, if such absentees together had surprisingly many, if there are many of them, or if its count never varied in a field whose regular categories never missed a batch.
 - The threshold rises a little with the number of categories or groups, and each is taken to vary at least as much as others of its size.
 - A group needs 10 values to be named in a shift. Smaller ones are judged together. A group with too little history doesn't make the batch undecided, but its part of a shift is reported as unexplained.
+- A finding's sentence says why its cause is unknown. `Cause.explanation` can't, so it only says that the reason isn't clear.
 - A few wild values aren't a shifted mean. They're an odd range if they're over three times as far from the usual mean as any value in the baseline, and the batch's extreme is a surprise by the usual rule.

@@ -65,7 +65,7 @@ A verdict is `unusual` if there's any finding. Otherwise it's `undecided` if the
 | `vanished_category` | A dependable category has no rows. |
 | `odd_category` | A category, perhaps a new one, has too many rows or too few. |
 | `frozen_field` | A field that usually varies has one value throughout. |
-| `shifted_values` | A number's mean has moved, overall or within groups. Its `cause` is `within_groups`, `mix`, `both`, or `unknown` if the groups have too little history to tell. It also says how much of the change is due to each. |
+| `shifted_values` | A number's mean has moved, overall or within groups. Its `cause` is `within_groups`, `mix`, `both`, or `unknown` if the groups have too little history to tell, or if the mix changed and the values may have shifted too. It also says how much of the change is due to each. |
 | `odd_range` | A number has a value far beyond any in the baseline. |
 
 ## What's surprising
@@ -78,6 +78,8 @@ A field's regular categories are those that were in every baseline batch that it
 
 A smaller loss of rare categories may pass as chance.
 
+A noisy history can hide a real shift within groups. So the cause of a shift is the mix alone only if the part within groups is at most a quarter of the part from the mix, ignoring signs. If it's more than that, but is neither a surprise nor the larger part, the cause is unknown.
+
 On simulated noisy feeds, up to 3% of healthy nights raised an alarm with 6 batches of history, and under 1% with 12. A feed of 200 rows scattered over 50 stores had about 1% with either, and 5 to 6% if its volume also swung by 30% from night to night. Small or very skewed batches only show large shifts: a 30% rise in prices was found every time in 2,000 rows, half the time if the prices were very skewed, and seldom in 60 rows.
 
 A million rows of four fields take about 2 seconds to profile. A profiler holds each number and each distinct text in memory, while a profile only keeps an entry for each category and group.
@@ -87,6 +89,7 @@ A million rows of four fields take about 2 seconds to profile. A profiler holds 
 - A rejected batch is in no baseline, can't be accepted afterward, and is never forgotten.
 - With fewer comparable batches than `min_history`, the answer is undecided. A batch isn't normal if a field was left unjudged. Which fields those are is only tested.
 - The counts of rows, blanks and categories from `profile_of` are those of the rows that it was given, and each count that a finding gives of the batch's rows is taken exactly from its profile.
+- A shift's cause is never `mix` if its finding's part within groups is more than a quarter of its part from the mix. Working out those parts, and the wording of the sentence, are only tested.
 
 Reading a saved history checks that no batch is both accepted and rejected, and that each profile's counts add up.
 
@@ -95,4 +98,4 @@ Reading a saved history checks that no batch is both accepted and rejected, and 
 - That a profile has every field of the schema, how many numbers it counts in all and by group, that a frozen field has just one value, and how many earlier batches had a vanished category. Findings are compared with recounts of generated rows.
 - That a batch that has lost many regular categories is unusual and names each one, against a plain model on generated feeds.
 - That the baseline is the latest of the comparable batches, against a plain list.
-- Everything statistical: what counts as surprising, and the cause of a shift. These are tested on examples, generated batches and simulated feeds.
+- Everything statistical: what counts as surprising, and which cause a shift has, apart from that limit. These are tested on examples, generated batches and simulated feeds.

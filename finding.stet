@@ -58,7 +58,12 @@ pub table Cause | explanation: Str {
   within_groups | "its values shifted within groups"
   mix           | "it only appears to have shifted, because the mix of groups changed"
   both          | "its values shifted within groups, and the mix of groups changed too"
-  unknown       | "it shifted, and there's too little history of its groups to say why"
+  unknown       | "it shifted, and it isn't clear why"
+}
+
+// Whether too much of a change is in groups with too little history to say what caused it.
+internal fn lacks_history(within: F64, mix: F64, unexplained: F64, overall: Usual) -> Bool {
+  unexplained.abs() > min(overall.high - overall.median, max(within.abs(), mix.abs()))
 }
 
 // A field's values run from `low` to `high`, and weren't expected outside `floor` to `ceiling`.
@@ -135,14 +140,22 @@ fn usual_rows_text(usual: Usual) -> Text {
 }
 
 fn shift_text(shift: Shift) -> Text {
-  var text =
-    "{shift.field} {mean_text(shift.mean, shift.count, shift.usual)}: {shift.cause.explanation}"
+  var text = "{shift.field} {mean_text(shift.mean, shift.count, shift.usual)}: {cause_text(shift)}"
   for each in shift.groups {
     name = each.group.map(label => json.quote(label)).join("/")
     text.add("; {name} {mean_text(each.mean, each.count, each.usual)}")
   }
 
   text
+}
+
+fn cause_text(shift: Shift) -> Text {
+  if shift.cause != :unknown { return shift.cause.explanation }
+  if lacks_history(shift.within, shift.mix, shift.unexplained, shift.usual) {
+    "it shifted, and there's too little history of its groups to say why"
+  } else {
+    "the mix of groups changed, and the values may have shifted within groups too"
+  }
 }
 
 fn mean_text(mean: F64, count: Size, usual: Usual) -> Text {

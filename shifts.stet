@@ -1,7 +1,7 @@
 // Finds a number whose mean has shifted, and works out whether its values did or only the mix of
 // groups.
 
-import ./finding { Cause, GroupShift, Shift }
+import ./finding { Cause, GroupShift, Shift, lacks_history }
 import ./peers { Peer, shared_variations }
 import ./profile { Group, Numbers }
 import ./summary { Summary }
@@ -36,7 +36,7 @@ pub fn check(field: Str, numbers: Numbers, past: [Numbers], options: Options) ->
     count: all.count,
     mean: all.mean,
     usual: overall,
-    cause: cause_of(parts, values_moved, overall.high - overall.median),
+    cause: cause_of(parts, values_moved, overall),
     within: parts.within,
     mix: parts.mix,
     unexplained: parts.unexplained,
@@ -163,15 +163,17 @@ fn split_change(
   }
 }
 
-// `tolerance` is how far the overall mean can move without being a surprise.
-fn cause_of(parts: Parts, values_moved: Bool, tolerance: F64) -> Cause {
+fn cause_of(parts: Parts, values_moved: Bool, overall: Usual) -> Cause {
   claim if values_moved { result == :within_groups or result == :both }
 
-  (within, mix, unexplained) = (parts.within.abs(), parts.mix.abs(), parts.unexplained.abs())
+  (within, mix) = (parts.within.abs(), parts.mix.abs())
   if values_moved {
-    return if mix > tolerance { :both } else { :within_groups }
+    return if mix > overall.high - overall.median { :both } else { :within_groups }
   }
 
-  if unexplained > min(tolerance, max(within, mix)) { return :unknown }
-  if mix > within { :mix } else { :within_groups }
+  if lacks_history(parts.within, parts.mix, parts.unexplained, overall) { return :unknown }
+  if mix <= within { return :within_groups }
+
+  // A noisy history can hide a real shift, so the mix is only the cause if it's far larger.
+  if within <= mix / 4.0 { :mix } else { :unknown }
 }

@@ -1,4 +1,4 @@
-import oddbatch { Cause, Profile, Report, Schema, Shift, profile_of }
+import oddbatch { Cause, Finding, Profile, Report, Schema, Shift, profile_of }
 import ./feeds { Rows, judged, sentences }
 
 const by_channel = Schema { groups: ["channel"], numbers: ["price"] }
@@ -88,17 +88,22 @@ test "groups that are too small to judge alone are judged together" {
     and is_split(shift, 5.0, 0.0, 0.0)
 }
 
+const too_little_history = "it shifted, and there's too little history of its groups to say why"
+
 test "a shift in a group with no history isn't excused as a change of mix" {
   renamed = sales([("web", 500, 20), ("SHOP", 500, 10_000)])
   expect shift_in(judged(renamed, usual())) is some(shift)
     and shift.cause == :unknown
     and is_split(shift, 0.0, -20.0, 4970.0)
+    and explanation(shift) == too_little_history
 }
 
 test "the cause is unknown without groups, or without a history of them" {
   ungrouped = Schema { categories: ["channel"], numbers: ["price"] }
   today = two((800, 20), (200, 100), each(ungrouped, by_channel))
-  expect shift_in(judged(today, usual(ungrouped)))?.cause == :unknown
+  expect shift_in(judged(today, usual(ungrouped))) is some(shift)
+    and shift.cause == :unknown
+    and explanation(shift) == too_little_history
 }
 
 test "one wild value isn't a shift" {
@@ -142,10 +147,19 @@ fn noisy_shift(north: (Int, Int), south: (Int, Int)) -> Shift {
   shift_in(judged(regions(north, south), past)) else panic("the mean has shifted")
 }
 
+// The part of a finding's sentence that follows its figures.
+fn explanation(shift: Shift) -> Text {
+  "{Finding.shifted_values(shift)}".cut_text(": ").1 else panic("a shift is explained")
+}
+
+const may_have_shifted =
+  "the mix of groups changed, and the values may have shifted within groups too"
+
 test "prices that fell by 40% in every region don't only appear to have" {
   shift = noisy_shift((160, 12), (40, 48))
   expect shift.cause == :unknown
   expect shift.mean.is_near(19.2, 1e-9) and is_split(shift, -12.8, -18.0, 0.0)
+  expect explanation(shift) == may_have_shifted
 }
 
 test "the mix is only the cause if the part within groups is at most a quarter of it" {
@@ -163,4 +177,21 @@ test "a fall that stands out from the noise is within groups" {
   shift = noisy_shift((100, 8), (100, 32))
   expect shift.cause == :within_groups
   expect shift.groups.map(each => each.group[0]) == ["north", "south"]
+}
+
+test "the limit ignores signs, and exactly a quarter is within it" {
+  // The mix takes the mean from 50 to 26 or 74.
+  north_rows = each(180, 20)
+  (step, cause) = each((6, Cause.mix), (-6, Cause.mix), (7, Cause.unknown), (-7, Cause.unknown))
+  past = List.filled_by(6, day => regions((100, 19 + day % 3), (100, 79 + day % 3)))
+  today = regions((north_rows, 20 + step), (200 - north_rows, 80 + step))
+  expect shift_in(judged(today, past))?.cause == cause
+}
+
+test "a few rows from a new region aren't blamed for the doubt" {
+  past = List.filled_by(6, day => two((100, 19 + day % 3), (100, 76 + 4 * (day % 3))))
+  today = sales([("web", 160, 12), ("shop", 40, 48), ("kiosk", 2, 30)])
+  expect shift_in(judged(today, past)) is some(shift)
+    and shift.unexplained != 0.0
+    and explanation(shift) == may_have_shifted
 }
