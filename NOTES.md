@@ -1,9 +1,6 @@
 # Notes
 
 ## Open questions about the spec
-- **What is a comparable period?** The spec doesn't say, so the caller labels each batch with its period, and batches with the same label are comparable. A daily batch is labeled with its day of the week.
-- **What is a frozen field?** Here it's one that usually varies, and has a single value throughout a batch. A field that only repeats an earlier batch's values, as in a file that's sent twice, isn't flagged.
-- **Can a rejection be undone?** Here it can't, since rejected batches "never" enter a baseline. A corrected delivery needs a new id.
 - **Should an empty batch be excused where empty nights are usual?** Here it isn't, if rule 6 counts its loss as many, since such a feed is "never" normal. A feed that's rightly empty on some nights can give those a period of their own.
 - **Is about 1% too many false alarms for a feed of small stores?** With 200 rows over 50 stores and 12 batches of history, 1.06% of 10,000 healthy nights raised one, a little over README.md's "under 1%". None came from the rule for many losses. They're left, since whatever was reported as vanished before that rule has to stay so.
 
@@ -18,6 +15,9 @@
 8. Healthy nights raise false alarms no more often than README.md says.
 
 ## Other rules
+- The caller labels each batch with its period, and batches with the same label are comparable. A daily batch is labeled with its day of the week.
+- A frozen field is one that usually varies, and has a single value throughout a batch. A field that only repeats an earlier batch's values, as in a file that's sent twice, isn't flagged.
+- A rejection is final, so a corrected delivery needs a new id.
 - A cell is blank if it's empty or only ASCII white space. Categories are compared exactly as they're spelled, and rows with a blank group form a group of their own.
 - A row is refused, and leaves the profiler as it was, if it has the wrong number of cells or a number that can't be read. So is a number beyond ±1e100, whose sums could overflow.
 - Accepting the same batch twice changes nothing, but a different batch can't take an accepted id.
