@@ -55,6 +55,17 @@ pub fn History.accept(edit self, take batch: Batch) fails AcceptError {
   claim if succeeds { @is_accepted(old batch.id) } else { identical(self, old self) }
   claim identical(@rejected, old @rejected)
 
+  // The batch is kept as it was given, and no batch that was already there changes.
+  claim if (old @accepted).get(old batch.id) is some(earlier) {
+    succeeds == (earlier == old batch) and identical(self, old self)
+  } else if succeeds {
+    identical(@accepted.get(old batch.id), some(old batch))
+  }
+
+  claim every other: Text {
+    other == old batch.id or identical(@accepted.get(other), (old @accepted).get(other))
+  }
+
   if @rejected.has(batch.id) { fail :was_rejected(batch.id) }
   if @accepted.get(batch.id) is some(earlier) {
     if earlier != batch { fail :id_in_use(batch.id) }
@@ -71,7 +82,7 @@ pub fn History.reject(edit self, id: Str) {
   claim every other: Text {
     other == id
       or (@is_rejected(other) == (old self).is_rejected(other)
-        and @is_accepted(other) == (old self).is_accepted(other))
+        and identical(@accepted.get(other), (old @accepted).get(other)))
   }
 
   @accepted.retain((other, _) => other != id)
@@ -81,6 +92,13 @@ pub fn History.reject(edit self, id: Str) {
 // Drops the accepted batches from before a moment, to save space. Rejections are never forgotten.
 pub fn History.forget_before(edit self, moment: Moment) {
   claim identical(@rejected, old @rejected)
+  claim every id: Text {
+    if (old @accepted).get(id) is some(batch) and batch.time >= moment {
+      identical(@accepted.get(id), some(batch))
+    } else {
+      not @is_accepted(id)
+    }
+  }
 
   @accepted.retain((_, batch) => batch.time >= moment)
 }
@@ -93,14 +111,44 @@ pub fn History.baseline(self, batch: Batch, window: Size) -> List<read Batch> {
   claim every past in result { @is_accepted(past.id) and not @is_rejected(past.id) }
   claim every past in result { past.period == batch.period }
   claim result.size == min(window, @count_comparable(batch))
+  claim every past in result {
+    @accepted.get(past.id) is some(kept) and identical(kept, past)
+  }
+
+  // No batch is counted twice, and any comparable one that's left out is older than all of these.
+  claim every at in 1..result.size { precedes(result[at - 1], result[at]) }
+  claim every id, other in @accepted {
+    if id != batch.id and other.period == batch.period and other.time < batch.time {
+      (any past in result { past.id == id }) or every past in result { precedes(other, past) }
+    }
+  }
 
   var comparable = List<read Batch>()
   for _, past in @accepted {
+    invariant comparable.all_distinct(each => each.id)
+    invariant every each in comparable { not _rest.has(each.id) }
+    invariant every id, other in @accepted {
+      if can_judge(other, batch) and not _rest.has(id) {
+        any each in comparable { each.id == id }
+      }
+    }
+
     if can_judge(past, batch) { comparable.push(past) }
   }
 
   // The id settles ties, so the order in which batches were accepted makes no difference.
   comparable.sort_by(past => (past.time, past.id[..]))
+  prove comparable.all_distinct(each => each.id)
+  prove every later in 0..comparable.size {
+    every at in 0..later { precedes(comparable[at], comparable[later]) }
+  }
+
+  prove every id, other in @accepted {
+    if can_judge(other, batch) {
+      any each in comparable { each.id == id and each.time == other.time }
+    }
+  }
+
   copy comparable.last_items(window)
 }
 
@@ -112,4 +160,8 @@ pub spec fn History.count_comparable(self, batch: Batch) -> Int {
   @accepted.count(
     (id, past) => id != batch.id and past.period == batch.period and past.time < batch.time
   )
+}
+
+spec fn precedes(first: Batch, second: Batch) -> Bool {
+  first.time < second.time or (first.time == second.time and first.id < second.id)
 }
