@@ -1,7 +1,7 @@
 # Notes
 
 ## Open questions about the spec
-- **Should an empty batch be excused where empty nights are usual?** Here it isn't, if rule 6 counts its loss as many, since such a feed is "never" normal. A feed that's rightly empty on some nights can give those a period of their own.
+- **Should an empty batch be excused where empty nights are usual?** Here it isn't, if rule 6 counts its loss as many, since such a feed is "never" normal. If too few of the baseline's nights had rows, it's undecided. A feed that's rightly empty on some nights can give those a period of their own.
 - **Is about 1% too many false alarms for a feed of small stores?** With 200 rows over 50 stores and 12 batches of history, 1.06% of 10,000 healthy nights raised one, a little over README.md's "under 1%". None came from the rule for many losses. They're left, since whatever was reported as vanished before that rule has to stay so.
 
 ## Rules that must always hold
@@ -23,7 +23,7 @@
 - Accepting the same batch twice changes nothing, but a different batch can't take an accepted id.
 - A batch with the same time isn't earlier, so a copy under another id doesn't judge its original. A baseline has no age limit.
 - A field is compared with the baseline batches that had rows, and had it under the same name and as the same kind. A number that has values is only compared with the batches in which it had some. A field that's dropped from the schema is no longer checked.
-- An empty batch is judged only by its volume, and by whether it has lost many regular categories. It's unusual if no baseline batch was empty.
+- An empty batch is judged only by its volume, and by whether it has lost many regular categories. It's unusual if no baseline batch was empty. If it has lost many by a field's history, but that history is too short, the field is unjudged.
 - Counts are compared by their square roots. A change of 10 rows or fewer is put down to chance, unless the count has been all but constant at 10 or more.
 - Blanks and categories are judged as shares of the batch. A category whose share only changed because others did isn't reported.
 - However small a batch is, it's unusual if a field that was never blank is wholly blank, or if a field that never repeated a value has three or more that are all alike.

@@ -65,9 +65,14 @@ pub fn judge(history: History, batch: Batch, options: Options) -> Report {
       if past.size >= options.min_history {
         findings.append(check_field(name, profile, past, options))
       }
-    } else if field.values is :categories(by_category) and past.size >= options.min_history {
+    } else if field.values is :categories(by_category) {
       // All that an empty batch says about its fields is that their categories are gone.
-      findings.append(categories.check_empty(name, by_category, past))
+      lost = categories.check_empty(name, by_category, past)
+      if past.size >= options.min_history {
+        findings.append(lost)
+      } else if not lost.is_empty() {
+        unjudged.push(name)
+      }
     }
   }
 

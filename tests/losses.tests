@@ -72,6 +72,16 @@ test "an empty night has no other findings about its stores" {
   expect vanished(judged(empty, [empty] + six_nights()[1..])).is_empty()
 }
 
+test "an empty night isn't normal while the stores that it lacks have too little history" {
+  (empty, with_rows) = (night([], 0), each(1..=5))
+  report = judged(empty, List.filled(7, empty) + List.filled(with_rows, night(stores(1, 50), 4)))
+  expect report.verdict == :undecided and report.unjudged == ["store"]
+
+  // Four stores could never be many, however much history they had.
+  few = List.filled(with_rows, night(stores(1, 4), 4))
+  expect judged(empty, List.filled(7, empty) + few).verdict == :normal
+}
+
 // The regular stores that are missing tonight, or none at all if that may be chance. A night is the
 // list of its rows' stores.
 fn must_be_named(tonight: [Text], history: [List<Text>]) -> List<Text> {
