@@ -19,6 +19,13 @@ test "rows, blanks and categories are counted" {
     == :categories(Map.of_pairs([("North", 1), ("north", 2), ("south", 1)]))
 }
 
+test "a cell of any white space is blank, whatever its field's kind" {
+  kind = each(Schema { groups: ["x"] }, Schema { numbers: ["x"] }, Schema { texts: ["x"] })
+  cell: Text = each("", " \t\r\n", "\u{a0}", "\u{3000}", "\u{200b}", "\u{feff}")
+  field = profile_of(kind, ["x"], [[cell], ["1"]]).fields["x"]
+  expect field.blanks == 1 and field.sole_value == "1"
+}
+
 test "a header has to have each watched column once" {
   expect Profiler(schema, ["note"]) fails :missing_column("region")
   expect Profiler(schema, ["note", "region", "note"]) fails :repeated_column("note")
