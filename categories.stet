@@ -3,6 +3,7 @@
 import ./finding { Finding, OddCategory, VanishedCategory }
 import ./peers { Peer, shared_variations }
 import ./profile { PastField }
+import ./rules { categories_of, counts_batches }
 import ./usual { CountLevel, Options, Share, median, share_level, telling_rows, usual_count }
 
 // A category's rows in each batch of the baseline.
@@ -32,6 +33,7 @@ pub fn check(
   options: Options,
 ) -> List<Finding> {
   claim every finding in result { finding.counts_category(field, counts, rows) }
+  claim every finding in result { counts_batches(finding, past) }
 
   tracks = tracks_of(counts, past)
   losses = losses_of(tracks, counts, past.size, options)
@@ -55,6 +57,7 @@ pub fn check(
 // An empty batch has no shares to compare, but it has lost every regular category.
 pub fn check_empty(field: Str, counts: Map<Text, Size>, past: [PastField]) -> List<Finding> {
   claim every finding in result { finding.counts_category(field, counts, 0) }
+  claim every finding in result { counts_batches(finding, past) }
 
   tracks = tracks_of(counts, past)
   if not has_lost_many(tracks, counts, past.size) { return [] }
@@ -65,6 +68,8 @@ pub fn check_empty(field: Str, counts: Map<Text, Size>, past: [PastField]) -> Li
 
 // Returns a track for each category that's in this batch or the baseline, in order.
 fn tracks_of(counts: Map<Text, Size>, past: [PastField]) -> List<Track> {
+  claim every track in result { track.follows(past) }
+
   var categories = Set.of(counts.keys())
   for then in past { categories.extend(counts_in(then).keys()) }
   categories.keys().sorted().map(category => Track {
@@ -151,4 +156,8 @@ fn is_missed(track: Track, losses: Losses) -> Bool {
 // change in its own count has to account for at least half of the surprise.
 fn moved_by_itself(count: F64, expected_by_share: F64, typical_count: F64) -> Bool {
   (count - typical_count) / (count - expected_by_share) >= 0.5
+}
+
+spec fn Track.follows(self, past: [PastField]) -> Bool {
+  @counts == past.map(then => categories_of(then.field).get(@category) else 0)
 }

@@ -7,6 +7,7 @@ import ./finding { Finding }
 import ./history { Batch, History }
 import ./profile { Field, Numbers, PastField, Profile }
 import ./ranges
+import ./rules
 import ./shifts
 import ./usual { Options }
 
@@ -24,6 +25,9 @@ pub data Report {
 pub Report is Json
 
 pub fn judge(history: History, batch: Batch, options: Options) -> Report {
+  spec compared = history.baseline(batch, options.window)
+
+  claim result.baseline == compared.map(past => past.id)
   claim every id in result.baseline { id != batch.id and not history.is_rejected(id) }
   claim if history.count_comparable(batch) < options.min_history {
     result.verdict == :undecided and result.findings.is_empty()
@@ -36,6 +40,7 @@ pub fn judge(history: History, batch: Batch, options: Options) -> Report {
   claim (result.verdict == :unusual) == not result.findings.is_empty()
   claim if result.verdict == :normal { result.unjudged.is_empty() }
   claim every finding in result.findings { finding.is_exact(batch.profile) }
+  claim every finding in result.findings { rules.counts_baseline(finding, batch, compared) }
   claim every finding in result.findings {
     if finding is :shifted_values(shift) { shift.is_fair() }
   }
@@ -88,6 +93,8 @@ table verdict_of(findings: Size, unjudged: Size) -> Verdict {
 
 // Returns the field as it was in each baseline batch that had rows, and had it as the same kind.
 fn past_fields(name: Str, field: Field, baseline: [read Batch]) -> List<PastField> {
+  claim identical(result, rules.earlier(name, field, baseline))
+
   var past = List<PastField>()
   for batch in baseline {
     then = batch.profile.fields.get(name) else continue
@@ -118,6 +125,12 @@ fn past_numbers(past: [PastField]) -> List<Numbers> {
 fn check_field(name: Str, profile: Profile, past: [PastField], options: Options) -> List<Finding> {
   require profile.fields.has(name)
   claim every finding in result { finding.is_exact(profile) }
+  claim every finding in result {
+    if finding is :vanished_category(found) {
+      found.field == name and rules.counts_batches(finding, past)
+    }
+  }
+
   claim every finding in result {
     if finding is :shifted_values(shift) { shift.is_fair() }
   }
