@@ -1,9 +1,11 @@
 // Finds the categories that have vanished, and those with far too many or too few rows.
 
+part proofs/categories
+
 import ./finding { Finding, OddCategory, VanishedCategory }
 import ./peers { Peer, shared_variations }
 import ./profile { PastField }
-import ./rules { categories_of, counts_batches }
+import ./rules { categories_of, counts_batches, lacks, names_lost }
 import ./usual { CountLevel, Options, Share, median, share_level, telling_rows, usual_count }
 
 // A category's rows in each batch of the baseline.
@@ -14,6 +16,8 @@ fn Track.absences(self) -> Int { @counts.count(count => count == 0) }
 
 // A regular category is one that every batch of the baseline had.
 fn Track.is_regular(self) -> Bool { @absences() == 0 }
+
+fn Track.is_absent(self, counts: Map<Text, Size>) -> Bool { (counts.get(@category) else 0) == 0 }
 
 fn Track.vanished(self, field: Str) -> Finding {
   :vanished_category(VanishedCategory {
@@ -34,13 +38,26 @@ pub fn check(
 ) -> List<Finding> {
   claim every finding in result { finding.counts_category(field, counts, rows) }
   claim every finding in result { counts_batches(finding, past) }
+  claim if past.size >= 2 and rules.has_lost_many(counts, past) {
+    names_lost(result, field, counts, past) and not result.is_empty()
+  }
 
   tracks = tracks_of(counts, past)
+  proof tracks_count_losses(tracks, counts, past)
   losses = losses_of(tracks, counts, past.size, options)
   strict = options.for_each_of(tracks.size)
   levels = levels_of(tracks, rows, past)
   var findings = List<Finding>()
   for at, track in tracks {
+    invariant every finding in findings {
+      finding.counts_category(field, counts, rows) and counts_batches(finding, past)
+    }
+
+    invariant every each in tracks[..at] {
+      if losses.are_many and each.is_lost(counts) { rules.names(findings, field, each.category) }
+    }
+
+    proof track_counts_batches(track, past)
     (category, count) = (track.category, counts.get(track.category) else 0)
     expected = levels[at].usual(strict).at_most(rows)
     if count == 0 {
@@ -51,6 +68,7 @@ pub fn check(
     }
   }
 
+  proof lost_tracks_are_named(tracks, findings, field, counts, past)
   findings
 }
 
@@ -58,21 +76,50 @@ pub fn check(
 pub fn check_empty(field: Str, counts: Map<Text, Size>, past: [PastField]) -> List<Finding> {
   claim every finding in result { finding.counts_category(field, counts, 0) }
   claim every finding in result { counts_batches(finding, past) }
+  claim if is_plainly_empty(counts, past) {
+    if rules.has_lost_many(counts, past) {
+      names_lost(result, field, counts, past) and not result.is_empty()
+    } else {
+      result.is_empty()
+    }
+  }
 
   tracks = tracks_of(counts, past)
+  proof tracks_count_losses(tracks, counts, past)
   if not has_lost_many(tracks, counts, past.size) { return [] }
-  tracks
-    .filter(track => track.is_regular() and not counts.has(track.category))
-    .map(track => track.vanished(field))
+  prove every track in tracks { track.counts_batches(past) } by {
+    track_counts_batches(track, past)
+  }
+
+  lost = tracks.filter(track => track.is_regular() and track.is_absent(counts))
+  findings = lost.map(track => track.vanished(field))
+  prove every track in lost { rules.names(findings, field, track.category) }
+  prove every track in tracks {
+    if track.is_lost(counts) { rules.names(findings, field, track.category) }
+  }
+
+  proof lost_tracks_are_named(tracks, findings, field, counts, past)
+  findings
 }
 
 // Returns a track for each category that's in this batch or the baseline, in order.
 fn tracks_of(counts: Map<Text, Size>, past: [PastField]) -> List<Track> {
   claim every track in result { track.follows(past) }
+  claim are_for_each_category(result, counts, past)
 
   var categories = Set.of(counts.keys())
-  for then in past { categories.extend(counts_in(then).keys()) }
-  categories.keys().sorted().map(category => Track {
+  for at, then in past {
+    invariant every category: Text {
+      categories.has(category) == is_known(category, counts, past[..at])
+    }
+
+    categories.extend(counts_in(then).keys())
+  }
+
+  in_order = categories.keys().sorted()
+  prove in_order.all_distinct(category => category)
+  prove every category: Text { in_order.has(category) == is_known(category, counts, past) }
+  in_order.map(category => Track {
     category,
     counts: past.map(then => counts_in(then).get(category) else 0),
   })
@@ -113,11 +160,14 @@ data Losses {
 // A field with many rare categories loses some every time, so this batch's losses are compared with
 // what each earlier one lacked of the categories that all of the others had.
 fn losses_of(tracks: [Track], counts: Map<Text, Size>, batches: Size, options: Options) -> Losses {
+  proved require every track in tracks { track.counts.size == batches }
+  claim result.are_many == tracks_have_lost_many(tracks, counts, batches)
+
   var lost = 0.0, lost_before = List.filled(batches, 0.0)
   for track in tracks {
     if track.counts.find(0) is some(batch) {
       if track.absences() == 1 { lost_before[batch] += track.typical() }
-    } else if not counts.has(track.category) {
+    } else if track.is_absent(counts) {
       lost += track.typical()
     }
   }
@@ -132,13 +182,23 @@ fn losses_of(tracks: [Track], counts: Map<Text, Size>, batches: Size, options: O
 // This counts categories and not rows, since a few closures in the baseline can make the rows that
 // go missing so erratic that no loss of them is a surprise.
 fn has_lost_many(tracks: [Track], counts: Map<Text, Size>, batches: Size) -> Bool {
+  proved require every track in tracks { track.counts.size == batches }
+  claim result == tracks_have_lost_many(tracks, counts, batches)
+
   var regular = 0, lost = 0, lost_before = List.filled(batches, 0)
-  for track in tracks {
+  for at, track in tracks {
+    invariant regular == tracks[..at].count(each => not each.counts.has(0))
+    invariant lost == tracks[..at].count(each => each.is_lost(counts))
+    invariant lost_before.size == batches
+    invariant every batch in 0..batches {
+      lost_before[batch] == tracks[..at].count(each => each.is_only_absent_from(batch))
+    }
+
     if track.counts.find(0) is some(batch) {
       if track.absences() == 1 { lost_before[batch] += 1 }
     } else {
       regular += 1
-      if not counts.has(track.category) { lost += 1 }
+      if track.is_absent(counts) { lost += 1 }
     }
   }
 
@@ -156,8 +216,4 @@ fn is_missed(track: Track, losses: Losses) -> Bool {
 // change in its own count has to account for at least half of the surprise.
 fn moved_by_itself(count: F64, expected_by_share: F64, typical_count: F64) -> Bool {
   (count - typical_count) / (count - expected_by_share) >= 0.5
-}
-
-spec fn Track.follows(self, past: [PastField]) -> Bool {
-  @counts == past.map(then => categories_of(then.field).get(@category) else 0)
 }

@@ -1,5 +1,7 @@
 // Runs the checks on a batch, and reaches a verdict.
 
+part proofs/judging
+
 import json { Json }
 import ./categories
 import ./counts
@@ -40,9 +42,13 @@ pub fn judge(history: History, batch: Batch, options: Options) -> Report {
   claim (result.verdict == :unusual) == not result.findings.is_empty()
   claim if result.verdict == :normal { result.unjudged.is_empty() }
   claim every finding in result.findings { finding.is_exact(batch.profile) }
-  claim every finding in result.findings { rules.counts_baseline(finding, batch, compared) }
+  claim every finding in result.findings { rules.counts_baseline(finding, batch.profile, compared) }
   claim every finding in result.findings {
     if finding is :shifted_values(shift) { shift.is_fair() }
+  }
+
+  claim every name, field in batch.profile.fields {
+    rules.reports_losses(result, name, field, compared, options)
   }
 
   baseline = history.baseline(batch, options.window)
@@ -63,22 +69,16 @@ pub fn judge(history: History, batch: Batch, options: Options) -> Report {
     findings.push(:odd_volume(found))
   }
 
-  for name, field in profile.fields {
-    past = past_fields(name, field, baseline)
-    if profile.rows > 0 {
-      if batches_to_judge(field, past) < options.min_history { unjudged.push(name) }
-      if past.size >= options.min_history {
-        findings.append(check_field(name, profile, past, options))
-      }
-    } else if field.values is :categories(by_category) {
-      // All that an empty batch says about its fields is that their categories are gone.
-      lost = categories.check_empty(name, by_category, past)
-      if past.size >= options.min_history {
-        findings.append(lost)
-      } else if not lost.is_empty() {
-        unjudged.push(name)
-      }
+  for name, _ in profile.fields {
+    invariant every done, field in profile.fields {
+      _rest.has(done)
+        or has_noted_losses(findings, not unjudged.is_empty(), done, field, baseline, options)
     }
+
+    report = judge_field(name, profile, baseline, options)
+    proof appending_keeps_names(findings, report.findings)
+    findings.append(report.findings)
+    if report.is_unjudged { unjudged.push(name) }
   }
 
   Report { verdict: verdict_of(findings.size, unjudged.size), findings, unjudged, baseline: ids }
@@ -91,9 +91,61 @@ table verdict_of(findings: Size, unjudged: Size) -> Verdict {
   _ | _ => :unusual
 }
 
+data FieldReport { findings: List<Finding> = [], is_unjudged: Bool = false }
+
+fn judge_field(
+  name: Str,
+  profile: Profile,
+  baseline: [read Batch],
+  options: Options,
+) -> FieldReport {
+  require profile.fields.has(name)
+  claim every finding in result.findings { finding.is_exact(profile) }
+  claim every finding in result.findings { rules.counts_baseline(finding, profile, baseline) }
+  claim every finding in result.findings {
+    if finding is :shifted_values(shift) { shift.is_fair() }
+  }
+
+  claim has_noted_losses(
+    result.findings,
+    result.is_unjudged,
+    name,
+    profile.fields[name],
+    baseline,
+    options,
+  )
+
+  field = profile.fields[name]
+  past = past_fields(name, field, baseline)
+  has_history = past.size >= options.min_history
+  if profile.rows > 0 {
+    return FieldReport {
+      findings: if has_history { check_field(name, profile, past, options) } else { [] },
+      is_unjudged: batches_to_judge(field, past) < options.min_history,
+    }
+  }
+
+  // All that an empty batch says about its fields is that their categories are gone.
+  :categories(by_category) = field.values else return FieldReport {}
+  prove every _, count in by_category { 0 < count <= profile.rows }
+  prove by_category.is_empty() by {
+    if by_category.size > 0 { prove by_category.entry_list()[0].value > 0 }
+  }
+
+  lost = categories.check_empty(name, by_category, past)
+  if has_history {
+    FieldReport { findings: lost }
+  } else {
+    FieldReport { is_unjudged: not lost.is_empty() }
+  }
+}
+
 // Returns the field as it was in each baseline batch that had rows, and had it as the same kind.
 fn past_fields(name: Str, field: Field, baseline: [read Batch]) -> List<PastField> {
   claim identical(result, rules.earlier(name, field, baseline))
+  claim every then in result {
+    every _, count in rules.categories_of(then.field) { count > 0 }
+  }
 
   var past = List<PastField>()
   for batch in baseline {
@@ -133,6 +185,12 @@ fn check_field(name: Str, profile: Profile, past: [PastField], options: Options)
 
   claim every finding in result {
     if finding is :shifted_values(shift) { shift.is_fair() }
+  }
+
+  claim if profile.fields[name].values is :categories(by_category)
+      and past.size >= 2
+      and rules.has_lost_many(by_category, past) {
+    not result.is_empty() and rules.names_lost(result, name, by_category, past)
   }
 
   field = profile.fields[name]

@@ -38,6 +38,10 @@ pub type Group = List<Text>
 pub data Numbers { all: Summary?, grouped_by: List<Text>, groups: Map<Group, Summary> }
 
 fn adds_up(field: Field, rows: Size) -> Bool {
+  claim if result and field.values is :categories(counts) {
+    every _, count in counts { 0 < count <= rows }
+  }
+
   filled = rows - field.blanks
   field.commonest <= filled and match field.values {
     :categories(counts) => are_parts_of(counts.values(), filled)
@@ -48,6 +52,10 @@ fn adds_up(field: Field, rows: Size) -> Bool {
 }
 
 fn are_parts_of(counts: [Size], total: Int) -> Bool {
+  claim if result {
+    every count in counts { 0 < count <= total }
+  }
+
   var left = total
   for count in counts {
     if count == 0 or count > left { return false }

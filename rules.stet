@@ -3,7 +3,9 @@
 
 import ./finding { Finding }
 import ./history { Batch }
-import ./profile { Field, PastField }
+import ./judging { Report }
+import ./profile { Field, PastField, Profile }
+import ./usual { Options }
 
 // What a field is compared with: itself in each baseline batch that had rows, and had it as the
 // same kind.
@@ -41,9 +43,68 @@ pub spec fn counts_batches(finding: Finding, past: [PastField]) -> Bool {
   }
 }
 
-pub spec fn counts_baseline(finding: Finding, batch: Batch, baseline: [read Batch]) -> Bool {
+pub spec fn counts_baseline(finding: Finding, profile: Profile, baseline: [read Batch]) -> Bool {
   if finding is :vanished_category(found) {
-    batch.profile.fields.get(found.field) is some(field)
+    profile.fields.get(found.field) is some(field)
       and counts_batches(finding, earlier(found.field, field, baseline))
+  }
+}
+
+// The categories that were in every one of the earlier batches.
+pub spec fn regular(past: [PastField]) -> [Text] {
+  first = past.first() else return []
+  categories_of(first.field).keys().filter(category => is_regular(category, past))
+}
+
+pub spec fn is_regular(category: Str, past: [PastField]) -> Bool {
+  not past.is_empty() and every then in past { not lacks(categories_of(then.field), category) }
+}
+
+pub spec fn count_lost(counts: Map<Text, Size>, past: [PastField]) -> Int {
+  regular(past).count(category => lacks(counts, category))
+}
+
+// Rule 6: a batch has lost at least five of the regular categories, at least a quarter of them, and
+// more than twice as many as any earlier batch lacked of those that all of the others had.
+pub spec fn has_lost_many(counts: Map<Text, Size>, past: [PastField]) -> Bool {
+  opaque
+
+  lost = count_lost(counts, past)
+  lost >= 5 and 4 * lost >= regular(past).size and every at, then in past {
+    lost > 2 * count_lost(categories_of(then.field), past.without(at))
+  }
+}
+
+// Whether each regular category that a batch lacks is reported as vanished.
+pub spec fn names_lost(
+  findings: [Finding],
+  name: Str,
+  counts: Map<Text, Size>,
+  past: [PastField],
+) -> Bool {
+  every category in regular(past) {
+    if lacks(counts, category) { names(findings, name, category) }
+  }
+}
+
+pub spec fn names(findings: [Finding], name: Str, category: Str) -> Bool {
+  any finding in findings {
+    finding is :vanished_category(found) and found.field == name and found.category == category
+  }
+}
+
+// A batch that has lost many of a field's categories is never normal. If the field has enough
+// history, each one is named.
+pub spec fn reports_losses(
+  report: Report,
+  name: Str,
+  field: Field,
+  baseline: [read Batch],
+  options: Options,
+) -> Bool {
+  past = earlier(name, field, baseline)
+  if field.values is :categories(counts) and has_lost_many(counts, past) {
+    report.verdict != :normal
+      and if past.size >= options.min_history { names_lost(report.findings, name, counts, past) }
   }
 }
