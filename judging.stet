@@ -41,6 +41,11 @@ pub fn judge(history: History, batch: Batch, options: Options) -> Report {
 
   claim (result.verdict == :unusual) == not result.findings.is_empty()
   claim if result.verdict == :normal { result.unjudged.is_empty() }
+  claim every name: Text {
+    result.unjudged.has(name) == rules.is_unjudged(name, batch.profile, compared, options)
+  }
+
+  claim if result.verdict == :normal { passes_every_check(batch.profile, compared, options) }
   claim every finding in result.findings { finding.is_exact(batch.profile) }
   claim every finding in result.findings { rules.counts_baseline(finding, batch.profile, compared) }
   claim every finding in result.findings {
@@ -75,6 +80,19 @@ pub fn judge(history: History, batch: Batch, options: Options) -> Report {
         or has_noted_losses(findings, not unjudged.is_empty(), done, field, baseline, options)
     }
 
+    invariant every done: Text {
+      unjudged.has(done)
+        == (not _rest.has(done) and rules.is_unjudged(done, profile, baseline, options))
+    }
+
+    invariant if findings.is_empty() and unjudged.is_empty() {
+      passes_volume(profile, baseline, options) and every done, field in profile.fields {
+        _rest.has(done)
+          or profile.rows == 0
+          or passes_field(done, field, profile.rows, rules.earlier(done, field, baseline), options)
+      }
+    }
+
     report = judge_field(name, profile, baseline, options)
     proof appending_keeps_names(findings, report.findings)
     findings.append(report.findings)
@@ -104,6 +122,20 @@ fn judge_field(
   claim every finding in result.findings { rules.counts_baseline(finding, profile, baseline) }
   claim every finding in result.findings {
     if finding is :shifted_values(shift) { shift.is_fair() }
+  }
+
+  claim if baseline.size >= options.min_history {
+    result.is_unjudged == rules.is_unjudged(name, profile, baseline, options)
+  }
+
+  claim if result.findings.is_empty() and not result.is_unjudged and profile.rows > 0 {
+    passes_field(
+      name,
+      profile.fields[name],
+      profile.rows,
+      rules.earlier(name, profile.fields[name], baseline),
+      options,
+    )
   }
 
   claim has_noted_losses(
@@ -193,6 +225,11 @@ fn check_field(name: Str, profile: Profile, past: [PastField], options: Options)
     not result.is_empty() and rules.names_lost(result, name, by_category, past)
   }
 
+  claim if result.is_empty()
+      and batches_to_judge(profile.fields[name], past) >= options.min_history {
+    passes_field(name, profile.fields[name], profile.rows, past, options)
+  }
+
   field = profile.fields[name]
   var findings = List<Finding>()
   if counts.check_blanks(name, field.blanks, profile.rows, past, options) is some(found) {
@@ -221,4 +258,39 @@ fn check_field(name: Str, profile: Profile, past: [PastField], options: Options)
   }
 
   findings
+}
+
+// No check was skipped: the volume's and those of each field were all made, and found nothing.
+pub spec fn passes_every_check(profile: Profile, baseline: [read Batch], options: Options) -> Bool {
+  passes_volume(profile, baseline, options) and every name, field in profile.fields {
+    profile.rows == 0
+      or passes_field(name, field, profile.rows, rules.earlier(name, field, baseline), options)
+  }
+}
+
+spec fn passes_volume(profile: Profile, baseline: [read Batch], options: Options) -> Bool {
+  counts.check_volume(profile.rows, baseline.map(past => past.profile.rows), options) is none
+}
+
+spec fn passes_field(
+  name: Str,
+  field: Field,
+  rows: Size,
+  past: [PastField],
+  options: Options,
+) -> Bool {
+  opaque
+
+  counts.check_blanks(name, field.blanks, rows, past, options) is none
+    and counts.check_frozen(name, field, rows, past, options) is none
+    and match field.values {
+      :categories(by_category) =>
+        categories.check(name, by_category, rows, past, options).is_empty()
+      :numbers(numbers) => if numbers.all is some(all) {
+        earlier = past_numbers(past)
+        shifts.check(name, numbers, earlier, options) is none
+          and ranges.check(name, all, earlier.filter_map(then => then.all), options) is none
+      }
+      :texts => true
+    }
 }

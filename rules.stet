@@ -4,7 +4,7 @@
 import ./finding { Finding }
 import ./history { Batch }
 import ./judging { Report }
-import ./profile { Field, PastField, Profile }
+import ./profile { Field, Numbers, PastField, Profile }
 import ./usual { Options }
 
 // What a field is compared with: itself in each baseline batch that had rows, and had it as the
@@ -107,4 +107,30 @@ pub spec fn reports_losses(
     report.verdict != :normal
       and if past.size >= options.min_history { names_lost(report.findings, name, counts, past) }
   }
+}
+
+// Whether a field has too little history for some check. Numbers need batches that had some, and an
+// empty batch needs no history of its fields, unless it seems to have lost many categories.
+pub spec fn is_unjudged(
+  name: Str,
+  profile: Profile,
+  baseline: [read Batch],
+  options: Options,
+) -> Bool {
+  field = profile.fields.get(name) else return false
+  past = earlier(name, field, baseline)
+  if baseline.size < options.min_history { return true }
+  if profile.rows == 0 {
+    past.size < options.min_history
+      and field.values is :categories(counts)
+      and has_lost_many(counts, past)
+  } else if has_a_number(field) {
+    past.count(then => has_a_number(then.field)) < options.min_history
+  } else {
+    past.size < options.min_history
+  }
+}
+
+pub spec fn has_a_number(field: Field) -> Bool {
+  field.values is :numbers(Numbers { all: some(_), .. })
 }
