@@ -1,6 +1,9 @@
 // Reduces a batch to a profile, a row at a time.
 
+part proofs/profiler
+
 import ./profile { Field, Group, Numbers, Profile }
+import ./recount { has_label_at, is_blank_at, number_at, position_in }
 import ./summary { Number, Summary, max_magnitude, read_number, summarize }
 import ./tally { Tally }
 
@@ -55,16 +58,35 @@ pub type Profiler {
   rows: Size = 0,
   labels: List<LabelColumn>,
   numbers: List<NumberColumn>,
+  // What it was given. Only claims can read these, and they take no memory.
+  pub readonly schema: ProofOnly<Schema>,
+  pub readonly header: ProofOnly<List<Text>>,
+  pub readonly added: ProofOnly<List<List<Text>>>,
 }
+  claim @width == @header.size and @rows == @added.size
+  claim are_label_columns(@labels, recount.names_in(@schema), @schema, @header)
+  claim are_number_columns(@numbers, recount.names_in(@schema), @schema, @header)
+  claim every column in @labels { column.has_read(@added) }
+  claim every column in @numbers { column.has_read(@added) }
 
 // Starts a profile of rows whose cells are in the order of `header`.
 pub fn Profiler.new(schema: Schema, header: [Text]) -> Profiler fails HeaderError {
-  claim if succeeds { result.has_read([]) and result.follows(header) }
+  claim succeeds == recount.is_good_header(schema, header)
+  claim if succeeds {
+    identical(result.schema, schema) and result.header == header and result.added.is_empty()
+  }
 
   // Sorting makes the profile the same however the schema is ordered.
   names = (schema.groups + schema.categories + schema.numbers + schema.texts).sorted()
   var labels = List<LabelColumn>(), numbers = List<NumberColumn>()
   for index, name in names {
+    invariant names[..index].strictly_sorted((first, second) => first < second)
+    invariant every done in names[..index] { header.count(column => column == done) == 1 }
+    invariant are_label_columns(labels, names[..index], schema, header)
+    invariant are_number_columns(numbers, names[..index], schema, header)
+    invariant every column in labels { column.has_read([]) }
+    invariant every column in numbers { column.has_read([]) }
+
     if index > 0 and names[index - 1] == name { fail :listed_twice(name) }
     position = position_of(name, header)
     if schema.numbers.has(name) {
@@ -77,11 +99,21 @@ pub fn Profiler.new(schema: Schema, header: [Text]) -> Profiler fails HeaderErro
 
   grouped_by = schema.groups.sorted()
   group_positions = grouped_by.map(name => position_of(name, header))
-  Profiler { width: header.size, grouped_by, group_positions, labels, numbers }
+  Profiler {
+    width: header.size,
+    grouped_by,
+    group_positions,
+    labels,
+    numbers,
+    schema: proof_only(schema),
+    header: proof_only(header),
+    added: proof_only([]),
+  }
 }
 
 fn position_of(name: Str, header: [Text]) -> Size fails HeaderError {
-  claim if succeeds { is_at(name, result, header) }
+  claim succeeds == (header.count(column => column == name) == 1)
+  claim if succeeds { result == position_in(header, name) }
 
   if header.count(column => column == name) > 1 { fail :repeated_column(name) }
   header.find_where(column => column == name) else fail :missing_column(name)
@@ -89,12 +121,9 @@ fn position_of(name: Str, header: [Text]) -> Size fails HeaderError {
 
 // Counts a row. One that's refused leaves the profiler as it was.
 pub fn Profiler.add(edit self, row: [Text]) fails RowError {
-  claim if fails { identical(self, old self) } else { @rows == old @rows + 1 }
-  claim @labels.size == old @labels.size and @numbers.size == old @numbers.size
-  claim if succeeds {
-    (every at, column in @labels { column.has_added(old @labels[at], row) })
-      and every at, column in @numbers { column.has_added(old @numbers[at], row) }
-  }
+  claim succeeds == recount.is_good_row(@schema, @header, row)
+  claim if fails { identical(self, old self) } else { @added == old @added + [row] }
+  claim identical(@schema, old @schema) and @header == old @header
 
   if row.size != @width { fail :wrong_width(@width, row.size) }
   values = @numbers.map(column => column.read(row[column.position], @rows + 1))
@@ -103,37 +132,45 @@ pub fn Profiler.add(edit self, row: [Text]) fails RowError {
   for edit column in @labels { column.add(row[column.position]) }
   for index, edit column in @numbers { column.add(group, values[index]) }
   @rows += 1
+  @added = proof_only(@added + [row])
 }
 
 // Returns the profile of the rows that have been added.
 pub fn Profiler.profile(self) -> Profile {
-  claim result.rows == @rows
-  claim every name, field in result.fields {
-    (any column in @labels { column.name == name and column.is_reported_by(field) })
-      or any column in @numbers {
-        column.name == name and field.blanks == column.blanks and field.values is :numbers(_)
-      }
+  claim recount.describes(result, @schema, @header, @added)
+
+  var fields = Map.of(@labels, column => (column.name, column.field(@added)))
+  prove @labels.all_distinct(column => column.name)
+  prove fields.keys() == @labels.map(column => column.name)
+  for at, column in @numbers {
+    invariant fields.keys()
+      == @labels.map(each => each.name) + @numbers[..at].map(each => each.name)
+    invariant every name, field in fields {
+      recount.describes_field(field, name, @schema, @header, @added)
+    }
+
+    prove not fields.keys().has(column.name)
+    prove not fields.has(column.name)
+    fields[column.name] = column.field(@grouped_by, @added)
   }
 
-  var fields = Map.of(@labels, column => (column.name, column.field()))
-  for column in @numbers { fields[column.name] = column.field(@grouped_by) }
+  proof columns_are_the_schemas(fields.keys(), @labels, @numbers, @schema, @header)
+  prove every name: Text { fields.has(name) == fields.keys().has(name) }
   Profile { rows: @rows, fields }
 }
 
 // Profiles a batch that's all in memory.
 pub fn profile_of(schema: Schema, header: [Text], rows: [List<Text>]) -> Profile {
-  claim if succeeds { result.rows == rows.size }
-  claim if succeeds {
-    every name, field in result.fields {
-      any position in 0..header.size {
-        header[position] == name and counts_column(field, rows, position)
-      }
-    }
-  }
+  claim succeeds
+    == (recount.is_good_header(schema, header)
+      and every row in rows { recount.is_good_row(schema, header, row) })
+  claim if succeeds { recount.describes(result, schema, header, rows) }
 
   var profiler = Profiler(schema, header)
   for at, row in rows {
-    invariant profiler.has_read(rows[..at]) and profiler.follows(header)
+    invariant identical(profiler.schema, schema)
+      and profiler.header == header
+      and profiler.added == rows[..at]
 
     profiler.add(row)
   }
@@ -149,7 +186,10 @@ fn LabelColumn.add(edit self, cell: Str) {
   if cell.is_blank() { @blanks += 1 } else { @tally.add(cell) }
 }
 
-fn LabelColumn.field(self) -> Field {
+fn LabelColumn.field(self, rows: ProofOnly<List<List<Text>>>) -> Field {
+  proved require @has_read(rows)
+  claim recount.describes_labels(result, @is_category, rows, @position)
+
   Field {
     blanks: @blanks,
     commonest: @tally.commonest(),
@@ -168,7 +208,10 @@ fn NumberColumn.add(edit self, group: Group, value: Number?) {
   if value is some(number) { @groups.get_or_insert(group, []).push(number) } else { @blanks += 1 }
 }
 
-fn NumberColumn.field(self, grouped_by: List<Text>) -> Field {
+fn NumberColumn.field(self, grouped_by: List<Text>, rows: ProofOnly<List<List<Text>>>) -> Field {
+  proved require @has_read(rows)
+  claim recount.describes_numbers(result, rows, @position)
+
   var values = List<Number>(), groups = Map<Group, Summary>()
   for group in @groups.keys().sorted() {
     values.extend(@groups[group])
@@ -193,69 +236,4 @@ fn longest_run(values: [Number]) -> Size {
   }
 
   longest
-}
-
-// The claims above are written in terms of these definitions.
-
-spec fn is_blank_at(row: [Text], position: Int) -> Bool {
-  row.get(position) is some(cell) and cell.is_blank()
-}
-
-spec fn has_label_at(row: [Text], position: Int, label: Str) -> Bool {
-  row.get(position) is some(cell) and cell == label and not cell.is_blank()
-}
-
-spec fn counts_column(field: Field, rows: [List<Text>], position: Int) -> Bool {
-  field.blanks == rows.count(row => is_blank_at(row, position))
-    and if field.values is :categories(counts) {
-      every label: Text {
-        (counts.get(label) else 0) == rows.count(row => has_label_at(row, position, label))
-      }
-    }
-}
-
-spec fn is_at(name: Str, position: Size, header: [Text]) -> Bool {
-  position < header.size and header[position] == name
-}
-
-spec fn Profiler.follows(self, header: [Text]) -> Bool {
-  (every column in @labels { is_at(column.name, column.position, header) })
-    and every column in @numbers { is_at(column.name, column.position, header) }
-}
-
-spec fn Profiler.has_read(self, rows: [List<Text>]) -> Bool {
-  @rows == rows.size
-    and (every column in @labels { column.has_read(rows) })
-    and every column in @numbers {
-      column.blanks == rows.count(row => is_blank_at(row, column.position))
-    }
-}
-
-spec fn LabelColumn.has_read(self, rows: [List<Text>]) -> Bool {
-  @blanks == rows.count(row => is_blank_at(row, @position)) and every label: Text {
-    @tally.count_of(label) == rows.count(row => has_label_at(row, @position, label))
-  }
-}
-
-spec fn LabelColumn.has_added(self, before: LabelColumn, row: [Text]) -> Bool {
-  @name == before.name
-    and @position == before.position
-    and @blanks == before.blanks + (if is_blank_at(row, @position) { 1 } else { 0 })
-    and every label: Text {
-      @tally.count_of(label)
-        == before.tally.count_of(label) + (if has_label_at(row, @position, label) { 1 } else { 0 })
-    }
-}
-
-spec fn NumberColumn.has_added(self, before: NumberColumn, row: [Text]) -> Bool {
-  @name == before.name
-    and @position == before.position
-    and @blanks == before.blanks + (if is_blank_at(row, @position) { 1 } else { 0 })
-}
-
-spec fn LabelColumn.is_reported_by(self, field: Field) -> Bool {
-  field.blanks == @blanks
-    and if field.values is :categories(counts) {
-      every label: Text { (counts.get(label) else 0) == @tally.count_of(label) }
-    }
 }

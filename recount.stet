@@ -1,0 +1,116 @@
+// What a profile has to say, in terms of the rows themselves. The claims on the profiler are
+// written in these terms.
+
+import ./profile { Field, Profile }
+import ./profiler { Schema }
+import ./summary { Number, read_number }
+
+pub spec fn watches(schema: Schema, name: Str) -> Bool {
+  schema.groups.has(name)
+    or schema.categories.has(name)
+    or schema.numbers.has(name)
+    or schema.texts.has(name)
+}
+
+pub spec fn names_in(schema: Schema) -> [Text] {
+  schema.groups + schema.categories + schema.numbers + schema.texts
+}
+
+// The schema lists no name twice, and the header has each one once.
+pub spec fn is_good_header(schema: Schema, header: [Text]) -> Bool {
+  names_in(schema).all_distinct(name => name)
+    and every name in names_in(schema) { header.count(column => column == name) == 1 }
+}
+
+// The row has a cell for each column, and each of its numbers is blank or can be read.
+pub spec fn is_good_row(schema: Schema, header: [Text], row: [Text]) -> Bool {
+  row.size == header.size and every name in schema.numbers {
+    is_blank_at(row, position_in(header, name))
+      or number_at(row, position_in(header, name)) is not none
+  }
+}
+
+pub spec fn position_in(header: [Text], name: Str) -> Int {
+  header.find_where(column => column == name) else header.size
+}
+
+spec fn is_blank(cell: Str) -> Bool {
+  every char in utf8_chars(cell) { is_blank_char(char) }
+}
+
+pub spec fn is_blank_at(row: [Text], position: Int) -> Bool {
+  row.get(position) is some(cell) and is_blank(cell)
+}
+
+pub spec fn has_label_at(row: [Text], position: Int, label: Str) -> Bool {
+  row.get(position) is some(cell) and cell == label and not is_blank(cell)
+}
+
+pub spec fn number_at(row: [Text], position: Int) -> Number? {
+  if row.get(position) is some(cell) and not is_blank(cell) and cell.size <= Size.max_items() {
+    read_number(cell)
+  } else {
+    none
+  }
+}
+
+// A profile lists its fields by name, with the numbers last.
+pub spec fn is_listed_before(schema: Schema, first: Str, second: Str) -> Bool {
+  if schema.numbers.has(first) == schema.numbers.has(second) {
+    first < second
+  } else {
+    schema.numbers.has(second)
+  }
+}
+
+// The profile has just the schema's fields, and each is what counting its column gives.
+pub spec fn describes(
+  profile: Profile,
+  schema: Schema,
+  header: [Text],
+  rows: [List<Text>],
+) -> Bool {
+  profile.rows == rows.size
+    and (every name: Text { profile.fields.has(name) == watches(schema, name) })
+    and profile.fields.keys()
+      .strictly_sorted((first, second) => is_listed_before(schema, first, second))
+    and every name, field in profile.fields { describes_field(field, name, schema, header, rows) }
+}
+
+pub spec fn describes_field(
+  field: Field,
+  name: Str,
+  schema: Schema,
+  header: [Text],
+  rows: [List<Text>],
+) -> Bool {
+  position = position_in(header, name)
+  if schema.numbers.has(name) {
+    describes_numbers(field, rows, position)
+  } else {
+    describes_labels(field, not schema.texts.has(name), rows, position)
+  }
+}
+
+pub spec fn describes_labels(
+  field: Field,
+  is_category: Bool,
+  rows: [List<Text>],
+  position: Int,
+) -> Bool {
+  opaque
+
+  field.blanks == rows.count(row => is_blank_at(row, position)) and match field.values {
+    :categories(counts) => is_category and every label: Text {
+      (counts.get(label) else 0) == rows.count(row => has_label_at(row, position, label))
+    }
+    :texts => not is_category
+    :numbers(_) => false
+  }
+}
+
+pub spec fn describes_numbers(field: Field, rows: [List<Text>], position: Int) -> Bool {
+  opaque
+
+  field.blanks == rows.count(row => is_blank_at(row, position)) and field.values is :numbers(_)
+}
