@@ -92,6 +92,16 @@ pub spec fn describes_field(
   }
 }
 
+pub spec fn count_label(rows: [List<Text>], position: Int, label: Str) -> Int {
+  rows.count(row => has_label_at(row, position, label))
+}
+
+// Some row has this label, and every row that isn't blank does.
+pub spec fn is_sole_label(rows: [List<Text>], position: Int, label: Str) -> Bool {
+  count_label(rows, position, label) > 0
+    and every other: Text { other == label or count_label(rows, position, other) == 0 }
+}
+
 pub spec fn describes_labels(
   field: Field,
   is_category: Bool,
@@ -100,13 +110,23 @@ pub spec fn describes_labels(
 ) -> Bool {
   opaque
 
-  field.blanks == rows.count(row => is_blank_at(row, position)) and match field.values {
-    :categories(counts) => is_category and every label: Text {
-      (counts.get(label) else 0) == rows.count(row => has_label_at(row, position, label))
+  field.blanks == rows.count(row => is_blank_at(row, position))
+    and (every label: Text { count_label(rows, position, label) <= field.commonest })
+    and (field.commonest == 0
+      or any label: Text { count_label(rows, position, label) == field.commonest })
+    and (every label: Text {
+      (field.sole_value == label) == is_sole_label(rows, position, label)
+    })
+    and match field.values {
+      :categories(counts) => is_category
+        and counts.keys().strictly_sorted((first, second) => first < second)
+        and (every _, count in counts { count > 0 })
+        and every label: Text {
+          (counts.get(label) else 0) == count_label(rows, position, label)
+        }
+      :texts => not is_category
+      :numbers(_) => false
     }
-    :texts => not is_category
-    :numbers(_) => false
-  }
 }
 
 pub spec fn describes_numbers(field: Field, rows: [List<Text>], position: Int) -> Bool {

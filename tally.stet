@@ -23,15 +23,42 @@ pub fn Tally.add(edit self, label: Str) {
 // Returns the counts in the order of their labels, which leaves no trace of the order of the rows.
 pub fn Tally.sorted(self) -> Map<Text, Size> {
   claim every label: Text { (result.get(label) else 0) == @count_of(label) }
+  claim every _, count in result { count > 0 }
+  claim result.keys().strictly_sorted((first, second) => first < second)
 
   var sorted = Map<Text, Size>()
-  for label in @counts.keys().sorted() { sorted[label] = @counts[label] }
+  labels = @counts.keys().sorted()
+  prove labels.strictly_sorted((first, second) => first < second)
+  for at, label in labels {
+    invariant sorted.keys() == labels[..at]
+    invariant every done, count in sorted { @counts.get(done) == count }
+
+    prove not sorted.keys().has(label)
+    sorted[label] = @counts[label]
+  }
+
   sorted
 }
 
 // Returns the highest count, or 0 if there are no labels.
-pub fn Tally.commonest(self) -> Size { @counts.values().max() else 0 }
+pub fn Tally.commonest(self) -> Size {
+  claim every label: Text { @count_of(label) <= result }
+  claim result == 0 or any label: Text { @count_of(label) == result }
+
+  @counts.values().max() else 0
+}
 
 pub fn Tally.sole_label(self) -> Text? {
+  claim every label: Text {
+    (result == label)
+      == (@count_of(label) > 0 and every other: Text { other == label or @count_of(other) == 0 })
+  }
+
+  prove if @counts.size > 1 {
+    @counts.key_at(0) != @counts.key_at(1)
+      and @count_of(@counts.key_at(0)) > 0
+      and @count_of(@counts.key_at(1)) > 0
+  }
+
   if @counts.size == 1 { @counts.key_at(0) } else { none }
 }

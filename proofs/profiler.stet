@@ -6,7 +6,7 @@ spec fn LabelColumn.has_read(self, rows: [List<Text>]) -> Bool {
   opaque
 
   @blanks == rows.count(row => is_blank_at(row, @position)) and every label: Text {
-    @tally.count_of(label) == rows.count(row => has_label_at(row, @position, label))
+    @tally.count_of(label) == recount.count_label(rows, @position, label)
   }
 }
 
