@@ -3,7 +3,7 @@
 part proofs/profiler
 
 import ./profile { Field, Group, Numbers, Profile }
-import ./recount { has_label_at, is_blank_at, number_at, position_in }
+import ./recount { group_of, is_blank_at, number_at, numbers_in, position_in, rows_of, summarizes }
 import ./summary { Number, Summary, max_magnitude, read_number, summarize }
 import ./tally { Tally }
 
@@ -67,7 +67,9 @@ pub type Profiler {
   claim are_label_columns(@labels, recount.names_in(@schema), @schema, @header)
   claim are_number_columns(@numbers, recount.names_in(@schema), @schema, @header)
   claim every column in @labels { column.has_read(@added) }
-  claim every column in @numbers { column.has_read(@added) }
+  claim @grouped_by == @schema.groups.sorted()
+  claim @group_positions == @grouped_by.map(name => position_in(@header, name))
+  claim every column in @numbers { column.has_read(@added, @grouped_by, @header) }
 
 // Starts a profile of rows whose cells are in the order of `header`.
 pub fn Profiler.new(schema: Schema, header: [Text]) -> Profiler fails HeaderError {
@@ -85,7 +87,7 @@ pub fn Profiler.new(schema: Schema, header: [Text]) -> Profiler fails HeaderErro
     invariant are_label_columns(labels, names[..index], schema, header)
     invariant are_number_columns(numbers, names[..index], schema, header)
     invariant every column in labels { column.has_read([]) }
-    invariant every column in numbers { column.has_read([]) }
+    invariant every column in numbers { column.blanks == 0 and column.groups.is_empty() }
 
     if index > 0 and names[index - 1] == name { fail :listed_twice(name) }
     position = position_of(name, header)
@@ -131,6 +133,11 @@ pub fn Profiler.add(edit self, row: [Text]) fails RowError {
 
   for edit column in @labels { column.add(row[column.position]) }
   for index, edit column in @numbers { column.add(group, values[index]) }
+  prove group == group_of(row, @grouped_by, @header)
+  prove every at, column in @numbers { column.has_read(@added + [row], @grouped_by, @header) } by {
+    number_is_added(column, old @numbers[at], @added, row, group, values[at], @grouped_by, @header)
+  }
+
   @rows += 1
   @added = proof_only(@added + [row])
 }
@@ -151,7 +158,7 @@ pub fn Profiler.profile(self) -> Profile {
 
     prove not fields.keys().has(column.name)
     prove not fields.has(column.name)
-    fields[column.name] = column.field(@grouped_by, @added)
+    fields[column.name] = column.field(@grouped_by, @schema, @header, @added)
   }
 
   proof columns_are_the_schemas(fields.keys(), @labels, @numbers, @schema, @header)
@@ -205,20 +212,57 @@ fn NumberColumn.read(self, cell: Str, row: Size) -> Number? fails RowError {
 }
 
 fn NumberColumn.add(edit self, group: Group, value: Number?) {
+  claim @has_added(old self, group, value)
+
   if value is some(number) { @groups.get_or_insert(group, []).push(number) } else { @blanks += 1 }
 }
 
-fn NumberColumn.field(self, grouped_by: List<Text>, rows: ProofOnly<List<List<Text>>>) -> Field {
-  proved require @has_read(rows)
-  claim recount.describes_numbers(result, rows, @position)
+fn NumberColumn.field(
+  self,
+  grouped_by: List<Text>,
+  schema: ProofOnly<Schema>,
+  header: ProofOnly<List<Text>>,
+  rows: ProofOnly<List<List<Text>>>,
+) -> Field {
+  proved require @has_read(rows, grouped_by, header) and grouped_by == schema.groups.sorted()
+  claim recount.describes_numbers(result, schema, header, rows, @position)
 
   var values = List<Number>(), groups = Map<Group, Summary>()
-  for group in @groups.keys().sorted() {
+  in_order = @groups.keys().sorted()
+  prove in_order.all_distinct(group => group)
+  for at, group in in_order {
+    invariant groups.keys() == in_order[..at]
+    invariant every done, summary in groups {
+      summarizes(summary, numbers_in(rows_of(done, grouped_by, header, rows), @position))
+    }
+
+    invariant every value: Number {
+      values.count_of(value)
+        == numbers_in_groups(in_order[..at], grouped_by, header, rows, @position).count_of(value)
+    }
+
+    prove not in_order[..at].has(group) and not groups.has(group)
+    prove in_order[..at + 1] == in_order[..at] + [group]
+    prove every value: Number {
+      numbers_in_groups(in_order[..at + 1], grouped_by, header, rows, @position).count_of(value)
+        == values.count_of(value) + @groups[group].count_of(value)
+    } by {
+      one_more_group(in_order[..at], group, grouped_by, header, rows, @position, value)
+    }
+
     values.extend(@groups[group])
     groups[group] = summarize(@groups[group]) else panic("a group starts with its first value")
   }
 
+  proof every_group(in_order, grouped_by, header, rows, @position)
+  prove is_permutation(values, numbers_in(rows, @position))
   all = summarize(values)
+  proof recount.summarizes_any_order(all, values, numbers_in(rows, @position))
+  prove every group: Group { groups.has(group) == @groups.has(group) }
+  prove every group: Group {
+    summarizes(groups.get(group), numbers_in(rows_of(group, grouped_by, header, rows), @position))
+  }
+
   values.sort()
   Field {
     blanks: @blanks,

@@ -1,9 +1,9 @@
 // What a profile has to say, in terms of the rows themselves. The claims on the profiler are
 // written in these terms.
 
-import ./profile { Field, Profile }
+import ./profile { Field, Group, Profile }
 import ./profiler { Schema }
-import ./summary { Number, read_number }
+import ./summary { Number, Summary, read_number }
 
 pub spec fn watches(schema: Schema, name: Str) -> Bool {
   schema.groups.has(name)
@@ -86,7 +86,7 @@ pub spec fn describes_field(
 ) -> Bool {
   position = position_in(header, name)
   if schema.numbers.has(name) {
-    describes_numbers(field, rows, position)
+    describes_numbers(field, schema, header, rows, position)
   } else {
     describes_labels(field, not schema.texts.has(name), rows, position)
   }
@@ -129,8 +129,63 @@ pub spec fn describes_labels(
     }
 }
 
-pub spec fn describes_numbers(field: Field, rows: [List<Text>], position: Int) -> Bool {
+pub spec fn describes_numbers(
+  field: Field,
+  schema: Schema,
+  header: [Text],
+  rows: [List<Text>],
+  position: Int,
+) -> Bool {
   opaque
 
-  field.blanks == rows.count(row => is_blank_at(row, position)) and field.values is :numbers(_)
+  field.blanks == rows.count(row => is_blank_at(row, position))
+    and field.values is :numbers(numbers)
+    and numbers.grouped_by == schema.groups.sorted()
+    and summarizes(numbers.all, numbers_in(rows, position))
+    and field.sole_value
+      == (if numbers.all is some(all) and all.low == all.high { some("{all.low}") } else { none })
+    and every group: Group {
+      summarizes(
+        numbers.groups.get(group),
+        numbers_in(rows_of(group, numbers.grouped_by, header, rows), position),
+      )
+    }
+}
+
+pub spec fn numbers_in(rows: [List<Text>], position: Int) -> [Number] {
+  rows.filter_map(row => number_at(row, position))
+}
+
+pub spec fn group_of(row: [Text], grouped_by: [Text], header: [Text]) -> [Text] {
+  grouped_by.map(name => label_at(row, position_in(header, name)))
+}
+
+pub spec fn label_at(row: [Text], position: Int) -> Text {
+  if row.get(position) is some(cell) and not is_blank(cell) { cell } else { "" }
+}
+
+pub spec fn rows_of(
+  group: Group,
+  grouped_by: [Text],
+  header: [Text],
+  rows: [List<Text>],
+) -> [List<Text>] {
+  rows.filter(row => group_of(row, grouped_by, header) == group)
+}
+
+// There's a summary if there are any values, and it has their count, their least and their
+// greatest.
+pub spec fn summarizes(summary: Summary?, values: [Number]) -> Bool {
+  opaque
+
+  found = summary else return values.is_empty()
+  found.count == values.size
+    and values.has(found.low)
+    and values.has(found.high)
+    and every value in values { found.low <= value <= found.high }
+}
+
+pub proof fn summarizes_any_order(summary: Summary?, values: [Number], reordered: [Number]) {
+  require summarizes(summary, values), is_permutation(values, reordered)
+  claim summarizes(summary, reordered)
 }

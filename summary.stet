@@ -1,6 +1,7 @@
 // Reduces a field's numbers to a few that describe them.
 
 import math
+import ./recount
 
 // Larger numbers are refused, since their sums and differences could overflow.
 pub const max_magnitude = 1e100
@@ -22,6 +23,8 @@ pub fn read_number(cell: Str) -> Number? {
 // Returns none if there are no values. The sums are exact, so the values' order makes no
 // difference.
 pub fn summarize(values: [Number]) -> Summary? {
+  claim recount.summarizes(result, values)
+
   (low, high, count) = (try values.min(), try values.max(), values.size)
   if low == high {
     return Summary { count, low, high, mean: low, deviation: 0.0 }

@@ -10,10 +10,25 @@ spec fn LabelColumn.has_read(self, rows: [List<Text>]) -> Bool {
   }
 }
 
-spec fn NumberColumn.has_read(self, rows: [List<Text>]) -> Bool {
+spec fn NumberColumn.has_read(
+  self,
+  rows: [List<Text>],
+  grouped_by: [Text],
+  header: [Text],
+) -> Bool {
   opaque
 
   @blanks == rows.count(row => is_blank_at(row, @position))
+    and (every row in rows {
+      number_at(row, @position) is none
+        or any group, _ in @groups { group_of(row, grouped_by, header) == group }
+    })
+    and every group: Group {
+      identical(
+        @groups.get(group) else [],
+        numbers_in(rows_of(group, grouped_by, header, rows), @position),
+      )
+    }
 }
 
 // There's a column for each of `names` that isn't a number, in order.
@@ -66,4 +81,91 @@ proof fn columns_are_the_schemas(
   require names == labels.map(column => column.name) + numbers.map(column => column.name)
   claim every name: Text { names.has(name) == recount.watches(schema, name) }
   claim names.strictly_sorted((first, second) => recount.is_listed_before(schema, first, second))
+}
+
+spec fn NumberColumn.has_added(self, before: NumberColumn, group: Group, value: Number?) -> Bool {
+  @name == before.name
+    and @position == before.position
+    and @blanks == before.blanks + (if value is none { 1 } else { 0 })
+    and (value is none or @groups.has(group))
+    and (every other, _ in before.groups { @groups.has(other) })
+    and every other: Group {
+      earlier = before.groups.get(other) else []
+      identical(
+        @groups.get(other) else [],
+        if other == group and value is some(number) { earlier + [number] } else { earlier },
+      )
+    }
+}
+
+proof fn number_is_added(
+  after: NumberColumn,
+  before: NumberColumn,
+  rows: [List<Text>],
+  row: [Text],
+  group: Group,
+  value: Number?,
+  grouped_by: [Text],
+  header: [Text],
+) {
+  require before.has_read(rows, grouped_by, header), after.has_added(before, group, value)
+  require group == group_of(row, grouped_by, header)
+  require identical(value, number_at(row, before.position)),
+    (value is none) == is_blank_at(row, before.position)
+  claim after.has_read(rows + [row], grouped_by, header)
+}
+
+// The numbers of the rows that are in any of these groups.
+spec fn numbers_in_groups(
+  groups: [Group],
+  grouped_by: [Text],
+  header: [Text],
+  rows: [List<Text>],
+  position: Int,
+) -> [Number] {
+  numbers_in(
+    rows.filter(row => any group in groups { group_of(row, grouped_by, header) == group }),
+    position,
+  )
+}
+
+proof fn one_more_group(
+  groups: [Group],
+  group: Group,
+  grouped_by: [Text],
+  header: [Text],
+  rows: [List<Text>],
+  position: Int,
+  value: Number,
+) {
+  require not groups.has(group)
+  claim numbers_in_groups(groups + [group], grouped_by, header, rows, position).count_of(value)
+    == numbers_in_groups(groups, grouped_by, header, rows, position).count_of(value)
+      + numbers_in(rows_of(group, grouped_by, header, rows), position).count_of(value)
+
+  if rows.size > 0 {
+    one_more_group(groups, group, grouped_by, header, rows[..rows.size - 1], position, value)
+  }
+}
+
+proof fn every_group(
+  groups: [Group],
+  grouped_by: [Text],
+  header: [Text],
+  rows: [List<Text>],
+  position: Int,
+) {
+  require every row in rows {
+    number_at(row, position) is none
+      or any group in groups { group_of(row, grouped_by, header) == group }
+  }
+
+  claim identical(
+    numbers_in_groups(groups, grouped_by, header, rows, position),
+    numbers_in(rows, position),
+  )
+
+  if rows.size > 0 {
+    every_group(groups, grouped_by, header, rows[..rows.size - 1], position)
+  }
 }
