@@ -7,6 +7,7 @@ import ./history
 import ./judging
 import ./profile
 import ./profiler
+import ./recount
 import ./summary
 import ./usual
 
@@ -44,6 +45,12 @@ pub type OddRange = finding.OddRange
 // Profiles a batch that's all in memory. For one that isn't, use a Profiler.
 pub fn profile_of(schema: Schema, header: [Text], rows: [List<Text>]) -> Profile
     fails HeaderError | RowError {
+  // It's refused only if a column is missing or doubled, or a row can't be read.
+  claim succeeds
+    == (recount.is_good_header(schema, header)
+      and every row in rows { recount.is_good_row(schema, header, row) })
+  claim if succeeds { recount.describes(result, schema, header, rows) }
+
   profiler.profile_of(schema, header, rows)
 }
 

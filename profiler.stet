@@ -2,6 +2,7 @@
 
 part proofs/profiler
 
+import ./order
 import ./profile { Field, Group, Numbers, Profile }
 import ./recount { group_of, is_blank_at, number_at, numbers_in, position_in, rows_of, summarizes }
 import ./summary { Number, Summary, max_magnitude, read_number, summarize }
@@ -228,42 +229,50 @@ fn NumberColumn.field(
   claim recount.describes_numbers(result, schema, header, rows, @position)
 
   var values = List<Number>(), groups = Map<Group, Summary>()
-  in_order = @groups.keys().sorted()
-  prove in_order.all_distinct(group => group)
-  for at, group in in_order {
-    invariant groups.keys() == in_order[..at]
+  names = @groups.keys().sorted()
+  prove names.all_distinct(group => group)
+  prove names.strictly_sorted((first, second) => first < second)
+  for at, group in names {
+    invariant groups.keys() == names[..at]
     invariant every done, summary in groups {
       summarizes(summary, numbers_in(rows_of(done, grouped_by, header, rows), @position))
     }
 
     invariant every value: Number {
       values.count_of(value)
-        == numbers_in_groups(in_order[..at], grouped_by, header, rows, @position).count_of(value)
+        == numbers_in_groups(names[..at], grouped_by, header, rows, @position).count_of(value)
     }
 
-    prove not in_order[..at].has(group) and not groups.has(group)
-    prove in_order[..at + 1] == in_order[..at] + [group]
+    spec group_rows = rows_of(group, grouped_by, header, rows)
+    prove not names[..at].has(group) and not groups.has(group)
+    prove names[..at + 1] == names[..at] + [group]
     prove every value: Number {
-      numbers_in_groups(in_order[..at + 1], grouped_by, header, rows, @position).count_of(value)
+      numbers_in_groups(names[..at + 1], grouped_by, header, rows, @position).count_of(value)
         == values.count_of(value) + @groups[group].count_of(value)
     } by {
-      one_more_group(in_order[..at], group, grouped_by, header, rows, @position, value)
+      one_more_group(names[..at], group, grouped_by, header, rows, @position, value)
     }
 
-    values.extend(@groups[group])
-    groups[group] = summarize(@groups[group]) else panic("a group starts with its first value")
+    // Sorted values leave no trace of the order of the rows, however they're summed.
+    ascending = @groups[group].sorted()
+    proof order.sorting_summarizes(ascending, group_rows, @position)
+    prove every value: Number { ascending.count_of(value) == @groups[group].count_of(value) }
+    values.extend(ascending)
+    groups[group] = summarize(ascending) else panic("a group starts with its first value")
   }
 
-  proof every_group(in_order, grouped_by, header, rows, @position)
+  proof every_group(names, grouped_by, header, rows, @position)
+  prove is_permutation(values, numbers_in(rows, @position))
+  values.sort()
   prove is_permutation(values, numbers_in(rows, @position))
   all = summarize(values)
-  proof recount.summarizes_any_order(all, values, numbers_in(rows, @position))
+  proof order.sorting_summarizes(values, rows, @position)
+  proof order.same_highest_count(values, numbers_in(rows, @position))
   prove every group: Group { groups.has(group) == @groups.has(group) }
   prove every group: Group {
     summarizes(groups.get(group), numbers_in(rows_of(group, grouped_by, header, rows), @position))
   }
 
-  values.sort()
   Field {
     blanks: @blanks,
     commonest: longest_run(values),
@@ -273,8 +282,28 @@ fn NumberColumn.field(
 }
 
 fn longest_run(values: [Number]) -> Size {
+  proved require values.is_sorted()
+  claim recount.is_highest_count(result, values)
+
   var longest = 0, start = 0
+  prove every later in 0..values.size {
+    every at in 0..later { values[at] <= values[later] }
+  }
+
   for at, value in values {
+    invariant start == 0 or start < at
+    invariant every index in 0..at { (values[index] == values[start]) == (index >= start) }
+    invariant at == 0 or values[..at].count(other => other == values[start]) == at - start
+    invariant at - start <= longest
+    invariant every index in 0..start { values.count(other => other == values[index]) <= longest }
+    invariant if at == 0 {
+      longest == 0
+    } else {
+      any index in 0..at { values.count(other => other == values[index]) >= longest }
+    }
+
+    prove if value != values[start] { values[at..].count(other => other == values[start]) == 0 }
+    prove if value != values[start] { values[..at].count(other => other == value) == 0 }
     if value != values[start] { start = at }
     longest = max(longest, at + 1 - start)
   }

@@ -3,7 +3,7 @@
 
 import ./profile { Field, Group, Profile }
 import ./profiler { Schema }
-import ./summary { Number, Summary, read_number }
+import ./summary { Number, Summary, read_number, summarize }
 
 pub spec fn watches(schema: Schema, name: Str) -> Bool {
   schema.groups.has(name)
@@ -114,8 +114,10 @@ pub spec fn describes_labels(
     and (every label: Text { count_label(rows, position, label) <= field.commonest })
     and (field.commonest == 0
       or any label: Text { count_label(rows, position, label) == field.commonest })
-    and (every label: Text {
-      (field.sole_value == label) == is_sole_label(rows, position, label)
+    and (if field.sole_value is some(label) {
+      is_sole_label(rows, position, label)
+    } else {
+      every label: Text { not is_sole_label(rows, position, label) }
     })
     and match field.values {
       :categories(counts) => is_category
@@ -141,6 +143,8 @@ pub spec fn describes_numbers(
   field.blanks == rows.count(row => is_blank_at(row, position))
     and field.values is :numbers(numbers)
     and numbers.grouped_by == schema.groups.sorted()
+    and is_highest_count(field.commonest, numbers_in(rows, position))
+    and numbers.groups.keys().strictly_sorted((first, second) => first < second)
     and summarizes(numbers.all, numbers_in(rows, position))
     and field.sole_value
       == (if numbers.all is some(all) and all.low == all.high { some("{all.low}") } else { none })
@@ -173,9 +177,20 @@ pub spec fn rows_of(
   rows.filter(row => group_of(row, grouped_by, header) == group)
 }
 
+pub spec fn is_highest_count(count: Int, values: [Number]) -> Bool {
+  opaque
+
+  (every value in values { values.count(other => other == value) <= count })
+    and if values.is_empty() {
+      count == 0
+    } else {
+      any value in values { values.count(other => other == value) == count }
+    }
+}
+
 // There's a summary if there are any values, and it has their count, their least and their
 // greatest.
-pub spec fn summarizes(summary: Summary?, values: [Number]) -> Bool {
+pub spec fn spans(summary: Summary?, values: [Number]) -> Bool {
   opaque
 
   found = summary else return values.is_empty()
@@ -185,7 +200,11 @@ pub spec fn summarizes(summary: Summary?, values: [Number]) -> Bool {
     and every value in values { found.low <= value <= found.high }
 }
 
-pub proof fn summarizes_any_order(summary: Summary?, values: [Number], reordered: [Number]) {
-  require summarizes(summary, values), is_permutation(values, reordered)
-  claim summarizes(summary, reordered)
+// Its mean and deviation are whatever `summarize` makes of the values in ascending order.
+pub spec fn summarizes(summary: Summary?, values: [Number]) -> Bool {
+  opaque
+
+  spans(summary, values)
+    and values.size <= Size.max_items()
+    and identical(summary, summarize(values.sorted()))
 }

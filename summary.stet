@@ -14,6 +14,8 @@ pub data Summary { count: Size, low: Number, high: Number, mean: Number, deviati
 
 // Reads a decimal number such as 12, -0.5 or 1e6, which may have spaces around it.
 pub fn read_number(cell: Str) -> Number? {
+  claim if result is some(number) { not identical(F64(number), -0.0) }
+
   number = try cell.trim().to_float()
 
   // Zero has two spellings, and which came first in the batch mustn't show in its profile.
@@ -23,7 +25,7 @@ pub fn read_number(cell: Str) -> Number? {
 // Returns none if there are no values. The sums are exact, so the values' order makes no
 // difference.
 pub fn summarize(values: [Number]) -> Summary? {
-  claim recount.summarizes(result, values)
+  claim recount.spans(result, values)
 
   (low, high, count) = (try values.min(), try values.max(), values.size)
   if low == high {
