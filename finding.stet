@@ -85,7 +85,10 @@ pub spec fn Finding.is_exact(self, profile: Profile) -> Bool {
     :shifted_values(shift) => profile.fields.get(shift.field) is some(named)
       and named.values is :numbers(numbers)
       and shift.counts(numbers)
-    :odd_range(_) => true
+    :odd_range(found) => profile.fields.get(found.field) is some(named)
+      and named.values is :numbers(Numbers { all: some(all), .. })
+      and found.low == all.low
+      and found.high == all.high
   }
 }
 

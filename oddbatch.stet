@@ -8,6 +8,7 @@ import ./judging
 import ./profile
 import ./profiler
 import ./recount
+import ./rules
 import ./summary
 import ./usual
 
@@ -56,5 +57,46 @@ pub fn profile_of(schema: Schema, header: [Text], rows: [List<Text>]) -> Profile
 
 // Compares a batch with its baseline. This records nothing, so accept or reject it afterward.
 pub fn judge(past: History, batch: Batch, options: Options = Options {}) -> Report {
+  spec baseline = past.baseline(batch, options.window)
+
+  // Neither the batch itself nor a rejected one is in its baseline.
+  claim result.baseline == baseline.map(then => then.id)
+  claim every id in result.baseline {
+    id != batch.id and past.is_accepted(id) and not past.is_rejected(id)
+  }
+
+  // With too little history the answer is undecided, and it's never undecided for another reason.
+  claim if past.count_comparable(batch) < options.min_history {
+    result.verdict == :undecided and result.findings.is_empty()
+  } else if result.findings.is_empty() {
+    result.verdict == if result.unjudged.is_empty() { :normal } else { :undecided }
+  } else {
+    result.verdict == :unusual
+  }
+
+  claim every name: Text {
+    result.unjudged.has(name) == rules.is_unjudged(name, batch.profile, baseline, options)
+  }
+
+  // A batch is only normal if every check was made, on every field.
+  claim if result.verdict == :normal {
+    judging.passes_every_check(batch.profile, baseline, options)
+  }
+
+  // Counts in findings are exact. proved.stet ties them to the rows.
+  claim every found in result.findings {
+    found.is_exact(batch.profile) and rules.counts_baseline(found, batch.profile, baseline)
+  }
+
+  // A batch that has lost many regular categories is never normal, and each one is named.
+  claim every name, field in batch.profile.fields {
+    rules.reports_losses(result, name, field, baseline, options)
+  }
+
+  // A shift is only put down to the mix if its part within groups is at most a quarter of that.
+  claim every found in result.findings {
+    if found is :shifted_values(shift) { shift.is_fair() }
+  }
+
   judging.judge(past, batch, options)
 }
