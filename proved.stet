@@ -1,7 +1,10 @@
 // The rules that take more than one call to state, proved of the calls that users make.
 
-import ./oddbatch { Batch, History, Options, Profiler, Schema, judge, profile_of }
+import ./oddbatch {
+  Batch, Finding, History, Number, Options, Profile, Profiler, Schema, judge, profile_of,
+}
 import ./order
+import ./recount { count_label, describes_field, is_blank_at, numbers_in, position_in, rows_of }
 
 // The same rows in another order are refused alike, or else get the same profile and the same
 // report.
@@ -49,5 +52,108 @@ pub proof fn order_of_adding_makes_no_difference(first: Profiler, second: Profil
     if second.profile() returns other {
       order.one_profile(one, other, first.schema, first.header, first.added, second.added)
     }
+  }
+}
+
+// Whatever a finding says of a batch's rows is what counting those rows gives.
+pub proof fn counts_in_findings_are_exact(
+  schema: Schema,
+  header: [Text],
+  rows: [List<Text>],
+  past: History,
+  batch: Batch,
+  options: Options,
+) {
+  require recount.describes(batch.profile, schema, header, rows)
+  claim if judge(past, batch, options) returns report {
+    every finding in report.findings { agrees_with(finding, schema, header, rows) }
+  }
+
+  if judge(past, batch, options) returns report {
+    prove every finding in report.findings { agrees_with(finding, schema, header, rows) } by {
+      exact_finding_agrees(finding, batch.profile, schema, header, rows)
+    }
+  }
+}
+
+spec fn agrees_with(finding: Finding, schema: Schema, header: [Text], rows: [List<Text>]) -> Bool {
+  match finding {
+    :odd_volume(found) => found.rows == rows.size
+    :odd_blanks(found) => found.rows == rows.size
+      and found.blanks == rows.count(row => is_blank_at(row, position_in(header, found.field)))
+    :vanished_category(found) =>
+      count_label(rows, position_in(header, found.field), found.category) == 0
+    :odd_category(found) => found.rows == rows.size
+      and found.count == count_label(rows, position_in(header, found.field), found.category)
+    :frozen_field(found) => {
+      position = position_in(header, found.field)
+      values = numbers_in(rows, position)
+      found.count == rows.size - rows.count(row => is_blank_at(row, position))
+        and if schema.numbers.has(found.field) {
+          any value: Number {
+            values.has(value)
+              and found.value == "{value}"
+              and every other in values { other == value }
+          }
+        } else {
+          recount.is_sole_label(rows, position, found.value)
+        }
+    }
+    :shifted_values(shift) => {
+      position = position_in(header, shift.field)
+      shift.count == numbers_in(rows, position).size and every each in shift.groups {
+        each.count
+          == numbers_in(rows_of(each.group, schema.groups.sorted(), header, rows), position).size
+      }
+    }
+    :odd_range(found) => {
+      values = numbers_in(rows, position_in(header, found.field))
+      (any value in values { value == found.low })
+        and (any value in values { value == found.high })
+        and every value in values { found.low <= value <= found.high }
+    }
+  }
+}
+
+proof fn exact_finding_agrees(
+  finding: Finding,
+  profile: Profile,
+  schema: Schema,
+  header: [Text],
+  rows: [List<Text>],
+) {
+  require recount.describes(profile, schema, header, rows), finding.is_exact(profile)
+  claim agrees_with(finding, schema, header, rows)
+
+  if field_named_by(finding) is some(name) and profile.fields.get(name) is some(field) {
+    position = position_in(header, name)
+    prove describes_field(field, name, schema, header, rows)
+    if field.values is :numbers(numbers) {
+      prove recount.describes_numbers(field, schema, header, rows, position)
+      prove recount.spans(numbers.all, numbers_in(rows, position))
+      prove every group: List<Text> {
+        recount.spans(
+          numbers.groups.get(group),
+          numbers_in(rows_of(group, schema.groups.sorted(), header, rows), position),
+        )
+      }
+
+      if numbers.all is some(all) {
+        prove numbers_in(rows, position).has(all.low) and numbers_in(rows, position).has(all.high)
+        prove every value in numbers_in(rows, position) { all.low <= value <= all.high }
+      }
+    }
+  }
+}
+
+spec fn field_named_by(finding: Finding) -> Text? {
+  match finding {
+    :odd_volume(_) => none
+    :odd_blanks(found) => some(found.field)
+    :vanished_category(found) => some(found.field)
+    :odd_category(found) => some(found.field)
+    :frozen_field(found) => some(found.field)
+    :shifted_values(found) => some(found.field)
+    :odd_range(found) => some(found.field)
   }
 }
