@@ -20,3 +20,8 @@ test "the median is never a surprise" (first: [u32; 3], rest: List<u32>, options
   usual = usual_count((first + rest).map(count => F64(count)), options)
   expect not usual.excludes(usual.median)
 }
+
+test "a count is only steady if it has been all but constant" {
+  expect usual_count([100.0, 100.0, 100.0, 100.0, 100.0, 102.0], Options {}).low == 90.0
+  expect usual_count([100.0, 100.0, 100.0, 100.0, 100.0, 103.0], Options {}).low == 7.5 * 7.5
+}

@@ -50,3 +50,13 @@ test "a field with too little history leaves the batch undecided" {
   // That doesn't hold back a finding about the rest of the batch.
   expect judged(notes(0, rows: 10), short).verdict == :unusual
 }
+
+test "a tiny batch may lose a whole field that has been blank before" {
+  tiny = List.filled(5, notes(0, rows: 4)) + [notes(1, rows: 4)]
+  expect judged(notes(4, rows: 4), tiny).verdict == :normal
+}
+
+test "a small batch's blanks are allowed what chance would do, however large the others were" {
+  large = [1960, 2000, 2000, 2000, 2000, 2040].map(count => notes(count, rows: 10_000))
+  expect judged(notes(14, rows: 100), large).findings is [:odd_volume(_)]
+}

@@ -75,3 +75,19 @@ test "a new category is only reported if it's more than a handful" {
 test "a batch that's halved evenly is only odd in its volume" {
   expect judged(regions([250, 200]), around([500, 400], 10)).findings is [:odd_volume(_)]
 }
+
+test "a category is only blamed if its own count accounts for half of the surprise" {
+  past = around([1000, 1000], 0)
+  expect named(judged(regions([1100, 700]), past)) == ["r0 has 1100", "r1 has 700"]
+  expect named(judged(regions([1099, 700]), past)) == ["r1 has 700"]
+}
+
+test "what's usual for a category is never more than the batch's rows" {
+  expect sentences(judged(regions([500, 500]), around([990, 10], 0)))[0]
+    == `region is "r0" in 500 of 1000 rows, where 891 to 1000 is usual`
+}
+
+test "a single store is still missed in a feed where another comes and goes" {
+  past = List.filled_by(6, day => regions([1, 1, 1, 1, day % 2]))
+  expect named(judged(regions([1, 0, 1, 1, 1]), past)) == ["r1 vanished"]
+}

@@ -41,3 +41,24 @@ test "even a tiny batch can't have the same id throughout" {
   expect sentences(judged(column(as_text, "code", [("a", 3)]), List.filled(6, usual)))
     == [`code is frozen at "a", in all 3 rows that have a value`]
 }
+
+test "two ids that are alike may be chance" {
+  usual = column(as_text, "code", [("a", 1), ("b", 1), ("c", 1)])
+  expect frozen(column(as_text, "code", [("a", 2)]), usual) == []
+}
+
+test "a field that always varies is frozen, however erratic it is" {
+  past = [15, 200, 40, 400, 12, 300].map(others => column(as_text, "code", [
+    ("a", 1000 - others),
+    ("b", others),
+  ]))
+  expect judged(column(as_text, "code", [("a", 1000)]), past).findings is [:frozen_field(_)]
+}
+
+test "it takes six batches with values to say that a field usually varies" {
+  (varied, blank) =
+    (column(as_text, "code", [("a", 50), ("b", 50)]), column(as_text, "code", [("", 100)]))
+  today = column(as_text, "code", [("a", 100)])
+  expect judged(today, List.filled(6, varied) + [blank]).findings is [:frozen_field(_)]
+  expect judged(today, List.filled(5, varied) + [blank]).findings == []
+}

@@ -55,6 +55,19 @@ test "a daily batch's period is its day of the week" {
   expect Batch.daily("a", date, Profile { rows: 0, fields: Map() }).period == "Friday"
 }
 
+test "daily batches are comparable just when they're whole weeks apart" {
+  first = time.Date.of(2027, 1, 8) else panic("that's a date")
+  days = List.filled_by(
+    15,
+    day => Batch.daily("{day}", first.plus_days(day) else panic("that's a date"), Profile {
+      rows: 0,
+      fields: Map(),
+    }),
+  )
+  (earlier, later) = (each(0..7), each(7..15))
+  expect ids(history_of([days[earlier]]), days[later]).is_empty() == ((later - earlier) % 7 != 0)
+}
+
 type Few = Int where 0 <= it <= 4
 type Step = accept(id: Few, hour: Few, is_holiday: Bool) | reject(Few) | forget_before(Few)
 

@@ -18,3 +18,15 @@ test "a constant is only unusual if it changes" {
   expect judged(weights([("0.1", 97)]), past).verdict == :normal
   expect judged(weights([("0.2", 97)]), past).findings is [:shifted_values(_), :odd_range(_)]
 }
+
+test "the range stretches from the furthest value that any baseline batch had" {
+  past = List.filled(5, with_one("20")) + [with_one("100")]
+  expect judged(with_one("260"), past).verdict == :normal
+  expect judged(with_one("261"), past).findings is [:odd_range(_)]
+}
+
+test "where the extremes are erratic, a value has to be a surprise among them too" {
+  past = List.filled_by(6, day => with_one("{30 + 10 * (day % 3)}"))
+  expect judged(with_one("150"), past).verdict == :normal
+  expect judged(with_one("152"), past).findings is [:odd_range(_)]
+}

@@ -48,3 +48,7 @@ test "the baseline follows a change that's been accepted" {
   expect report.verdict == :normal and report.baseline == ["day 5", "day 6", "day 7", "day 8"]
   expect judged(sized(2010), past).verdict == :unusual
 }
+
+test "a baseline has the latest twelve batches" {
+  expect volume(1000, [1000; 14]).baseline == List.filled_by(12, at => "day {at + 2}")
+}
