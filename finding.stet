@@ -93,7 +93,11 @@ pub spec fn Finding.is_exact(self, profile: Profile) -> Bool {
 }
 
 // A shift that's called only apparent has a part within groups of at most a quarter of the mix's.
-internal spec fn Shift.is_fair(self) -> Bool { @cause != :mix or @within.abs() <= @mix.abs() / 4.0 }
+// One that names a group is always put down to its values.
+internal spec fn Shift.is_fair(self) -> Bool {
+  (@cause != :mix or @within.abs() <= @mix.abs() / 4.0)
+    and (@groups.is_empty() or @cause is :within_groups | :both)
+}
 
 internal spec fn Shift.counts(self, numbers: Numbers) -> Bool {
   numbers.all?.count == @count

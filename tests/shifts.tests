@@ -195,3 +195,65 @@ test "a few rows from a new region aren't blamed for the doubt" {
     and shift.unexplained != 0.0
     and explanation(shift) == may_have_shifted
 }
+
+test "the sentence only excuses a shift if its cause is the mix" {
+  (web, shop, sentence) = each(
+    (
+      (800, 20),
+      (200, 100),
+      "price averages 36 in 1000 rows, where 53.7 to 66.3 is usual: it only appears to have shifted, because the mix of groups changed",
+    ),
+    (
+      (800, 28),
+      (200, 108),
+      "price averages 44 in 1000 rows, where 53.7 to 66.3 is usual: its values shifted within groups, and the mix of groups changed too; "
+        + `"shop" averages 108 in 200 rows, where 99.27 to 100.73 is usual; `
+        + `"web" averages 28 in 800 rows, where 19.541 to 20.459 is usual`,
+    ),
+  )
+
+  expect sentences(judged(two(web, shop), usual())).has(sentence)
+}
+
+test "a change that's mostly within groups is put down to them, even if it's no surprise there" {
+  shift = noisy_shift((120, 9), (80, 39))
+  expect shift.cause == :within_groups and shift.groups.is_empty()
+  expect is_split(shift, -23.0, -6.0, 0.0)
+}
+
+test "a new group leaves the cause unknown if its part is a surprise, or is the largest" {
+  (web_rows, kiosk_price, mix, unexplained) = each((800, 160, -28.0, 10.0), (490, 10, -3.2, -5.0))
+  today = sales([("web", web_rows, 20), ("shop", 900 - web_rows, 100), ("kiosk", 100, kiosk_price)])
+  expect shift_in(judged(today, usual())) is some(shift)
+    and shift.cause == :unknown
+    and is_split(shift, 0.0, mix, unexplained)
+    and explanation(shift) == too_little_history
+}
+
+test "a group is named once it has ten values, and six batches of history" {
+  (rows, batches) = (each(9, 10), each(5, 6))
+  past = List.filled_by(6, day => two((500, 20), (if day < batches { 10 } else { 0 }, 100)))
+  named = shift_in(judged(two((500, 20), (rows, 200)), past))?.groups else []
+  expect named.map(each => each.group[0]) == if rows == 10 and batches == 6 { ["shop"] } else { [] }
+}
+
+test "groups aren't compared with those of another field that has the same labels" {
+  rows: Rows = List.filled_by(1000, row => if row < 800 { ["web", "20"] } else { ["shop", "100"] })
+  today = profile_of(Schema { groups: ["source"], numbers: ["price"] }, ["source", "price"], rows)
+  expect shift_in(judged(today, usual()))?.cause == :unknown
+}
+
+test "a mean has to move by a tenth of the values' deviation, however many there are" {
+  past = List.filled(6, two((5000, 20), (5000, 100), Schema { numbers: ["price"] }))
+  (step, is_shift) = each((4, false), (5, true))
+  today = two((5000, 20 + step), (5000, 100 + step), Schema { numbers: ["price"] })
+  expect (shift_in(judged(today, past)) is not none) == is_shift
+}
+
+test "a mean of a few values may stray by chance, whether it's this batch's or the baseline's" {
+  ungrouped = Schema { numbers: ["price"] }
+  expect shift_in(judged(two((4, 20), (0, 100), ungrouped), usual(ungrouped))) is none
+
+  small = List.filled(6, two((2, 20), (2, 100), ungrouped))
+  expect shift_in(judged(two((500, 40), (500, 120), ungrouped), small)) is none
+}

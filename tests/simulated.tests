@@ -120,3 +120,20 @@ test "a change of mix isn't" {
     expect cause_in(report) == :mix
   }
 }
+
+test "the parts of a shift add up to the change in its mean" {
+  set_time_limit(120s)
+  shifts = reports(
+    each(long_tail, skewed, small_groups),
+    each(Fault.all_dearer, Fault.mostly_cheap_regions),
+  )
+    .flat_map(report => report.findings)
+    .filter_map(finding => if finding is :shifted_values(shift) { shift } else { none })
+  expect not shifts.is_empty()
+  for shift in shifts {
+    expect (shift.within + shift.mix + shift.unexplained).is_near(
+      shift.mean - shift.usual.median,
+      1e-9,
+    )
+  }
+}
