@@ -26,6 +26,7 @@ pub data Report {
 
 pub Report is Json
 
+// oddbatch.stet says what these claims mean.
 pub fn judge(history: History, batch: Batch, options: Options) -> Report {
   spec compared = history.baseline(batch, options.window)
 
@@ -159,11 +160,7 @@ fn judge_field(
 
   // All that an empty batch says about its fields is that their categories are gone.
   :categories(by_category) = field.values else return FieldReport {}
-  prove every _, count in by_category { 0 < count <= profile.rows }
-  prove by_category.is_empty() by {
-    if by_category.size > 0 { prove by_category.entry_list()[0].value > 0 }
-  }
-
+  prove by_category.is_empty()
   lost = categories.check_empty(name, by_category, past)
   if has_history {
     FieldReport { findings: lost }

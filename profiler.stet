@@ -2,7 +2,7 @@
 
 part proofs/profiler
 
-import ./order
+import ./proofs/order
 import ./profile { Field, Group, Numbers, Profile }
 import ./recount { group_of, is_blank_at, number_at, numbers_in, position_in, rows_of, summarizes }
 import ./summary { Number, Summary, max_magnitude, read_number, summarize }

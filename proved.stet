@@ -3,7 +3,7 @@
 import ./oddbatch {
   Batch, Finding, History, Number, Options, Profile, Profiler, Schema, judge, profile_of,
 }
-import ./order
+import ./proofs/order
 import ./recount { count_label, describes_field, is_blank_at, numbers_in, position_in, rows_of }
 
 // The same rows in another order are refused alike, or else get the same profile and the same
@@ -32,7 +32,6 @@ pub proof fn row_order_makes_no_difference(
     }
   }
 
-  permutation_has_same_items(rows, reordered)
   if profile_of(schema, header, rows) returns first {
     if profile_of(schema, header, reordered) returns second {
       order.one_profile(first, second, schema, header, rows, reordered)

@@ -54,11 +54,5 @@ pub fn Tally.sole_label(self) -> Text? {
       == (@count_of(label) > 0 and every other: Text { other == label or @count_of(other) == 0 })
   }
 
-  prove if @counts.size > 1 {
-    @counts.key_at(0) != @counts.key_at(1)
-      and @count_of(@counts.key_at(0)) > 0
-      and @count_of(@counts.key_at(1)) > 0
-  }
-
   if @counts.size == 1 { @counts.key_at(0) } else { none }
 }

@@ -62,11 +62,7 @@ proof fn tracks_count_losses(tracks: [Track], counts: Map<Text, Size>, past: [Pa
     tracks_have_lost_many(tracks, counts, past.size) == rules.has_lost_many(counts, past)
   }
 
-  if past.is_empty() {
-    prove if counts.is_empty() { tracks.is_empty() } by {
-      if tracks.size > 0 { prove is_known(tracks[0].category, counts, past) }
-    }
-  } else if past.size >= 2 or is_plainly_empty(counts, past) {
+  if past.size >= 2 or (past.size == 1 and is_plainly_empty(counts, past)) {
     regular_tracks(tracks, counts, past)
     prove every batch in 0..past.size {
       tracks.count(track => track.is_only_absent_from(batch))
@@ -84,13 +80,7 @@ proof fn regular_tracks(tracks: [Track], counts: Map<Text, Size>, past: [PastFie
   claim tracks.count(track => track.is_lost(counts)) == rules.count_lost(counts, past)
 
   regular_is_listed(past)
-  prove every track in tracks {
-    track.counts.has(0) != rules.is_regular(track.category, past)
-  } by {
-    regular_track(track, past)
-  }
 
-  prove every category in rules.regular(past) { is_known(category, counts, past) }
   same_count(tracks, track => not track.counts.has(0), rules.regular(past), _ => true)
   same_count(
     tracks,
@@ -98,11 +88,6 @@ proof fn regular_tracks(tracks: [Track], counts: Map<Text, Size>, past: [PastFie
     rules.regular(past),
     category => lacks(counts, category),
   )
-}
-
-proof fn regular_track(track: Track, past: [PastField]) {
-  require track.follows(past), not past.is_empty()
-  claim track.counts.has(0) != rules.is_regular(track.category, past)
 }
 
 proof fn absent_tracks(tracks: [Track], counts: Map<Text, Size>, past: [PastField], batch: Int) {
@@ -119,11 +104,9 @@ proof fn absent_tracks(tracks: [Track], counts: Map<Text, Size>, past: [PastFiel
     track.is_only_absent_from(batch)
       == (lacks(own, track.category) and rules.is_regular(track.category, others))
   } by {
-    prove is_known(track.category, counts, past)
     absent_track(track, past, batch)
   }
 
-  prove every category in rules.regular(others) { is_known(category, counts, past) }
   same_count(
     tracks,
     track => track.is_only_absent_from(batch),
@@ -189,13 +172,8 @@ proof fn lost_tracks_are_named(
   }
 
   if not past.is_empty() {
-    regular_is_listed(past)
     prove every track in tracks {
       track.counts.has(0) != rules.is_regular(track.category, past)
-    } by {
-      regular_track(track, past)
     }
-
-    prove every category in rules.regular(past) { is_known(category, counts, past) }
   }
 }

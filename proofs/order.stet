@@ -1,13 +1,14 @@
 // Proves that only one profile describes a batch's rows, whatever order they're in.
 
-import ./profile { Field, Group, Profile }
-import ./profiler { Schema }
-import ./recount {
+import ../profile { Field, Group, Profile }
+import ../profiler { Schema }
+import ../recount {
   count_label, describes, describes_field, describes_labels, describes_numbers, is_highest_count,
-  is_listed_before, is_sole_label, number_at, numbers_in, position_in, rows_of, spans, summarizes,
+  is_listed_before, number_at, numbers_in, position_in, rows_of, spans, summarizes,
 }
-import ./summary { Number, Summary, summarize }
+import ../summary { Number, Summary, summarize }
 
+// However the profiler came by a column's values, once they're sorted they're the rows' own list.
 pub proof fn sorting_summarizes(ascending: [Number], rows: [List<Text>], position: Int) {
   spec values = numbers_in(rows, position)
 
@@ -16,7 +17,6 @@ pub proof fn sorting_summarizes(ascending: [Number], rows: [List<Text>], positio
 
   claim if spans(summarize(ascending), ascending) { summarizes(summarize(ascending), values) }
 
-  no_negative_zero(rows, position)
   one_ascending_order(ascending, values)
   same_span(summarize(ascending), ascending, values)
 }
@@ -31,15 +31,6 @@ pub proof fn same_highest_count(values: [Number], reordered: [Number]) {
   claim every count: Size {
     if is_highest_count(count, values) { is_highest_count(count, reordered) }
   }
-
-  permutation_has_same_items(values, reordered)
-  prove every value: Number {
-    values.count(other => other == value) == reordered.count(other => other == value)
-  }
-}
-
-proof fn no_negative_zero(rows: [List<Text>], position: Int) {
-  claim every value in numbers_in(rows, position) { not identical(F64(value), -0.0) }
 }
 
 // Zero and negative zero would tie, and could then be in either order.
@@ -48,14 +39,10 @@ proof fn one_ascending_order(ascending: [Number], values: [Number]) {
   require is_permutation(ascending, values), ascending.is_sorted(), values.size <= Size.max_items()
   claim identical(ascending, values.sorted())
 
-  prove every value in ascending { not identical(F64(value), -0.0) }
-  prove every at in 1..ascending.size {
-    ascending[at - 1] < ascending[at] or identical(ascending[at - 1], ascending[at])
-  }
-
   permutation_sorted(values.sorted(), ascending, (first, second) => first < second)
 }
 
+// Each part of a profile is fixed by counts of rows or by sorted values, and each Map by its order.
 pub proof fn one_profile(
   first: Profile,
   second: Profile,
@@ -121,22 +108,8 @@ proof fn one_label_field(
     count_label(rows, position, label) == count_label(reordered, position, label)
   }
 
-  prove first.blanks == second.blanks and first.commonest == second.commonest
-  prove every label: Text {
-    is_sole_label(rows, position, label) == is_sole_label(reordered, position, label)
-  }
-
-  prove if first.sole_value is some(label) {
-    is_sole_label(rows, position, label) and second.sole_value == label
-  }
-
-  prove if second.sole_value is some(label) {
-    is_sole_label(reordered, position, label) and first.sole_value == label
-  }
-
   if first.values is :categories(counts) and second.values is :categories(others) {
     prove every label: Text { counts.get(label) == others.get(label) }
-    prove every label: Text { counts.keys().has(label) == others.keys().has(label) }
     same_members_sorted(counts.keys(), others.keys(), (one, other) => one < other)
     same_maps(counts, others)
   }
@@ -160,7 +133,6 @@ proof fn one_number_field(
     same_numbers(rows, reordered, position)
     same_highest_count(numbers_in(rows, position), numbers_in(reordered, position))
     prove is_highest_count(first.commonest, numbers_in(reordered, position))
-    prove first.blanks == second.blanks and first.commonest == second.commonest
     one_summary(numbers.all, others.all, rows, reordered, position)
     prove every group: Group {
       identical(numbers.groups.get(group), others.groups.get(group))
@@ -190,6 +162,7 @@ proof fn same_numbers(rows: [List<Text>], reordered: [List<Text>], position: Int
   prove every value: Number {
     numbers_in(rows, position).count_of(value) == numbers_in(reordered, position).count_of(value)
   } by {
+    // Each side is a count of rows, which their order doesn't change.
     count_number(rows, position, value)
     count_number(reordered, position, value)
   }
@@ -213,6 +186,5 @@ proof fn one_summary(
   claim identical(first, second)
 
   same_numbers(rows, reordered, position)
-  no_negative_zero(reordered, position)
   one_ascending_order(numbers_in(rows, position).sorted(), numbers_in(reordered, position))
 }
