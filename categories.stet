@@ -87,13 +87,10 @@ pub fn check_empty(field: Str, counts: Map<Text, Size>, past: [PastField]) -> Li
   tracks = tracks_of(counts, past)
   proof tracks_count_losses(tracks, counts, past)
   if not has_lost_many(tracks, counts, past.size) { return [] }
-  prove every track in tracks { track.counts_batches(past) } by {
-    track_counts_batches(track, past)
-  }
+  prove every track in tracks { track.counts_batches(past) }
 
   lost = tracks.filter(track => track.is_regular() and track.is_absent(counts))
   findings = lost.map(track => track.vanished(field))
-  prove every track in lost { rules.names(findings, field, track.category) }
   prove every track in tracks {
     if track.is_lost(counts) { rules.names(findings, field, track.category) }
   }

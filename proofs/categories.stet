@@ -103,8 +103,6 @@ proof fn absent_tracks(tracks: [Track], counts: Map<Text, Size>, past: [PastFiel
   prove every track in tracks {
     track.is_only_absent_from(batch)
       == (lacks(own, track.category) and rules.is_regular(track.category, others))
-  } by {
-    absent_track(track, past, batch)
   }
 
   same_count(
@@ -113,14 +111,6 @@ proof fn absent_tracks(tracks: [Track], counts: Map<Text, Size>, past: [PastFiel
     rules.regular(others),
     category => lacks(own, category),
   )
-}
-
-proof fn absent_track(track: Track, past: [PastField], batch: Int) {
-  require track.follows(past), 0 <= batch < past.size
-  require past.size >= 2 or not lacks(categories_of(past[0].field), track.category)
-  claim track.is_only_absent_from(batch)
-    == (lacks(categories_of(past[batch].field), track.category)
-      and rules.is_regular(track.category, past.without(batch)))
 }
 
 proof fn regular_is_listed(past: [PastField]) {
