@@ -138,16 +138,6 @@ pub fn History.baseline(self, batch: Batch, window: Size) -> List<read Batch> {
 
   // The id settles ties, so the order in which batches were accepted makes no difference.
   comparable.sort_by(past => (past.time, past.id[..]))
-  prove comparable.all_distinct(each => each.id)
-  prove every later in 0..comparable.size {
-    every at in 0..later { precedes(comparable[at], comparable[later]) }
-  }
-
-  prove every id, other in @accepted {
-    if can_judge(other, batch) {
-      any each in comparable { each.id == id and each.time == other.time }
-    }
-  }
 
   copy comparable.last_items(window)
 }

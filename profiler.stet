@@ -148,7 +148,6 @@ pub fn Profiler.profile(self) -> Profile {
   claim recount.describes(result, @schema, @header, @added)
 
   var fields = Map.of(@labels, column => (column.name, column.field(@added)))
-  prove @labels.all_distinct(column => column.name)
   prove fields.keys() == @labels.map(column => column.name)
   for at, column in @numbers {
     invariant fields.keys()
@@ -157,13 +156,10 @@ pub fn Profiler.profile(self) -> Profile {
       recount.describes_field(field, name, @schema, @header, @added)
     }
 
-    prove not fields.keys().has(column.name)
-    prove not fields.has(column.name)
     fields[column.name] = column.field(@grouped_by, @schema, @header, @added)
   }
 
   proof columns_are_the_schemas(fields.keys(), @labels, @numbers, @schema, @header)
-  prove every name: Text { fields.has(name) == fields.keys().has(name) }
   Profile { rows: @rows, fields }
 }
 
@@ -245,7 +241,6 @@ fn NumberColumn.field(
 
     spec group_rows = rows_of(group, grouped_by, header, rows)
     prove not names[..at].has(group) and not groups.has(group)
-    prove names[..at + 1] == names[..at] + [group]
     prove every value: Number {
       numbers_in_groups(names[..at + 1], grouped_by, header, rows, @position).count_of(value)
         == values.count_of(value) + @groups[group].count_of(value)
@@ -256,19 +251,15 @@ fn NumberColumn.field(
     // Sorted values leave no trace of the order of the rows, however they're summed.
     ascending = @groups[group].sorted()
     proof order.sorting_summarizes(ascending, group_rows, @position)
-    prove every value: Number { ascending.count_of(value) == @groups[group].count_of(value) }
     values.extend(ascending)
     groups[group] = summarize(ascending) else panic("a group starts with its first value")
   }
 
   proof every_group(names, grouped_by, header, rows, @position)
-  prove is_permutation(values, numbers_in(rows, @position))
   values.sort()
-  prove is_permutation(values, numbers_in(rows, @position))
   all = summarize(values)
   proof order.sorting_summarizes(values, rows, @position)
   proof order.same_highest_count(values, numbers_in(rows, @position))
-  prove every group: Group { groups.has(group) == @groups.has(group) }
   prove every group: Group {
     summarizes(groups.get(group), numbers_in(rows_of(group, grouped_by, header, rows), @position))
   }
@@ -286,9 +277,6 @@ fn longest_run(values: [Number]) -> Size {
   claim recount.is_highest_count(result, values)
 
   var longest = 0, start = 0
-  prove every later in 0..values.size {
-    every at in 0..later { values[at] <= values[later] }
-  }
 
   for at, value in values {
     invariant start == 0 or start < at
@@ -302,8 +290,6 @@ fn longest_run(values: [Number]) -> Size {
       any index in 0..at { values.count(other => other == values[index]) >= longest }
     }
 
-    prove if value != values[start] { values[at..].count(other => other == values[start]) == 0 }
-    prove if value != values[start] { values[..at].count(other => other == value) == 0 }
     if value != values[start] { start = at }
     longest = max(longest, at + 1 - start)
   }

@@ -28,12 +28,10 @@ pub fn Tally.sorted(self) -> Map<Text, Size> {
 
   var sorted = Map<Text, Size>()
   labels = @counts.keys().sorted()
-  prove labels.strictly_sorted((first, second) => first < second)
   for at, label in labels {
     invariant sorted.keys() == labels[..at]
     invariant every done, count in sorted { @counts.get(done) == count }
 
-    prove not sorted.keys().has(label)
     sorted[label] = @counts[label]
   }
 
