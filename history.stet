@@ -20,6 +20,10 @@ pub fn Batch.daily(id: Str, date: time.Date, take profile: Profile) -> Batch {
 pub type History { accepted: Map<Text, Batch>, rejected: Set<Text> }
   claim every id, batch in @accepted { batch.id == id }, "must list each batch under its own id"
   claim every id, _ in @accepted { not @rejected.has(id) }, "can't accept a rejected batch"
+  // A rejection is final, whatever methods are added later.
+  claim every method {
+    every id in (old self).rejected { @rejected.has(id) }
+  }
 
 pub History is Json { is_saved = true }
 
