@@ -56,7 +56,7 @@ demo/main.stet is a longer example, which reads CSV a row at a time with a `Prof
 | `history.reject(id)` | Keeps a batch out for good, even if it had been accepted. |
 | `history.forget_before(moment)` | Drops old profiles. |
 
-A verdict is `unusual` if there's any finding. Otherwise it's `undecided` if the batch or one of its fields has too little history, and `normal` if not.
+A verdict is `unusual` if there's any finding. Otherwise it's `undecided` if the batch or one of its fields has too little history, and `normal` if not. An empty batch only needs the history of a field that seems to have lost many categories.
 
 | Finding | Meaning |
 |-|-|
@@ -80,22 +80,40 @@ A smaller loss of rare categories may pass as chance.
 
 A noisy history can hide a real shift within groups. So the cause of a shift is the mix alone only if the part within groups is at most a quarter of the part from the mix, ignoring signs. If it's more than that, but is neither a surprise nor the larger part, the cause is unknown.
 
-On simulated noisy feeds, up to 3% of healthy nights raised an alarm with 6 batches of history, and under 1% with 12. A feed of 200 rows scattered over 50 stores had about 1% with either, and 5 to 6% if its volume also swung by 30% from night to night. Small or very skewed batches only show large shifts: a 30% rise in prices was found every time in 2,000 rows, half the time if the prices were very skewed, and seldom in 60 rows.
+On simulated noisy feeds, up to 3% of healthy nights raised an alarm with 6 batches of history, and under 1% with 12. Those are long-run rates, and the worst feed's 2.8% was from 2.2% to 3.7% in runs of 3,000 nights. A feed of 200 rows scattered over 50 stores had about 1% with either, and 5 to 6% if its volume also swung by 30% from night to night. Small or very skewed batches only show large shifts: a 30% rise in prices was found every time in 2,000 rows, half the time if the prices were very skewed, and seldom in 60 rows.
 
 A million rows of four fields take about 2 seconds to profile. A profiler holds each number and each distinct text in memory, while a profile only keeps an entry for each category and group.
 
 ## What's proved
-- A batch is never in its own baseline, which has only earlier, accepted batches of the same period.
-- A rejected batch is in no baseline, can't be accepted afterward, and is never forgotten.
-- With fewer comparable batches than `min_history`, the answer is undecided. A batch isn't normal if a field was left unjudged. Which fields those are is only tested.
-- The counts of rows, blanks and categories from `profile_of` are those of the rows that it was given, and each count that a finding gives of the batch's rows is taken exactly from its profile.
-- A shift's cause is never `mix` if its finding's part within groups is more than a quarter of its part from the mix. Working out those parts, and the wording of the sentence, are only tested.
+These hold of the public calls, for every call that returns. That a call never panics is only tested. The claims are in oddbatch.stet, proved.stet, history.stet and on `Profiler`, and their terms are in rules.stet and recount.stet.
 
-Reading a saved history checks that no batch is both accepted and rejected, and that each profile's counts add up.
+**History**
+- A batch is never in its own baseline. That's the latest `window` of the earlier, accepted batches of the same period, each once and just as it was accepted.
+- A rejected batch is in no baseline, can't be accepted afterward, and is never forgotten.
+- `accept` and `reject` leave every other batch alone. `accept` only refuses a rejected id, or one that a different batch has. `forget_before` keeps exactly the batches from its moment on.
+
+**Profiles,** from `profile_of` or a `Profiler`
+- A profile has just the schema's fields, each of its own kind.
+- Its counts of rows, blanks, categories and numbers, in all and by group, are those of the rows. So are each field's sole value and the count of its commonest, and a number's least and greatest. Reading a cell as a number, and working out means and deviations, are only tested.
+- A header is refused just when the schema lists a name twice, or the header doesn't have it exactly once. A row is refused just when it has the wrong width or a number that can't be read, and it leaves the profiler as it was.
+- The same rows in any order give the same profile and the same report. If they're refused in one order they aren't accepted in another, though the error may be about a different row.
+
+**Verdicts**
+- With fewer comparable batches than `min_history`, the answer is undecided. Otherwise it's unusual if there's a finding, undecided if a field is unjudged, and normal if neither.
+- A field is unjudged exactly when it's compared with fewer than `min_history` batches, counting for a number that has values only those that had some. Given a full enough baseline, an empty batch's field is only unjudged if it has also lost many categories.
+- A batch is only normal if its volume was checked and, unless it's empty, every check for each field's kind was made and found nothing. What those checks call surprising is only tested.
+- A batch that has lost many of a field's regular categories is never normal. Each one is named, if the field has enough history.
+
+**Findings**
+- Every count of rows in a finding is what counting the rows gives, and so are a frozen field's value and an odd range's `low` and `high`. That's for a profile that this package made. For one that you build or edit, the counts are the profile's own.
+- A vanished category's `seen_in` and `batches` are counted from the baseline batches that its field is compared with. Its `median_rows` is only tested.
+- A shift's cause is never `mix` if its part within groups is more than a quarter of its part from the mix, and is always `within_groups` or `both` if it names a group. Working out those parts is only tested.
+
+## What's checked as it runs
+Reading a saved history checks that no batch is both accepted and rejected, and that each is under its own id. Every profile that's made or read is checked for counts that add up.
 
 ## What's only tested
-- That row order never changes a profile or a report, by shuffling generated batches.
-- That a profile has every field of the schema, how many numbers it counts in all and by group, that a frozen field has just one value, and how many earlier batches had a vanished category. Findings are compared with recounts of generated rows.
-- That a batch that has lost many regular categories is unusual and names each one, against a plain model on generated feeds.
-- That the baseline is the latest of the comparable batches, against a plain list.
-- Everything statistical: what counts as surprising, and which cause a shift has, apart from that limit. These are tested on examples, generated batches and simulated feeds.
+- Everything statistical: medians and deviations, what counts as surprising, and which cause a shift has, apart from the limits above. These are tested on examples, generated batches and simulated feeds.
+- The rates of false alarms. slow/false_alarms.stet holds 36,000 nights of each simulated feed to them. It takes minutes, so run it by hand after a change to the statistics. The ordinary tests try fewer nights, with looser limits.
+- The sentences for findings, a report's JSON, and that a saved history reads back the same.
+- That `Batch.daily` gives a batch its day of the week.
