@@ -260,6 +260,9 @@ fn NumberColumn.field(
   all = summarize(values)
   proof order.sorting_summarizes(values, rows, @position)
   proof order.same_highest_count(values, numbers_in(rows, @position))
+
+  // A group without a summary had no values, and the loop has dealt with the others.
+  prove every group: Group { groups.has(group) == @groups.has(group) }
   prove every group: Group {
     summarizes(groups.get(group), numbers_in(rows_of(group, grouped_by, header, rows), @position))
   }
@@ -277,7 +280,6 @@ fn longest_run(values: [Number]) -> Size {
   claim recount.is_highest_count(result, values)
 
   var longest = 0, start = 0
-
   for at, value in values {
     invariant start == 0 or start < at
     invariant every index in 0..at { (values[index] == values[start]) == (index >= start) }
