@@ -257,3 +257,25 @@ test "a mean of a few values may stray by chance, whether it's this batch's or t
   small = List.filled(6, two((2, 20), (2, 100), ungrouped))
   expect shift_in(judged(two((500, 40), (500, 120), ungrouped), small)) is none
 }
+
+// Six nights of the web and the shop. A kiosk is in the last five, which is too few to judge it.
+fn with_young_kiosk(price: Int) -> List<Profile> {
+  [two((450, 20), (450, 100))]
+    + List.filled(5, sales([("web", 450, 20), ("shop", 450, 100), ("kiosk", 100, price)]))
+}
+
+test "a young group's prices that fall to the overall mean aren't a change of mix" {
+  today = sales([("web", 450, 20), ("shop", 450, 100), ("kiosk", 100, 70)])
+  expect shift_in(judged(today, with_young_kiosk(160))) is some(shift)
+    and shift.cause == :unknown
+    and is_split(shift, 0.0, 0.0, -9.0)
+    and explanation(shift) == too_little_history
+}
+
+test "a young group's fall in prices isn't excused by a slightly larger change of mix" {
+  today = sales([("web", 540, 20), ("shop", 360, 100), ("kiosk", 100, 3)])
+  expect shift_in(judged(today, with_young_kiosk(60))) is some(shift)
+    and shift.cause == :unknown
+    and is_split(shift, 0.0, -7.2, -5.7)
+    and explanation(shift) == may_have_shifted
+}
