@@ -92,10 +92,10 @@ pub spec fn Finding.is_exact(self, profile: Profile) -> Bool {
   }
 }
 
-// A shift that's called only apparent has a part within groups of at most a quarter of the mix's.
-// One that names a group is always put down to its values.
+// If a shift is called only apparent, the parts that are or may be within groups come to at most a
+// quarter of the mix's. One that names a group is always put down to its values.
 internal spec fn Shift.is_fair(self) -> Bool {
-  (@cause != :mix or @within.abs() <= @mix.abs() / 4.0)
+  (@cause != :mix or @within.abs() + @unexplained.abs() <= @mix.abs() / 4.0)
     and (@groups.is_empty() or @cause is :within_groups | :both)
 }
 

@@ -93,8 +93,8 @@ pub fn judge(past: History, batch: Batch, options: Options = Options {}) -> Repo
     rules.reports_losses(result, name, field, baseline, options)
   }
 
-  // A shift is only put down to the mix if its part within groups is at most a quarter of the
-  // mix's, and no group has shifted by itself.
+  // A shift is only put down to the mix if its other parts come to at most a quarter of the mix's,
+  // and no group has shifted by itself.
   claim every found in result.findings {
     if found is :shifted_values(shift) { shift.is_fair() }
   }

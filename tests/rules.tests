@@ -122,7 +122,7 @@ test "losing a region that every baseline batch had in numbers is never normal" 
 type Price = Int where 0 <= it <= 1000
 type GroupSize = Int where 10 <= it <= 300
 
-fn sales(prices_by_region: [Price; 3], sizes: [GroupSize; 3]) -> Profile {
+fn sales(prices_by_region: [Int], sizes: [Int]) -> Profile {
   var rows = Rows()
   for region, price in prices_by_region {
     rows.grow_by(sizes[region], ["r{region}", "", "{price - 1}", ""])
@@ -151,4 +151,31 @@ test "whatever the mix, values are blamed exactly when a group's have moved" (
   })
 
   expect if has_moved { causes is [:within_groups | :both] } else { causes is [] | [:mix] }
+}
+
+type Nights = Int where 1 <= it <= 6
+
+// The part within groups is known from how the feed was made, and isn't taken from the finding.
+test "a real shift is never excused as the mix, however short its group's history is" (
+  seed: Int,
+  nights_open: Nights,
+) {
+  var rng = random.new(seed)
+  usual = List.filled_by(3, _ => rng.below(200))
+  sizes = List.filled_by(3, _ => rng.between(10, 100))
+  past = List.filled_by(6, day => {
+    sales(usual, [sizes[0], sizes[1], if day < 6 - nights_open { 0 } else { sizes[2] }])
+  })
+
+  for _ in 0..10 {
+    price = rng.below(200)
+    sizes_now = sizes.map(size => if rng.chance(0.5) { size } else { rng.between(10, 100) })
+    within = F64((price - usual[2]) * sizes_now[2]) / F64(sizes_now.sum())
+    for finding in judged(sales([usual[0], usual[1], price], sizes_now), past).findings {
+      if finding is :shifted_values(shift) {
+        mix = shift.mean - shift.usual.median - within
+        expect shift.cause != :mix or within.abs() <= mix.abs() / 4.0 + 1e-9
+      }
+    }
+  }
 }
