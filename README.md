@@ -78,7 +78,7 @@ A field's regular categories are those that were in every baseline batch that it
 
 A smaller loss of rare categories may pass as chance.
 
-A noisy history can hide a real shift within groups. So the cause of a shift is the mix alone only if the part within groups is at most a quarter of the part from the mix, ignoring signs. If it's more than that, but is neither a surprise nor the larger part, the cause is unknown.
+A noisy or short history can hide a real shift within groups. So the cause of a shift is the mix alone only if the part within groups, together with the unexplained part from groups with too little history, is at most a quarter of the part from the mix, ignoring signs. If it's more than that, but the part within groups is neither a surprise nor the larger part, the cause is unknown.
 
 On simulated noisy feeds, up to 3% of healthy nights raised an alarm with 6 batches of history, and under 1% with 12. Those are long-run rates, and the worst feed's 2.8% was from 2.2% to 3.7% in runs of 3,000 nights. A feed of 200 rows scattered over 50 stores had about 1% with either, and 5 to 6% if its volume also swung by 30% from night to night. Small or very skewed batches only show large shifts: a 30% rise in prices was found every time in 2,000 rows, half the time if the prices were very skewed, and seldom in 60 rows.
 
@@ -107,7 +107,7 @@ These hold of the public calls, for every call that returns. That a call never p
 **Findings**
 - Every count of rows in a finding is what counting the rows gives, and so are a frozen field's value and an odd range's `low` and `high`. That's for a profile that this package made. For one that you build or edit, the counts are the profile's own.
 - A vanished category's `seen_in` and `batches` are counted from the baseline batches that its field is compared with. Its `median_rows` is only tested.
-- A shift's cause is never `mix` if its part within groups is more than a quarter of its part from the mix, and is always `within_groups` or `both` if it names a group. Working out those parts is only tested.
+- A shift's cause is never `mix` if its `within` and `unexplained` parts come to more than a quarter of its part from the mix, and is always `within_groups` or `both` if it names a group. Working out those parts is only tested.
 
 ## What's checked as it runs
 Reading a saved history checks that no batch is both accepted and rejected, and that each is under its own id. Every profile that's made or read is checked for counts that add up.

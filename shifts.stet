@@ -22,7 +22,7 @@ pub fn check(field: Str, numbers: Numbers, past: [Numbers], options: Options) ->
   alike = past.filter(then => then.grouped_by == numbers.grouped_by)
   familiar = familiar_groups(numbers, alike, options)
   groups = shifted_groups(familiar, options)
-  parts = split_change(all, level, familiar, alike, options)
+  parts = split_change(numbers, all, level, familiar, alike, options)
   has_shifted_within = parts.has_shifted_within or not groups.is_empty()
   if not has_shifted_within and not has_shifted(all.mean, standard_error(all), level, options) {
     return none
@@ -120,6 +120,7 @@ data Parts {
 // Gives each baseline batch this one's mix of familiar groups. How far that moves their means is
 // due to the mix, and how far this batch is from them even then is due to the values.
 fn split_change(
+  numbers: Numbers,
   all: Summary,
   level: Level,
   familiar: [Familiar],
@@ -151,6 +152,8 @@ fn split_change(
     }
   }
 
+  mix += mix_of_young_groups(numbers, all, level, past, options)
+
   // This is seldom quite zero, since the median of a skewed group's means is below their average.
   offset = level_of(remixed, chance, level.spread)
   is_all_familiar = familiar.sum(each => each.now.count) == all.count
@@ -161,6 +164,27 @@ fn split_change(
     is_usual_within: not offset.usual(options).excludes(now),
     has_shifted_within: has_shifted(now, error, offset, options),
   }
+}
+
+// A young group has been in the baseline, but too seldom to judge its values. How dear or cheap it
+// has been is still part of the mix. Otherwise it would seem to have left the mix, and a change in
+// its values could pass for that.
+fn mix_of_young_groups(
+  numbers: Numbers,
+  all: Summary,
+  level: Level,
+  past: [Numbers],
+  options: Options,
+) -> F64 {
+  var mix = 0.0
+  for group, now in numbers.groups {
+    means = past.filter_map(then => then.groups.get(group)).map(then => F64(then.mean))
+    if 0 < means.size < options.min_history {
+      mix += F64(now.count) / F64(all.count) * (median(means) - level.median)
+    }
+  }
+
+  mix
 }
 
 fn cause_of(parts: Parts, values_moved: Bool, overall: Usual) -> Cause {
@@ -174,6 +198,7 @@ fn cause_of(parts: Parts, values_moved: Bool, overall: Usual) -> Cause {
   if lacks_history(parts.within, parts.mix, parts.unexplained, overall) { return :unknown }
   if mix <= within { return :within_groups }
 
-  // A noisy history can hide a real shift, so the mix is only the cause if it's far larger.
-  if within <= mix / 4.0 { :mix } else { :unknown }
+  // A noisy or short history can hide a real shift, so the mix is only the cause if it's far
+  // larger.
+  if within + parts.unexplained.abs() <= mix / 4.0 { :mix } else { :unknown }
 }

@@ -279,3 +279,10 @@ test "a young group's fall in prices isn't excused by a slightly larger change o
     and is_split(shift, 0.0, -7.2, -5.7)
     and explanation(shift) == may_have_shifted
 }
+
+test "a young group that only grows is a change of mix" {
+  today = sales([("web", 350, 20), ("shop", 350, 100), ("kiosk", 300, 160)])
+  expect shift_in(judged(today, with_young_kiosk(160))) is some(shift)
+    and shift.cause == :mix
+    and is_split(shift, 0.0, 20.0, 0.0)
+}
