@@ -286,3 +286,27 @@ test "a young group that only grows is a change of mix" {
     and shift.cause == :mix
     and is_split(shift, 0.0, 20.0, 0.0)
 }
+
+// Each product is given with how many of its orders are for one item, and how many are for three.
+fn orders(products: [(Text, Int, Int)]) -> Profile {
+  var rows = Rows()
+  for (product, ones, threes) in products {
+    rows.grow_by(ones, [product, "1"])
+    rows.grow_by(threes, [product, "3"])
+  }
+
+  profile_of(Schema { groups: ["product"], numbers: ["items"] }, ["product", "items"], rows)
+}
+
+// A quarter of all orders are for three items, though kites are only ordered once a night.
+fn with_rare_kites() -> List<Profile> {
+  List.filled_by(12, day => orders([
+    ("tea", 750, 250),
+    if day % 4 == 0 { ("kite", 0, 1) } else { ("kite", 1, 0) },
+  ]))
+}
+
+test "a rare group that becomes common isn't blamed for values like those it always had" {
+  today = orders([("tea", 450, 150), ("kite", 300, 100)])
+  expect shift_in(judged(today, with_rare_kites())) is none
+}
