@@ -179,3 +179,39 @@ test "a real shift is never excused as the mix, however short its group's histor
     }
   }
 }
+
+// Most values are the same, as with quantities or discounts. `odd` is the chance of another.
+table Ties        | odd: F64 {
+  some_tied       | 0.4
+  most_tied       | 0.2
+  nearly_all_tied | 0.05
+}
+
+// Each region's values are drawn in the same way every night, and the second region's are higher.
+fn tied(edit rng: random.Rng, ties: Ties, sizes: [Int; 2]) -> Profile {
+  var rows = Rows()
+  for region, size in sizes {
+    for _ in 0..size {
+      price = 4 * region + if rng.chance(ties.odd) { rng.between(2, 4) } else { 1 }
+      rows.push(["r{region}", "", "{price}", ""])
+    }
+  }
+
+  profile(rows)
+}
+
+test "a change of mix is seldom blamed on the values, however small a group was or tied they are" {
+  set_time_limit(120s)
+  (ties, size_before) = (each(Ties.all), each(1, 2, 5, 20))
+  var rng = random.new(1)
+  nights = List.filled_by(62, _ => tied(edit rng, ties, [400, size_before]))
+  var blamed = 0
+  for day in 12..62 {
+    report = judged(tied(edit rng, ties, [200, 400]), nights[day - 12..day])
+    blamed += report.findings.count(
+      finding => finding is :shifted_values(shift) and shift.cause is :within_groups | :both
+    )
+  }
+
+  expect blamed <= 1
+}
