@@ -32,5 +32,6 @@
 - A category has vanished if having no rows is a surprise by the usual rule. So has one that every baseline batch had, if it typically had 10 rows, if such absentees together had surprisingly many, if there are many of them, or if its count never varied in a field whose regular categories never missed a batch.
 - The threshold rises a little with the number of categories or groups, and each is taken to vary at least as much as others of its size.
 - A group needs 10 values to be named in a shift. Smaller ones are judged together. A group with too little history doesn't make the batch undecided, but its part of a shift is reported as unexplained. That's how far its values are from what it had before, or from the usual mean if it's new.
+- If a batch or a group has more values than it had in the whole baseline, its mean may stray as far as chance would take the mean of so few.
 - A finding's sentence says why its cause is unknown. `Cause.explanation` can't, so it only says that the reason isn't clear.
 - A few wild values aren't a shifted mean. They're an odd range if they're over three times as far from the usual mean as any value in the baseline, and the batch's extreme is a surprise by the usual rule.

@@ -16,7 +16,7 @@ pub fn check(field: Str, numbers: Numbers, past: [Numbers], options: Options) ->
   claim if result is some(shift) { shift.is_fair() }
 
   all = try numbers.all
-  level = level_of_mean(all.count, past.filter_map(then => then.all))
+  level = level_of_mean(all, past.filter_map(then => then.all))
   overall = level.usual(options)
 
   alike = past.filter(then => then.grouped_by == numbers.grouped_by)
@@ -44,11 +44,19 @@ pub fn check(field: Str, numbers: Numbers, past: [Numbers], options: Options) ->
   }
 }
 
-// A mean of `count` values strays by at least its standard error.
-fn level_of_mean(count: Size, past: [Summary]) -> Level {
+// A mean strays by at least its standard error.
+fn level_of_mean(now: Summary, past: [Summary]) -> Level {
   spread = median(past.map(then => then.deviation))
-  chance = max(spread / F64(count).sqrt(), median(past.map(standard_error)))
-  level_of(past.map(then => F64(then.mean)), chance, spread)
+  chance = max(spread / F64(now.count).sqrt(), median(past.map(standard_error)))
+  level_of(past.map(then => F64(then.mean)), max(chance, error_of_few(now, past)), spread)
+}
+
+// A few values may all be alike by luck, and so show no error of their own. If the whole baseline
+// has fewer than this batch, this is how much further the mean of so few of this batch's would
+// stray.
+fn error_of_few(now: Summary, past: [Summary]) -> F64 {
+  before = past.map(then => F64(then.count)).sum()
+  now.deviation * max(1.0 / before - 1.0 / F64(now.count), 0.0).sqrt()
 }
 
 fn standard_error(values: Summary) -> F64 { values.deviation / F64(values.count).sqrt() }
@@ -70,7 +78,7 @@ fn familiar_groups(numbers: Numbers, past: [Numbers], options: Options) -> List<
   for group, now in numbers.groups {
     seen = past.filter_map(then => then.groups.get(group))
     if seen.size >= options.min_history {
-      familiar.push(Familiar { group, now, level: level_of_mean(now.count, seen) })
+      familiar.push(Familiar { group, now, level: level_of_mean(now, seen) })
     }
   }
 

@@ -310,3 +310,9 @@ test "a rare group that becomes common isn't blamed for values like those it alw
   today = orders([("tea", 450, 150), ("kite", 300, 100)])
   expect shift_in(judged(today, with_rare_kites())) is none
 }
+
+test "a rare group that becomes common is still named if its values have clearly shifted" {
+  past = List.filled(6, two((500, 20), (2, 100)))
+  expect shift_in(judged(two((500, 20), (400, 110)), past))?.groups.map(each => each.group[0])
+    == ["shop"]
+}
