@@ -60,3 +60,13 @@ test "a small batch's blanks are allowed what chance would do, however large the
   large = [1960, 2000, 2000, 2000, 2000, 2040].map(count => notes(count, rows: 10_000))
   expect judged(notes(14, rows: 100), large).findings is [:odd_volume(_)]
 }
+
+test "a field that's mostly filled can't be lost whole, however erratic its blanks are" {
+  schema = each(Schema { texts: ["note"] }, Schema { numbers: ["note"] })
+  usual = [50, 200, 100, 300, 20, 150].map(blanks => column(schema, "note", [
+    ("", blanks),
+    ("1", 1000 - blanks),
+  ]))
+  expect sentences(judged(notes(1000, schema: schema), usual))
+    == ["note is blank in 1000 of 1000 rows, where 0 to 999 is usual"]
+}
