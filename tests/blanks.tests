@@ -70,3 +70,13 @@ test "a field that's mostly filled can't be lost whole, however erratic its blan
   expect sentences(judged(notes(1000, schema: schema), usual))
     == ["note is blank in 1000 of 1000 rows, where 0 to 999 is usual"]
 }
+
+type Filled = Int where 10 <= it <= 300
+
+test "no field that always had ten values can lose them all and be normal" (filled: [Filled; 6]) {
+  schema =
+    each(Schema { texts: ["note"] }, Schema { numbers: ["note"] }, Schema { categories: ["note"] })
+
+  usual = filled.map(count => column(schema, "note", [("", 300 - count), ("1", count)]))
+  expect judged(notes(300, 300, schema), usual).findings.any(finding => finding is :odd_blanks(_))
+}
