@@ -25,8 +25,16 @@ pub fn check_blanks(
     found.field == field and found.blanks == blanks and found.rows == rows
   }
 
-  usual = usual_blanks(rows, past, options)
-  if usual.excludes(F64(blanks)) { OddBlanks { field, blanks, rows, usual } } else { none }
+  var expected = usual_blanks(rows, past, options)
+  if should_have_values(F64(rows) - expected.median, past) {
+    expected.high = min(expected.high, F64(rows) - 1.0)
+  }
+
+  if expected.excludes(F64(blanks)) {
+    OddBlanks { field, blanks, rows, usual: expected }
+  } else {
+    none
+  }
 }
 
 // This goes by whichever are rarer, the blanks or the values, since a change shows most in those.
@@ -42,15 +50,15 @@ fn usual_blanks(rows: Size, past: [PastField], options: Options) -> Usual {
     }
   }
 
-  var usual = usual_share(
-    past.map(then => Share { count: then.field.blanks, rows: then.rows }),
-    rows,
-    options,
-  )
+  shares = past.map(then => Share { count: then.field.blanks, rows: then.rows })
+  usual_share(shares, rows, options)
+}
 
-  // However small a batch is, it's a surprise to lose the whole of a field that's always filled.
-  if past.all(then => then.field.blanks == 0) { usual.high = min(usual.high, total - 1.0) }
-  usual
+// Whether it would be a surprise to lose the whole of a field, however erratic its blanks are. For
+// one that's never blank, it is however small the batch is.
+fn should_have_values(typical_values: F64, past: [PastField]) -> Bool {
+  past.all(then => then.field.blanks == 0)
+    or (typical_values >= telling_rows and past.all(then => then.field.blanks < then.rows))
 }
 
 pub fn check_frozen(

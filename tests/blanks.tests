@@ -80,3 +80,8 @@ test "no field that always had ten values can lose them all and be normal" (fill
   usual = filled.map(count => column(schema, "note", [("", 300 - count), ("1", count)]))
   expect judged(notes(300, 300, schema), usual).findings.any(finding => finding is :odd_blanks(_))
 }
+
+test "a field may be wholly blank if its values are only a handful, or it has been before" {
+  blanks = each([991, 991, 991, 991, 990, 992], [50, 200, 100, 300, 20, 1000])
+  expect judged(notes(1000), past(blanks)).verdict == :normal
+}
