@@ -91,3 +91,9 @@ test "a single store is still missed in a feed where another comes and goes" {
   past = List.filled_by(6, day => regions([1, 1, 1, 1, day % 2]))
   expect named(judged(regions([1, 0, 1, 1, 1]), past)) == ["r1 vanished"]
 }
+
+test "a category that has nearly vanished is reported on a busy night too" {
+  erratic = [7, 14, 10, 8, 13, 10].map(size => regions([480 * size, 480 * size, 40 * size]))
+  past = each(erratic, around([4800, 4800, 400], 30))
+  expect named(judged(regions([10_500, 10_500, 1]), past)) == ["r2 has 1"]
+}
