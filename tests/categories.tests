@@ -97,3 +97,14 @@ test "a category that has nearly vanished is reported on a busy night too" {
   past = each(erratic, around([4800, 4800, 400], 30))
   expect named(judged(regions([10_500, 10_500, 1]), past)) == ["r2 has 1"]
 }
+
+// A region that usually has `usual` rows has `left` of them, while another has grown to `others`.
+data Collapse { usual: Int, left: Int, others: Int }
+  where 200 <= usual <= 1000 and 1 <= left <= 20 and 1000 <= others <= 20_000
+
+test "a category that has lost nine rows in ten is named, however the others have grown" (
+  night: Collapse,
+) {
+  report = judged(regions([night.others, night.left]), around([1000, night.usual], 5))
+  expect named(report).has("r1 has {night.left}")
+}
