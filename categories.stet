@@ -210,7 +210,10 @@ fn is_missed(track: Track, losses: Losses) -> Bool {
 }
 
 // When other categories vanish, this one's share grows though nothing has happened to it. So a
-// change in its own count has to account for at least half of the surprise.
+// change in its own count has to account for at least half of the surprise. No fall could do that
+// in a batch of twice the usual size, so it's also enough to have lost half of its own rows.
 fn moved_by_itself(count: F64, expected_by_share: F64, typical_count: F64) -> Bool {
+  has_halved = count <= typical_count / 2.0 and typical_count - count > telling_rows
   (count - typical_count) / (count - expected_by_share) >= 0.5
+    or (count < expected_by_share and has_halved)
 }

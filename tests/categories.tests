@@ -108,3 +108,13 @@ test "a category that has lost nine rows in ten is named, however the others hav
   report = judged(regions([night.others, night.left]), around([1000, night.usual], 5))
   expect named(report).has("r1 has {night.left}")
 }
+
+test "a category is blamed for too few rows once it has lost half, and more than a handful" {
+  (usual, left, is_named) = each((400, 200, true), (400, 201, false), (14, 3, true), (14, 4, false))
+  report = judged(regions([10_000, left]), around([1000, usual], 0))
+  expect named(report).has("r1 has {left}") == is_named
+}
+
+test "a category that has halved isn't blamed for too many rows when the others fell further" {
+  expect named(judged(regions([50, 200]), around([1000, 400], 5))) == ["r0 has 50"]
+}
