@@ -85,3 +85,8 @@ test "a field may be wholly blank if its values are only a handful, or it has be
   blanks = each([991, 991, 991, 991, 990, 992], [50, 200, 100, 300, 20, 1000])
   expect judged(notes(1000), past(blanks)).verdict == :normal
 }
+
+test "a few rows can't have a fraction of a blank, even where blanks are steady" {
+  expect sentences(judged(notes(each(0, 1), rows: 3), past([100; 6])))
+    == ["the batch has 3 rows, where 900 to 1100 is usual"]
+}

@@ -62,3 +62,8 @@ test "it takes six batches with values to say that a field usually varies" {
   expect judged(today, List.filled(6, varied) + [blank]).findings is [:frozen_field(_)]
   expect judged(today, List.filled(5, varied) + [blank]).findings == []
 }
+
+test "one row isn't frozen, even in a feed that always has the same size" {
+  usual = column(as_text, "code", List.filled_by(1000, at => ("id {at}", 1)))
+  expect frozen(column(as_text, "code", [("id 0", 1)]), usual) == []
+}
