@@ -25,3 +25,17 @@ test "a count is only steady if it has been all but constant" {
   expect usual_count([100.0, 100.0, 100.0, 100.0, 100.0, 102.0], Options {}).low == 90.0
   expect usual_count([100.0, 100.0, 100.0, 100.0, 100.0, 103.0], Options {}).low == 7.5 * 7.5
 }
+
+// Baseline batches that were all alike, and the size of the batch that they're scaled to.
+data Scaling { count: Size, others: Size, rows: Size }
+  where count <= 100 and 1 <= others <= 1000 and 1 <= rows <= 20
+
+test "the whole numbers nearest to a usual share are never a surprise" (
+  scaling: Scaling,
+  options: Options,
+) {
+  share = Share { count: scaling.count, rows: scaling.count + scaling.others }
+  usual = usual_share([share; 6], scaling.rows, options)
+  expect not usual.excludes(F64((share.count * scaling.rows).floor_div(share.rows)))
+  expect not usual.excludes(F64((share.count * scaling.rows).ceil_div(share.rows)))
+}
