@@ -26,7 +26,7 @@
 - A batch with the same time isn't earlier, so a copy under another id doesn't judge its original. A baseline has no age limit.
 - A field is compared with the baseline batches that had rows, and had it under the same name and as the same kind. A number that has values is only compared with the batches in which it had some. A field that's dropped from the schema is no longer checked.
 - An empty batch is judged only by its volume, and by whether it has lost many regular categories. It's unusual if no baseline batch was empty. If it has lost many by a field's history, but that history is too short, the field is unjudged.
-- Counts are compared by their square roots. A change of 10 rows or fewer is put down to chance, unless the count has been all but constant at 10 or more.
+- Counts are compared by their square roots. A change of 10 rows or fewer is put down to chance, unless the count has been all but constant at 10 or more. Even then, the whole numbers on either side of the usual count are no surprise.
 - Blanks and categories are judged as shares of the batch. A category whose share only changed because others did isn't reported. Its own count has to account for half of the surprise, or have fallen by half and by more than 10 rows.
 - However small a batch is, it's unusual if a field that was never blank is wholly blank, or if a field that never repeated a value has three or more that are all alike.
 - However erratic its blanks are, a field can't be wholly blank if every baseline batch had a value in it, and a batch of this size would typically have 10.

@@ -102,11 +102,11 @@ pub fn CountLevel.usual(self, options: Options) -> Usual {
   (chance, handful) = if @is_steady { (0.0, 0.0) } else { (chance_deviation, telling_rows) }
   reach = options.threshold * max(@root_deviation, chance)
   slack = max(options.min_change * @median, handful)
-  Usual {
-    median: @median,
-    low: max(min(max(@median.sqrt() - reach, 0.0).powi(2), @median - slack), 0.0),
-    high: max((@median.sqrt() + reach).powi(2), @median + slack),
-  }
+  low = max(min(max(@median.sqrt() - reach, 0.0).powi(2), @median - slack), 0.0)
+  high = max((@median.sqrt() + reach).powi(2), @median + slack)
+
+  // Rows come whole, so the counts on either side of the median are never a surprise.
+  Usual { median: @median, low: min(low, @median.floor()), high: max(high, @median.ceil()) }
 }
 
 // Whether counts agree far too closely to be left to chance, as with one row for each store.
