@@ -67,3 +67,10 @@ test "one row isn't frozen, even in a feed that always has the same size" {
   usual = column(as_text, "code", List.filled_by(1000, at => ("id {at}", 1)))
   expect frozen(column(as_text, "code", [("id 0", 1)]), usual) == []
 }
+
+test "a field that has varied isn't normal with one value, just because its history is short" {
+  (varied, blank) =
+    (column(as_text, "code", [("a", 50), ("b", 50)]), column(as_text, "code", [("", 100)]))
+  report = judged(column(as_text, "code", [("a", 100)]), List.filled(5, varied) + [blank])
+  expect report.verdict == :undecided and report.unjudged == ["code"]
+}
