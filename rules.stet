@@ -124,11 +124,24 @@ pub spec fn is_unjudged(
     past.size < options.min_history
       and field.values is :categories(counts)
       and has_lost_many(counts, past)
+  } else if may_be_frozen(field, profile.rows, past, options) {
+    true
   } else if has_a_number(field) {
     past.count(then => has_a_number(then.field)) < options.min_history
   } else {
     past.size < options.min_history
   }
+}
+
+// The field has three or more values that are all alike. It has varied before, but too few batches
+// had values to say that it usually does.
+spec fn may_be_frozen(field: Field, rows: Size, past: [PastField], options: Options) -> Bool {
+  field.sole_value is not none
+    and rows - field.blanks >= 3
+    and past.count(then => then.field.blanks < then.rows) < options.min_history
+    and any then in past {
+      then.field.blanks < then.rows and then.field.sole_value is none
+    }
 }
 
 pub spec fn has_a_number(field: Field) -> Bool {
