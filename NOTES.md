@@ -4,7 +4,6 @@
 - **Should an empty batch be excused where empty nights are usual?** Here it isn't, if rule 6 counts its loss as many, since such a feed is "never" normal. If too few of the baseline's nights had rows, it's undecided. A feed that's rightly empty on some nights can give those a period of their own.
 - **Is about 1% too many false alarms for a feed of small stores?** With 200 rows over 50 stores and 12 batches of history, 1.06% of 10,000 healthy nights raised one, a little over README.md's "under 1%". None came from the rule for many losses. They're left, since whatever was reported as vanished before that rule has to stay so.
 - **Is a cell of Unicode white space blank?** These notes used to say that only ASCII white space is, but the package counts a no-break or a zero-width space too. That's kept, since saved profiles were counted that way, and a row with one in place of a number would otherwise be refused.
-- **Should a text or a category with a single value be undecided, if too few batches had any value in it?** It can't be found frozen with fewer than `min_history` of them, and here it isn't left unjudged either, so the batch can be normal. A number would be unjudged. But a comment field that's usually blank would then be undecided whenever it had one comment.
 
 ## Rules that must always hold
 1. A batch is never part of the baseline that judges it.
@@ -18,7 +17,7 @@
 
 ## Other rules
 - The caller labels each batch with its period, and batches with the same label are comparable. A daily batch is labeled with its day of the week.
-- A frozen field is one that usually varies, and has a single value throughout a batch. It takes `min_history` batches with a value in the field to say that it usually varies. A field that only repeats an earlier batch's values, as in a file that's sent twice, isn't flagged.
+- A frozen field is one that usually varies, and has a single value throughout a batch. It takes `min_history` batches with a value in the field to say that it usually varies. With fewer, a text or a category is unjudged if it has three or more values that are all alike, and it varied in one of them. A field that only repeats an earlier batch's values, as in a file that's sent twice, isn't flagged.
 - A rejection is final, so a corrected delivery needs a new id.
 - A cell is blank if it's empty or only white space, which includes no-break and zero-width spaces. Categories are compared exactly as they're spelled, and rows with a blank group form a group of their own.
 - A row is refused, and leaves the profiler as it was, if it has the wrong number of cells or a number that can't be read. So is a number beyond ±1e100, whose sums could overflow.

@@ -100,7 +100,7 @@ These hold of the public calls, for every call that returns. That a call never p
 
 **Verdicts**
 - With fewer comparable batches than `min_history`, the answer is undecided. Otherwise it's unusual if there's a finding, undecided if a field is unjudged, and normal if neither.
-- A field is unjudged exactly when it's compared with fewer than `min_history` batches, counting for a number that has values only those that had some. Given a full enough baseline, an empty batch's field is only unjudged if it has also lost many categories.
+- A field is unjudged exactly when it's compared with fewer than `min_history` batches. Only those with values in it count for a number that has some, or for a field that has varied before and now has three or more values that are all alike. Given a full enough baseline, an empty batch's field is only unjudged if it has also lost many categories.
 - A batch is only normal if its volume was checked and, unless it's empty, every check for each field's kind was made and found nothing. What those checks call surprising is only tested.
 - A batch that has lost many of a field's regular categories is never normal. Each one is named, if the field has enough history.
 

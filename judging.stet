@@ -154,7 +154,7 @@ fn judge_field(
   if profile.rows > 0 {
     return FieldReport {
       findings: if has_history { check_field(name, profile, past, options) } else { [] },
-      is_unjudged: batches_to_judge(field, past) < options.min_history,
+      is_unjudged: batches_to_judge(field, profile.rows, past) < options.min_history,
     }
   }
 
@@ -187,9 +187,22 @@ fn past_fields(name: Str, field: Field, baseline: [read Batch]) -> List<PastFiel
   past
 }
 
-// Numbers can only be compared with the batches that had some.
-fn batches_to_judge(field: Field, past: [PastField]) -> Size {
-  if has_numbers(field) { past.count(then => has_numbers(then.field)) } else { past.size }
+// Numbers can only be compared with the batches that had some, and so can values that look frozen.
+fn batches_to_judge(field: Field, rows: Size, past: [PastField]) -> Size {
+  if has_numbers(field) {
+    past.count(then => has_numbers(then.field))
+  } else if looks_frozen(field, rows, past) {
+    past.count(then => then.field.blanks < then.rows)
+  } else {
+    past.size
+  }
+}
+
+// A value or two, or a flag that has never varied, shouldn't hold back a field that's seldom
+// filled.
+fn looks_frozen(field: Field, rows: Size, past: [PastField]) -> Bool {
+  has_varied = past.any(then => then.field.blanks < then.rows and then.field.sole_value is none)
+  has_varied and field.sole_value is not none and rows - field.blanks >= 3
 }
 
 fn has_numbers(field: Field) -> Bool {
@@ -223,7 +236,7 @@ fn check_field(name: Str, profile: Profile, past: [PastField], options: Options)
   }
 
   claim if result.is_empty()
-      and batches_to_judge(profile.fields[name], past) >= options.min_history {
+      and batches_to_judge(profile.fields[name], profile.rows, past) >= options.min_history {
     passes_field(name, profile.fields[name], profile.rows, past, options)
   }
 

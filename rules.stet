@@ -109,8 +109,9 @@ pub spec fn reports_losses(
   }
 }
 
-// Whether a field has too little history for some check. Numbers need batches that had some, and an
-// empty batch needs no history of its fields, unless it seems to have lost many categories.
+// Whether a field has too little history for some check. Numbers need batches that had some, and so
+// do values that may be frozen. An empty batch needs no history of its fields, unless it seems to
+// have lost many categories.
 pub spec fn is_unjudged(
   name: Str,
   profile: Profile,
@@ -124,12 +125,10 @@ pub spec fn is_unjudged(
     past.size < options.min_history
       and field.values is :categories(counts)
       and has_lost_many(counts, past)
-  } else if may_be_frozen(field, profile.rows, past, options) {
-    true
   } else if has_a_number(field) {
     past.count(then => has_a_number(then.field)) < options.min_history
   } else {
-    past.size < options.min_history
+    past.size < options.min_history or may_be_frozen(field, profile.rows, past, options)
   }
 }
 

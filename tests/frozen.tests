@@ -1,4 +1,4 @@
-import oddbatch { Profile, Schema }
+import oddbatch { Profile, Schema, Verdict }
 import ./feeds { column, judged, sentences }
 
 const as_text = Schema { texts: ["code"] }
@@ -73,4 +73,16 @@ test "a field that has varied isn't normal with one value, just because its hist
     (column(as_text, "code", [("a", 50), ("b", 50)]), column(as_text, "code", [("", 100)]))
   report = judged(column(as_text, "code", [("a", 100)]), List.filled(5, varied) + [blank])
   expect report.verdict == :undecided and report.unjudged == ["code"]
+}
+
+test "a field that's usually blank isn't held back by two comments, or by a flag" {
+  (before, count, verdict) = each(
+    (("b", 1), 2, Verdict.normal),
+    (("b", 1), 3, Verdict.undecided),
+    (("a", 1), 3, Verdict.normal),
+  )
+
+  past = List.filled(5, column(as_text, "code", [("", 100)]))
+    + [column(as_text, "code", [("", 98), ("a", 1), before])]
+  expect judged(column(as_text, "code", [("", 100 - count), ("a", count)]), past).verdict == verdict
 }
