@@ -1,9 +1,14 @@
 # Notes
 
 ## Open questions about the spec
+- **Should losing nearly every row always be a surprise?** Here it goes by typical deviations alone, so it isn't in an erratic feed. One row in place of 10,000 was normal 13% of the time with 6 batches whose volume swung by 20%, and 43% if by 30%. With 12 batches it was 2% and 26%. It's the same for a category or a field with a row or two left, and for an empty batch once an empty one is in the baseline. A floor, such as a tenth of the baseline's least count, would catch most of these, but would raise false alarms in a feed that comes in bursts.
+- **Should groups with too little history make a batch undecided?** Here they don't, and only the overall mean and range watch their values. A kiosk with a tenth of the rows and five batches of history went from 60 to 110, and the batch was normal. That's true of every group for `min_history` batches after a category is moved into `groups` or out of it: two channels then swapped their prices unnoticed. The alternative leaves a feed undecided for that long after each new store or regrouping.
+- **Should one odd batch in the baseline switch rule 6 off?** A regular category has to be in every batch that had rows. So after one accepted night with the store blank throughout, no store is regular, and losing 25 of 50 small ones was normal. That lasts until the night leaves the baseline or is rejected. The alternative is to leave such nights out, as empty ones are.
+- **May a number that has one value in each batch repeat a value from its baseline?** If most of those batches tie, the typical deviation is zero, and any other value is a shift. After 3, 3, 3, 3, 2 and 4, another 4 is unusual, and such a feed of one row raised an alarm on a fifth of its healthy nights. Allowing those values would let one wild batch hide the next.
+- **Should an error's row number count refused rows?** It doesn't, since a refused row leaves the profiler as it was. So if the caller skips bad rows and goes on, bad second and third rows are both called row 2. Counting them would give up that rule.
 - **Should an empty batch be excused where empty nights are usual?** Here it isn't, if rule 6 counts its loss as many, since such a feed is "never" normal. If too few of the baseline's nights had rows, it's undecided. A feed that's rightly empty on some nights can give those a period of their own.
 - **Is about 1% too many false alarms for a feed of small stores?** With 200 rows over 50 stores and 12 batches of history, 1.06% of 10,000 healthy nights raised one, a little over README.md's "under 1%". None came from the rule for many losses. They're left, since whatever was reported as vanished before that rule has to stay so.
-- **Is a cell of Unicode white space blank?** These notes used to say that only ASCII white space is, but the package counts a no-break or a zero-width space too. That's kept, since saved profiles were counted that way, and a row with one in place of a number would otherwise be refused.
+- **Is a cell of Unicode white space blank?** These notes used to say that only ASCII white space is, but the package counts a no-break or a zero-width space too. That's kept, since saved profiles were counted that way, and a row with one in place of a number would otherwise be refused. One beside a number is still refused.
 
 ## Rules that must always hold
 1. A batch is never part of the baseline that judges it.
@@ -20,7 +25,7 @@
 - A frozen field is one that usually varies, and has a single value throughout a batch. It takes `min_history` batches with a value in the field to say that it usually varies. With fewer, a text or a category is unjudged if it has three or more values that are all alike, and it varied in one of them. A field that only repeats an earlier batch's values, as in a file that's sent twice, isn't flagged.
 - A rejection is final, so a corrected delivery needs a new id.
 - A cell is blank if it's empty or only white space, which includes no-break and zero-width spaces. Categories are compared exactly as they're spelled, and rows with a blank group form a group of their own.
-- A row is refused, and leaves the profiler as it was, if it has the wrong number of cells or a number that can't be read. So is a number beyond ±1e100, whose sums could overflow.
+- A row is refused, and leaves the profiler as it was, if it has the wrong number of cells or a number that can't be read. So is a number beyond ±1e100, whose sums could overflow. Numbers are kept to about 16 digits, so longer ones that differ may count as the same.
 - Accepting the same batch twice changes nothing, but a different batch can't take an accepted id.
 - A batch with the same time isn't earlier, so a copy under another id doesn't judge its original. A baseline has no age limit.
 - A field is compared with the baseline batches that had rows, and had it under the same name and as the same kind. A number that has values is only compared with the batches in which it had some. A field that's dropped from the schema is no longer checked.

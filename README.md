@@ -80,7 +80,7 @@ A smaller loss of rare categories may pass as chance.
 
 A noisy or short history can hide a real shift within groups. So the cause of a shift is the mix alone only if the part within groups, together with the unexplained part from groups with too little history, is at most a quarter of the part from the mix, ignoring signs. If it's more than that, but the part within groups is neither a surprise nor the larger part, the cause is unknown.
 
-On simulated noisy feeds, up to 3% of healthy nights raised an alarm with 6 batches of history, and under 1% with 12. Those are long-run rates, and the worst feed's 2.8% was from 2.2% to 3.7% in runs of 3,000 nights. A feed of 200 rows scattered over 50 stores had about 1% with either, and 5 to 6% if its volume also swung by 30% from night to night. Small or very skewed batches only show large shifts: a 30% rise in prices was found every time in 2,000 rows, half the time if the prices were very skewed, and seldom in 60 rows.
+On simulated noisy feeds, up to 3% of healthy nights raised an alarm with 6 batches of history, and under 1% with 12. Those are long-run rates, and the worst feed's 2.8% was from 2.2% to 3.7% in runs of 3,000 nights. A feed of 200 rows scattered over 50 stores had about 1% with either, and 5 to 6% if its volume also swung by 30% from night to night. Small or very skewed batches only show large shifts: a 30% rise in prices was found every time in 2,000 rows, half the time if the prices were very skewed, and seldom in 60 rows. A feed whose volume swings by a fifth or more may lose nearly all of its rows without an odd volume. NOTES.md lists that among its open questions, with other cases that are missed.
 
 A million rows of four fields take about 2 seconds to profile. A profiler holds each number and each distinct text in memory, while a profile only keeps an entry for each category and group.
 
@@ -101,13 +101,13 @@ These hold of the public calls, for every call that returns. That a call never p
 **Verdicts**
 - With fewer comparable batches than `min_history`, the answer is undecided. Otherwise it's unusual if there's a finding, undecided if a field is unjudged, and normal if neither.
 - A field is unjudged exactly when it's compared with fewer than `min_history` batches. Only those with values in it count for a number that has some, or for a field that has varied before and now has three or more values that are all alike. Given a full enough baseline, an empty batch's field is only unjudged if it has also lost many categories.
-- A batch is only normal if its volume was checked and, unless it's empty, every check for each field's kind was made and found nothing. What those checks call surprising is only tested.
+- A batch is only normal if its volume was checked and, unless it's empty, every check for each field's kind was made and found nothing. What those checks call surprising is only tested. A group with too little history isn't checked by itself, and doesn't stop a batch from being normal.
 - A batch that has lost many of a field's regular categories is never normal. Each one is named, if the field has enough history.
 
 **Findings**
 - Every count of rows in a finding is what counting the rows gives, and so are a frozen field's value and an odd range's `low` and `high`. That's for a profile that this package made. For one that you build or edit, the counts are the profile's own.
 - A vanished category's `seen_in` and `batches` are counted from the baseline batches that its field is compared with. Its `median_rows` is only tested.
-- A shift's cause is never `mix` if its `within` and `unexplained` parts come to more than a quarter of its part from the mix, and is always `within_groups` or `both` if it names a group. Working out those parts is only tested.
+- A shift's cause is never `mix` if its `within` and `unexplained` parts come to more than a quarter of its part from the mix, and is always `within_groups` or `both` if it names a group. Working out those parts is only tested, and so is that a change of mix isn't blamed on the values.
 
 ## What's checked as it runs
 Reading a saved history checks that no batch is both accepted and rejected, and that each is under its own id. Every profile that's made or read is checked for counts that add up.
