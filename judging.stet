@@ -47,6 +47,7 @@ pub fn judge(history: History, batch: Batch, options: Options) -> Report {
   }
 
   claim if result.verdict == :normal { passes_every_check(batch.profile, compared, options) }
+  claim if rules.has_fallen_under_floor(batch.profile, compared) { result.verdict != :normal }
   claim every finding in result.findings { finding.is_exact(batch.profile) }
   claim every finding in result.findings { rules.counts_baseline(finding, batch.profile, compared) }
   claim every finding in result.findings {

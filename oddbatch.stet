@@ -93,6 +93,9 @@ pub fn judge(past: History, batch: Batch, options: Options = Options {}) -> Repo
     rules.reports_losses(result, name, field, baseline, options)
   }
 
+  // A batch, a category or a field that has fallen under its floor is never normal.
+  claim if rules.has_fallen_under_floor(batch.profile, baseline) { result.verdict != :normal }
+
   // A shift is only put down to the mix if its other parts come to at most a quarter of the mix's,
   // and no group has shifted by itself.
   claim every found in result.findings {

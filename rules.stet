@@ -146,3 +146,55 @@ spec fn may_be_frozen(field: Field, rows: Size, past: [PastField], options: Opti
 pub spec fn has_a_number(field: Field) -> Bool {
   field.values is :numbers(Numbers { all: some(_), .. })
 }
+
+// Rule 9: a batch that isn't empty has under a quarter of the rows of each baseline batch that had
+// any, and they all had at least 40.
+pub spec fn is_volume_under_floor(rows: Int, baseline: [read Batch]) -> Bool {
+  rows > 0
+    and (any batch in baseline { batch.profile.rows > 0 })
+    and every batch in baseline {
+      batch.profile.rows == 0 or (batch.profile.rows >= 40 and 4 * rows < batch.profile.rows)
+    }
+}
+
+// Part of a batch is under its floor if this holds of every earlier batch. The part had at least 40
+// rows then, and now has under a quarter of those rows, and under a quarter of that share.
+pub spec fn has_collapsed(count: Int, rows: Int, count_then: Int, rows_then: Int) -> Bool {
+  count_then >= 40 and 4 * count < count_then and 4 * count * rows_then < count_then * rows
+}
+
+pub spec fn are_values_under_floor(values: Int, rows: Int, past: [PastField]) -> Bool {
+  opaque
+
+  not past.is_empty() and every then in past {
+    has_collapsed(values, rows, then.rows - then.field.blanks, then.rows)
+  }
+}
+
+pub spec fn is_category_under_floor(
+  category: Str,
+  counts: Map<Text, Size>,
+  rows: Int,
+  past: [PastField],
+) -> Bool {
+  opaque
+
+  not past.is_empty() and every then in past {
+    count_then = categories_of(then.field).get(category) else 0
+    has_collapsed(counts.get(category) else 0, rows, count_then, then.rows)
+  }
+}
+
+// Whether the batch's rows, a field's values or a category's rows are under their floor.
+pub spec fn has_fallen_under_floor(profile: Profile, baseline: [read Batch]) -> Bool {
+  is_volume_under_floor(profile.rows, baseline) or any name, field in profile.fields {
+    is_field_under_floor(field, profile.rows, earlier(name, field, baseline))
+  }
+}
+
+pub spec fn is_field_under_floor(field: Field, rows: Int, past: [PastField]) -> Bool {
+  are_values_under_floor(rows - field.blanks, rows, past)
+    or (field.values is :categories(counts) and any category: Text {
+      is_category_under_floor(category, counts, rows, past)
+    })
+}
