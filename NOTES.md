@@ -1,7 +1,6 @@
 # Notes
 
 ## Open questions about the spec
-- **Should losing nearly every row always be a surprise?** Here it goes by typical deviations alone, so it isn't in an erratic feed. One row in place of 10,000 was normal 13% of the time with 6 batches whose volume swung by 20%, and 43% if by 30%. With 12 batches it was 2% and 26%. It's the same for a category or a field with a row or two left, and for an empty batch once an empty one is in the baseline. A floor, such as a tenth of the baseline's least count, would catch most of these, but would raise false alarms in a feed that comes in bursts.
 - **Should groups with too little history make a batch undecided?** Here they don't, and only the overall mean and range watch their values. A kiosk with a tenth of the rows and five batches of history went from 60 to 110, and the batch was normal. That's true of every group for `min_history` batches after a category is moved into `groups` or out of it: two channels then swapped their prices unnoticed. The alternative leaves a feed undecided for that long after each new store or regrouping.
 - **Should one odd batch in the baseline switch rule 6 off?** A regular category has to be in every batch that had rows. So after one accepted night with the store blank throughout, no store is regular, and losing 25 of 50 small ones was normal. That lasts until the night leaves the baseline or is rejected. The alternative is to leave such nights out, as empty ones are.
 - **May a number that has one value in each batch repeat a value from its baseline?** If most of those batches tie, the typical deviation is zero, and any other value is a shift. After 3, 3, 3, 3, 2 and 4, another 4 is unusual, and such a feed of one row raised an alarm on a fifth of its healthy nights. Allowing those values would let one wild batch hide the next.
@@ -19,6 +18,7 @@
 6. A feed that has lost many of its regular categories, as README.md counts them, is never normal, and each one is named.
 7. A change in the mix of groups isn't blamed on the values, and a real shift isn't excused as a change of mix. I'm never told that a shift is only apparent when its part within groups is more than a quarter of its part from the mix.
 8. Healthy nights raise false alarms no more often than README.md says.
+9. A batch, a category or a field that has fallen under its floor is never normal.
 
 ## Other rules
 - The caller labels each batch with its period, and batches with the same label are comparable. A daily batch is labeled with its day of the week.
@@ -30,8 +30,9 @@
 - A batch with the same time isn't earlier, so a copy under another id doesn't judge its original. A baseline has no age limit.
 - A field is compared with the baseline batches that had rows, and had it under the same name and as the same kind. A number that has values is only compared with the batches in which it had some. A field that's dropped from the schema is no longer checked.
 - An empty batch is judged only by its volume, and by whether it has lost many regular categories. It's unusual if no baseline batch was empty. If it has lost many by a field's history, but that history is too short, the field is unjudged.
-- Counts are compared by their square roots. A change of 10 rows or fewer is put down to chance, unless the count has been all but constant at 10 or more. Even then, the whole numbers on either side of the usual count are no surprise.
-- Blanks and categories are judged as shares of the batch. A category whose share only changed because others did isn't reported. Its own count has to account for half of the surprise, or have fallen by half and by more than 10 rows.
+- Counts are compared by their square roots. A change of 10 rows or fewer is put down to chance, unless the count has been all but constant at 10 or more. Even then, the whole numbers on either side of the usual count are no surprise, unless they're under a floor.
+- A finding's usual range leaves out the count that it reports. It ends at the floor if only the floor finds the count too few, or is 0 to 0 if most baseline batches were empty. A category that's under its floor with no rows at all has vanished.
+- Blanks and categories are judged as shares of the batch. A category whose share only changed because others did isn't reported. Its own count has to account for half of the surprise, or have fallen by half and by more than 10 rows, unless it's under its floor.
 - However small a batch is, it's unusual if a field that was never blank is wholly blank, or if a field that never repeated a value has three or more that are all alike.
 - However erratic its blanks are, a field can't be wholly blank if every baseline batch had a value in it, and a batch of this size would typically have 10.
 - A category has vanished if having no rows is a surprise by the usual rule. So has one that every baseline batch had, if it typically had 10 rows, if such absentees together had surprisingly many, if there are many of them, or if its count never varied in a field whose regular categories never missed a batch.

@@ -71,6 +71,12 @@ A verdict is `unusual` if there's any finding. Otherwise it's `undecided` if the
 ## What's surprising
 The baseline is the latest 12 accepted batches that came earlier and have the same period, and it needs at least 6. A measure is surprising if it's more than 5 typical deviations from the baseline's median, and has moved by more than a tenth of the usual count, or for a mean, a tenth of the values' standard deviation. Those four numbers are the `Options`: `window`, `min_history`, `threshold` and `min_change`. The typical deviation is the scaled median absolute deviation, and is raised where a short or quiet baseline would understate chance. NOTES.md has the finer rules.
 
+However erratic a feed is, and whatever `threshold` and `min_change` are, a count has a floor. Take its least among the baseline batches that had rows. If that's at least 40, anything under a quarter of it is too few.
+- For a batch's rows, that's an odd volume. An empty batch has no floor, so it can be normal once an empty one is in the baseline.
+- For a category's rows it's an odd category, and for a field's values it's odd blanks. The field needs `min_history` batches, and the count's share of the batch has to be under a quarter of its least share too.
+
+So an erratic feed can still fall to a quarter of its least unnoticed. One accepted batch with a count under 40 takes that count's floor away while it's in the baseline, and a night on which a field was wholly blank does so for the field and all of its categories.
+
 A field's regular categories are those that were in every baseline batch that it's compared with. However few rows they usually have, each one that a batch lacks has vanished if it lacks many. That means all of these:
 - at least five;
 - at least a quarter of the regular categories;
@@ -80,7 +86,7 @@ A smaller loss of rare categories may pass as chance.
 
 A noisy or short history can hide a real shift within groups. So the cause of a shift is the mix alone only if the part within groups, together with the unexplained part from groups with too little history, is at most a quarter of the part from the mix, ignoring signs. If it's more than that, but the part within groups is neither a surprise nor the larger part, the cause is unknown.
 
-On simulated noisy feeds, up to 3% of healthy nights raised an alarm with 6 batches of history, and under 1% with 12. Those are long-run rates, and the worst feed's 2.8% was from 2.2% to 3.7% in runs of 3,000 nights. A feed of 200 rows scattered over 50 stores had about 1% with either, and 5 to 6% if its volume also swung by 30% from night to night. Small or very skewed batches only show large shifts: a 30% rise in prices was found every time in 2,000 rows, half the time if the prices were very skewed, and seldom in 60 rows. A feed whose volume swings by a fifth or more may lose nearly all of its rows without an odd volume. NOTES.md lists that among its open questions, with other cases that are missed.
+On simulated noisy feeds, up to 3% of healthy nights raised an alarm with 6 batches of history, and under 1% with 12. Those are long-run rates, and the worst feed's 2.8% was from 2.2% to 3.7% in runs of 3,000 nights. A feed of 200 rows scattered over 50 stores had about 1% with either, and 5 to 6% if its volume also swung by 30% from night to night. Small or very skewed batches only show large shifts: a 30% rise in prices was found every time in 2,000 rows, half the time if the prices were very skewed, and seldom in 60 rows.
 
 A million rows of four fields take about 2 seconds to profile. A profiler holds each number and each distinct text in memory, while a profile only keeps an entry for each category and group.
 
@@ -102,6 +108,7 @@ These hold of the public calls, for every call that returns. That a call never p
 - With fewer comparable batches than `min_history`, the answer is undecided. Otherwise it's unusual if there's a finding, undecided if a field is unjudged, and normal if neither.
 - A field is unjudged exactly when it's compared with fewer than `min_history` batches. Only those with values in it count for a number that has some, or for a field that has varied before and now has three or more values that are all alike. Given a full enough baseline, an empty batch's field is only unjudged if it has also lost many categories.
 - A batch is only normal if its volume was checked and, unless it's empty, every check for each field's kind was made and found nothing. What those checks call surprising is only tested. A group with too little history isn't checked by itself, and doesn't stop a batch from being normal.
+- A batch is never normal if its rows, a category's rows or a field's values are under their floor. Which finding says so, and its usual range, are only tested.
 - A batch that has lost many of a field's regular categories is never normal. Each one is named, if the field has enough history.
 
 **Findings**

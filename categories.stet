@@ -3,10 +3,11 @@
 part proofs/categories
 
 import ./finding { Finding, OddCategory, VanishedCategory }
+import ./floors
 import ./peers { Peer, shared_variations }
 import ./profile { PastField }
 import ./rules { categories_of, counts_batches, lacks, names_lost }
-import ./usual { CountLevel, Options, Share, median, share_level, telling_rows, usual_count }
+import ./usual { CountLevel, Options, Share, Usual, median, share_level, telling_rows, usual_count }
 
 // A category's rows in each batch of the baseline.
 data Track { category: Text, counts: List<Size> }
@@ -18,6 +19,10 @@ fn Track.absences(self) -> Int { @counts.count(count => count == 0) }
 fn Track.is_regular(self) -> Bool { @absences() == 0 }
 
 fn Track.is_absent(self, counts: Map<Text, Size>) -> Bool { (counts.get(@category) else 0) == 0 }
+
+fn Track.shares(self, past: [PastField]) -> List<Share> {
+  List.filled_by(past.size, at => Share { count: @counts[at], rows: past[at].rows })
+}
 
 fn Track.vanished(self, field: Str) -> Finding {
   :vanished_category(VanishedCategory {
@@ -42,6 +47,10 @@ pub fn check(
     names_lost(result, field, counts, past) and not result.is_empty()
   }
 
+  claim every category: Text {
+    if rules.is_category_under_floor(category, counts, rows, past) { not result.is_empty() }
+  }
+
   tracks = tracks_of(counts, past)
   proof tracks_count_losses(tracks, counts, past)
   losses = losses_of(tracks, counts, past.size, options)
@@ -57,14 +66,26 @@ pub fn check(
       if losses.are_many and each.is_lost(counts) { rules.names(findings, field, each.category) }
     }
 
+    invariant every each in tracks[..at] {
+      if rules.is_category_under_floor(each.category, counts, rows, past) {
+        not findings.is_empty()
+      }
+    }
+
     proof track_counts_batches(track, past)
     (category, count) = (track.category, counts.get(track.category) else 0)
     expected = levels[at].usual(strict).at_most(rows)
+    floor = floors.of_part(track.shares(past), rows)
     if count == 0 {
-      if expected.excludes(0.0) or is_missed(track, losses) { findings.push(track.vanished(field)) }
+      if expected.excludes(0.0) or floor > 0 or is_missed(track, losses) {
+        findings.push(track.vanished(field))
+      }
     } else if expected.excludes(F64(count))
         and moved_by_itself(F64(count), expected.median, track.typical()) {
       findings.push(:odd_category(OddCategory { field, category, count, rows, usual: expected }))
+    } else if count < floor {
+      above_floor = Usual { ..expected, low: max(expected.low, F64(floor)) }
+      findings.push(:odd_category(OddCategory { field, category, count, rows, usual: above_floor }))
     }
   }
 
@@ -129,13 +150,7 @@ fn counts_in(then: PastField) -> read Map<Text, Size> {
 
 // Returns what to expect of each category in a batch that has `rows` in all.
 fn levels_of(tracks: [Track], rows: Size, past: [PastField]) -> List<CountLevel> {
-  var levels = tracks.map(track => {
-    share_level(
-      List.filled_by(past.size, at => Share { count: track.counts[at], rows: past[at].rows }),
-      rows,
-    )
-  })
-
+  var levels = tracks.map(track => share_level(track.shares(past), rows))
   shared = shared_variations(levels.map(level => Peer {
     rows: level.median,
     variation: level.root_deviation,

@@ -1,17 +1,27 @@
 // The checks that compare counts of rows.
 
 import ./finding { FrozenField, OddBlanks, OddVolume }
+import ./floors
 import ./profile { Field, PastField }
+import ./rules
 import ./usual { Options, Share, Usual, median, telling_rows, usual_count, usual_share }
 
 pub fn check_volume(rows: Size, past_rows: [Size], options: Options) -> OddVolume? {
   claim if result is some(found) { found.rows == rows }
+  claim if rules.is_volume_under_floor(rows, past_rows) { result is not none }
 
-  var usual = usual_count(past_rows.map(count => F64(count)), options)
+  var expected = usual_count(past_rows.map(count => F64(count)), options)
 
   // However small or erratic a feed is, its first empty batch is a surprise.
-  if not past_rows.has(0) { usual.low = max(usual.low, 1.0) }
-  if usual.excludes(F64(rows)) { OddVolume { rows, usual } } else { none }
+  if not past_rows.has(0) { expected.low = max(expected.low, 1.0) }
+  if expected.excludes(F64(rows)) { return OddVolume { rows, usual: expected } }
+
+  floor = floors.of_volume(past_rows)
+  if rows == 0 or rows >= floor { return none }
+
+  // A floor is only above the median if most batches were empty, and then that's what is usual.
+  if F64(floor) <= expected.median { expected.low = F64(floor) } else { expected.high = 0.0 }
+  OddVolume { rows, usual: expected }
 }
 
 pub fn check_blanks(
@@ -25,24 +35,34 @@ pub fn check_blanks(
     found.field == field and found.blanks == blanks and found.rows == rows
   }
 
+  claim if blanks <= rows and rules.are_values_under_floor(rows - blanks, rows, past) {
+    result is not none
+  }
+
   var expected = usual_blanks(rows, past, options)
   if should_have_values(F64(rows) - expected.median, past) {
     expected.high = min(expected.high, F64(rows) - 1.0)
   }
 
-  if expected.excludes(F64(blanks)) {
-    OddBlanks { field, blanks, rows, usual: expected }
-  } else {
-    none
-  }
+  if expected.excludes(F64(blanks)) { return OddBlanks { field, blanks, rows, usual: expected } }
+
+  most_blanks = rows - floors.of_part(filled_shares(past), rows)
+  if blanks <= most_blanks { return none }
+
+  // In a batch of a few rows, the median can be a fraction of a row above that.
+  expected.high = max(F64(most_blanks), expected.median)
+  OddBlanks { field, blanks, rows, usual: expected }
+}
+
+fn filled_shares(past: [PastField]) -> List<Share> {
+  past.map(then => Share { count: then.rows - then.field.blanks, rows: then.rows })
 }
 
 // This goes by whichever are rarer, the blanks or the values, since a change shows most in those.
 fn usual_blanks(rows: Size, past: [PastField], options: Options) -> Usual {
   total = F64(rows)
   if median(past.map(then => F64(then.field.blanks) / F64(then.rows))) > 0.5 {
-    shares = past.map(then => Share { count: then.rows - then.field.blanks, rows: then.rows })
-    filled = usual_share(shares, rows, options)
+    filled = usual_share(filled_shares(past), rows, options)
     return Usual {
       median: total - filled.median,
       low: total - filled.high,

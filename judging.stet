@@ -95,6 +95,18 @@ pub fn judge(history: History, batch: Batch, options: Options) -> Report {
       }
     }
 
+    invariant if findings.is_empty() and unjudged.is_empty() {
+      not rules.is_volume_under_floor(profile.rows, baseline.map(past => past.profile.rows))
+        and every done, field in profile.fields {
+          _rest.has(done)
+            or not rules.is_field_under_floor(
+              field,
+              profile.rows,
+              rules.earlier(done, field, baseline),
+            )
+        }
+    }
+
     report = judge_field(name, profile, baseline, options)
     proof appending_keeps_names(findings, report.findings)
     findings.append(report.findings)
@@ -128,6 +140,14 @@ fn judge_field(
 
   claim if baseline.size >= options.min_history {
     result.is_unjudged == rules.is_unjudged(name, profile, baseline, options)
+  }
+
+  claim if result.findings.is_empty() and not result.is_unjudged {
+    not rules.is_field_under_floor(
+      profile.fields[name],
+      profile.rows,
+      rules.earlier(name, profile.fields[name], baseline),
+    )
   }
 
   claim if result.findings.is_empty() and not result.is_unjudged and profile.rows > 0 {
@@ -234,6 +254,10 @@ fn check_field(name: Str, profile: Profile, past: [PastField], options: Options)
       and past.size >= 2
       and rules.has_lost_many(by_category, past) {
     not result.is_empty() and rules.names_lost(result, name, by_category, past)
+  }
+
+  claim if rules.is_field_under_floor(profile.fields[name], profile.rows, past) {
+    not result.is_empty()
   }
 
   claim if result.is_empty()

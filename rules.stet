@@ -149,12 +149,12 @@ pub spec fn has_a_number(field: Field) -> Bool {
 
 // Rule 9: a batch that isn't empty has under a quarter of the rows of each baseline batch that had
 // any, and they all had at least 40.
-pub spec fn is_volume_under_floor(rows: Int, baseline: [read Batch]) -> Bool {
+pub spec fn is_volume_under_floor(rows: Int, past_rows: [Size]) -> Bool {
+  opaque
+
   rows > 0
-    and (any batch in baseline { batch.profile.rows > 0 })
-    and every batch in baseline {
-      batch.profile.rows == 0 or (batch.profile.rows >= 40 and 4 * rows < batch.profile.rows)
-    }
+    and (any then in past_rows { then > 0 })
+    and every then in past_rows { then == 0 or (then >= 40 and 4 * rows < then) }
 }
 
 // Part of a batch is under its floor if this holds of every earlier batch. The part had at least 40
@@ -187,14 +187,14 @@ pub spec fn is_category_under_floor(
 
 // Whether the batch's rows, a field's values or a category's rows are under their floor.
 pub spec fn has_fallen_under_floor(profile: Profile, baseline: [read Batch]) -> Bool {
-  is_volume_under_floor(profile.rows, baseline) or any name, field in profile.fields {
-    is_field_under_floor(field, profile.rows, earlier(name, field, baseline))
-  }
+  is_volume_under_floor(profile.rows, baseline.map(batch => batch.profile.rows))
+    or any name, field in profile.fields {
+      is_field_under_floor(field, profile.rows, earlier(name, field, baseline))
+    }
 }
 
 pub spec fn is_field_under_floor(field: Field, rows: Int, past: [PastField]) -> Bool {
   are_values_under_floor(rows - field.blanks, rows, past)
-    or (field.values is :categories(counts) and any category: Text {
-      is_category_under_floor(category, counts, rows, past)
-    })
+    or (field.values is :categories(counts)
+      and any category: Text { is_category_under_floor(category, counts, rows, past) })
 }
