@@ -181,3 +181,25 @@ test "about one in a hundred of that feed's healthy nights raises an alarm" {
 
   expect alarms <= most_alarms
 }
+
+fn blank_night() -> Profile { night([""], 200) }
+
+fn full_nights() -> List<Profile> { [4, 3, 5, 4, 3, 5].map(rows => night(stores(1, 50), rows)) }
+
+test "a night with the store blank doesn't hide the loss of half of the stores" {
+  past = full_nights() + [blank_night()]
+  report = judged(night(stores(1, 25), 8), past)
+  expect report.verdict == :unusual and report.unjudged.is_empty()
+  expect sentences(report) == stores(26, 50).map(store => {
+    "store \"{store}\" has vanished: it was in 6 of 7 earlier batches, typically in 4 of their rows"
+  })
+
+  expect judged(night(stores(1, 50), 4), past).verdict == :normal
+}
+
+test "the field is unjudged if it has lost many, and too few nights had stores" {
+  past = full_nights()[..5] + [blank_night()]
+  report = judged(night(stores(1, 25), 8), past)
+  expect report.verdict == :undecided and report.unjudged == ["store"]
+  expect judged(night(stores(1, 50), 4), past).verdict == :normal
+}
