@@ -50,6 +50,13 @@ pub spec fn counts_baseline(finding: Finding, profile: Profile, baseline: [read 
   }
 }
 
+// The earlier batches that say which categories are regular, and whether many are lost. If more
+// than half of them had a value in the field, it's just those.
+pub spec fn deciding(past: [PastField]) -> [PastField] {
+  with_values = past.filter(then => then.field.blanks < then.rows)
+  if 2 * with_values.size > past.size { with_values } else { past }
+}
+
 // The categories that were in every one of the earlier batches.
 pub spec fn regular(past: [PastField]) -> [Text] {
   first = past.first() else return []
@@ -102,7 +109,7 @@ pub spec fn reports_losses(
   baseline: [read Batch],
   options: Options,
 ) -> Bool {
-  past = earlier(name, field, baseline)
+  past = deciding(earlier(name, field, baseline))
   if field.values is :categories(counts) and has_lost_many(counts, past) {
     report.verdict != :normal
       and if past.size >= options.min_history { names_lost(report.findings, name, counts, past) }
@@ -110,8 +117,8 @@ pub spec fn reports_losses(
 }
 
 // Whether a field has too little history for some check. Numbers need batches that had some, and so
-// do values that may be frozen. An empty batch needs no history of its fields, unless it seems to
-// have lost many categories.
+// do values that may be frozen, and categories of which many seem to be lost. An empty batch needs
+// no other history of its fields.
 pub spec fn is_unjudged(
   name: Str,
   profile: Profile,
@@ -121,15 +128,19 @@ pub spec fn is_unjudged(
   field = profile.fields.get(name) else return false
   past = earlier(name, field, baseline)
   if baseline.size < options.min_history { return true }
-  if profile.rows == 0 {
-    past.size < options.min_history
-      and field.values is :categories(counts)
-      and has_lost_many(counts, past)
-  } else if has_a_number(field) {
+  if may_have_lost_many(field, past, options) { return true }
+  if profile.rows == 0 { return false }
+  if has_a_number(field) {
     past.count(then => has_a_number(then.field)) < options.min_history
   } else {
     past.size < options.min_history or may_be_frozen(field, profile.rows, past, options)
   }
+}
+
+spec fn may_have_lost_many(field: Field, past: [PastField], options: Options) -> Bool {
+  deciding(past).size < options.min_history
+    and field.values is :categories(counts)
+    and has_lost_many(counts, deciding(past))
 }
 
 // The field has three or more values that are all alike. It has varied before, but too few batches

@@ -1,6 +1,6 @@
 // A feed that loses many of its regular categories at once, though each has only a few rows.
 
-import oddbatch { Profile, Report, Schema }
+import oddbatch { Options, Profile, Report, Schema }
 import random
 import ./feeds { column, judged, sentences }
 
@@ -202,4 +202,36 @@ test "the field is unjudged if it has lost many, and too few nights had stores" 
   report = judged(night(stores(1, 25), 8), past)
   expect report.verdict == :undecided and report.unjudged == ["store"]
   expect judged(night(stores(1, 50), 4), past).verdict == :normal
+}
+
+type BlankNights = Int where 1 <= it <= 6
+
+// What has to be named is worked out from the history as it would be without its blank nights.
+test "blank nights never hide the loss of many stores, while they're under half of the history" (
+  feed: Feed,
+  blank_nights: BlankNights,
+  seed: Int,
+) {
+  var rng = random.new(seed)
+  history = List
+    .filled_by(feed.nights - 2, _ => feed.draw(edit rng, feed.closures.chance))
+    .filter(then => not then.is_empty())
+  if blank_nights >= history.size or history.size + blank_nights < 6 { return }
+  var past = history.map(then => night(then, 1))
+  for _ in 0..blank_nights { past.insert(rng.below(past.size + 1), blank_night()) }
+  past.grow_by(feed.empty_nights, night([], 0))
+
+  // Tonight's batch may be empty, or have rows with the store blank.
+  for (closed, blanks) in [(0.15, 0), (0.3, 0), (0.5, 0), (0.8, 20), (1.0, 0), (1.0, 200)] {
+    tonight = feed.draw(edit rng, closed)
+    report = judged(night(tonight + List.filled(blanks, ""), 1), past, Options { window: 16 })
+    for store in must_be_named(tonight, history) {
+      expect report.verdict != :normal
+      expect if history.size >= 6 {
+        vanished(report).has(store)
+      } else {
+        report.unjudged == ["store"]
+      }
+    }
+  }
 }
