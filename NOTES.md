@@ -2,7 +2,6 @@
 
 ## Open questions about the spec
 - **Should groups with too little history make a batch undecided?** Here they don't, and only the overall mean and range watch their values. A kiosk with a tenth of the rows and five batches of history went from 60 to 110, and the batch was normal. That's true of every group for `min_history` batches after a category is moved into `groups` or out of it: two channels then swapped their prices unnoticed. The alternative leaves a feed undecided for that long after each new store or regrouping.
-- **Should one odd batch in the baseline switch rule 6 off?** A regular category has to be in every batch that had rows. So after one accepted night with the store blank throughout, no store is regular, and losing 25 of 50 small ones was normal. That lasts until the night leaves the baseline or is rejected. The alternative is to leave such nights out, as empty ones are.
 - **May a number that has one value in each batch repeat a value from its baseline?** If most of those batches tie, the typical deviation is zero, and any other value is a shift. After 3, 3, 3, 3, 2 and 4, another 4 is unusual, and such a feed of one row raised an alarm on a fifth of its healthy nights. Allowing those values would let one wild batch hide the next.
 - **Should an error's row number count refused rows?** It doesn't, since a refused row leaves the profiler as it was. So if the caller skips bad rows and goes on, bad second and third rows are both called row 2. Counting them would give up that rule.
 - **Should an empty batch be excused where empty nights are usual?** Here it isn't, if rule 6 counts its loss as many, since such a feed is "never" normal. If too few of the baseline's nights had rows, it's undecided. A feed that's rightly empty on some nights can give those a period of their own.
@@ -15,7 +14,7 @@
 3. Counts in findings are exact.
 4. With too little history, the answer is undecided.
 5. The order of the rows never affects a verdict.
-6. A feed that has lost many of its regular categories, as README.md counts them, is never normal, and each one is named.
+6. A feed that has lost many of its regular categories, as README.md counts them, is never normal, even with a blank night in its baseline. Each one is named, if the field has enough history.
 7. A change in the mix of groups isn't blamed on the values, and a real shift isn't excused as a change of mix. I'm never told that a shift is only apparent when its part within groups is more than a quarter of its part from the mix.
 8. Healthy nights raise false alarms no more often than README.md says.
 9. A batch, a category or a field that has fallen under its floor is never normal.
@@ -35,7 +34,7 @@
 - Blanks and categories are judged as shares of the batch. A category whose share only changed because others did isn't reported. Its own count has to account for half of the surprise, or have fallen by half and by more than 10 rows, unless it's under its floor.
 - However small a batch is, it's unusual if a field that was never blank is wholly blank, or if a field that never repeated a value has three or more that are all alike.
 - However erratic its blanks are, a field can't be wholly blank if every baseline batch had a value in it, and a batch of this size would typically have 10.
-- A category has vanished if having no rows is a surprise by the usual rule. So has one that every baseline batch had, if it typically had 10 rows, if such absentees together had surprisingly many, if there are many of them, or if its count never varied in a field whose regular categories never missed a batch.
+- A category has vanished if having no rows is a surprise by the usual rule. So has one of many lost regular categories. So has one that every baseline batch had, blank nights included, if it typically had 10 rows, if such absentees together had surprisingly many, or if its count never varied in a field where no batch lacked a category that all of the others had.
 - The threshold rises a little with the number of categories or groups, and each is taken to vary at least as much as others of its size.
 - A group needs 10 values to be named in a shift. Smaller ones are judged together. A group with too little history doesn't make the batch undecided, but its part of a shift is reported as unexplained. That's how far its values are from what it had before, or from the usual mean if it's new.
 - If a batch or a group has more values than it had in the whole baseline, its mean may stray as far as chance would take the mean of so few.

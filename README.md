@@ -77,12 +77,12 @@ However erratic a feed is, and whatever `threshold` and `min_change` are, a coun
 
 So an erratic feed can still fall to a quarter of its least unnoticed. One accepted batch with a count under 40 takes that count's floor away while it's in the baseline, and a night on which a field was wholly blank does so for the field and all of its categories.
 
-A field's regular categories are those that were in every baseline batch that it's compared with. However few rows they usually have, each one that a batch lacks has vanished if it lacks many. That means all of these:
+A field's regular categories are those that were in every baseline batch that it's compared with. If more than half of those batches had a value in the field, the others are left out, both here and in the list below. However few rows they usually have, each regular category that a batch lacks has vanished if it lacks many. That means all of these:
 - at least five;
 - at least a quarter of the regular categories;
 - more than twice as many as any one of those batches lacked, of the categories that all of the others had.
 
-A smaller loss of rare categories may pass as chance.
+If many are lost and fewer than `min_history` batches remain, the field is unjudged. A finding's `seen_in`, `batches` and `median_rows` still count the blank nights. A smaller loss of rare categories may pass as chance, and so may any loss of them if the field was wholly blank in half of its batches or more.
 
 A noisy or short history can hide a real shift within groups. So the cause of a shift is the mix alone only if the part within groups, together with the unexplained part from groups with too little history, is at most a quarter of the part from the mix, ignoring signs. If it's more than that, but the part within groups is neither a surprise nor the larger part, the cause is unknown.
 
@@ -106,10 +106,10 @@ These hold of the public calls, for every call that returns. That a call never p
 
 **Verdicts**
 - With fewer comparable batches than `min_history`, the answer is undecided. Otherwise it's unusual if there's a finding, undecided if a field is unjudged, and normal if neither.
-- A field is unjudged exactly when it's compared with fewer than `min_history` batches. Only those with values in it count for a number that has some, or for a field that has varied before and now has three or more values that are all alike. Given a full enough baseline, an empty batch's field is only unjudged if it has also lost many categories.
+- A field is unjudged exactly when it's compared with fewer than `min_history` batches. Only those with values in it count for a number that has some, for a field that has lost many categories, or for one that has varied before and now has three or more values that are all alike. Given a full enough baseline, an empty batch's field is only unjudged if it has also lost many categories.
 - A batch is only normal if its volume was checked and, unless it's empty, every check for each field's kind was made and found nothing. What those checks call surprising is only tested. A group with too little history isn't checked by itself, and doesn't stop a batch from being normal.
 - A batch is never normal if its rows, a category's rows or a field's values are under their floor. Which finding says so, and its usual range, are only tested.
-- A batch that has lost many of a field's regular categories is never normal. Each one is named, if the field has enough history.
+- A batch that has lost many of a field's regular categories is never normal, even if some of the field's batches, fewer than half, were wholly blank. Each one is named, if the field has enough history.
 
 **Findings**
 - Every count of rows in a finding is what counting the rows gives, and so are a frozen field's value and an odd range's `low` and `high`. That's for a profile that this package made. For one that you build or edit, the counts are the profile's own.

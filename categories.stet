@@ -15,8 +15,10 @@ data Track { category: Text, counts: List<Size> }
 fn Track.typical(self) -> F64 { median(@counts.map(count => F64(count))) }
 fn Track.absences(self) -> Int { @counts.count(count => count == 0) }
 
-// A regular category is one that every batch of the baseline had.
-fn Track.is_regular(self) -> Bool { @absences() == 0 }
+// A regular category is one that all of the deciding batches had.
+fn Track.is_regular(self, deciding: [PastField]) -> Bool {
+  deciding.all(then => (counts_in(then).get(@category) else 0) > 0)
+}
 
 fn Track.is_absent(self, counts: Map<Text, Size>) -> Bool { (counts.get(@category) else 0) == 0 }
 
@@ -43,8 +45,9 @@ pub fn check(
 ) -> List<Finding> {
   claim every finding in result { finding.counts_category(field, counts, rows) }
   claim every finding in result { counts_batches(finding, past) }
-  claim if past.size >= 2 and rules.has_lost_many(counts, past) {
-    names_lost(result, field, counts, past) and not result.is_empty()
+  claim if rules.deciding(past).size >= options.min_history
+      and rules.has_lost_many(counts, rules.deciding(past)) {
+    names_lost(result, field, counts, rules.deciding(past)) and not result.is_empty()
   }
 
   claim every category: Text {
@@ -52,7 +55,8 @@ pub fn check(
   }
 
   tracks = tracks_of(counts, past)
-  proof tracks_count_losses(tracks, counts, past)
+  deciding = deciding_batches(past)
+  are_many_lost = deciding.size >= options.min_history and has_lost_many(tracks, counts, past)
   losses = losses_of(tracks, counts, past.size, options)
   strict = options.for_each_of(tracks.size)
   levels = levels_of(tracks, rows, past)
@@ -63,7 +67,9 @@ pub fn check(
     }
 
     invariant every each in tracks[..at] {
-      if losses.are_many and each.is_lost(counts) { rules.names(findings, field, each.category) }
+      if are_many_lost and each.is_lost_from(deciding, counts) {
+        rules.names(findings, field, each.category)
+      }
     }
 
     invariant every each in tracks[..at] {
@@ -77,7 +83,8 @@ pub fn check(
     expected = levels[at].usual(strict).at_most(rows)
     floor = floors.of_part(track.shares(past), rows)
     if count == 0 {
-      if expected.excludes(0.0) or floor > 0 or is_missed(track, losses) {
+      is_one_of_many = are_many_lost and track.is_regular(deciding)
+      if expected.excludes(0.0) or floor > 0 or is_one_of_many or is_missed(track, losses) {
         findings.push(track.vanished(field))
       }
     } else if expected.excludes(F64(count))
@@ -89,7 +96,7 @@ pub fn check(
     }
   }
 
-  proof lost_tracks_are_named(tracks, findings, field, counts, past)
+  proof lost_tracks_are_named(tracks, findings, field, counts, past, deciding)
   findings
 }
 
@@ -98,26 +105,47 @@ pub fn check_empty(field: Str, counts: Map<Text, Size>, past: [PastField]) -> Li
   claim every finding in result { finding.counts_category(field, counts, 0) }
   claim every finding in result { counts_batches(finding, past) }
   claim if is_plainly_empty(counts, past) {
-    if rules.has_lost_many(counts, past) {
-      names_lost(result, field, counts, past) and not result.is_empty()
+    if rules.has_lost_many(counts, rules.deciding(past)) {
+      names_lost(result, field, counts, rules.deciding(past)) and not result.is_empty()
     } else {
       result.is_empty()
     }
   }
 
   tracks = tracks_of(counts, past)
-  proof tracks_count_losses(tracks, counts, past)
-  if not has_lost_many(tracks, counts, past.size) { return [] }
+  if not has_lost_many(tracks, counts, past) { return [] }
   prove every track in tracks { track.counts_batches(past) }
 
-  lost = tracks.filter(track => track.is_regular() and track.is_absent(counts))
+  deciding = deciding_batches(past)
+  lost = tracks.filter(track => track.is_regular(deciding) and track.is_absent(counts))
   findings = lost.map(track => track.vanished(field))
   prove every track in tracks {
-    if track.is_lost(counts) { rules.names(findings, field, track.category) }
+    if track.is_lost_from(deciding, counts) { rules.names(findings, field, track.category) }
   }
 
-  proof lost_tracks_are_named(tracks, findings, field, counts, past)
+  proof lost_tracks_are_named(tracks, findings, field, counts, past, deciding)
   findings
+}
+
+// Whether a batch seems to have lost many categories, but too few batches had values to say so.
+pub fn may_have_lost_many(counts: Map<Text, Size>, past: [PastField], options: Options) -> Bool {
+  claim if past.size >= 2 or is_plainly_empty(counts, past) {
+    result
+      == (rules.deciding(past).size < options.min_history
+        and rules.has_lost_many(counts, rules.deciding(past)))
+  }
+
+  deciding_batches(past).size < options.min_history
+    and has_lost_many(tracks_of(counts, past), counts, past)
+}
+
+// A night on which the field was wholly blank would leave no category regular. So such nights have
+// no say in that, or in whether many are lost, unless they're at least half of the field's history.
+fn deciding_batches(past: [PastField]) -> List<PastField> {
+  claim identical(result, rules.deciding(past))
+
+  with_values = past.filter(then => then.field.blanks < then.rows)
+  if 2 * with_values.size > past.size { with_values } else { copy past }
 }
 
 // Returns a track for each category that's in this batch or the baseline, in order.
@@ -163,17 +191,14 @@ fn levels_of(tracks: [Track], rows: Size, past: [PastField]) -> List<CountLevel>
 data Losses {
   // No batch of the baseline lacked a category that all of the others had.
   are_unheard_of: Bool,
-  // Together, the regular categories that this batch lacks have too many rows to be chance.
+  // Together, the categories that only this batch lacks have too many rows to be chance.
   are_surprising: Bool,
-  // However few rows they have, there are too many of them to be chance.
-  are_many: Bool,
 }
 
 // A field with many rare categories loses some every time, so this batch's losses are compared with
 // what each earlier one lacked of the categories that all of the others had.
 fn losses_of(tracks: [Track], counts: Map<Text, Size>, batches: Size, options: Options) -> Losses {
   proved require every track in tracks { track.counts.size == batches }
-  claim result.are_many == tracks_have_lost_many(tracks, counts, batches)
 
   var lost = 0.0, lost_before = List.filled(batches, 0.0)
   for track in tracks {
@@ -187,13 +212,31 @@ fn losses_of(tracks: [Track], counts: Map<Text, Size>, batches: Size, options: O
   Losses {
     are_unheard_of: lost_before.all(rows => rows == 0.0),
     are_surprising: lost > usual_count(lost_before, options).high,
-    are_many: has_lost_many(tracks, counts, batches),
   }
+}
+
+// `tracks` follow all of `past`, and are only made again if some of it is left out, as that's slow.
+fn has_lost_many(tracks: [Track], counts: Map<Text, Size>, past: [PastField]) -> Bool {
+  proved require every track in tracks { track.follows(past) }
+  proved require are_for_each_category(tracks, counts, past)
+  claim if past.size >= 2 or is_plainly_empty(counts, past) {
+    result == rules.has_lost_many(counts, rules.deciding(past))
+  }
+
+  deciding = deciding_batches(past)
+  if deciding.size == past.size {
+    proof tracks_count_losses(tracks, counts, past)
+    return are_many_absent(tracks, counts, past.size)
+  }
+
+  shorter = tracks_of(counts, deciding)
+  proof tracks_count_losses(shorter, counts, deciding)
+  are_many_absent(shorter, counts, deciding.size)
 }
 
 // This counts categories and not rows, since a few closures in the baseline can make the rows that
 // go missing so erratic that no loss of them is a surprise.
-fn has_lost_many(tracks: [Track], counts: Map<Text, Size>, batches: Size) -> Bool {
+fn are_many_absent(tracks: [Track], counts: Map<Text, Size>, batches: Size) -> Bool {
   proved require every track in tracks { track.counts.size == batches }
   claim result == tracks_have_lost_many(tracks, counts, batches)
 
@@ -219,9 +262,9 @@ fn has_lost_many(tracks: [Track], counts: Map<Text, Size>, batches: Size) -> Boo
 
 // Whether a category that's absent was too dependable for that to be chance.
 fn is_missed(track: Track, losses: Losses) -> Bool {
-  if not track.is_regular() { return false }
+  if track.absences() > 0 { return false }
   is_fixture = losses.are_unheard_of and track.counts.min() == track.counts.max()
-  track.typical() >= telling_rows or losses.are_surprising or losses.are_many or is_fixture
+  track.typical() >= telling_rows or losses.are_surprising or is_fixture
 }
 
 // When other categories vanish, this one's share grows though nothing has happened to it. So a

@@ -171,22 +171,23 @@ fn judge_field(
 
   field = profile.fields[name]
   past = past_fields(name, field, baseline)
-  has_history = past.size >= options.min_history
   if profile.rows > 0 {
+    has_history = past.size >= options.min_history
     return FieldReport {
       findings: if has_history { check_field(name, profile, past, options) } else { [] },
-      is_unjudged: batches_to_judge(field, profile.rows, past) < options.min_history,
+      is_unjudged: batches_to_judge(field, profile.rows, past) < options.min_history
+        or (field.values is :categories(by_category)
+          and categories.may_have_lost_many(by_category, past, options)),
     }
   }
 
   // All that an empty batch says about its fields is that their categories are gone.
   :categories(by_category) = field.values else return FieldReport {}
   prove by_category.is_empty()
-  lost = categories.check_empty(name, by_category, past)
-  if has_history {
-    FieldReport { findings: lost }
+  if categories.may_have_lost_many(by_category, past, options) {
+    FieldReport { is_unjudged: true }
   } else {
-    FieldReport { is_unjudged: not lost.is_empty() }
+    FieldReport { findings: categories.check_empty(name, by_category, past) }
   }
 }
 
@@ -251,9 +252,9 @@ fn check_field(name: Str, profile: Profile, past: [PastField], options: Options)
   }
 
   claim if profile.fields[name].values is :categories(by_category)
-      and past.size >= 2
-      and rules.has_lost_many(by_category, past) {
-    not result.is_empty() and rules.names_lost(result, name, by_category, past)
+      and rules.deciding(past).size >= options.min_history
+      and rules.has_lost_many(by_category, rules.deciding(past)) {
+    not result.is_empty() and rules.names_lost(result, name, by_category, rules.deciding(past))
   }
 
   claim if rules.is_field_under_floor(profile.fields[name], profile.rows, past) {

@@ -40,6 +40,10 @@ spec fn Track.is_lost(self, counts: Map<Text, Size>) -> Bool {
   not @counts.has(0) and lacks(counts, @category)
 }
 
+spec fn Track.is_lost_from(self, deciding: [PastField], counts: Map<Text, Size>) -> Bool {
+  rules.is_regular(@category, deciding) and lacks(counts, @category)
+}
+
 spec fn Track.is_only_absent_from(self, batch: Int) -> Bool {
   0 <= batch < @counts.size and every at, count in @counts { (count == 0) == (at == batch) }
 }
@@ -152,18 +156,15 @@ proof fn lost_tracks_are_named(
   field: Str,
   counts: Map<Text, Size>,
   past: [PastField],
+  deciding: [PastField],
 ) {
-  require every track in tracks { track.follows(past) }
-  require are_for_each_category(tracks, counts, past)
+  require are_for_each_category(tracks, counts, past), identical(deciding, rules.deciding(past))
   claim if every track in tracks {
-    if track.is_lost(counts) { rules.names(findings, field, track.category) }
+    if track.is_lost_from(deciding, counts) { rules.names(findings, field, track.category) }
   } {
-    names_lost(findings, field, counts, past)
+    names_lost(findings, field, counts, deciding)
+      and if rules.has_lost_many(counts, deciding) { not findings.is_empty() }
   }
 
-  if not past.is_empty() {
-    prove every track in tracks {
-      track.counts.has(0) != rules.is_regular(track.category, past)
-    }
-  }
+  prove every category in rules.regular(deciding) { is_known(category, counts, past) }
 }

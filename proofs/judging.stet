@@ -10,7 +10,7 @@ spec fn has_noted_losses(
   baseline: [read Batch],
   options: Options,
 ) -> Bool {
-  past = rules.earlier(name, field, baseline)
+  past = rules.deciding(rules.earlier(name, field, baseline))
   if field.values is :categories(by_category) and rules.has_lost_many(by_category, past) {
     if past.size >= options.min_history {
       not findings.is_empty() and rules.names_lost(findings, name, by_category, past)

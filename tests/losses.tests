@@ -1,6 +1,6 @@
 // A feed that loses many of its regular categories at once, though each has only a few rows.
 
-import oddbatch { Options, Profile, Report, Schema }
+import oddbatch { Options, Profile, Report, Schema, Verdict }
 import random
 import ./feeds { column, judged, sentences }
 
@@ -234,4 +234,17 @@ test "blank nights never hide the loss of many stores, while they're under half 
       }
     }
   }
+}
+
+test "blank nights are only left out while they're under half of the field's history" {
+  (blank_nights, verdict) = each((5, Verdict.unusual), (6, Verdict.normal))
+  past = full_nights() + List.filled(blank_nights, blank_night())
+  expect judged(night(stores(1, 25), 8), past).verdict == verdict
+}
+
+test "a field that's unjudged for its losses keeps its other findings" {
+  report =
+    judged(night(stores(1, 25) + List.filled(100, "new"), 1), full_nights()[..5] + [blank_night()])
+  expect report.unjudged == ["store"] and vanished(report).is_empty()
+  expect report.findings.any(finding => finding is :odd_category(found) and found.category == "new")
 }
