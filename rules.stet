@@ -4,7 +4,7 @@
 import ./finding { Finding }
 import ./history { Batch }
 import ./judging { Report }
-import ./profile { Field, Numbers, PastField, Profile }
+import ./profile { Field, Group, Numbers, PastField, Profile }
 import ./usual { Options }
 
 // What a field is compared with: itself in each baseline batch that had rows, and had it as the
@@ -118,7 +118,7 @@ pub spec fn reports_losses(
 
 // Whether a field has too little history for some check. Numbers need batches that had some, and so
 // do values that may be frozen, and categories of which many seem to be lost. An empty batch needs
-// no other history of its fields.
+// no other history of its fields. A number's larger groups need history too.
 pub spec fn is_unjudged(
   name: Str,
   profile: Profile,
@@ -132,6 +132,7 @@ pub spec fn is_unjudged(
   if profile.rows == 0 { return false }
   if has_a_number(field) {
     past.count(then => has_a_number(then.field)) < options.min_history
+      or (field.values is :numbers(numbers) and rests_on_young_groups(numbers, past, options))
   } else {
     past.size < options.min_history or may_be_frozen(field, profile.rows, past, options)
   }
@@ -141,6 +142,23 @@ spec fn may_have_lost_many(field: Field, past: [PastField], options: Options) ->
   deciding(past).size < options.min_history
     and field.values is :categories(counts)
     and has_lost_many(counts, deciding(past))
+}
+
+// More than a quarter of a number's values are in groups that each have ten or more values, and
+// too little history. A number that isn't grouped has no such groups.
+pub spec fn rests_on_young_groups(numbers: Numbers, past: [PastField], options: Options) -> Bool {
+  opaque
+
+  in_young_groups = numbers.groups.map((group, now) => {
+    is_young = past.count(then => has_group(then.field, numbers.grouped_by, group)) < options.min_history
+    if now.count >= 10 and is_young { now.count } else { 0 }
+  })
+
+  not numbers.grouped_by.is_empty() and 4 * in_young_groups.sum() > (numbers.all?.count else 0)
+}
+
+spec fn has_group(field: Field, grouped_by: [Text], group: Group) -> Bool {
+  field.values is :numbers(numbers) and numbers.grouped_by == grouped_by and numbers.groups.has(group)
 }
 
 // The field has three or more values that are all alike. It has varied before, but too few batches

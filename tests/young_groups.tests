@@ -1,6 +1,7 @@
 // A number can't be called normal if much of it is in groups that have too little history.
 
 import oddbatch { Profile, Report, Schema, profile_of }
+import random
 import ./feeds { Rows, judged }
 
 const grouped = Schema { groups: ["channel"], numbers: ["price"] }
@@ -33,4 +34,31 @@ fn with_kiosk(rows: Int) -> Report {
 test "a new kiosk only holds a feed back if it has more than a quarter of the values" {
   expect with_kiosk(52).verdict == :undecided and with_kiosk(52).unjudged == ["price"]
   expect with_kiosk(50).verdict == :normal
+}
+
+// The channels open on different nights, and some of the earliest nights aren't grouped.
+test "a number is unjudged just when over a quarter of it is in large groups with short histories" (
+  seed: Int,
+) {
+  var rng = random.new(seed)
+  sizes = List.filled_by(rng.between(1, 6), _ => rng.between(1, 25))
+  opened = List.filled_by(sizes.size, at => if at == 0 { 0 } else { rng.below(9) })
+  regrouped = rng.below(4)
+  nights = List.filled_by(9, day => {
+    sales(
+      List.filled_by(
+        sizes.size,
+        at => ("c{at}", if opened[at] <= day { sizes[at] } else { 0 }, 60),
+      ),
+      if day < regrouped { ungrouped } else { grouped },
+    )
+  })
+
+  var unchecked = 0
+  for at, size in sizes {
+    if size >= 10 and 8 - max(opened[at], regrouped) < 6 { unchecked += size }
+  }
+
+  report = judged(nights[8], nights[..8])
+  expect report.unjudged.has("price") == (F64(unchecked) / F64(sizes.sum()) > 0.25)
 }
