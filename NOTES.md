@@ -1,7 +1,6 @@
 # Notes
 
 ## Open questions about the spec
-- **Should groups with too little history make a batch undecided?** Here they don't, and only the overall mean and range watch their values. A kiosk with a tenth of the rows and five batches of history went from 60 to 110, and the batch was normal. That's true of every group for `min_history` batches after a category is moved into `groups` or out of it: two channels then swapped their prices unnoticed. The alternative leaves a feed undecided for that long after each new store or regrouping.
 - **May a number that has one value in each batch repeat a value from its baseline?** If most of those batches tie, the typical deviation is zero, and any other value is a shift. After 3, 3, 3, 3, 2 and 4, another 4 is unusual, and such a feed of one row raised an alarm on a fifth of its healthy nights. Allowing those values would let one wild batch hide the next.
 - **Should an error's row number count refused rows?** It doesn't, since a refused row leaves the profiler as it was. So if the caller skips bad rows and goes on, bad second and third rows are both called row 2. Counting them would give up that rule.
 - **Should an empty batch be excused where empty nights are usual?** Here it isn't, if rule 6 counts its loss as many, since such a feed is "never" normal. If too few of the baseline's nights had rows, it's undecided. A feed that's rightly empty on some nights can give those a period of their own.
@@ -36,7 +35,8 @@
 - However erratic its blanks are, a field can't be wholly blank if every baseline batch had a value in it, and a batch of this size would typically have 10.
 - A category has vanished if having no rows is a surprise by the usual rule. So has one of many lost regular categories. So has one that every baseline batch had, blank nights included, if it typically had 10 rows, if such absentees together had surprisingly many, or if its count never varied in a field where no batch lacked a category that all of the others had.
 - The threshold rises a little with the number of categories or groups, and each is taken to vary at least as much as others of its size.
-- A group needs 10 values to be named in a shift. Smaller ones are judged together. A group with too little history doesn't make the batch undecided, but its part of a shift is reported as unexplained. That's how far its values are from what it had before, or from the usual mean if it's new.
+- A group needs 10 values to be named in a shift. Smaller ones are judged together. The part of a shift that's from a group with too little history is reported as unexplained, whether or not it leaves the number unjudged. That's how far its values are from what it had before, or from the usual mean if it's new.
+- A group's history is the batches that were grouped by the same fields, and in which it had a value. A number with no groups is never unjudged for them, even if it had some until last night.
 - If a batch or a group has more values than it had in the whole baseline, its mean may stray as far as chance would take the mean of so few.
 - A finding's sentence says why its cause is unknown. `Cause.explanation` can't, so it only says that the reason isn't clear.
 - A few wild values aren't a shifted mean. They're an odd range if they're over three times as far from the usual mean as any value in the baseline, and the batch's extreme is a surprise by the usual rule.

@@ -86,6 +86,8 @@ If many are lost and fewer than `min_history` batches remain, the field is unjud
 
 A noisy or short history can hide a real shift within groups. So the cause of a shift is the mix alone only if the part within groups, together with the unexplained part from groups with too little history, is at most a quarter of the part from the mix, ignoring signs. If it's more than that, but the part within groups is neither a surprise nor the larger part, the cause is unknown.
 
+A group that's in fewer than `min_history` baseline batches has too little history to be checked, as every group has after a change to `groups`. A number is unjudged if more than a quarter of its values are in such groups that each have ten or more values. Its findings still stand. Up to a quarter, or in smaller groups, only the overall mean and range watch those values, so a real shift there can pass. A feed whose large groups are always new is never normal, so put such a field in `texts`.
+
 On simulated noisy feeds, up to 3% of healthy nights raised an alarm with 6 batches of history, and under 1% with 12. Those are long-run rates, and the worst feed's 2.8% was from 2.2% to 3.7% in runs of 3,000 nights. A feed of 200 rows scattered over 50 stores had about 1% with either, and 5 to 6% if its volume also swung by 30% from night to night. Small or very skewed batches only show large shifts: a 30% rise in prices was found every time in 2,000 rows, half the time if the prices were very skewed, and seldom in 60 rows.
 
 A million rows of four fields take about 2 seconds to profile. A profiler holds each number and each distinct text in memory, while a profile only keeps an entry for each category and group.
@@ -106,8 +108,8 @@ These hold of the public calls, for every call that returns. That a call never p
 
 **Verdicts**
 - With fewer comparable batches than `min_history`, the answer is undecided. Otherwise it's unusual if there's a finding, undecided if a field is unjudged, and normal if neither.
-- A field is unjudged exactly when it's compared with fewer than `min_history` batches. Only those with values in it count for a number that has some, for a field that has lost many categories, or for one that has varied before and now has three or more values that are all alike. Given a full enough baseline, an empty batch's field is only unjudged if it has also lost many categories.
-- A batch is only normal if its volume was checked and, unless it's empty, every check for each field's kind was made and found nothing. What those checks call surprising is only tested. A group with too little history isn't checked by itself, and doesn't stop a batch from being normal.
+- A field is unjudged exactly when it's compared with fewer than `min_history` batches, or is a number with more than a quarter of its values in groups of ten or more that have too little history. Only batches with values in the field count for a number that has some, for a field that has lost many categories, or for one that has varied before and now has three or more values that are all alike. Given a full enough baseline, an empty batch's field is only unjudged if it has also lost many categories.
+- A batch is only normal if its volume was checked and, unless it's empty, every check for each field's kind was made and found nothing. What those checks call surprising is only tested. A group with too little history isn't checked by itself, and only stops a batch from being normal as above.
 - A batch is never normal if its rows, a category's rows or a field's values are under their floor. Which finding says so, and its usual range, are only tested.
 - A batch that has lost many of a field's regular categories is never normal, even if some of the field's batches, fewer than half, were wholly blank. Each one is named, if the field has enough history.
 

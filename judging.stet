@@ -176,8 +176,11 @@ fn judge_field(
     return FieldReport {
       findings: if has_history { check_field(name, profile, past, options) } else { [] },
       is_unjudged: batches_to_judge(field, profile.rows, past) < options.min_history
-        or (field.values is :categories(by_category)
-          and categories.may_have_lost_many(by_category, past, options)),
+        or match field.values {
+          :categories(by_category) => categories.may_have_lost_many(by_category, past, options)
+          :numbers(numbers) => shifts.rests_on_young_groups(numbers, past, options)
+          :texts => false
+        },
     }
   }
 

@@ -149,16 +149,29 @@ spec fn may_have_lost_many(field: Field, past: [PastField], options: Options) ->
 pub spec fn rests_on_young_groups(numbers: Numbers, past: [PastField], options: Options) -> Bool {
   opaque
 
-  in_young_groups = numbers.groups.map((group, now) => {
-    is_young = past.count(then => has_group(then.field, numbers.grouped_by, group)) < options.min_history
-    if now.count >= 10 and is_young { now.count } else { 0 }
-  })
+  in_young_groups = numbers.groups.entry_list()
+    .filter(
+      entry => is_large_and_young(entry.key, entry.value.count, numbers.grouped_by, past, options)
+    )
+    .sum(entry => entry.value.count)
+  not numbers.grouped_by.is_empty() and 4 * in_young_groups > (numbers.all?.count else 0)
+}
 
-  not numbers.grouped_by.is_empty() and 4 * in_young_groups.sum() > (numbers.all?.count else 0)
+pub spec fn is_large_and_young(
+  group: Group,
+  values: Int,
+  grouped_by: [Text],
+  past: [PastField],
+  options: Options,
+) -> Bool {
+  values >= 10
+    and past.count(then => has_group(then.field, grouped_by, group)) < options.min_history
 }
 
 spec fn has_group(field: Field, grouped_by: [Text], group: Group) -> Bool {
-  field.values is :numbers(numbers) and numbers.grouped_by == grouped_by and numbers.groups.has(group)
+  field.values is :numbers(numbers)
+    and numbers.grouped_by == grouped_by
+    and numbers.groups.has(group)
 }
 
 // The field has three or more values that are all alike. It has varied before, but too few batches

@@ -3,7 +3,8 @@
 
 import ./finding { Cause, GroupShift, Shift, lacks_history }
 import ./peers { Peer, shared_variations }
-import ./profile { Group, Numbers }
+import ./profile { Group, Numbers, PastField }
+import ./rules
 import ./summary { Summary }
 import ./usual { Level, Options, Usual, level_of, median, telling_rows }
 
@@ -42,6 +43,39 @@ pub fn check(field: Str, numbers: Numbers, past: [Numbers], options: Options) ->
     unexplained: parts.unexplained,
     groups,
   }
+}
+
+// Whether over a quarter of the values are in groups that would be judged alone, if they had enough
+// history. A smaller part passes, so that one new store doesn't hold a feed back.
+pub fn rests_on_young_groups(numbers: Numbers, past: [PastField], options: Options) -> Bool {
+  claim result == rules.rests_on_young_groups(numbers, past, options)
+
+  if numbers.grouped_by.is_empty() { return false }
+  unchecked = numbers.groups.entry_list()
+    .filter(
+      entry => is_large_and_young(entry.key, entry.value.count, numbers.grouped_by, past, options)
+    )
+    .sum(entry => entry.value.count)
+  4 * unchecked > (numbers.all?.count else 0)
+}
+
+fn is_large_and_young(
+  group: Group,
+  values: Size,
+  grouped_by: [Text],
+  past: [PastField],
+  options: Options,
+) -> Bool {
+  claim result == rules.is_large_and_young(group, values, grouped_by, past, options)
+
+  if F64(values) < telling_rows { return false }
+  seen = past.count(then => {
+    then.field.values is :numbers(numbers)
+      and numbers.grouped_by == grouped_by
+      and numbers.groups.has(group)
+  })
+
+  seen < options.min_history
 }
 
 // A mean strays by at least its standard error.

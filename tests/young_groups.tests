@@ -62,3 +62,15 @@ test "a number is unjudged just when over a quarter of it is in large groups wit
   report = judged(nights[8], nights[..8])
   expect report.unjudged.has("price") == (F64(unchecked) / F64(sizes.sum()) > 0.25)
 }
+
+test "an unjudged number's findings still stand" {
+  past = List.filled(6, sales([("web", 100, 20), ("shop", 100, 60)], ungrouped))
+  report = judged(sales([("web", 100, 50), ("shop", 100, 90)]), past)
+  expect report.verdict == :unusual and report.unjudged == ["price"]
+  expect report.findings is [:shifted_values(_)]
+}
+
+test "a number that's no longer grouped has no groups to wait for" {
+  channels: List<(Text, Int, Int)> = [("web", 100, 20), ("shop", 100, 60)]
+  expect judged(sales(channels, ungrouped), List.filled(6, sales(channels))).verdict == :normal
+}
