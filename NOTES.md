@@ -1,7 +1,6 @@
 # Notes
 
 ## Open questions about the spec
-- **May a number that has one value in each batch repeat a value from its baseline?** If most of those batches tie, the typical deviation is zero, and any other value is a shift. After 3, 3, 3, 3, 2 and 4, another 4 is unusual, and such a feed of one row raised an alarm on a fifth of its healthy nights. Allowing those values would let one wild batch hide the next.
 - **Should an error's row number count refused rows?** It doesn't, since a refused row leaves the profiler as it was. So if the caller skips bad rows and goes on, bad second and third rows are both called row 2. Counting them would give up that rule.
 - **Should an empty batch be excused where empty nights are usual?** Here it isn't, if rule 6 counts its loss as many, since such a feed is "never" normal. If too few of the baseline's nights had rows, it's undecided. A feed that's rightly empty on some nights can give those a period of their own.
 - **Is about 1% too many false alarms for a feed of small stores?** With 200 rows over 50 stores and 12 batches of history, 1.06% of 10,000 healthy nights raised one, a little over README.md's "under 1%". None came from the rule for many losses. They're left, since whatever was reported as vanished before that rule has to stay so.

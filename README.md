@@ -88,6 +88,8 @@ A noisy or short history can hide a real shift within groups. So the cause of a 
 
 A group that's in fewer than `min_history` baseline batches has too little history to be checked, as every group has after a change to `groups`. A number is unjudged if more than a quarter of its values are in such groups that each have ten or more values. Its findings still stand. Up to a quarter, or in smaller groups, only the overall mean and range watch those values, so a real shift there can pass. A feed whose large groups are always new is never normal, so put such a field in `texts`.
 
+A number that's filled in just one row of a batch hasn't shifted if that was also its one value in some baseline batch. So a wild value that you accept may come again unnoticed while it's in the baseline. Any other value is judged by the usual rule, and if most of the baseline ties, that makes it a shift however close it is.
+
 On simulated noisy feeds, up to 3% of healthy nights raised an alarm with 6 batches of history, and under 1% with 12. Those are long-run rates, and the worst feed's 2.8% was from 2.2% to 3.7% in runs of 3,000 nights. A feed of 200 rows scattered over 50 stores had about 1% with either, and 5 to 6% if its volume also swung by 30% from night to night. Small or very skewed batches only show large shifts: a 30% rise in prices was found every time in 2,000 rows, half the time if the prices were very skewed, and seldom in 60 rows.
 
 A million rows of four fields take about 2 seconds to profile. A profiler holds each number and each distinct text in memory, while a profile only keeps an entry for each category and group.
@@ -123,6 +125,7 @@ Reading a saved history checks that no batch is both accepted and rejected, and 
 
 ## What's only tested
 - Everything statistical: medians and deviations, what counts as surprising, and which cause a shift has, apart from the limits above. These are tested on examples, generated batches and simulated feeds.
+- That a single value which repeats a baseline batch's isn't a shift.
 - The rates of false alarms. slow/false_alarms.stet holds 36,000 nights of each simulated feed to them. It takes minutes, so run it by hand after a change to the statistics. The ordinary tests try fewer nights, with looser limits.
 - The sentences for findings, a report's JSON, and that a saved history reads back the same.
 - That `Batch.daily` gives a batch its day of the week.

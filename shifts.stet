@@ -17,7 +17,10 @@ pub fn check(field: Str, numbers: Numbers, past: [Numbers], options: Options) ->
   claim if result is some(shift) { shift.is_fair() }
 
   all = try numbers.all
-  level = level_of_mean(all, past.filter_map(then => then.all))
+  earlier = past.filter_map(then => then.all)
+  if repeats_single_value(all, earlier) { return none }
+
+  level = level_of_mean(all, earlier)
   overall = level.usual(options)
 
   alike = past.filter(then => then.grouped_by == numbers.grouped_by)
@@ -76,6 +79,11 @@ fn is_large_and_young(
   })
 
   seen < options.min_history
+}
+
+// One value has no spread, so where most batches tie, even an accepted one would be a surprise.
+fn repeats_single_value(now: Summary, past: [Summary]) -> Bool {
+  now.count == 1 and past.any(then => then.count == 1 and then.mean == now.mean)
 }
 
 // A mean strays by at least its standard error.

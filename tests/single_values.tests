@@ -36,3 +36,9 @@ test "no value that was accepted alone is an alarm when it comes alone again" (
     expect not report.findings.any(finding => finding is :shifted_values(_) | :odd_range(_))
   }
 }
+
+test "a value is only excused if it's alone in both batches" {
+  (rows_then, rows_now) = each((1, 2), (2, 1), (2, 2))
+  past = tied()[..5] + [level(4, rows_then)]
+  expect judged(level(4, rows_now), past).findings is [:shifted_values(_)]
+}
