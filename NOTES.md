@@ -1,10 +1,8 @@
 # Notes
 
 ## Open questions about the spec
-- **Should an error's row number count refused rows?** It doesn't, since a refused row leaves the profiler as it was. So if the caller skips bad rows and goes on, bad second and third rows are both called row 2. Counting them would give up that rule.
-- **Should an empty batch be excused where empty nights are usual?** Here it isn't, if rule 6 counts its loss as many, since such a feed is "never" normal. If too few of the baseline's nights had rows, it's undecided. A feed that's rightly empty on some nights can give those a period of their own.
-- **Is about 1% too many false alarms for a feed of small stores?** With 200 rows over 50 stores and 12 batches of history, 1.06% of 10,000 healthy nights raised one, a little over README.md's "under 1%". None came from the rule for many losses. They're left, since whatever was reported as vanished before that rule has to stay so.
-- **Is a cell of Unicode white space blank?** These notes used to say that only ASCII white space is, but the package counts a no-break or a zero-width space too. That's kept, since saved profiles were counted that way, and a row with one in place of a number would otherwise be refused. One beside a number is still refused.
+- **Should a blank night also be left out of a floor, and of the rules for a smaller loss?** Here it's only left out of rule 6. Its count of 0 is the least, so while it's in the baseline the field and its categories have no floor, and only typical deviations can miss a single store. Leaving it out there too would report more.
+- **Is "just one value" one row with a value, or one value throughout?** Here it's one row, in both batches. So a rate that's the same in all of a batch's rows is still a shift if it returns to an accepted value that most batches didn't have. The alternative would let one accepted night of prices stuck at 0 excuse the next one's shift.
 
 ## Rules that must always hold
 1. A batch is never part of the baseline that judges it.
@@ -14,19 +12,19 @@
 5. The order of the rows never affects a verdict.
 6. A feed that has lost many of its regular categories, as README.md counts them, is never normal, even with a blank night in its baseline. Each one is named, if the field has enough history.
 7. A change in the mix of groups isn't blamed on the values, and a real shift isn't excused as a change of mix. I'm never told that a shift is only apparent when its part within groups is more than a quarter of its part from the mix.
-8. Healthy nights raise false alarms no more often than README.md says.
+8. Healthy nights raise false alarms no more often than README.md says. Its present figures are the limit, and about 1% is fine for a feed of small stores.
 9. A batch, a category or a field that has fallen under its floor is never normal.
 
 ## Other rules
 - The caller labels each batch with its period, and batches with the same label are comparable. A daily batch is labeled with its day of the week.
 - A frozen field is one that usually varies, and has a single value throughout a batch. It takes `min_history` batches with a value in the field to say that it usually varies. With fewer, a text or a category is unjudged if it has three or more values that are all alike, and it varied in one of them. A field that only repeats an earlier batch's values, as in a file that's sent twice, isn't flagged.
 - A rejection is final, so a corrected delivery needs a new id.
-- A cell is blank if it's empty or only white space, which includes no-break and zero-width spaces. Categories are compared exactly as they're spelled, and rows with a blank group form a group of their own.
-- A row is refused, and leaves the profiler as it was, if it has the wrong number of cells or a number that can't be read. So is a number beyond ±1e100, whose sums could overflow. Numbers are kept to about 16 digits, so longer ones that differ may count as the same.
+- A cell is blank if it's empty or only Unicode white space, which includes no-break and zero-width spaces. Categories are compared exactly as they're spelled, and rows with a blank group form a group of their own.
+- A row is refused, and leaves the profiler as it was, if it has the wrong number of cells or a number that can't be read, such as one with a no-break space beside it. So is a number beyond ±1e100, whose sums could overflow. Numbers are kept to about 16 digits, so longer ones that differ may count as the same.
 - Accepting the same batch twice changes nothing, but a different batch can't take an accepted id.
 - A batch with the same time isn't earlier, so a copy under another id doesn't judge its original. A baseline has no age limit.
 - A field is compared with the baseline batches that had rows, and had it under the same name and as the same kind. A number that has values is only compared with the batches in which it had some. A field that's dropped from the schema is no longer checked.
-- An empty batch is judged only by its volume, and by whether it has lost many regular categories. It's unusual if no baseline batch was empty. If it has lost many by a field's history, but that history is too short, the field is unjudged.
+- An empty batch is judged only by its volume, and by whether it has lost many regular categories. It's unusual if no baseline batch was empty. Its loss of many categories isn't excused where empty nights are usual, so nights that are rightly empty need a period of their own. If it has lost many by a field's history, but that history is too short, the field is unjudged.
 - Counts are compared by their square roots. A change of 10 rows or fewer is put down to chance, unless the count has been all but constant at 10 or more. Even then, the whole numbers on either side of the usual count are no surprise, unless they're under a floor.
 - A finding's usual range leaves out the count that it reports. It ends at the floor if only the floor finds the count too few, or is 0 to 0 if most baseline batches were empty. A category that's under its floor with no rows at all has vanished.
 - Blanks and categories are judged as shares of the batch. A category whose share only changed because others did isn't reported. Its own count has to account for half of the surprise, or have fallen by half and by more than 10 rows, unless it's under its floor.

@@ -56,7 +56,9 @@ demo/main.stet is a longer example, which reads CSV a row at a time with a `Prof
 | `history.reject(id)` | Keeps a batch out for good, even if it had been accepted. |
 | `history.forget_before(moment)` | Drops old profiles. |
 
-A verdict is `unusual` if there's any finding. Otherwise it's `undecided` if the batch or one of its fields has too little history, and `normal` if not. An empty batch only needs the history of a field that seems to have lost many categories.
+A row that's refused leaves the profiler as it was, so an error's row number doesn't count refused rows. If you skip bad rows and go on, a bad second row and a bad third are both called row 2.
+
+A verdict is `unusual` if there's any finding. Otherwise it's `undecided` if the batch or one of its fields has too little history, and `normal` if not. An empty batch only needs the history of a field that seems to have lost many categories. That loss is never normal, so give nights that are rightly empty a period of their own.
 
 | Finding | Meaning |
 |-|-|

@@ -67,3 +67,10 @@ test "a row with a bad number is refused, and none of its cells is counted" {
   expect profiler.add(["south", "web", "ten"]) fails :bad_number(2, "price")
   expect profiler.profile() == before
 }
+
+test "an error's row number doesn't count the rows that were refused" {
+  var profiler = Profiler(priced, priced_header)
+  profiler.add(["north", "web", "10"])
+  expect profiler.add(["south", "web", "ten"]) fails :bad_number(2, "price")
+  expect profiler.add(["south", "web", "\u{a0}10"]) fails :bad_number(2, "price")
+}
