@@ -72,13 +72,22 @@ fn is_large_and_young(
   claim result == rules.is_large_and_young(group, values, grouped_by, past, options)
 
   if F64(values) < telling_rows { return false }
-  seen = past.count(then => {
-    then.field.values is :numbers(numbers)
-      and numbers.grouped_by == grouped_by
-      and numbers.groups.has(group)
-  })
 
-  seen < options.min_history
+  // With many groups the lookups are slow, so they stop as soon as there's enough history.
+  var seen = 0
+  for at, then in past {
+    invariant seen == past[..at].count(each => rules.has_group(each.field, grouped_by, group))
+    invariant seen < options.min_history
+
+    if then.field.values is :numbers(numbers)
+        and numbers.grouped_by == grouped_by
+        and numbers.groups.has(group) {
+      seen += 1
+      if seen == options.min_history { return false }
+    }
+  }
+
+  true
 }
 
 // One value has no spread, so where most batches tie, even an accepted one would be a surprise.
