@@ -230,7 +230,7 @@ fn has_lost_many(tracks: [Track], counts: Map<Text, Size>, past: [PastField]) ->
   }
 
   shorter = tracks_of(counts, deciding)
-  proof tracks_count_losses(shorter, counts, deciding)
+  proof tracks_count_losses(shorter, counts, deciding)  // The same argument, on fewer batches.
   are_many_absent(shorter, counts, deciding.size)
 }
 

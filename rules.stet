@@ -168,7 +168,7 @@ pub spec fn is_large_and_young(
     and past.count(then => has_group(then.field, grouped_by, group)) < options.min_history
 }
 
-pub spec fn has_group(field: Field, grouped_by: [Text], group: Group) -> Bool {
+spec fn has_group(field: Field, grouped_by: [Text], group: Group) -> Bool {
   field.values is :numbers(numbers)
     and numbers.grouped_by == grouped_by
     and numbers.groups.has(group)

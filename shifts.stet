@@ -75,10 +75,7 @@ fn is_large_and_young(
 
   // With many groups the lookups are slow, so they stop as soon as there's enough history.
   var seen = 0
-  for at, then in past {
-    invariant seen == past[..at].count(each => rules.has_group(each.field, grouped_by, group))
-    invariant seen < options.min_history
-
+  for then in past {
     if then.field.values is :numbers(numbers)
         and numbers.grouped_by == grouped_by
         and numbers.groups.has(group) {

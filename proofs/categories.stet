@@ -104,6 +104,8 @@ proof fn absent_tracks(tracks: [Track], counts: Map<Text, Size>, past: [PastFiel
   others = past.without(batch)
   own = categories_of(past[batch].field)
   regular_is_listed(others)
+
+  // Being absent from just this batch is being regular in the others, and lacked by this one.
   prove every track in tracks {
     track.is_only_absent_from(batch)
       == (lacks(own, track.category) and rules.is_regular(track.category, others))
