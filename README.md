@@ -75,7 +75,7 @@ The baseline is the latest 12 accepted batches that came earlier and have the sa
 
 However erratic a feed is, and whatever `threshold` and `min_change` are, a count has a floor. Take its least among the baseline batches that had rows. If that's at least 40, anything under a quarter of it is too few.
 - For a batch's rows, that's an odd volume. An empty batch has no floor, so it can be normal once an empty one is in the baseline.
-- For a category's rows it's an odd category, and for a field's values it's odd blanks. The field needs `min_history` batches, and the count's share of the batch has to be under a quarter of its least share too.
+- For a category's rows it's an odd category, or a vanished one if none are left, and for a field's values it's odd blanks. The field needs `min_history` batches, and the count's share of the batch has to be under a quarter of its least share too.
 
 So an erratic feed can still fall to a quarter of its least unnoticed. One accepted batch with a count under 40 takes that count's floor away while it's in the baseline, and a night on which a field was wholly blank does so for the field and all of its categories.
 
@@ -90,7 +90,7 @@ A noisy or short history can hide a real shift within groups. So the cause of a 
 
 A group that's in fewer than `min_history` baseline batches has too little history to be checked, as every group has after a change to `groups`. A number is unjudged if more than a quarter of its values are in such groups that each have ten or more values. Its findings still stand. Up to a quarter, or in smaller groups, only the overall mean and range watch those values, so a real shift there can pass. A feed whose large groups are always new is never normal, so put such a field in `texts`.
 
-A number that's filled in just one row of a batch hasn't shifted if that was also its one value in some baseline batch. So a wild value that you accept may come again unnoticed while it's in the baseline. Any other value is judged by the usual rule, and if most of the baseline ties, that makes it a shift however close it is.
+A number that's filled in just one row of a batch hasn't shifted if that was also its one value in some baseline batch. So a wild value that you accept may come again unnoticed while it's in the baseline. Any other value is judged by the usual rule, so if most baseline batches had the same single value, it's a shift however close it is.
 
 On simulated noisy feeds, up to 3% of healthy nights raised an alarm with 6 batches of history, and under 1% with 12. Those are long-run rates, and the worst feed's 2.8% was from 2.2% to 3.7% in runs of 3,000 nights. A feed of 200 rows scattered over 50 stores had about 1% with either, and 5 to 6% if its volume also swung by 30% from night to night. Small or very skewed batches only show large shifts: a 30% rise in prices was found every time in 2,000 rows, half the time if the prices were very skewed, and seldom in 60 rows.
 
