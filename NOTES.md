@@ -1,8 +1,8 @@
 # Notes
 
 ## Open questions about the spec
-- **Should a blank night also be left out of a floor, and of the rules for a smaller loss?** Here it's only left out of rule 6. Its count of 0 is the least, so while it's in the baseline the field and its categories have no floor, and only typical deviations can miss a single store. Leaving it out there too would report more.
-- **Is "just one value" one row with a value, or one value throughout?** Here it's one row, in both batches. So a rate that's the same in all of a batch's rows is still a shift if it returns to an accepted value that most batches didn't have. The alternative would let one accepted night of prices stuck at 0 excuse the next one's shift.
+- **Is a group's copy excused in a feed that stands still, when tonight's batch isn't itself a copy?** Here "excused if its batch's is" needs the whole batch to be an excused copy. Otherwise that group has to have been a copy in two baseline batches, as it was if it had ten rows in two that were whole copies. The alternative would let a new group's rows come twice unnoticed.
+- **Is a file a copy if its numbers are spelled another way, such as 19.0 for 19?** Here it isn't, since every cell is compared as it's spelled, as a key's are. So a file that's exported again in another format passes.
 
 ## Rules that must always hold
 1. A batch is never part of the baseline that judges it.
@@ -12,17 +12,21 @@
 5. The order of the rows never affects a verdict.
 6. A feed that has lost many of its regular categories, as README.md counts them, is never normal, even with a blank night in its baseline. Each one is named, if the field has enough history.
 7. A change in the mix of groups isn't blamed on the values, and a real shift isn't excused as a change of mix. I'm never told that a shift is only apparent when its part within groups is more than a quarter of its part from the mix.
-8. Healthy nights raise false alarms no more often than README.md says. Its present figures are the limit, and about 1% is fine for a feed of small stores.
+8. Healthy nights raise false alarms no more often than README.md says. Its present figures are the limit, and about 1% is fine for a feed of small stores. A repeated key is no false alarm if the baseline had none.
 9. A batch, a category or a field that has fallen under its floor is never normal.
+10. With a key and enough history, a batch is never normal if it, or a group of ten rows or more, is a copy that isn't excused.
+11. A batch is never called a copy of itself or of a rejected batch.
+12. A schema without a key gets no finding about repeats or copies, and a history that was saved without one still opens.
+13. A profile keeps no rows, and no keys beyond the three that a finding shows.
 
 ## Other rules
 - The caller labels each batch with its period, and batches with the same label are comparable. A daily batch is labeled with its day of the week.
-- A frozen field is one that usually varies, and has a single value throughout a batch. It takes `min_history` batches with a value in the field to say that it usually varies. With fewer, a text or a category is unjudged if it has three or more values that are all alike, and it varied in one of them. A field that only repeats an earlier batch's values, as in a file that's sent twice, isn't flagged.
+- A frozen field is one that usually varies, and has a single value throughout a batch. It takes `min_history` batches with a value in the field to say that it usually varies. With fewer, a text or a category is unjudged if it has three or more values that are all alike, and it varied in one of them. A field that only repeats an earlier batch's values isn't frozen, so it takes a key to catch a file that's sent twice.
 - A rejection is final, so a corrected delivery needs a new id.
 - A cell is blank if it's empty or only Unicode white space, which includes no-break and zero-width spaces. Categories are compared exactly as they're spelled, and rows with a blank group form a group of their own.
 - A row is refused, and leaves the profiler as it was, if it has the wrong number of cells or a number that can't be read, such as one with a no-break space beside it. So is a number beyond ±1e100, whose sums could overflow. Numbers are kept to about 16 digits, so longer ones that differ may count as the same.
 - Accepting the same batch twice changes nothing, but a different batch can't take an accepted id.
-- A batch with the same time isn't earlier, so a copy under another id doesn't judge its original. A baseline has no age limit.
+- A batch with the same time isn't earlier, so a copy under another id isn't in its original's baseline. With a key, each is still a copy of the other, once the other is accepted. A baseline has no age limit.
 - A field is compared with the baseline batches that had rows, and had it under the same name and as the same kind. A number that has values is only compared with the batches in which it had some. A field that's dropped from the schema is no longer checked.
 - An empty batch is judged only by its volume, and by whether it has lost many regular categories. It's unusual if no baseline batch was empty. Its loss of many categories isn't excused where empty nights are usual, so nights that are rightly empty need a period of their own. If it has lost many by a field's history, but that history is too short, the field is unjudged.
 - Counts are compared by their square roots. A change of 10 rows or fewer is put down to chance, unless the count has been all but constant at 10 or more. Even then, the whole numbers on either side of the usual count are no surprise, unless they're under a floor.
@@ -37,3 +41,9 @@
 - If a batch or a group has more values than it had in the whole baseline, its mean may stray as far as chance would take the mean of so few.
 - A finding's sentence says why its cause is unknown. `Cause.explanation` can't, so it only says that the reason isn't clear.
 - A few wild values aren't a shifted mean. They're an odd range if they're over three times as far from the usual mean as any value in the baseline, and the batch's extreme is a surprise by the usual rule.
+- A blank night is only left out of rule 6. It still counts toward a floor, and toward the rules for a smaller loss.
+- A number has "just one value" if one row has a value. Many rows that are all alike are judged by the usual rule.
+- Two keys are the same if they have the same columns, in any order. A key's cells are shown and sorted in the order of its columns' names, as a group's are, and a blank one is empty.
+- Repeats are a share of all of a batch's rows, including those with no key. Their usual range may start above 0, though too few are never a finding.
+- Rows with no key still count toward a copy. An empty batch is never a copy, and its key is never unjudged.
+- Whether a baseline batch was a copy goes by its own schema, and by the batches that are accepted now. So rejecting or forgetting an original can end an excuse. A group's excuse only counts the batches that were grouped by the same fields, and in which it had ten rows or more.
