@@ -9,10 +9,11 @@ import ./profile
 import ./profiler
 import ./recount
 import ./rules
+import ./schema
 import ./summary
 import ./usual
 
-pub type Schema = profiler.Schema
+pub type Schema = schema.Schema
 pub type Profiler = profiler.Profiler
 pub type HeaderError = profiler.HeaderError
 pub type RowError = profiler.RowError
@@ -21,6 +22,9 @@ pub type Profile = profile.Profile
 pub type Field = profile.Field
 pub type Values = profile.Values
 pub type Numbers = profile.Numbers
+pub type Records = profile.Records
+pub type Repeats = profile.Repeats
+pub type RecurringKey = profile.RecurringKey
 pub type Summary = summary.Summary
 pub type Number = summary.Number
 

@@ -1,9 +1,11 @@
 // What's kept of a batch once its rows have been read.
 
+import ./schema { Schema }
 import ./summary { Summary }
 
 // A profile may have been read from a file, so its counts are checked against each other.
-pub data Profile { rows: Size, fields: Map<Text, Field> }
+// It only has `records` if its schema had a key.
+pub data Profile { rows: Size, fields: Map<Text, Field>, records: Records? = none }
   where fields.all((_, field) => adds_up(field, rows)), "must have counts that add up to its rows"
 
 pub data Field {
@@ -36,6 +38,25 @@ pub type Group = List<Text>
 
 // `all` is none if every cell was blank, and a group is only listed if it has a value.
 pub data Numbers { all: Summary?, grouped_by: List<Text>, groups: Map<Group, Summary> }
+
+// What's kept to tell whether records have arrived twice. The schema's lists are sorted.
+pub data Records { schema: Schema, repeats: Repeats }
+
+// A row's cells in the key's columns, in the order of their names. A blank one is empty.
+pub type RowKey = List<Text>
+
+pub data Repeats {
+  // The rows that have a key, less the distinct keys.
+  count: Size,
+  // How many keys are in more than one row.
+  recurring: Size,
+  // The first few of those, with most rows first and then in text order.
+  commonest: List<RecurringKey>,
+} where recurring <= count and commonest.size == min(recurring, keys_shown)
+
+pub const keys_shown = 3
+
+pub data RecurringKey { key: RowKey, rows: Size }
 
 fn adds_up(field: Field, rows: Size) -> Bool {
   claim if result and field.values is :categories(counts) {

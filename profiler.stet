@@ -2,23 +2,13 @@
 
 part proofs/profiler
 
+import ./key_tally { KeyTally }
 import ./proofs/order
-import ./profile { Field, Group, Numbers, Profile }
+import ./profile { Field, Group, Numbers, Profile, Records }
 import ./recount { group_of, is_blank_at, number_at, numbers_in, position_in, rows_of, summarizes }
+import ./schema { Schema }
 import ./summary { Number, Summary, max_magnitude, read_number, summarize }
 import ./tally { Tally }
-
-// The columns to watch, by name. Any others are ignored.
-pub data Schema {
-  // Categories that also divide the rows into groups, one for each combination of their values.
-  groups: List<Text> = [],
-  // Fields whose values recur from batch to batch, such as a region or a status.
-  categories: List<Text> = [],
-  // Measurements that have a usual level, such as a price or a weight.
-  numbers: List<Text> = [],
-  // Fields whose values needn't recur, such as an id, a timestamp or a comment.
-  texts: List<Text> = [],
-}
 
 pub type HeaderError = listed_twice(Text) | missing_column(Text) | repeated_column(Text)
 
@@ -52,6 +42,9 @@ type NumberColumn {
   groups: Map<Group, List<Number>> = Map(),
 }
 
+// What's gathered if the schema has a key. The schema's lists are sorted.
+type Recorder { schema: Schema, key_positions: List<Size>, keys: KeyTally }
+
 pub type Profiler {
   width: Size,
   grouped_by: List<Text>,
@@ -59,6 +52,7 @@ pub type Profiler {
   rows: Size = 0,
   labels: List<LabelColumn>,
   numbers: List<NumberColumn>,
+  recorder: Recorder?,
   // What it was given. Only claims can read these, and they take no memory.
   pub readonly schema: ProofOnly<Schema>,
   pub readonly header: ProofOnly<List<Text>>,
@@ -108,6 +102,7 @@ pub fn Profiler.new(schema: Schema, header: [Text]) -> Profiler fails HeaderErro
     group_positions,
     labels,
     numbers,
+    recorder: if schema.key.is_empty() { none } else { Recorder(schema.sorted(), header) },
     schema: proof_only(schema),
     header: proof_only(header),
     added: proof_only([]),
@@ -139,6 +134,7 @@ pub fn Profiler.add(edit self, row: [Text]) fails RowError {
     number_is_added(column, old @numbers[at], @added, row, group, values[at], @grouped_by, @header)
   }
 
+  if edit @recorder is some(recorder) { recorder.add(row) }
   @rows += 1
   @added = proof_only(@added + [row])
 }
@@ -160,7 +156,7 @@ pub fn Profiler.profile(self) -> Profile {
   }
 
   proof columns_are_the_schemas(fields.keys(), @labels, @numbers, @schema, @header)
-  Profile { rows: @rows, fields }
+  Profile { rows: @rows, fields, records: @recorder?.records() }
 }
 
 // Profiles a batch that's all in memory.
@@ -185,6 +181,22 @@ pub fn profile_of(schema: Schema, header: [Text], rows: [List<Text>]) -> Profile
 fn label_of(cell: Str) -> Text {
   if cell.is_blank() { "" } else { cell }
 }
+
+fn Recorder.new(take schema: Schema, header: [Text]) -> Recorder fails HeaderError {
+  for at in 1..schema.key.size {
+    if schema.key[at - 1] == schema.key[at] { fail :listed_twice(schema.key[at]) }
+  }
+
+  key_positions = schema.key.map(name => position_of(name, header))
+  Recorder { schema, key_positions, keys: KeyTally() }
+}
+
+fn Recorder.add(edit self, row: [Text]) {
+  key = @key_positions.map(position => label_of(row[position]))
+  if key.any(cell => cell != "") { @keys.add(key) }
+}
+
+fn Recorder.records(self) -> Records { Records { schema: @schema, repeats: @keys.repeats() } }
 
 fn LabelColumn.add(edit self, cell: Str) {
   if cell.is_blank() { @blanks += 1 } else { @tally.add(cell) }

@@ -2,7 +2,7 @@
 // written in these terms.
 
 import ./profile { Field, Group, Profile }
-import ./profiler { Schema }
+import ./schema { Schema }
 import ./summary { Number, Summary, read_number, summarize }
 
 pub spec fn watches(schema: Schema, name: Str) -> Bool {
@@ -16,10 +16,14 @@ pub spec fn names_in(schema: Schema) -> [Text] {
   schema.groups + schema.categories + schema.numbers + schema.texts
 }
 
-// The schema lists no name twice, and the header has each one once.
 pub spec fn is_good_header(schema: Schema, header: [Text]) -> Bool {
-  names_in(schema).all_distinct(name => name)
-    and every name in names_in(schema) { header.count(column => column == name) == 1 }
+  are_each_once(names_in(schema), header) and are_each_once(schema.key, header)
+}
+
+// No name is listed twice, and the header has each one once.
+pub spec fn are_each_once(names: [Text], header: [Text]) -> Bool {
+  names.all_distinct(name => name)
+    and every name in names { header.count(column => column == name) == 1 }
 }
 
 // The row has a cell for each column, and each of its numbers is blank or can be read.

@@ -1,11 +1,11 @@
 // Proves that only one profile describes a batch's rows, whatever order they're in.
 
 import ../profile { Field, Group, Profile }
-import ../profiler { Schema }
 import ../recount {
   count_label, describes, describes_field, describes_labels, describes_numbers, is_highest_count,
   is_listed_before, number_at, numbers_in, position_in, rows_of, spans, summarizes,
 }
+import ../schema { Schema }
 import ../summary { Number, Summary, summarize }
 
 // However the profiler came by a column's values, once they're sorted they're the rows' own list.
