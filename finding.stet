@@ -1,7 +1,7 @@
 // What can be unusual about a batch. Each Size is an exact count of the batch's rows.
 
 import json { Json }
-import ./profile { Group, Numbers, Profile }
+import ./profile { Group, Numbers, Profile, RecurringKey }
 import ./usual { Usual }
 
 pub type Finding =
@@ -12,6 +12,7 @@ pub type Finding =
   | frozen_field(FrozenField)
   | shifted_values(Shift)
   | odd_range(OddRange)
+  | repeated_keys(RepeatedKeys)
 
 pub Finding is Json { tag = :member("kind") }
 
@@ -69,6 +70,20 @@ internal fn lacks_history(within: F64, mix: F64, unexplained: F64, overall: Usua
 // A field's values run from `low` to `high`, and weren't expected outside `floor` to `ceiling`.
 pub data OddRange { field: Text, low: F64, high: F64, floor: F64, ceiling: F64 }
 
+// `repeats` is the rows that have a key, less the distinct keys. `usual` is for a batch of this
+// size.
+pub data RepeatedKeys {
+  // The key's columns, in the order in which each key's cells are given.
+  columns: List<Text>,
+  repeats: Size,
+  rows: Size,
+  usual: Usual,
+  // How many keys are in more than one row.
+  recurring: Size,
+  // Up to three of those, with most rows first and then in text order.
+  commonest: List<RecurringKey>,
+}
+
 // Whether a finding's counts are the profile's own.
 pub spec fn Finding.is_exact(self, profile: Profile) -> Bool {
   match self {
@@ -89,6 +104,12 @@ pub spec fn Finding.is_exact(self, profile: Profile) -> Bool {
       and named.values is :numbers(Numbers { all: some(all), .. })
       and found.low == all.low
       and found.high == all.high
+    :repeated_keys(found) => profile.records is some(records)
+      and found.columns == records.schema.key
+      and found.rows == profile.rows
+      and found.repeats == records.repeats.count
+      and found.recurring == records.repeats.recurring
+      and found.commonest == records.repeats.commonest
   }
 }
 
@@ -134,6 +155,7 @@ pub Finding is Shown {
       :shifted_values(shift) => shift_text(shift)
       :odd_range(found) => "{found.field} runs from {found.low} to {found.high}, "
         + bounds_text(found.floor, found.ceiling)
+      :repeated_keys(found) => repeats_text(found)
     }
   }
 }
@@ -146,11 +168,35 @@ fn usual_rows_text(usual: Usual) -> Text {
   "where {usual.low.ceil()} to {usual.high.floor()} is usual"
 }
 
+fn cells_text(cells: [Text]) -> Text { cells.map(cell => json.quote(cell)).join("/") }
+
+fn repeats_text(found: RepeatedKeys) -> Text {
+  repeats: Text = if found.repeats == 1 { "1 repeat" } else { "{found.repeats} repeats" }
+  usual: Text = if found.usual.high == 0.0 {
+    "where 0 is usual"
+  } else {
+    usual_rows_text(found.usual)
+  }
+
+  recurring: Text = if found.recurring == 1 {
+    "1 key recurs"
+  } else {
+    "{found.recurring} keys recur"
+  }
+
+  var text =
+    "{found.columns.join("/")} has {repeats} in {rows_text(found.rows)}, {usual}: {recurring}"
+  for each in found.commonest {
+    text.add("; {cells_text(each.key)} is in {rows_text(each.rows)}")
+  }
+
+  text
+}
+
 fn shift_text(shift: Shift) -> Text {
   var text = "{shift.field} {mean_text(shift.mean, shift.count, shift.usual)}: {cause_text(shift)}"
   for each in shift.groups {
-    name = each.group.map(label => json.quote(label)).join("/")
-    text.add("; {name} {mean_text(each.mean, each.count, each.usual)}")
+    text.add("; {cells_text(each.group)} {mean_text(each.mean, each.count, each.usual)}")
   }
 
   text

@@ -9,16 +9,18 @@ import ./finding { Finding }
 import ./history { Batch, History }
 import ./profile { Field, Numbers, PastField, Profile }
 import ./ranges
+import ./repeats
 import ./rules
 import ./shifts
-import ./usual { Options }
+import ./usual { Options, Share }
 
 pub type Verdict = normal | unusual | undecided
 
 pub data Report {
   verdict: Verdict,
   findings: List<Finding>,
-  // The fields that have too little history for some check, such as one that's new to the schema.
+  // The fields and key columns that have too little history for some check, such as one that's new
+  // to the schema.
   unjudged: List<Text>,
   // The ids of the batches that this one was compared with, oldest first.
   baseline: List<Text>,
@@ -43,7 +45,9 @@ pub fn judge(history: History, batch: Batch, options: Options) -> Report {
   claim (result.verdict == :unusual) == not result.findings.is_empty()
   claim if result.verdict == :normal { result.unjudged.is_empty() }
   claim every name: Text {
-    result.unjudged.has(name) == rules.is_unjudged(name, batch.profile, compared, options)
+    result.unjudged.has(name)
+      == (rules.is_unjudged(name, batch.profile, compared, options)
+        or rules.is_unjudged_in_key(name, batch.profile, compared, options))
   }
 
   claim if result.verdict == :normal { passes_every_check(batch.profile, compared, options) }
@@ -61,11 +65,12 @@ pub fn judge(history: History, batch: Batch, options: Options) -> Report {
   baseline = history.baseline(batch, options.window)
   ids = baseline.map(past => past.id)
   profile = batch.profile
+  of_key = judge_key(batch, baseline, options)
   if baseline.size < options.min_history {
     return Report {
       verdict: :undecided,
       findings: [],
-      unjudged: profile.fields.keys(),
+      unjudged: joined(profile.fields.keys(), of_key.unjudged),
       baseline: ids,
     }
   }
@@ -113,7 +118,14 @@ pub fn judge(history: History, batch: Batch, options: Options) -> Report {
     if report.is_unjudged { unjudged.push(name) }
   }
 
+  findings.append(of_key.findings)
+  unjudged = joined(unjudged, of_key.unjudged)
   Report { verdict: verdict_of(findings.size, unjudged.size), findings, unjudged, baseline: ids }
+}
+
+// A column that's both a field and in the key is only listed once.
+fn joined(fields: [Text], key: [Text]) -> List<Text> {
+  fields + key.filter(name => not fields.has(name))
 }
 
 // A finding stands whatever else is unknown, but a batch is only normal if all of it was judged.
@@ -121,6 +133,31 @@ table verdict_of(findings: Size, unjudged: Size) -> Verdict {
   0 | 0 => :normal
   0 | _ => :undecided
   _ | _ => :unusual
+}
+
+data KeyReport { findings: List<Finding> = [], unjudged: List<Text> = [] }
+
+fn judge_key(batch: Batch, baseline: [read Batch], options: Options) -> KeyReport {
+  records = batch.profile.records else return KeyReport {}
+  if batch.profile.rows == 0 { return KeyReport {} }
+  past = past_repeats(records.schema.key, baseline)
+  if past.size < options.min_history { return KeyReport { unjudged: records.schema.key } }
+
+  var findings = List<Finding>()
+  if repeats.check(records, batch.profile.rows, past, options) is some(found) {
+    findings.push(:repeated_keys(found))
+  }
+
+  KeyReport { findings }
+}
+
+// Returns the repeats of each baseline batch that had rows and the same key.
+fn past_repeats(key: [Text], baseline: [read Batch]) -> List<Share> {
+  baseline.filter_map(batch => {
+    then = try batch.profile.records
+    if batch.profile.rows == 0 or then.schema.key != key { return none }
+    Share { count: then.repeats.count, rows: batch.profile.rows }
+  })
 }
 
 data FieldReport { findings: List<Finding> = [], is_unjudged: Bool = false }

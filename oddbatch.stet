@@ -46,6 +46,7 @@ pub type Shift = finding.Shift
 pub type GroupShift = finding.GroupShift
 pub type Cause = finding.Cause
 pub type OddRange = finding.OddRange
+pub type RepeatedKeys = finding.RepeatedKeys
 
 // Profiles a batch that's all in memory. For one that isn't, use a Profiler.
 pub fn profile_of(schema: Schema, header: [Text], rows: [List<Text>]) -> Profile
@@ -79,7 +80,9 @@ pub fn judge(past: History, batch: Batch, options: Options = Options {}) -> Repo
   }
 
   claim every name: Text {
-    result.unjudged.has(name) == rules.is_unjudged(name, batch.profile, baseline, options)
+    result.unjudged.has(name)
+      == (rules.is_unjudged(name, batch.profile, baseline, options)
+        or rules.is_unjudged_in_key(name, batch.profile, baseline, options))
   }
 
   // A batch is only normal if every check was made, on every field.

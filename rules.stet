@@ -240,3 +240,28 @@ pub spec fn is_field_under_floor(field: Field, rows: Int, past: [PastField]) -> 
     or (field.values is :categories(counts)
       and any category: Text { is_category_under_floor(category, counts, rows, past) })
 }
+
+// Whether an earlier batch had rows, and the same key as this one.
+pub spec fn shares_key(then: Profile, profile: Profile) -> Bool {
+  then.rows > 0
+    and then.records is some(earlier)
+    and profile.records is some(records)
+    and earlier.schema.key == records.schema.key
+}
+
+pub spec fn has_key_history(profile: Profile, baseline: [read Batch], options: Options) -> Bool {
+  baseline.count(then => shares_key(then.profile, profile)) >= options.min_history
+}
+
+// Whether this is a column of a key that has too little history. An empty batch needs none.
+pub spec fn is_unjudged_in_key(
+  name: Str,
+  profile: Profile,
+  baseline: [read Batch],
+  options: Options,
+) -> Bool {
+  profile.rows > 0
+    and profile.records is some(records)
+    and records.schema.key.has(name)
+    and not has_key_history(profile, baseline, options)
+}

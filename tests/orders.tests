@@ -1,0 +1,40 @@
+// Helpers that make nights of orders, for the tests of repeats and copies.
+
+import oddbatch { Batch, History, Report, Schema, judge, profile_of }
+import ./feeds { Rows }
+
+pub const keyed = Schema { groups: ["region"], numbers: ["amount"], key: ["order"] }
+pub const header: List<Text> = ["order", "region", "amount"]
+
+// Each row has an order that no other night or region has.
+pub fn fresh_in(region: Str, day: Int, rows: Int = 100) -> Rows {
+  List.filled_by(rows, at => ["{day} {region} {at}", region, if at % 2 == 0 { "19" } else { "21" }])
+}
+
+pub fn fresh(day: Int) -> Rows { fresh_in("north", day) + fresh_in("south", day) }
+
+// The rows of b1 to b7.
+pub fn fresh_week() -> List<Rows> { List.filled_by(7, at => fresh(at + 1)) }
+
+// Gives the first rows these orders.
+pub fn with_orders(take rows: Rows, orders: [Text]) -> Rows {
+  var changed = rows
+  for at, order in orders { changed[at][0] = order }
+  changed
+}
+
+pub fn night(day: Int, rows: Rows, schema: Schema = keyed, columns: [Text] = header) -> Batch {
+  profile = profile_of(schema, columns, rows)
+  Batch { id: "b{day}", time: Moment.epoch() + 24h * day, period: "any", profile }
+}
+
+// Accepts them as b1, b2 and so on.
+pub fn accepted(nights: [Rows], schema: Schema = keyed, columns: [Text] = header) -> History {
+  var history = History()
+  for at, rows in nights { history.accept(night(at + 1, rows, schema, columns)) }
+  history
+}
+
+pub fn judged_after(nights: [Rows], rows: Rows) -> Report {
+  judge(accepted(nights), night(nights.size + 1, rows))
+}

@@ -1,0 +1,104 @@
+// A key that's in too many rows of one batch.
+
+import json
+import oddbatch { Schema, Usual, judge }
+import ./feeds { Rows, sentences }
+import ./orders { accepted, fresh, fresh_week, header, judged_after, keyed, night, with_orders }
+
+test "a fresh batch is normal, even with some of its orders blank" {
+  rows = with_orders(fresh(8), List.filled(each(0, 10), ""))
+  expect judged_after(fresh_week(), rows).verdict == :normal
+}
+
+test "repeats are counted, and the three commonest keys are shown" {
+  rows = with_orders(fresh(8), ["k4", "k2", "k3", "k1", "k2", "k4", "k1", "k3", "k2"])
+  report = judged_after(fresh_week(), rows)
+  expect report.verdict == :unusual
+  expect sentences(report) == [
+    `order has 5 repeats in 200 rows, where 0 is usual: 4 keys recur; "k2" is in 3 rows; `
+      + `"k1" is in 2 rows; "k3" is in 2 rows`,
+  ]
+
+  expect json.encode(report.findings)
+    == `[{"kind":"repeated_keys","columns":["order"],"repeats":5,"rows":200,`
+      + `"usual":{"median":0,"low":0,"high":0},"recurring":4,"commonest":[{"key":["k2"],"rows":3},`
+      + `{"key":["k1"],"rows":2},{"key":["k3"],"rows":2}]}]`
+
+  expect judged_after(fresh_week(), rows.reversed()) == report
+}
+
+// This many orders are in two rows each.
+fn paired(day: Int, orders: Int) -> Rows {
+  with_orders(fresh(day), List.filled_by(2 * orders, at => "{day} pair {at / 2}"))
+}
+
+fn paired_week() -> List<Rows> { List.filled_by(7, at => paired(at + 1, 20)) }
+
+test "where repeats are usual, only too many are a finding" {
+  expect judged_after(paired_week(), paired(8, each(0, 21, 22))).verdict == :normal
+  orders = each(23, 100)
+  expect judged_after(paired_week(), paired(8, orders)).findings is [:repeated_keys(found)]
+    and (found.repeats, found.rows, found.recurring) == (orders, 200, orders)
+    and found.usual == Usual { median: 20.0, low: 18.0, high: 22.0 }
+}
+
+test "repeats are judged as a share of the batch" {
+  expect judged_after(paired_week(), paired(8, 20) + paired(9, 20)).findings is [:odd_volume(_)]
+}
+
+test "one baseline batch with a repeat is enough for the usual rule" {
+  var week = fresh_week()
+  week[0] = paired(1, 1)
+  expect judged_after(week, paired(8, 10)).verdict == :normal
+  expect judged_after(week, paired(8, 11)).findings is [:repeated_keys(_)]
+}
+
+test "a key of two columns is the same key in either order" {
+  columns = header + ["line"]
+  schema = Schema { ..keyed, key: ["order", "line"] }
+  history = accepted(
+    fresh_week().map(with_lines),
+    Schema { ..keyed, key: each(schema.key, ["line", "order"]) },
+    columns,
+  )
+
+  var rows = with_lines(with_orders(fresh(8), ["1", "12"]))
+  rows[0][3] = "23"
+  rows[1][3] = "3"
+  expect judge(history, night(8, rows, schema, columns)).verdict == :normal
+
+  rows[1][0] = "1"
+  rows[1][3] = "23"
+  expect sentences(judge(history, night(8, rows, schema, columns))) == [
+    `line/order has 1 repeat in 200 rows, where 0 is usual: 1 key recurs; "23"/"1" is in 2 rows`,
+  ]
+
+  expect night(8, fresh(8), schema, header) fails _
+}
+
+fn with_lines(rows: Rows) -> Rows { rows.map(row => row + ["1"]) }
+
+test "a key is unjudged until six baseline batches had rows and the same key" {
+  var history = accepted(fresh_week()[..5])
+  history.accept(night(6, fresh(6), Schema { ..keyed, key: each([], ["order", "region"]) }))
+  history.accept(night(7, []))
+  report = judge(history, night(9, paired(9, 50)))
+  expect (report.verdict, report.findings, report.unjudged) == (:undecided, [], ["order"])
+
+  history.accept(night(8, fresh(8)))
+  expect judge(history, night(9, paired(9, 50))).findings is [:repeated_keys(_)]
+}
+
+test "a key that's unjudged doesn't hold back other findings, and each column is listed once" {
+  schema = Schema { ..keyed, key: ["region", "order"] }
+  report = judge(accepted(fresh_week()), night(8, fresh(8) + fresh(9), schema))
+  expect report.findings is [:odd_volume(_)] and report.unjudged == ["order", "region"]
+  expect judge(accepted([]), night(8, fresh(8), schema)).unjudged == ["region", "amount", "order"]
+}
+
+test "an empty batch is judged as it is without a key" {
+  keyless = Schema { ..keyed, key: [] }
+  nights = each(fresh_week(), fresh_week() + [[]], List.filled(7, Rows()), List<Rows>())
+  expect judge(accepted(nights, each(keyed, keyless)), night(9, []))
+    == judge(accepted(nights, keyless), night(9, [], keyless))
+}
