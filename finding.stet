@@ -13,6 +13,7 @@ pub type Finding =
   | shifted_values(Shift)
   | odd_range(OddRange)
   | repeated_keys(RepeatedKeys)
+  | copied_batch(CopiedBatch)
 
 pub Finding is Json { tag = :member("kind") }
 
@@ -84,6 +85,9 @@ pub data RepeatedKeys {
   commonest: List<RecurringKey>,
 }
 
+// The batch's rows are those of the accepted batch whose id is `original`.
+pub data CopiedBatch { rows: Size, original: Text }
+
 // Whether a finding's counts are the profile's own.
 pub spec fn Finding.is_exact(self, profile: Profile) -> Bool {
   match self {
@@ -110,6 +114,7 @@ pub spec fn Finding.is_exact(self, profile: Profile) -> Bool {
       and found.repeats == records.repeats.count
       and found.recurring == records.repeats.recurring
       and found.commonest == records.repeats.commonest
+    :copied_batch(found) => found.rows == profile.rows
   }
 }
 
@@ -156,6 +161,8 @@ pub Finding is Shown {
       :odd_range(found) => "{found.field} runs from {found.low} to {found.high}, "
         + bounds_text(found.floor, found.ceiling)
       :repeated_keys(found) => repeats_text(found)
+      :copied_batch(found) =>
+        "the batch is a copy of {found.original}, with the same {rows_text(found.rows)}"
     }
   }
 }

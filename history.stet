@@ -146,6 +146,17 @@ pub fn History.baseline(self, batch: Batch, window: Size) -> List<read Batch> {
   copy comparable.last_items(window)
 }
 
+// Returns every accepted batch, latest first. Of those at one time, the last by id comes first.
+internal fn History.latest_first(self) -> List<read Batch> {
+  from self
+
+  var batches = List<read Batch>()
+  for _, batch in @accepted { batches.push(batch) }
+  batches.sort_by(batch => (batch.time, batch.id[..]))
+  batches.reverse()
+  batches
+}
+
 fn can_judge(past: Batch, batch: Batch) -> Bool {
   past.id != batch.id and past.time < batch.time and past.period == batch.period
 }

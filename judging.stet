@@ -4,6 +4,7 @@ part proofs/judging
 
 import json { Json }
 import ./categories
+import ./copies
 import ./counts
 import ./finding { Finding }
 import ./history { Batch, History }
@@ -65,7 +66,7 @@ pub fn judge(history: History, batch: Batch, options: Options) -> Report {
   baseline = history.baseline(batch, options.window)
   ids = baseline.map(past => past.id)
   profile = batch.profile
-  of_key = judge_key(batch, baseline, options)
+  of_key = judge_key(history, batch, baseline, options)
   if baseline.size < options.min_history {
     return Report {
       verdict: :undecided,
@@ -137,7 +138,12 @@ table verdict_of(findings: Size, unjudged: Size) -> Verdict {
 
 data KeyReport { findings: List<Finding> = [], unjudged: List<Text> = [] }
 
-fn judge_key(batch: Batch, baseline: [read Batch], options: Options) -> KeyReport {
+fn judge_key(
+  history: History,
+  batch: Batch,
+  baseline: [read Batch],
+  options: Options,
+) -> KeyReport {
   records = batch.profile.records else return KeyReport {}
   if batch.profile.rows == 0 { return KeyReport {} }
   past = past_repeats(records.schema.key, baseline)
@@ -148,7 +154,7 @@ fn judge_key(batch: Batch, baseline: [read Batch], options: Options) -> KeyRepor
     findings.push(:repeated_keys(found))
   }
 
-  KeyReport { findings }
+  KeyReport { findings: findings + copies.check(history, batch, baseline) }
 }
 
 // Returns the repeats of each baseline batch that had rows and the same key.

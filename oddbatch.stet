@@ -3,6 +3,7 @@
 pub module
 
 import ./finding
+import ./fingerprint
 import ./history
 import ./judging
 import ./profile
@@ -25,6 +26,7 @@ pub type Numbers = profile.Numbers
 pub type Records = profile.Records
 pub type Repeats = profile.Repeats
 pub type RecurringKey = profile.RecurringKey
+pub type Fingerprint = fingerprint.Fingerprint
 pub type Summary = summary.Summary
 pub type Number = summary.Number
 
@@ -47,6 +49,7 @@ pub type GroupShift = finding.GroupShift
 pub type Cause = finding.Cause
 pub type OddRange = finding.OddRange
 pub type RepeatedKeys = finding.RepeatedKeys
+pub type CopiedBatch = finding.CopiedBatch
 
 // Profiles a batch that's all in memory. For one that isn't, use a Profiler.
 pub fn profile_of(schema: Schema, header: [Text], rows: [List<Text>]) -> Profile

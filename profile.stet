@@ -1,5 +1,6 @@
 // What's kept of a batch once its rows have been read.
 
+import ./fingerprint { Fingerprint }
 import ./schema { Schema }
 import ./summary { Summary }
 
@@ -40,7 +41,8 @@ pub type Group = List<Text>
 pub data Numbers { all: Summary?, grouped_by: List<Text>, groups: Map<Group, Summary> }
 
 // What's kept to tell whether records have arrived twice. The schema's lists are sorted.
-pub data Records { schema: Schema, repeats: Repeats }
+pub data Records { schema: Schema, repeats: Repeats, whole: Fingerprint }
+  where repeats.count + repeats.recurring <= whole.rows
 
 // A row's cells in the key's columns, in the order of their names. A blank one is empty.
 pub type RowKey = List<Text>

@@ -2,6 +2,7 @@
 
 part proofs/profiler
 
+import ./fingerprint { Fingerprint, hash_of }
 import ./key_tally { KeyTally }
 import ./proofs/order
 import ./profile { Field, Group, Numbers, Profile, Records }
@@ -43,7 +44,14 @@ type NumberColumn {
 }
 
 // What's gathered if the schema has a key. The schema's lists are sorted.
-type Recorder { schema: Schema, key_positions: List<Size>, keys: KeyTally }
+type Recorder {
+  schema: Schema,
+  key_positions: List<Size>,
+  // Where each of the schema's columns is, in an order that doesn't depend on the header's.
+  positions: List<Size>,
+  keys: KeyTally,
+  whole: Fingerprint = Fingerprint {},
+}
 
 pub type Profiler {
   width: Size,
@@ -188,15 +196,20 @@ fn Recorder.new(take schema: Schema, header: [Text]) -> Recorder fails HeaderErr
   }
 
   key_positions = schema.key.map(name => position_of(name, header))
-  Recorder { schema, key_positions, keys: KeyTally() }
+  watched = schema.groups + schema.categories + schema.numbers + schema.texts
+  positions = key_positions + watched.map(name => position_of(name, header))
+  Recorder { schema, key_positions, positions, keys: KeyTally() }
 }
 
 fn Recorder.add(edit self, row: [Text]) {
   key = @key_positions.map(position => label_of(row[position]))
   if key.any(cell => cell != "") { @keys.add(key) }
+  @whole.add(hash_of(@positions.map(position => label_of(row[position]))))
 }
 
-fn Recorder.records(self) -> Records { Records { schema: @schema, repeats: @keys.repeats() } }
+fn Recorder.records(self) -> Records {
+  Records { schema: @schema, repeats: @keys.repeats(), whole: @whole }
+}
 
 fn LabelColumn.add(edit self, cell: Str) {
   if cell.is_blank() { @blanks += 1 } else { @tally.add(cell) }

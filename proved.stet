@@ -112,6 +112,7 @@ spec fn agrees_with(finding: Finding, schema: Schema, header: [Text], rows: [Lis
         and every value in values { found.low <= value <= found.high }
     }
     :repeated_keys(found) => found.rows == rows.size
+    :copied_batch(found) => found.rows == rows.size
   }
 }
 
@@ -148,7 +149,7 @@ proof fn exact_finding_agrees(
 
 spec fn field_named_by(finding: Finding) -> Text? {
   match finding {
-    :odd_volume(_) | :repeated_keys(_) => none
+    :odd_volume(_) | :repeated_keys(_) | :copied_batch(_) => none
     :odd_blanks(found) => some(found.field)
     :vanished_category(found) => some(found.field)
     :odd_category(found) => some(found.field)
