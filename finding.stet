@@ -14,6 +14,7 @@ pub type Finding =
   | odd_range(OddRange)
   | repeated_keys(RepeatedKeys)
   | copied_batch(CopiedBatch)
+  | copied_group(CopiedGroup)
 
 pub Finding is Json { tag = :member("kind") }
 
@@ -88,6 +89,9 @@ pub data RepeatedKeys {
 // The batch's rows are those of the accepted batch whose id is `original`.
 pub data CopiedBatch { rows: Size, original: Text }
 
+// A group's rows are those that it had in `original`, though the whole batch isn't a copy.
+pub data CopiedGroup { group: Group, rows: Size, original: Text }
+
 // Whether a finding's counts are the profile's own.
 pub spec fn Finding.is_exact(self, profile: Profile) -> Bool {
   match self {
@@ -115,6 +119,8 @@ pub spec fn Finding.is_exact(self, profile: Profile) -> Bool {
       and found.recurring == records.repeats.recurring
       and found.commonest == records.repeats.commonest
     :copied_batch(found) => found.rows == profile.rows
+    :copied_group(found) =>
+      profile.records is some(records) and records.groups.get(found.group)?.rows == found.rows
   }
 }
 
@@ -163,6 +169,8 @@ pub Finding is Shown {
       :repeated_keys(found) => repeats_text(found)
       :copied_batch(found) =>
         "the batch is a copy of {found.original}, with the same {rows_text(found.rows)}"
+      :copied_group(found) => "{cells_text(found.group)} is a copy from {found.original}, "
+        + "with the same {rows_text(found.rows)}"
     }
   }
 }

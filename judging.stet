@@ -154,7 +154,7 @@ fn judge_key(
     findings.push(:repeated_keys(found))
   }
 
-  KeyReport { findings: findings + copies.check(history, batch, baseline) }
+  KeyReport { findings: findings + copies.check(history, batch, records, baseline) }
 }
 
 // Returns the repeats of each baseline batch that had rows and the same key.

@@ -50,6 +50,7 @@ pub type Cause = finding.Cause
 pub type OddRange = finding.OddRange
 pub type RepeatedKeys = finding.RepeatedKeys
 pub type CopiedBatch = finding.CopiedBatch
+pub type CopiedGroup = finding.CopiedGroup
 
 // Profiles a batch that's all in memory. For one that isn't, use a Profiler.
 pub fn profile_of(schema: Schema, header: [Text], rows: [List<Text>]) -> Profile

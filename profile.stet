@@ -41,8 +41,27 @@ pub type Group = List<Text>
 pub data Numbers { all: Summary?, grouped_by: List<Text>, groups: Map<Group, Summary> }
 
 // What's kept to tell whether records have arrived twice. The schema's lists are sorted.
-pub data Records { schema: Schema, repeats: Repeats, whole: Fingerprint }
+pub data Records {
+  schema: Schema,
+  repeats: Repeats,
+  whole: Fingerprint,
+  // Only the groups that are large enough to be called a copy.
+  groups: Map<Group, Fingerprint>,
+}
   where repeats.count + repeats.recurring <= whole.rows
+    and groups.all((_, group) => least_copied_rows <= group.rows <= whole.rows)
+
+pub const least_copied_rows = 10
+
+// What can be a copy: a whole batch, or one of its groups.
+pub type Part = whole | group(Group)
+
+internal fn Records.fingerprint_of(self, part: Part) -> Fingerprint? {
+  match part {
+    :whole => @whole
+    :group(group) => @groups.get(group)
+  }
+}
 
 // A row's cells in the key's columns, in the order of their names. A blank one is empty.
 pub type RowKey = List<Text>

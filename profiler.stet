@@ -5,7 +5,7 @@ part proofs/profiler
 import ./fingerprint { Fingerprint, hash_of }
 import ./key_tally { KeyTally }
 import ./proofs/order
-import ./profile { Field, Group, Numbers, Profile, Records }
+import ./profile { Field, Group, Numbers, Profile, Records, least_copied_rows }
 import ./recount { group_of, is_blank_at, number_at, numbers_in, position_in, rows_of, summarizes }
 import ./schema { Schema }
 import ./summary { Number, Summary, max_magnitude, read_number, summarize }
@@ -51,6 +51,7 @@ type Recorder {
   positions: List<Size>,
   keys: KeyTally,
   whole: Fingerprint = Fingerprint {},
+  groups: Map<Group, Fingerprint> = Map(),
 }
 
 pub type Profiler {
@@ -142,7 +143,7 @@ pub fn Profiler.add(edit self, row: [Text]) fails RowError {
     number_is_added(column, old @numbers[at], @added, row, group, values[at], @grouped_by, @header)
   }
 
-  if edit @recorder is some(recorder) { recorder.add(row) }
+  if edit @recorder is some(recorder) { recorder.add(row, group) }
   @rows += 1
   @added = proof_only(@added + [row])
 }
@@ -201,14 +202,21 @@ fn Recorder.new(take schema: Schema, header: [Text]) -> Recorder fails HeaderErr
   Recorder { schema, key_positions, positions, keys: KeyTally() }
 }
 
-fn Recorder.add(edit self, row: [Text]) {
+fn Recorder.add(edit self, row: [Text], group: Group) {
   key = @key_positions.map(position => label_of(row[position]))
   if key.any(cell => cell != "") { @keys.add(key) }
-  @whole.add(hash_of(@positions.map(position => label_of(row[position]))))
+  hash = hash_of(@positions.map(position => label_of(row[position])))
+  @whole.add(hash)
+  @groups.get_or_insert(group, Fingerprint {}).add(hash)
 }
 
 fn Recorder.records(self) -> Records {
-  Records { schema: @schema, repeats: @keys.repeats(), whole: @whole }
+  var groups = Map<Group, Fingerprint>()
+  for group in @groups.keys().sorted() {
+    if @groups[group].rows >= least_copied_rows { groups[group] = @groups[group] }
+  }
+
+  Records { schema: @schema, repeats: @keys.repeats(), whole: @whole, groups }
 }
 
 fn LabelColumn.add(edit self, cell: Str) {

@@ -113,6 +113,8 @@ spec fn agrees_with(finding: Finding, schema: Schema, header: [Text], rows: [Lis
     }
     :repeated_keys(found) => found.rows == rows.size
     :copied_batch(found) => found.rows == rows.size
+    :copied_group(found) =>
+      found.rows == rows_of(found.group, schema.groups.sorted(), header, rows).size
   }
 }
 
@@ -149,7 +151,7 @@ proof fn exact_finding_agrees(
 
 spec fn field_named_by(finding: Finding) -> Text? {
   match finding {
-    :odd_volume(_) | :repeated_keys(_) | :copied_batch(_) => none
+    :odd_volume(_) | :repeated_keys(_) | :copied_batch(_) | :copied_group(_) => none
     :odd_blanks(found) => some(found.field)
     :vanished_category(found) => some(found.field)
     :odd_category(found) => some(found.field)

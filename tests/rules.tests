@@ -87,7 +87,7 @@ fn agrees_with(finding: Finding, rows: Rows) -> Bool {
         each => each.count == prices(rows.filter(row => row[0].trim() == each.group[0])).size
       )
     :odd_range(found) => prices(rows).min() == found.low and prices(rows).max() == found.high
-    :repeated_keys(_) | :copied_batch(_) => false  // The schema has no key.
+    :repeated_keys(_) | :copied_batch(_) | :copied_group(_) => false  // The schema has no key.
   }
 }
 
