@@ -1,6 +1,7 @@
 import json
 import oddbatch { Batch, History, Profile, Schema, judge, profile_of }
 import ./feeds { batch_on, history_of, judged }
+import ./orders { accepted, fresh, fresh_in, fresh_week, keyed, night, with_orders }
 
 fn sample(price: F64) -> Profile {
   schema = Schema { groups: ["region"], numbers: ["price"], texts: ["note"] }
@@ -67,4 +68,55 @@ test "times that are distant or finely divided are saved too" {
   var loaded = json.decode<History>(json.encode(history))
   loaded.accept(Batch { id: "a", time, period: "any", profile: sample(1.0) })
   expect loaded.is_accepted("a")
+}
+
+// A fresh night of orders, as it was saved before a schema could have a key.
+const old_profile = `{"rows":200,"fields":{"region":{"blanks":0,"commonest":100,"values":{"categories":{"north":100,"south":100}}},"amount":{"blanks":0,"commonest":100,"values":{"numbers":{"all":{"count":200,"low":19,"high":21,"mean":20,"deviation":1},"grouped_by":["region"],"groups":[[["north"],{"count":100,"low":19,"high":21,"mean":20,"deviation":1}],[["south"],{"count":100,"low":19,"high":21,"mean":20,"deviation":1}]]}}}}}`
+
+fn old_history() -> Text {
+  batches: List<Text> = List.filled_by(7, at => {
+    id = "\"b{at + 1}\""
+    time = "\"1970-01-0{at + 2}T00:00:00.000Z\""
+    id + `:{"id":` + id + `,"time":` + time + `,"period":"any","profile":` + old_profile + "}"
+  })
+
+  `{"accepted":{` + batches.join(",") + `},"rejected":[]}`
+}
+
+test "a history from before there were keys still opens, and leaves a key unjudged" {
+  history = json.decode<History>(old_history())
+  keyless = Schema { ..keyed, key: [] }
+  expect json.encode(accepted(fresh_week(), keyless)) == old_history()
+  expect judge(history, night(8, fresh(7), keyless)).verdict == :normal
+  report = judge(history, night(8, fresh(7)))
+  expect (report.verdict, report.findings, report.unjudged) == (:undecided, [], ["order"])
+}
+
+test "a saved history still finds repeats and copies" {
+  history = accepted(fresh_week())
+  batch =
+    night(8, each(fresh(3), fresh_in("north", 3) + with_orders(fresh_in("south", 8), ["k", "k"])))
+  report = judge(json.decode<History>(json.encode(history)), batch)
+  expect report.verdict == :unusual and report == judge(history, batch)
+}
+
+// If this changed, no batch would be a copy of one that's already saved. The sum was worked out
+// with Python's hashlib.
+test "a fingerprint is saved as it always was" {
+  saved_text = json.encode(accepted([[["k1", "north", "19"], ["é", " ", "21"]]]))
+  expect saved_text.contains(`"whole":{"rows":2,"hash_sum":"27801535367948571381"}`)
+}
+
+test "a history whose counts of records contradict each other isn't read" {
+  saved_text = json.encode(accepted([with_orders(fresh(1), ["k", "k"])]))
+  (good, bad) = each(
+    (`"repeats":{"count":1`, `"repeats":{"count":0`),
+    (`"repeats":{"count":1`, `"repeats":{"count":200`),
+    (`"recurring":1`, `"recurring":0`),
+    (`{"rows":100`, `{"rows":9`),
+    (`{"rows":100`, `{"rows":201`),
+  )
+
+  expect saved_text.contains(good)
+  expect json.decode<History>(saved_text.replace(good, bad)) fails _
 }
