@@ -21,6 +21,7 @@ table Feed        | limit_with_6: Int | limit_with_12: Int {
   erratic         | 30                | 9
   small_stores    | 14                | 14
   swinging_stores | 60                | 60
+  resent_orders   | 30                | 9
 }
 
 fn Feed.night(self, edit rng: random.Rng) -> Profile {
@@ -32,6 +33,7 @@ fn Feed.night(self, edit rng: random.Rng) -> Profile {
     :erratic => noisy.night(edit rng, noisy.erratic)
     :small_stores => scattered(edit rng, swing: 0.0)
     :swinging_stores => scattered(edit rng, swing: 0.3)
+    :resent_orders => resent(edit rng)
   }
 }
 
@@ -40,6 +42,18 @@ fn scattered(edit rng: random.Rng, swing: F64) -> Profile {
   count = (200.0 * noisy.wander(edit rng, swing)).round().to_int_clamped(0)
   rows: List<List<Text>> = List.filled_by(count, _ => ["s{rng.below(50)}"])
   profile_of(Schema { groups: ["store"] }, ["store"], rows)
+}
+
+// About 1,000 orders with a key, of which about 3% are sent twice. That share wanders too.
+fn resent(edit rng: random.Rng) -> Profile {
+  count = (1000.0 * noisy.wander(edit rng, 0.1)).round().to_int_clamped(0)
+  (first, rate) = (rng.below(1 << 60), 0.03 * noisy.wander(edit rng, 0.3))
+  var rows = List<List<Text>>()
+  for order in first..first + count {
+    rows.grow_by(if rng.chance(rate) { 2 } else { 1 }, ["{order}"])
+  }
+
+  profile_of(Schema { key: ["order"] }, ["order"], rows)
 }
 
 data Alarms { with_6: Int = 0, with_12: Int = 0 }
