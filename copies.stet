@@ -1,29 +1,40 @@
 // Finds a batch, or a group in it, whose rows are those of another batch.
 
 import ./finding { CopiedBatch, CopiedGroup, Finding }
-import ./history { Batch, History }
-import ./profile { Part, Profile, Records }
+import ./history { Batch, precedes }
+import ./profile { Part, Profile }
+import ./rules
 
 // A feed or a group is taken to stand still once it was a copy in this many baseline batches.
 const copies_to_excuse = 2
 
-pub fn check(
-  history: History,
-  batch: Batch,
-  records: Records,
-  baseline: [read Batch],
-) -> List<Finding> {
-  accepted = history.latest_first()
+// `accepted` is every accepted batch, latest first.
+pub fn check(batch: Batch, baseline: [read Batch], accepted: [read Batch]) -> List<Finding> {
+  proved require accepted.sorted((first, second) => precedes(second, first))
+  claim if rules.has_unexcused_copy(batch, baseline, accepted) { not result.is_empty() }
+  claim every finding in result {
+    finding is :copied_batch(_) | :copied_group(_) and finding.is_exact(batch.profile)
+  }
+
+  claim every finding in result { rules.is_true_of_copy(finding, batch, baseline, accepted) }
+
+  records = batch.profile.records else return []
   if original_of(:whole, batch, accepted) is some(original) {
-    if is_excused(:whole, records, baseline, accepted) { return [] }
+    if is_excused(:whole, batch.profile, baseline, accepted) { return [] }
     return [:copied_batch(CopiedBatch { rows: batch.profile.rows, original })]
   }
 
   var findings = List<Finding>()
   for group, fingerprint in records.groups {
+    invariant if findings.is_empty() {
+      every done, _ in records.groups {
+        _rest.has(done) or not rules.is_unexcused_copy(:group(done), batch, baseline, accepted)
+      }
+    }
+
     part = Part.group(group)
     original = original_of(part, batch, accepted) else continue
-    if is_excused(part, records, baseline, accepted) { continue }
+    if is_excused(part, batch.profile, baseline, accepted) { continue }
     findings.push(:copied_group(CopiedGroup { group, rows: fingerprint.rows, original }))
   }
 
@@ -32,6 +43,10 @@ pub fn check(
 
 // Returns the id of the first of `accepted` that has the part's rows, and isn't later than `batch`.
 fn original_of(part: Part, batch: Batch, accepted: [read Batch]) -> Text? {
+  proved require accepted.sorted((first, second) => precedes(second, first))
+  claim (result is not none) == rules.has_original(part, batch, accepted)
+  claim if result is some(id) { rules.is_latest_original(id, part, batch, accepted) }
+
   accepted.first_where(other => {
     other.id != batch.id
       and other.time <= batch.time
@@ -42,12 +57,14 @@ fn original_of(part: Part, batch: Batch, accepted: [read Batch]) -> Text? {
 // Two batches at one time don't show that a feed stands still, so these originals must be earlier.
 fn is_excused(
   part: Part,
-  records: Records,
+  profile: Profile,
   baseline: [read Batch],
   accepted: [read Batch],
 ) -> Bool {
+  claim result == rules.stands_still(part, profile, baseline, accepted)
+
   copies = baseline.count(then => {
-    (part is :whole or are_grouped_alike(then.profile, records))
+    (part is :whole or are_grouped_alike(then.profile, profile))
       and accepted.any(
         other => other.time < then.time and is_copy(part, then.profile, other.profile)
       )
@@ -57,11 +74,15 @@ fn is_excused(
 }
 
 // Under other fields, the same labels are a different group.
-fn are_grouped_alike(profile: Profile, records: Records) -> Bool {
-  profile.records is some(others) and others.schema.groups == records.schema.groups
+fn are_grouped_alike(profile: Profile, other: Profile) -> Bool {
+  profile.records is some(records)
+    and other.records is some(others)
+    and records.schema.groups == others.schema.groups
 }
 
 fn is_copy(part: Part, profile: Profile, other: Profile) -> Bool {
+  claim result == rules.is_copy(part, profile, other)
+
   profile.rows > 0
     and profile.records is some(records)
     and other.records is some(others)

@@ -1,6 +1,7 @@
 // Reduces rows to a few bytes that say whether other rows are the same, in any order.
 
 import sha256
+import ./recount
 
 // Summing the rows' hashes leaves no trace of their order, but does count a row that's doubled.
 // Different rows have the same sum with a chance of at most 1 in 2^64.
@@ -13,12 +14,22 @@ internal fn Fingerprint.add(edit self, hash: u64) {
 
 // Saved profiles depend on this, so after a change to it no batch would be a copy of those.
 pub fn hash_of(cells: [Text]) -> u64 {
-  var hash = sha256.Sha256.new()
-  for cell in cells {
+  claim result == recount.hashed(cells)
+
+  var bytes = List<u8>()
+  for at, cell in cells {
+    invariant bytes == recount.encoded(cells[..at])
+
     // The size keeps "1" and "23" apart from "12" and "3".
-    hash.add(u64(cell.size).be_bytes())
-    hash.add(cell)
+    bytes.put_be64(u64(cell.size))
+    bytes.extend(cell)
   }
 
-  hash.digest().be64(0) else panic("a digest has 32 bytes")
+  short_hash(bytes)
+}
+
+pub fn short_hash(bytes: [u8]) -> u64 {
+  claim never panics
+
+  sha256.sha256(bytes).be64(0) else panic("a digest has 32 bytes")
 }

@@ -149,6 +149,16 @@ pub fn History.baseline(self, batch: Batch, window: Size) -> List<read Batch> {
 // Returns every accepted batch, latest first. Of those at one time, the last by id comes first.
 internal fn History.latest_first(self) -> List<read Batch> {
   from self
+  claim every batch in result { @is_accepted(batch.id) and not @is_rejected(batch.id) }
+  claim every batch in result {
+    @accepted.get(batch.id) is some(kept) and identical(kept, batch)
+  }
+
+  claim every id, _ in @accepted {
+    any batch in result { batch.id == id }
+  }
+
+  claim result.sorted((first, second) => precedes(second, first))
 
   var batches = List<read Batch>()
   for _, batch in @accepted { batches.push(batch) }
@@ -167,6 +177,6 @@ pub spec fn History.count_comparable(self, batch: Batch) -> Int {
   )
 }
 
-spec fn precedes(first: Batch, second: Batch) -> Bool {
+internal spec fn precedes(first: Batch, second: Batch) -> Bool {
   first.time < second.time or (first.time == second.time and first.id < second.id)
 }

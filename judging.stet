@@ -63,6 +63,20 @@ pub fn judge(history: History, batch: Batch, options: Options) -> Report {
     rules.reports_losses(result, name, field, compared, options)
   }
 
+  claim if rules.has_arrived_twice(batch, compared, history.latest_first(), options) {
+    result.verdict == :unusual
+  }
+
+  claim every finding in result.findings {
+    rules.is_true_of_copy(finding, batch, compared, history.latest_first())
+  }
+
+  claim every finding in result.findings {
+    if rules.needs_key(finding) {
+      batch.profile.rows > 0 and rules.has_key_history(batch.profile, compared, options)
+    }
+  }
+
   baseline = history.baseline(batch, options.window)
   ids = baseline.map(past => past.id)
   profile = batch.profile
@@ -113,12 +127,15 @@ pub fn judge(history: History, batch: Batch, options: Options) -> Report {
         }
     }
 
+    invariant every finding in findings { not rules.needs_key(finding) }
+
     report = judge_field(name, profile, baseline, options)
     proof appending_keeps_names(findings, report.findings)
     findings.append(report.findings)
     if report.is_unjudged { unjudged.push(name) }
   }
 
+  proof appending_keeps_names(findings, of_key.findings)
   findings.append(of_key.findings)
   unjudged = joined(unjudged, of_key.unjudged)
   Report { verdict: verdict_of(findings.size, unjudged.size), findings, unjudged, baseline: ids }
@@ -126,6 +143,9 @@ pub fn judge(history: History, batch: Batch, options: Options) -> Report {
 
 // A column that's both a field and in the key is only listed once.
 fn joined(fields: [Text], key: [Text]) -> List<Text> {
+  claim every name: Text { result.has(name) == (fields.has(name) or key.has(name)) }
+  claim result.is_empty() == (fields.is_empty() and key.is_empty())
+
   fields + key.filter(name => not fields.has(name))
 }
 
@@ -144,9 +164,29 @@ fn judge_key(
   baseline: [read Batch],
   options: Options,
 ) -> KeyReport {
+  spec accepted = history.latest_first()
+
+  claim every name: Text {
+    result.unjudged.has(name) == rules.is_unjudged_in_key(name, batch.profile, baseline, options)
+  }
+
+  claim if rules.has_arrived_twice(batch, baseline, accepted, options) {
+    not result.findings.is_empty()
+  }
+
+  claim result.findings.is_empty()
+    or (batch.profile.rows > 0 and rules.has_key_history(batch.profile, baseline, options))
+  claim every finding in result.findings {
+    rules.needs_key(finding) and finding.is_exact(batch.profile)
+  }
+
+  claim every finding in result.findings {
+    rules.is_true_of_copy(finding, batch, baseline, accepted)
+  }
+
   records = batch.profile.records else return KeyReport {}
   if batch.profile.rows == 0 { return KeyReport {} }
-  past = past_repeats(records.schema.key, baseline)
+  past = past_repeats(batch.profile, baseline)
   if past.size < options.min_history { return KeyReport { unjudged: records.schema.key } }
 
   var findings = List<Finding>()
@@ -154,14 +194,20 @@ fn judge_key(
     findings.push(:repeated_keys(found))
   }
 
-  KeyReport { findings: findings + copies.check(history, batch, records, baseline) }
+  KeyReport { findings: findings + copies.check(batch, baseline, history.latest_first()) }
 }
 
 // Returns the repeats of each baseline batch that had rows and the same key.
-fn past_repeats(key: [Text], baseline: [read Batch]) -> List<Share> {
+fn past_repeats(profile: Profile, baseline: [read Batch]) -> List<Share> {
+  claim result.size == baseline.count(then => rules.shares_key(then.profile, profile))
+  claim if rules.has_first_repeat(profile, baseline) {
+    every share in result { share.count == 0 }
+  }
+
   baseline.filter_map(batch => {
+    records = try profile.records
     then = try batch.profile.records
-    if batch.profile.rows == 0 or then.schema.key != key { return none }
+    if batch.profile.rows == 0 or then.schema.key != records.schema.key { return none }
     Share { count: then.repeats.count, rows: batch.profile.rows }
   })
 }
@@ -176,6 +222,7 @@ fn judge_field(
 ) -> FieldReport {
   require profile.fields.has(name)
   claim every finding in result.findings { finding.is_exact(profile) }
+  claim every finding in result.findings { not rules.needs_key(finding) }
   claim every finding in result.findings { rules.counts_baseline(finding, profile, baseline) }
   claim every finding in result.findings {
     if finding is :shifted_values(shift) { shift.is_fair() }
@@ -287,6 +334,7 @@ fn past_numbers(past: [PastField]) -> List<Numbers> {
 fn check_field(name: Str, profile: Profile, past: [PastField], options: Options) -> List<Finding> {
   require profile.fields.has(name)
   claim every finding in result { finding.is_exact(profile) }
+  claim every finding in result { not rules.needs_key(finding) }
   claim every finding in result {
     if finding is :vanished_category(found) {
       found.field == name and rules.counts_batches(finding, past)

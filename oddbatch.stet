@@ -67,6 +67,7 @@ pub fn profile_of(schema: Schema, header: [Text], rows: [List<Text>]) -> Profile
 // Compares a batch with its baseline. This records nothing, so accept or reject it afterward.
 pub fn judge(past: History, batch: Batch, options: Options = Options {}) -> Report {
   spec baseline = past.baseline(batch, options.window)
+  spec accepted = past.latest_first()
 
   // Neither the batch itself nor a rejected one is in its baseline.
   claim result.baseline == baseline.map(then => then.id)
@@ -111,6 +112,27 @@ pub fn judge(past: History, batch: Batch, options: Options = Options {}) -> Repo
   // and no group has shifted by itself.
   claim every found in result.findings {
     if found is :shifted_values(shift) { shift.is_fair() }
+  }
+
+  // With a key and enough history, a batch is unusual if it or a group is a copy that isn't
+  // excused, or if it has a repeat where its baseline had none.
+  claim if rules.has_arrived_twice(batch, baseline, accepted, options) {
+    result.verdict == :unusual
+  }
+
+  // Only such a copy is reported, and never as a copy of itself or of a rejected batch.
+  claim every found in result.findings { rules.is_true_of_copy(found, batch, baseline, accepted) }
+  claim every found in result.findings {
+    if rules.original_in(found) is some(id) {
+      id != batch.id and past.is_accepted(id) and not past.is_rejected(id)
+    }
+  }
+
+  // It takes rows, a key and enough history of that key to get a finding of repeats or copies.
+  claim every found in result.findings {
+    if rules.needs_key(found) {
+      batch.profile.rows > 0 and rules.has_key_history(batch.profile, baseline, options)
+    }
   }
 
   judging.judge(past, batch, options)

@@ -74,6 +74,7 @@ pub type Profiler {
   claim @grouped_by == @schema.groups.sorted()
   claim @group_positions == @grouped_by.map(name => position_in(@header, name))
   claim every column in @numbers { column.has_read(@added, @grouped_by, @header) }
+  claim has_recorded(@recorder, @schema, @header, @added)
 
 // Starts a profile of rows whose cells are in the order of `header`.
 pub fn Profiler.new(schema: Schema, header: [Text]) -> Profiler fails HeaderError {
@@ -103,6 +104,7 @@ pub fn Profiler.new(schema: Schema, header: [Text]) -> Profiler fails HeaderErro
     }
   }
 
+  prove recount.are_each_once(recount.names_in(schema), header)
   grouped_by = schema.groups.sorted()
   group_positions = grouped_by.map(name => position_of(name, header))
   Profiler {
@@ -111,7 +113,7 @@ pub fn Profiler.new(schema: Schema, header: [Text]) -> Profiler fails HeaderErro
     group_positions,
     labels,
     numbers,
-    recorder: if schema.key.is_empty() { none } else { Recorder(schema.sorted(), header) },
+    recorder: recorder_for(schema, header),
     schema: proof_only(schema),
     header: proof_only(header),
     added: proof_only([]),
@@ -143,7 +145,8 @@ pub fn Profiler.add(edit self, row: [Text]) fails RowError {
     number_is_added(column, old @numbers[at], @added, row, group, values[at], @grouped_by, @header)
   }
 
-  if edit @recorder is some(recorder) { recorder.add(row, group) }
+  if edit @recorder is some(recorder) { recorder.add(row, group, @header, @added) }
+  prove has_recorded(@recorder, @schema, @header, @added + [row])
   @rows += 1
   @added = proof_only(@added + [row])
 }
@@ -165,7 +168,7 @@ pub fn Profiler.profile(self) -> Profile {
   }
 
   proof columns_are_the_schemas(fields.keys(), @labels, @numbers, @schema, @header)
-  Profile { rows: @rows, fields, records: @recorder?.records() }
+  Profile { rows: @rows, fields, records: @recorder?.records(@schema, @header, @added) }
 }
 
 // Profiles a batch that's all in memory.
@@ -191,32 +194,111 @@ fn label_of(cell: Str) -> Text {
   if cell.is_blank() { "" } else { cell }
 }
 
-fn Recorder.new(take schema: Schema, header: [Text]) -> Recorder fails HeaderError {
+// Returns none if the schema has no key.
+fn recorder_for(given: Schema, header: [Text]) -> Recorder? fails HeaderError {
+  proved require recount.are_each_once(recount.names_in(given), header)
+  claim succeeds == recount.are_each_once(given.key, header)
+  claim if succeeds { has_recorded(result, given, header, []) }
+
+  if given.key.is_empty() { return none }
+  schema = given.sorted()
+  prove recount.are_each_once(schema.key, header) == recount.are_each_once(given.key, header)
   for at in 1..schema.key.size {
+    invariant schema.key[..at].strictly_sorted((first, second) => first < second)
+
     if schema.key[at - 1] == schema.key[at] { fail :listed_twice(schema.key[at]) }
   }
 
   key_positions = schema.key.map(name => position_of(name, header))
   watched = schema.groups + schema.categories + schema.numbers + schema.texts
+  prove every name in watched { recount.watches(given, name) }
+  prove every name in watched { header.count(column => column == name) == 1 }
   positions = key_positions + watched.map(name => position_of(name, header))
   Recorder { schema, key_positions, positions, keys: KeyTally() }
 }
 
-fn Recorder.add(edit self, row: [Text], group: Group) {
-  key = @key_positions.map(position => label_of(row[position]))
+fn Recorder.add(
+  edit self,
+  row: [Text],
+  group: Group,
+  header: ProofOnly<List<Text>>,
+  rows: ProofOnly<List<List<Text>>>,
+) {
+  proved require @has_read(rows, header) and group == group_of(row, @schema.groups, header)
+  claim @has_read(rows + [row], header) and identical(@schema, old @schema)
+
+  key = labels_at(row, @key_positions)
+  cells = labels_at(row, @positions)
+  prove key == group_of(row, @schema.key, header)
+  prove cells == group_of(row, @schema.key + recount.names_in(@schema), header)
   if key.any(cell => cell != "") { @keys.add(key) }
-  hash = hash_of(@positions.map(position => label_of(row[position])))
+  prove @keys.added == recount.keys_in(rows + [row], @schema.key, header)
+
+  hash = hash_of(cells)
   @whole.add(hash)
   @groups.get_or_insert(group, Fingerprint {}).add(hash)
+  proof one_more_record(rows, row, @schema, header)
+  prove every other: Group {
+    recount.is_fingerprint(
+      @groups.get(other) else Fingerprint {},
+      recount.records_in(rows_of(other, @schema.groups, header, rows + [row]), @schema, header),
+    )
+  } by {
+    before = rows_of(other, @schema.groups, header, rows)
+    prove rows_of(other, @schema.groups, header, rows + [row])
+      == if other == group { before + [row] } else { before }
+    one_more_record(before, row, @schema, header)
+  }
 }
 
-fn Recorder.records(self) -> Records {
-  var groups = Map<Group, Fingerprint>()
-  for group in @groups.keys().sorted() {
-    if @groups[group].rows >= least_copied_rows { groups[group] = @groups[group] }
+fn labels_at(row: [Text], positions: [Size]) -> List<Text> {
+  claim result == positions.map(position => recount.label_at(row, position))
+
+  positions.map(position => label_of(row[position]))
+}
+
+fn Recorder.records(
+  self,
+  schema: ProofOnly<Schema>,
+  header: ProofOnly<List<Text>>,
+  rows: ProofOnly<List<List<Text>>>,
+) -> Records {
+  proved require @has_read(rows, header) and recount.is_sorted_form(@schema, schema)
+  claim recount.describes_records(result, schema, header, rows)
+
+  Records {
+    schema: @schema,
+    repeats: @keys.repeats(),
+    whole: @whole,
+    groups: large_groups(@groups),
+  }
+}
+
+// They're sorted, which leaves no trace of the order of the rows.
+fn large_groups(groups: Map<Group, Fingerprint>) -> Map<Group, Fingerprint> {
+  claim result.keys().strictly_sorted((first, second) => first < second)
+  claim every group: Group {
+    result.get(group)
+      == if groups.get(group) is some(found) and found.rows >= 10 { some(found) } else { none }
   }
 
-  Records { schema: @schema, repeats: @keys.repeats(), whole: @whole, groups }
+  var large = Map<Group, Fingerprint>()
+  names = groups.keys().sorted()
+  prove names.all_distinct(group => group)
+  prove names.strictly_sorted((first, second) => first < second)
+  for at, group in names {
+    invariant large.keys().strictly_sorted((first, second) => first < second)
+    invariant every done, fingerprint in large {
+      names[..at].has(done) and groups.get(done) == fingerprint and fingerprint.rows >= 10
+    }
+
+    invariant every done in names[..at] { groups[done].rows < 10 or large.has(done) }
+
+    prove every done in large.keys() { done < group and not group < done }
+    if groups[group].rows >= least_copied_rows { large[group] = groups[group] }
+  }
+
+  large
 }
 
 fn LabelColumn.add(edit self, cell: Str) {

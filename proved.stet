@@ -5,6 +5,7 @@ import ./oddbatch {
 }
 import ./proofs/order
 import ./recount { count_label, describes_field, is_blank_at, numbers_in, position_in, rows_of }
+import ./rules
 
 // The same rows in another order are refused alike, or else get the same profile and the same
 // report.
@@ -75,6 +76,51 @@ pub proof fn counts_in_findings_are_exact(
   }
 }
 
+// A batch or a group with another's rows is a copy of it, in the sense of the claims on `judge`.
+// The order of the rows, of the columns and of the schema's lists makes no difference.
+pub proof fn same_rows_are_a_copy(sorted: Schema, first: Delivery, second: Delivery) {
+  require not sorted.key.is_empty(), first.has_schema(sorted), second.has_schema(sorted)
+  claim if not first.rows.is_empty()
+      and is_permutation(first.records(sorted), second.records(sorted)) {
+    rules.is_copy(:whole, first.profile, second.profile)
+  }
+
+  claim every group: List<Text> {
+    if first.records_of(group, sorted).size >= 10
+        and is_permutation(first.records_of(group, sorted), second.records_of(group, sorted)) {
+      rules.is_copy(:group(group), first.profile, second.profile)
+    }
+  }
+
+  prove first.profile.records is some(records) and identical(records.schema, sorted)
+  prove second.profile.records is some(records) and identical(records.schema, sorted)
+
+  order.same_sum(first.records(sorted), second.records(sorted))
+  prove every group: List<Text> {
+    if first.records_of(group, sorted).size >= 10
+        and is_permutation(first.records_of(group, sorted), second.records_of(group, sorted)) {
+      rules.is_copy(:group(group), first.profile, second.profile)
+    }
+  } by {
+    order.same_sum(first.records_of(group, sorted), second.records_of(group, sorted))
+  }
+}
+
+// A profile, and what it was made from.
+pub data Delivery { profile: Profile, schema: Schema, header: List<Text>, rows: List<List<Text>> }
+
+spec fn Delivery.has_schema(self, sorted: Schema) -> Bool {
+  recount.describes(@profile, @schema, @header, @rows) and recount.is_sorted_form(sorted, @schema)
+}
+
+spec fn Delivery.records(self, sorted: Schema) -> [List<Text>] {
+  recount.records_in(@rows, sorted, @header)
+}
+
+spec fn Delivery.records_of(self, group: List<Text>, sorted: Schema) -> [List<Text>] {
+  recount.records_in(rows_of(group, sorted.groups, @header, @rows), sorted, @header)
+}
+
 spec fn agrees_with(finding: Finding, schema: Schema, header: [Text], rows: [List<Text>]) -> Bool {
   match finding {
     :odd_volume(found) => found.rows == rows.size
@@ -111,7 +157,15 @@ spec fn agrees_with(finding: Finding, schema: Schema, header: [Text], rows: [Lis
         and (any value in values { value == found.high })
         and every value in values { found.low <= value <= found.high }
     }
-    :repeated_keys(found) => found.rows == rows.size
+    :repeated_keys(found) => {
+      keys = recount.keys_in(rows, schema.key.sorted(), header)
+      found.rows == rows.size
+        and found.columns == schema.key.sorted()
+        and found.repeats == keys.size - recount.distinct(keys).size
+        and found.recurring == recount.distinct(keys).count(key => recount.count_key(keys, key) > 1)
+        and found.commonest.size == min(found.recurring, 3)
+        and recount.are_commonest(found.commonest, keys)
+    }
     :copied_batch(found) => found.rows == rows.size
     :copied_group(found) =>
       found.rows == rows_of(found.group, schema.groups.sorted(), header, rows).size
@@ -127,6 +181,13 @@ proof fn exact_finding_agrees(
 ) {
   require recount.describes(profile, schema, header, rows), finding.is_exact(profile)
   claim agrees_with(finding, schema, header, rows)
+
+  if profile.records is some(records) {
+    prove recount.describes_repeats(
+      records.repeats,
+      recount.keys_in(rows, schema.key.sorted(), header),
+    )
+  }
 
   if field_named_by(finding) is some(name) and profile.fields.get(name) is some(field) {
     position = position_in(header, name)

@@ -1,7 +1,8 @@
 // What a profile has to say, in terms of the rows themselves. The claims on the profiler are
 // written in these terms.
 
-import ./profile { Field, Group, Profile }
+import ./fingerprint { Fingerprint, short_hash }
+import ./profile { Field, Group, Profile, Records, RecurringKey, Repeats, RowKey }
 import ./schema { Schema }
 import ./summary { Number, Summary, read_number, summarize }
 
@@ -75,6 +76,11 @@ pub spec fn describes(
   rows: [List<Text>],
 ) -> Bool {
   profile.rows == rows.size
+    and (if profile.records is some(records) {
+      not schema.key.is_empty() and describes_records(records, schema, header, rows)
+    } else {
+      schema.key.is_empty()
+    })
     and (every name: Text { profile.fields.has(name) == watches(schema, name) })
     and profile.fields.keys()
       .strictly_sorted((first, second) => is_listed_before(schema, first, second))
@@ -211,4 +217,108 @@ pub spec fn summarizes(summary: Summary?, values: [Number]) -> Bool {
   spans(summary, values)
     and values.size <= Size.max_items()
     and identical(summary, summarize(values.sorted()))
+}
+
+pub spec fn describes_records(
+  records: Records,
+  schema: Schema,
+  header: [Text],
+  rows: [List<Text>],
+) -> Bool {
+  opaque
+
+  is_sorted_form(records.schema, schema)
+    and describes_repeats(records.repeats, keys_in(rows, records.schema.key, header))
+    and is_fingerprint(records.whole, records_in(rows, records.schema, header))
+    and records.groups.keys().strictly_sorted((first, second) => first < second)
+    and every group: Group {
+      group_rows = rows_of(group, records.schema.groups, header, rows)
+      if records.groups.get(group) is some(fingerprint) {
+        group_rows.size >= 10
+          and is_fingerprint(fingerprint, records_in(group_rows, records.schema, header))
+      } else {
+        group_rows.size < 10
+      }
+    }
+}
+
+pub spec fn is_sorted_form(sorted: Schema, schema: Schema) -> Bool {
+  sorted.groups == schema.groups.sorted()
+    and sorted.categories == schema.categories.sorted()
+    and sorted.numbers == schema.numbers.sorted()
+    and sorted.texts == schema.texts.sorted()
+    and sorted.key == schema.key.sorted()
+}
+
+// The key of each row that has one.
+pub spec fn keys_in(rows: [List<Text>], key: [Text], header: [Text]) -> [List<Text>] {
+  rows.map(row => group_of(row, key, header)).filter(cells => is_key(cells))
+}
+
+pub spec fn is_key(cells: [Text]) -> Bool {
+  any cell in cells { cell != "" }
+}
+
+// Each key once, where it first appears.
+pub spec fn distinct(keys: [List<Text>]) -> [List<Text>] {
+  claim every key in keys { result.has(key) }
+  claim every key in result { keys.has(key) }
+  claim result.all_distinct(key => key)
+
+  last = keys.last() else return []
+  before = distinct(keys[..keys.size - 1])
+  if before.has(last) { before } else { before + [last] }
+}
+
+pub spec fn count_key(keys: [List<Text>], key: [Text]) -> Int { keys.count(other => other == key) }
+
+pub spec fn describes_repeats(repeats: Repeats, keys: [List<Text>]) -> Bool {
+  opaque
+
+  repeats.count == keys.size - distinct(keys).size
+    and repeats.recurring == distinct(keys).count(key => count_key(keys, key) > 1)
+    and repeats.commonest.size == min(repeats.recurring, 3)
+    and are_commonest(repeats.commonest, keys)
+}
+
+// These keys recur, and are in order. Any other that recurs comes after them all.
+pub spec fn are_commonest(shown: [RecurringKey], keys: [List<Text>]) -> Bool {
+  opaque
+
+  (every each in shown { each.rows > 1 and each.rows == count_key(keys, each.key) })
+    and shown.strictly_sorted((first, second) => ranks_before(first, second.key, second.rows))
+    and every key: RowKey {
+      count_key(keys, key) <= 1
+        or (any each in shown { each.key == key })
+        or every each in shown { ranks_before(each, key, count_key(keys, key)) }
+    }
+}
+
+pub spec fn ranks_before(first: RecurringKey, key: RowKey, rows: Int) -> Bool {
+  first.rows > rows or (first.rows == rows and first.key < key)
+}
+
+// Each row's cells in the key's columns and the watched ones, with all blanks alike.
+pub spec fn records_in(rows: [List<Text>], schema: Schema, header: [Text]) -> [List<Text>] {
+  rows.map(row => group_of(row, schema.key + names_in(schema), header))
+}
+
+pub spec fn is_fingerprint(fingerprint: Fingerprint, records: [List<Text>]) -> Bool {
+  fingerprint.rows == records.size and fingerprint.hash_sum == sum_of_hashes(records)
+}
+
+pub spec fn sum_of_hashes(records: [List<Text>]) -> Int {
+  records.map(cells => hashed(cells)).sum()
+}
+
+// No row in a running program is too long to hash.
+pub spec fn hashed(cells: [Text]) -> Int {
+  opaque
+
+  bytes = encoded(cells)
+  if bytes.size <= Size.max_items() { short_hash(bytes) } else { 0 }
+}
+
+pub spec fn encoded(cells: [Text]) -> [u8] {
+  cells.flat_map(cell => big_endian_bytes(cell.size, 8) + cell.bytes)
 }

@@ -6,6 +6,8 @@ import ./usual { Options, Share, Usual, usual_share }
 
 // `past` has the repeats of each baseline batch that had rows and the same key.
 pub fn check(records: Records, rows: Size, past: [Share], options: Options) -> RepeatedKeys? {
+  claim if past.all(share => share.count == 0) { (result is none) == (records.repeats.count == 0) }
+
   repeats = records.repeats
   expected = if past.all(share => share.count == 0) {
     Usual { median: 0.0, low: 0.0, high: 0.0 }

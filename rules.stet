@@ -2,9 +2,9 @@
 // written apart from the checks, and share no code with them, so that one slip can't change both.
 
 import ./finding { Finding }
-import ./history { Batch }
+import ./history { Batch, precedes }
 import ./judging { Report }
-import ./profile { Field, Group, Numbers, PastField, Profile }
+import ./profile { Field, Group, Numbers, Part, PastField, Profile }
 import ./usual { Options }
 
 // What a field is compared with: itself in each baseline batch that had rows, and had it as the
@@ -264,4 +264,131 @@ pub spec fn is_unjudged_in_key(
     and profile.records is some(records)
     and records.schema.key.has(name)
     and not has_key_history(profile, baseline, options)
+}
+
+// A batch has a repeat, though no baseline batch that had rows and the same key did.
+pub spec fn has_first_repeat(profile: Profile, baseline: [read Batch]) -> Bool {
+  has_repeat(profile) and every then in baseline {
+    not (shares_key(then.profile, profile) and has_repeat(then.profile))
+  }
+}
+
+spec fn has_repeat(profile: Profile) -> Bool {
+  profile.records is some(records) and records.repeats.count > 0
+}
+
+// Two batches have the same schema, and the same fingerprint for this part. proved.stet ties that
+// to their rows.
+pub spec fn is_copy(part: Part, profile: Profile, other: Profile) -> Bool {
+  profile.rows > 0
+    and profile.records is some(records)
+    and other.records is some(others)
+    and records.schema == others.schema
+    and match part {
+      :whole => records.whole == others.whole
+      :group(group) =>
+        records.groups.has(group) and records.groups.get(group) == others.groups.get(group)
+    }
+}
+
+pub spec fn is_original(part: Part, batch: Batch, other: Batch) -> Bool {
+  other.id != batch.id and other.time <= batch.time and is_copy(part, batch.profile, other.profile)
+}
+
+pub spec fn has_original(part: Part, batch: Batch, accepted: [read Batch]) -> Bool {
+  any other in accepted { is_original(part, batch, other) }
+}
+
+// Whether `id` is the latest original, and the last by id of those at its time.
+pub spec fn is_latest_original(id: Str, part: Part, batch: Batch, accepted: [read Batch]) -> Bool {
+  any named in accepted {
+    named.id == id and is_original(part, batch, named) and every other in accepted {
+      not (is_original(part, batch, other) and precedes(named, other))
+    }
+  }
+}
+
+// In at least two baseline batches, this part was a copy from a strictly earlier time.
+pub spec fn stands_still(
+  part: Part,
+  profile: Profile,
+  baseline: [read Batch],
+  accepted: [read Batch],
+) -> Bool {
+  baseline.count(then => stood_still(part, profile, then, accepted)) >= 2
+}
+
+pub spec fn stood_still(part: Part, profile: Profile, then: Batch, accepted: [read Batch]) -> Bool {
+  (part is :whole
+      or (then.profile.records is some(earlier)
+        and profile.records is some(records)
+        and earlier.schema.groups == records.schema.groups))
+    and any other in accepted {
+      other.time < then.time and is_copy(part, then.profile, other.profile)
+    }
+}
+
+// Rule 10: the part is a copy, and neither it nor a copy of the whole batch is excused.
+pub spec fn is_unexcused_copy(
+  part: Part,
+  batch: Batch,
+  baseline: [read Batch],
+  accepted: [read Batch],
+) -> Bool {
+  has_original(part, batch, accepted)
+    and not stands_still(part, batch.profile, baseline, accepted)
+    and not (has_original(:whole, batch, accepted)
+      and stands_still(:whole, batch.profile, baseline, accepted))
+}
+
+pub spec fn has_unexcused_copy(
+  batch: Batch,
+  baseline: [read Batch],
+  accepted: [read Batch],
+) -> Bool {
+  opaque
+
+  any part: Part { is_unexcused_copy(part, batch, baseline, accepted) }
+}
+
+// With enough history of its key, a batch has an unexcused copy or the baseline's first repeat.
+pub spec fn has_arrived_twice(
+  batch: Batch,
+  baseline: [read Batch],
+  accepted: [read Batch],
+  options: Options,
+) -> Bool {
+  has_key_history(batch.profile, baseline, options)
+    and batch.profile.rows > 0
+    and (has_unexcused_copy(batch, baseline, accepted) or has_first_repeat(batch.profile, baseline))
+}
+
+// A finding of a copy is of one that isn't excused, and names its latest original. It only names a
+// group if the whole batch isn't a copy.
+pub spec fn is_true_of_copy(
+  finding: Finding,
+  batch: Batch,
+  baseline: [read Batch],
+  accepted: [read Batch],
+) -> Bool {
+  match finding {
+    :copied_batch(found) => is_unexcused_copy(:whole, batch, baseline, accepted)
+      and is_latest_original(found.original, :whole, batch, accepted)
+    :copied_group(found) => is_unexcused_copy(:group(found.group), batch, baseline, accepted)
+      and is_latest_original(found.original, :group(found.group), batch, accepted)
+      and not has_original(:whole, batch, accepted)
+    else => true
+  }
+}
+
+pub spec fn needs_key(finding: Finding) -> Bool {
+  finding is :repeated_keys(_) | :copied_batch(_) | :copied_group(_)
+}
+
+pub spec fn original_in(finding: Finding) -> Text? {
+  match finding {
+    :copied_batch(found) => some(found.original)
+    :copied_group(found) => some(found.original)
+    else => none
+  }
 }

@@ -1,6 +1,6 @@
 // Proves that only one profile describes a batch's rows, whatever order they're in.
 
-import ../profile { Field, Group, Profile }
+import ../profile { Field, Group, Profile, Records, RecurringKey, Repeats, RowKey }
 import ../recount {
   count_label, describes, describes_field, describes_labels, describes_numbers, is_highest_count,
   is_listed_before, number_at, numbers_in, position_in, rows_of, spans, summarizes,
@@ -81,6 +81,9 @@ pub proof fn one_profile(
   }
 
   same_maps(first.fields, second.fields)
+  if first.records is some(records) and second.records is some(others) {
+    one_records(records, others, schema, header, rows, reordered)
+  }
 }
 
 proof fn same_maps<K: Key + Copy, V: Any>(first: Map<K, V>, second: Map<K, V>) {
@@ -187,4 +190,131 @@ proof fn one_summary(
 
   same_numbers(rows, reordered, position)
   one_ascending_order(numbers_in(rows, position).sorted(), numbers_in(reordered, position))
+}
+
+proof fn one_records(
+  first: Records,
+  second: Records,
+  schema: Schema,
+  header: [Text],
+  rows: [List<Text>],
+  reordered: [List<Text>],
+) {
+  require is_permutation(rows, reordered)
+  require recount.describes_records(first, schema, header, rows),
+    recount.describes_records(second, schema, header, reordered)
+  claim identical(first, second)
+
+  prove identical(first.schema, second.schema)
+
+  same_keys(rows, reordered, first.schema.key, header)
+  one_repeats(
+    first.repeats,
+    second.repeats,
+    recount.keys_in(rows, first.schema.key, header),
+    recount.keys_in(reordered, first.schema.key, header),
+  )
+
+  same_hashes(rows, reordered, first.schema, header)
+  prove every group: Group { first.groups.get(group) == second.groups.get(group) } by {
+    same_rows_of(group, first.schema.groups, header, rows, reordered)
+    same_hashes(
+      rows_of(group, first.schema.groups, header, rows),
+      rows_of(group, first.schema.groups, header, reordered),
+      first.schema,
+      header,
+    )
+  }
+
+  prove every group: Group {
+    first.groups.keys().has(group) == second.groups.keys().has(group)
+  }
+
+  same_members_sorted(first.groups.keys(), second.groups.keys(), (one, other) => one < other)
+  same_maps(first.groups, second.groups)
+}
+
+proof fn same_rows_of(
+  group: Group,
+  grouped_by: [Text],
+  header: [Text],
+  rows: [List<Text>],
+  reordered: [List<Text>],
+) {
+  require is_permutation(rows, reordered)
+  claim is_permutation(
+    rows_of(group, grouped_by, header, rows),
+    rows_of(group, grouped_by, header, reordered),
+  )
+}
+
+proof fn same_keys(rows: [List<Text>], reordered: [List<Text>], key: [Text], header: [Text]) {
+  require is_permutation(rows, reordered)
+  claim is_permutation(recount.keys_in(rows, key, header), recount.keys_in(reordered, key, header))
+
+  permutation_map(rows, reordered, row => recount.group_of(row, key, header))
+}
+
+proof fn same_hashes(rows: [List<Text>], reordered: [List<Text>], schema: Schema, header: [Text]) {
+  require is_permutation(rows, reordered)
+  claim rows.size == reordered.size
+  claim recount.sum_of_hashes(recount.records_in(rows, schema, header))
+    == recount.sum_of_hashes(recount.records_in(reordered, schema, header))
+
+  permutation_map(
+    rows,
+    reordered,
+    row => recount.group_of(row, schema.key + recount.names_in(schema), header),
+  )
+}
+
+pub proof fn same_sum(records: [List<Text>], reordered: [List<Text>]) {
+  claim if is_permutation(records, reordered) {
+    records.size == reordered.size
+      and recount.sum_of_hashes(records) == recount.sum_of_hashes(reordered)
+  }
+}
+
+proof fn one_repeats(first: Repeats, second: Repeats, keys: [List<Text>], reordered: [List<Text>]) {
+  require is_permutation(keys, reordered)
+  require recount.describes_repeats(first, keys), recount.describes_repeats(second, reordered)
+  claim identical(first, second)
+
+  same_members(recount.distinct(keys), recount.distinct(reordered))
+  prove every key in recount.distinct(keys) {
+    recount.count_key(keys, key) == recount.count_key(reordered, key)
+  }
+
+  prove first.recurring == second.recurring
+  prove every key: RowKey {
+    recount.count_key(keys, key) == recount.count_key(reordered, key)
+  }
+
+  prove recount.are_commonest(second.commonest, keys)
+  one_commonest(first.commonest, second.commonest, keys, first.commonest.size)
+}
+
+proof fn same_members(first: [List<Text>], second: [List<Text>]) {
+  require first.all_distinct(key => key), second.all_distinct(key => key)
+  require every key in first { second.has(key) }, every key in second { first.has(key) }
+  claim is_permutation(first, second)
+}
+
+// The first key at which two lists differed would be missing from one, yet come before its key.
+proof fn one_commonest(
+  first: [RecurringKey],
+  second: [RecurringKey],
+  keys: [List<Text>],
+  count: Int,
+) {
+  require 0 <= count <= first.size, first.size == second.size
+  require recount.are_commonest(first, keys), recount.are_commonest(second, keys)
+  claim every at in 0..count { identical(first[at], second[at]) }
+
+  if count > 0 {
+    one_commonest(first, second, keys, count - 1)
+    (one, other) = (first[count - 1], second[count - 1])
+    prove not recount.ranks_before(one, other.key, other.rows)
+    prove not recount.ranks_before(other, one.key, one.rows)
+  }
 }

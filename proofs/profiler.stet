@@ -169,3 +169,40 @@ proof fn every_group(
     every_group(groups, grouped_by, header, rows[..rows.size - 1], position)
   }
 }
+
+// There's a recorder just if the schema has a key, and it has read these rows.
+spec fn has_recorded(
+  recorder: Recorder?,
+  schema: Schema,
+  header: [Text],
+  rows: [List<Text>],
+) -> Bool {
+  opaque
+
+  found = recorder else return schema.key.is_empty()
+  not schema.key.is_empty()
+    and recount.is_sorted_form(found.schema, schema)
+    and found.has_read(rows, header)
+}
+
+spec fn Recorder.has_read(self, rows: [List<Text>], header: [Text]) -> Bool {
+  opaque
+
+  @key_positions == @schema.key.map(name => position_in(header, name))
+    and @positions
+      == (@schema.key + recount.names_in(@schema)).map(name => position_in(header, name))
+    and @keys.added == recount.keys_in(rows, @schema.key, header)
+    and recount.is_fingerprint(@whole, recount.records_in(rows, @schema, header))
+    and every group: Group {
+      recount.is_fingerprint(
+        @groups.get(group) else Fingerprint {},
+        recount.records_in(rows_of(group, @schema.groups, header, rows), @schema, header),
+      )
+    }
+}
+
+proof fn one_more_record(rows: [List<Text>], row: [Text], schema: Schema, header: [Text]) {
+  claim recount.sum_of_hashes(recount.records_in(rows + [row], schema, header))
+    == recount.sum_of_hashes(recount.records_in(rows, schema, header))
+      + recount.hashed(group_of(row, schema.key + recount.names_in(schema), header))
+}
