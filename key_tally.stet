@@ -33,7 +33,6 @@ pub fn KeyTally.repeats(self) -> Repeats {
     if rows > 1 { RecurringKey { key, rows } } else { none }
   })
 
-  prove recurring.size == @counts.keys().count(key => count_key(@added, key) > 1)
   prove every each in recurring { each.rows > 1 and each.rows == count_key(@added, each.key) }
   prove every key: RowKey {
     count_key(@added, key) <= 1 or any each in recurring { each.key == key }
@@ -54,7 +53,5 @@ fn commonest_of(recurring: [RecurringKey]) -> List<RecurringKey> {
 
   ranked = recurring.sorted_by(each => (-each.rows, each.key[..]))
   prove ranked.sorted((first, second) => ranks_before(first, second.key, second.rows))
-  prove ranked.all_distinct(each => each.key)
-  prove ranked.strictly_sorted((first, second) => ranks_before(first, second.key, second.rows))
   ranked.first_items(keys_shown)
 }

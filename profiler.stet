@@ -202,7 +202,6 @@ fn recorder_for(given: Schema, header: [Text]) -> Recorder? fails HeaderError {
 
   if given.key.is_empty() { return none }
   schema = given.sorted()
-  prove recount.are_each_once(schema.key, header) == recount.are_each_once(given.key, header)
   for at in 1..schema.key.size {
     invariant schema.key[..at].strictly_sorted((first, second) => first < second)
 
@@ -245,8 +244,6 @@ fn Recorder.add(
     )
   } by {
     before = rows_of(other, @schema.groups, header, rows)
-    prove rows_of(other, @schema.groups, header, rows + [row])
-      == if other == group { before + [row] } else { before }
     one_more_record(before, row, @schema, header)
   }
 }
@@ -292,9 +289,6 @@ fn large_groups(groups: Map<Group, Fingerprint>) -> Map<Group, Fingerprint> {
       names[..at].has(done) and groups.get(done) == fingerprint and fingerprint.rows >= 10
     }
 
-    invariant every done in names[..at] { groups[done].rows < 10 or large.has(done) }
-
-    prove every done in large.keys() { done < group and not group < done }
     if groups[group].rows >= least_copied_rows { large[group] = groups[group] }
   }
 

@@ -182,13 +182,6 @@ proof fn exact_finding_agrees(
   require recount.describes(profile, schema, header, rows), finding.is_exact(profile)
   claim agrees_with(finding, schema, header, rows)
 
-  if profile.records is some(records) {
-    prove recount.describes_repeats(
-      records.repeats,
-      recount.keys_in(rows, schema.key.sorted(), header),
-    )
-  }
-
   if field_named_by(finding) is some(name) and profile.fields.get(name) is some(field) {
     position = position_in(header, name)
     prove describes_field(field, name, schema, header, rows)

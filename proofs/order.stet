@@ -205,9 +205,6 @@ proof fn one_records(
     recount.describes_records(second, schema, header, reordered)
   claim identical(first, second)
 
-  prove identical(first.schema, second.schema)
-
-  same_keys(rows, reordered, first.schema.key, header)
   one_repeats(
     first.repeats,
     second.repeats,
@@ -215,15 +212,8 @@ proof fn one_records(
     recount.keys_in(reordered, first.schema.key, header),
   )
 
-  same_hashes(rows, reordered, first.schema, header)
   prove every group: Group { first.groups.get(group) == second.groups.get(group) } by {
     same_rows_of(group, first.schema.groups, header, rows, reordered)
-    same_hashes(
-      rows_of(group, first.schema.groups, header, rows),
-      rows_of(group, first.schema.groups, header, reordered),
-      first.schema,
-      header,
-    )
   }
 
   prove every group: Group {
@@ -248,26 +238,6 @@ proof fn same_rows_of(
   )
 }
 
-proof fn same_keys(rows: [List<Text>], reordered: [List<Text>], key: [Text], header: [Text]) {
-  require is_permutation(rows, reordered)
-  claim is_permutation(recount.keys_in(rows, key, header), recount.keys_in(reordered, key, header))
-
-  permutation_map(rows, reordered, row => recount.group_of(row, key, header))
-}
-
-proof fn same_hashes(rows: [List<Text>], reordered: [List<Text>], schema: Schema, header: [Text]) {
-  require is_permutation(rows, reordered)
-  claim rows.size == reordered.size
-  claim recount.sum_of_hashes(recount.records_in(rows, schema, header))
-    == recount.sum_of_hashes(recount.records_in(reordered, schema, header))
-
-  permutation_map(
-    rows,
-    reordered,
-    row => recount.group_of(row, schema.key + recount.names_in(schema), header),
-  )
-}
-
 pub proof fn same_sum(records: [List<Text>], reordered: [List<Text>]) {
   claim if is_permutation(records, reordered) {
     records.size == reordered.size
@@ -286,11 +256,7 @@ proof fn one_repeats(first: Repeats, second: Repeats, keys: [List<Text>], reorde
   }
 
   prove first.recurring == second.recurring
-  prove every key: RowKey {
-    recount.count_key(keys, key) == recount.count_key(reordered, key)
-  }
 
-  prove recount.are_commonest(second.commonest, keys)
   one_commonest(first.commonest, second.commonest, keys, first.commonest.size)
 }
 
@@ -311,10 +277,5 @@ proof fn one_commonest(
   require recount.are_commonest(first, keys), recount.are_commonest(second, keys)
   claim every at in 0..count { identical(first[at], second[at]) }
 
-  if count > 0 {
-    one_commonest(first, second, keys, count - 1)
-    (one, other) = (first[count - 1], second[count - 1])
-    prove not recount.ranks_before(one, other.key, other.rows)
-    prove not recount.ranks_before(other, one.key, one.rows)
-  }
+  if count > 0 { one_commonest(first, second, keys, count - 1) }
 }
