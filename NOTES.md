@@ -17,7 +17,7 @@
 10. With a key and enough history, a batch is never normal if it, or a group of ten rows or more, is a copy that isn't excused.
 11. A batch is never called a copy of itself or of a rejected batch.
 12. A schema without a key gets no finding about repeats or copies, and a history that was saved without one still opens.
-13. A profile keeps no rows, and no keys beyond the three that a finding shows.
+13. A profile keeps no rows, and no keys beyond the three that a finding shows, unless I also watch the key as a category.
 
 ## Other rules
 - The caller labels each batch with its period, and batches with the same label are comparable. A daily batch is labeled with its day of the week.

@@ -48,7 +48,7 @@ demo/main.stet is a longer example, which reads CSV a row at a time with a `Prof
 
 | Call | What it does |
 |-|-|
-| `Schema { groups, categories, numbers, texts }` | Names the columns to watch. `groups` are categories that also divide the rows, for explaining a shift. Ids, timestamps and anything else that always moves on belong in `texts`. |
+| `Schema { groups, categories, numbers, texts, key }` | Names the columns to watch. `groups` are categories that also divide the rows, for explaining a shift. Ids, timestamps and anything else that always moves on belong in `texts`. A `key` is optional, and catches records that arrive twice. |
 | `profile_of(schema, header, rows)` | Reduces a batch to a profile. So does `Profiler(schema, header)`, with `add(row)` and `profile()`. |
 | `Batch { id, time, period, profile }` | Batches with the same `period` are comparable. It's any label, such as "month end". `Batch.daily` uses the day of the week. |
 | `judge(history, batch, options)` | Returns a `Report`, with a `verdict`, its `findings`, the fields left `unjudged` and the ids of the `baseline`. A report can be written as JSON. |
@@ -58,7 +58,7 @@ demo/main.stet is a longer example, which reads CSV a row at a time with a `Prof
 
 A row that's refused leaves the profiler as it was, so an error's row number doesn't count refused rows. If you skip bad rows and go on, a bad second row and a bad third are both called row 2.
 
-A verdict is `unusual` if there's any finding. Otherwise it's `undecided` if the batch or one of its fields has too little history, and `normal` if not. An empty batch only needs the history of a field that seems to have lost many categories. That loss is never normal, so give nights that are rightly empty a period of their own.
+A verdict is `unusual` if there's any finding. Otherwise it's `undecided` if the batch, its key or one of its fields has too little history, and `normal` if not. An empty batch only needs the history of a field that seems to have lost many categories. That loss is never normal, so give nights that are rightly empty a period of their own.
 
 | Finding | Meaning |
 |-|-|
@@ -69,6 +69,35 @@ A verdict is `unusual` if there's any finding. Otherwise it's `undecided` if the
 | `frozen_field` | A field that usually varies has one value throughout. |
 | `shifted_values` | A number's mean has moved, overall or within groups. Its `cause` is `within_groups`, `mix`, `both`, or `unknown` if the groups have too little history to tell, or if the mix changed and the values may have shifted too. It also says how much of the change is due to each. |
 | `odd_range` | A number has a value far beyond any in the baseline. |
+| `repeated_keys` | Too many rows repeat a key within the batch. This and the next two need a `key`. |
+| `copied_batch` | The batch has the same rows as an accepted one. |
+| `copied_group` | A group of ten rows or more has the same rows as in an accepted batch. |
+
+## Records that arrive twice
+Give the schema a `key`, which is one or more columns that together identify a record. They may also be watched as fields.
+
+```stet
+const schema = Schema { groups: ["region"], numbers: ["amount"], key: ["order"] }
+```
+
+The calls are the same, and there are three more findings:
+
+    order has 5 repeats in 200 rows, where 0 is usual: 4 keys recur; "k2" is in 3 rows; "k1" is in 2 rows; "k3" is in 2 rows
+    the batch is a copy of b3, with the same 200 rows
+    "north" is a copy from b7, with the same 100 rows
+
+Cells are compared as they're spelled, column by column, so 19.0 isn't 19. All blanks are alike, and a row whose key is wholly blank has no key.
+
+- **Repeats** are the rows that have a key, less the distinct keys. They're compared with the baseline batches that had rows and the same key. If none of those had a repeat, one is too many. Otherwise they're judged as a share of the batch by the usual rule, and only too many is a finding.
+- **A copy** has the same schema as another batch and the same rows, each as many times, in the key's columns and the watched ones. The order of rows, columns and the schema's lists doesn't matter. The original may be any other accepted batch that isn't later, whatever its period and the window. The latest is named, and of those the last by id. Groups are only named if the whole batch isn't a copy.
+- **A feed that stands still** is excused, once two baseline batches were each a copy of an accepted batch from a strictly earlier time. A group is excused if the whole batch is an excused copy, or if that group was such a copy in two baseline batches.
+- **A new key** needs `min_history` baseline batches that had rows and that key. Until then these checks aren't made, and its columns are unjudged. Batches that were profiled without it don't count. An empty batch is judged as it would be without a key.
+
+A profile keeps no rows, and at most three keys, unless you also watch the key as a category. It has a fingerprint of the batch and of each group of ten rows or more, which is the sum of 64 bits of each row's SHA-256. So there are limits:
+- A partial overlap with an earlier batch passes, unless a whole group is a copy. One changed row is enough, and so is a change to the schema.
+- A copy of a batch that was forgotten, rejected or never accepted passes.
+- Once a baseline batch has had a repeat, 10 more than usual are normally put down to chance.
+- Different rows match by chance in at most 1 of 2^64 comparisons, or about 1 in 10^19. Someone who set out to forge a match could do so.
 
 ## What's surprising
 The baseline is the latest 12 accepted batches that came earlier and have the same period, and it needs at least 6. A measure is surprising if it's more than 5 typical deviations from the baseline's median, and has moved by more than a tenth of the usual count, or for a mean, a tenth of the values' standard deviation. Those four numbers are the `Options`: `window`, `min_history`, `threshold` and `min_change`. The typical deviation is the scaled median absolute deviation, and is raised where a short or quiet baseline would understate chance. NOTES.md has the finer rules.
@@ -92,9 +121,9 @@ A group that's in fewer than `min_history` baseline batches has too little histo
 
 A number that's filled in just one row of a batch hasn't shifted if that was also its one value in some baseline batch. So a wild value that you accept may come again unnoticed while it's in the baseline. Any other value is judged by the usual rule, so if most baseline batches had the same single value, it's a shift however close it is.
 
-On simulated noisy feeds, up to 3% of healthy nights raised an alarm with 6 batches of history, and under 1% with 12. Those are long-run rates, and the worst feed's 2.8% was from 2.2% to 3.7% in runs of 3,000 nights. A feed of 200 rows scattered over 50 stores had about 1% with either, and 5 to 6% if its volume also swung by 30% from night to night. Small or very skewed batches only show large shifts: a 30% rise in prices was found every time in 2,000 rows, half the time if the prices were very skewed, and seldom in 60 rows.
+On simulated noisy feeds, up to 3% of healthy nights raised an alarm with 6 batches of history, and under 1% with 12. Those are long-run rates, and the worst feed's 2.8% was from 2.2% to 3.7% in runs of 3,000 nights. A feed of 200 rows scattered over 50 stores had about 1% with either, and 5 to 6% if its volume also swung by 30% from night to night. A feed with about 3% of its keys repeated had about 1% with 6 batches, and 0.3% with 12. A repeat where the baseline had none isn't counted as a false alarm. Small or very skewed batches only show large shifts: a 30% rise in prices was found every time in 2,000 rows, half the time if the prices were very skewed, and seldom in 60 rows.
 
-A million rows of four fields take about 2 seconds to profile. A profiler holds each number and each distinct text in memory, while a profile only keeps an entry for each category and group.
+A million rows of four fields take about 2 seconds to profile. A profiler holds each number and each distinct text in memory, while a profile only keeps an entry for each category and group. With a key they take 2 to 3 seconds, and the profiler also holds each distinct key. Looking for copies compares each group with every accepted batch, so 10,000 groups against 365 batches take about 2 seconds, or 6 if they're all copies.
 
 ## What's proved
 These hold of the public calls, for every call that returns. That a call never panics is only tested. The claims are in oddbatch.stet, proved.stet, history.stet and on `Profiler`, and their terms are in rules.stet and recount.stet.
@@ -107,27 +136,35 @@ These hold of the public calls, for every call that returns. That a call never p
 **Profiles,** from `profile_of` or a `Profiler`
 - A profile has just the schema's fields, each of its own kind.
 - Its counts of rows, blanks, categories and numbers, in all and by group, are those of the rows. So are each field's sole value and the count of its commonest, and a number's least and greatest. Reading a cell as a number, and working out means and deviations, are only tested.
-- A header is refused just when the schema lists a name twice, or the header doesn't have it exactly once. A row is refused just when it has the wrong width or a number that can't be read, and it leaves the profiler as it was.
+- It has repeats and fingerprints just if its schema has a key. Its repeats, its count of keys that recur and the three commonest are those of the rows.
+- A header is refused just when the schema lists a name twice among its fields or twice in its key, or the header doesn't have it exactly once. A row is refused just when it has the wrong width or a number that can't be read, and it leaves the profiler as it was.
 - The same rows in any order give the same profile and the same report. If they're refused in one order they aren't accepted in another, though the error may be about a different row.
 
 **Verdicts**
-- With fewer comparable batches than `min_history`, the answer is undecided. Otherwise it's unusual if there's a finding, undecided if a field is unjudged, and normal if neither.
-- A field is unjudged exactly when it's compared with fewer than `min_history` batches, or is a number with more than a quarter of its values in groups of ten or more that have too little history. Only batches with values in the field count for a number that has some, for a field that has lost many categories, or for one that has varied before and now has three or more values that are all alike. Given a full enough baseline, an empty batch's field is only unjudged if it has also lost many categories.
+- With fewer comparable batches than `min_history`, the answer is undecided. Otherwise it's unusual if there's a finding, undecided if a field or a key's column is unjudged, and normal if neither.
+- A key's columns are unjudged if the batch has rows, and fewer than `min_history` baseline batches had rows and the same key. Apart from that, a field is unjudged exactly when it's compared with fewer than `min_history` batches, or is a number with more than a quarter of its values in groups of ten or more that have too little history. Only batches with values in the field count for a number that has some, for a field that has lost many categories, or for one that has varied before and now has three or more values that are all alike. Given a full enough baseline, an empty batch's field is only unjudged if it has also lost many categories.
 - A batch is only normal if its volume was checked and, unless it's empty, every check for each field's kind was made and found nothing. What those checks call surprising is only tested. A group with too little history isn't checked by itself, and only stops a batch from being normal as above.
 - A batch is never normal if its rows, a category's rows or a field's values are under their floor. Which finding says so, and its usual range, are only tested.
 - A batch that has lost many of a field's regular categories is never normal, even if some of the field's batches, fewer than half, were wholly blank. Each one is named, if the field has enough history.
 
+**Repeats and copies**
+- With a key and enough history, a batch is unusual if it, or a group of ten rows or more, is a copy that isn't excused. The same rows under the same schema always count as a copy, in any order of rows, columns or lists. That different rows don't count rests on the chance above. That's only tested, and so is that every copied group is named.
+- A copy is only reported if it isn't excused, and a group only if the whole batch isn't a copy. The original is the latest accepted one that isn't later, and is never the batch itself or a rejected one.
+- With enough history, a batch with a repeat is unusual if no baseline batch with rows and the same key had one. How many are too many otherwise is only tested.
+- A batch with no key, no rows or too little history of its key gets none of these three findings.
+
 **Findings**
-- Every count of rows in a finding is what counting the rows gives, and so are a frozen field's value and an odd range's `low` and `high`. That's for a profile that this package made. For one that you build or edit, the counts are the profile's own.
+- Every count of rows in a finding is what counting the rows gives, and so are the repeats and the keys shown, a frozen field's value and an odd range's `low` and `high`. That's for a profile that this package made. For one that you build or edit, the counts are the profile's own.
 - A vanished category's `seen_in` and `batches` are counted from the baseline batches that its field is compared with. Its `median_rows` is only tested.
 - A shift's cause is never `mix` if its `within` and `unexplained` parts come to more than a quarter of its part from the mix, and is always `within_groups` or `both` if it names a group. Working out those parts is only tested, and so is that a change of mix isn't blamed on the values.
 
 ## What's checked as it runs
-Reading a saved history checks that no batch is both accepted and rejected, and that each is under its own id. Every profile that's made or read is checked for counts that add up.
+Reading a saved history checks that no batch is both accepted and rejected, and that each is under its own id. Every profile that's made or read is checked for fields whose counts add up. Its counts of repeats and its fingerprints' rows are checked against each other, but not against its own `rows`.
 
 ## What's only tested
 - Everything statistical: medians and deviations, what counts as surprising, and which cause a shift has, apart from the limits above. These are tested on examples, generated batches and simulated feeds.
+- That a key leaves the other findings as they were. That and the rules for repeats and copies are tried against a model that keeps every row.
 - That a single value which repeats a baseline batch's isn't a shift.
 - The rates of false alarms. slow/false_alarms.stet holds 36,000 nights of each simulated feed to them. It takes minutes, so run it by hand after a change to the statistics. The ordinary tests try fewer nights, with looser limits.
-- The sentences for findings, a report's JSON, and that a saved history reads back the same.
+- The sentences for findings, a report's JSON, that a saved history reads back the same, and that one from before there were keys still opens.
 - That `Batch.daily` gives a batch its day of the week.
