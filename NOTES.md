@@ -1,8 +1,7 @@
 # Notes
 
 ## Open questions about the spec
-- **Is a group's copy excused in a feed that stands still, when tonight's batch isn't itself a copy?** Here "excused if its batch's is" needs the whole batch to be an excused copy. Otherwise that group has to have been a copy in two baseline batches, as it was if it had ten rows in two that were whole copies. The alternative would let a new group's rows come twice unnoticed.
-- **Is a file a copy if its numbers are spelled another way, such as 19.0 for 19?** Here it isn't, since every cell is compared as it's spelled, as a key's are. So a file that's exported again in another format passes.
+- **Should a batch be undecided while its history has profiles from before numbers were compared by value?** Those only have fingerprints of their cells as spelled, and their rows are gone, so a file with 19.5 can't be matched to one of them that had 19.50. Here it passes, as it did, since only the findings of copies were to change. That's a gap in rule 10 until those batches are forgotten. README.md says which copies of them are found.
 
 ## Rules that must always hold
 1. A batch is never part of the baseline that judges it.
@@ -18,6 +17,8 @@
 11. A batch is never called a copy of itself or of a rejected batch.
 12. A schema without a key gets no finding about repeats or copies, and a history that was saved without one still opens.
 13. A profile keeps no rows, and no keys beyond the three that a finding shows, unless I also watch the key as a category.
+14. Rows whose numbers differ in value aren't a copy, beyond the chance match that README.md allows.
+15. How a number is spelled doesn't hide a copy, unless it's in the key or the original was profiled before numbers were compared by value. A file that's sent again just as it was is a copy even of such a batch.
 
 ## Other rules
 - The caller labels each batch with its period, and batches with the same label are comparable. A daily batch is labeled with its day of the week.
@@ -25,7 +26,7 @@
 - A rejection is final, so a corrected delivery needs a new id.
 - A cell is blank if it's empty or only Unicode white space, which includes no-break and zero-width spaces. Categories are compared exactly as they're spelled, and rows with a blank group form a group of their own.
 - A row is refused, and leaves the profiler as it was, if it has the wrong number of cells or a number that can't be read, such as one with a no-break space beside it. So is a number beyond ±1e100, whose sums could overflow. Numbers are kept to about 16 digits, so longer ones that differ may count as the same.
-- Accepting the same batch twice changes nothing, but a different batch can't take an accepted id.
+- Accepting the same batch twice changes nothing, even if it was first profiled before numbers were compared by value. But a different batch can't take an accepted id, and with a key, one whose numbers are spelled another way is different.
 - A batch with the same time isn't earlier, so a copy under another id isn't in its original's baseline. With a key, each is still a copy of the other, once the other is accepted. A baseline has no age limit.
 - A field is compared with the baseline batches that had rows, and had it under the same name and as the same kind. A number that has values is only compared with the batches in which it had some. A field that's dropped from the schema is no longer checked.
 - An empty batch is judged only by its volume, and by whether it has lost many regular categories. It's unusual if no baseline batch was empty. Its loss of many categories isn't excused where empty nights are usual, so nights that are rightly empty need a period of their own. If it has lost many by a field's history, but that history is too short, the field is unjudged.
@@ -46,4 +47,5 @@
 - Two keys are the same if they have the same columns, in any order. A key's cells are shown and sorted in the order of its columns' names, as a group's are, and a blank one is empty.
 - Repeats are a share of all of a batch's rows, including those with no key. Their usual range may start above 0, though too few are never a finding.
 - Rows with no key still count toward a copy. An empty batch is never a copy, and its key is never unjudged.
+- A group is only excused by its batch if tonight's whole batch is an excused copy. Otherwise it has to have been a copy in two baseline batches itself.
 - Whether a baseline batch was a copy goes by its own schema, and by the batches that are accepted now. So rejecting or forgetting an original can end an excuse. A group's excuse only counts the batches that were grouped by the same fields, and in which it had ten rows or more.
