@@ -23,6 +23,17 @@ pub fn with_orders(take rows: Rows, orders: [Text]) -> Rows {
   changed
 }
 
+// Gives the rows these two amounts by turns.
+pub fn with_amounts(rows: Rows, first: Str, second: Str) -> Rows {
+  List.filled_by(rows.size, at => [
+    rows[at][0],
+    rows[at][1],
+    if at % 2 == 0 { first } else { second },
+  ])
+}
+
+pub fn padded(day: Int) -> Rows { with_amounts(fresh(day), "19.50", "21.00") }
+
 pub fn night(day: Int, rows: Rows, schema: Schema = keyed, columns: [Text] = header) -> Batch {
   profile = profile_of(schema, columns, rows)
   Batch { id: "b{day}", time: Moment.epoch() + 24h * day, period: "any", profile }
