@@ -87,6 +87,7 @@ fn is_copy(part: Part, profile: Profile, other: Profile) -> Bool {
     and profile.records is some(records)
     and other.records is some(others)
     and records.fingerprint_of(part) is some(fingerprint)
-    and others.fingerprint_of(part) == fingerprint
+    and others.fingerprint_of(part) is some(other_fingerprint)
+    and fingerprint.matches(other_fingerprint)
     and records.schema == others.schema
 }

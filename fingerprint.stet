@@ -5,11 +5,29 @@ import ./recount
 
 // Summing the rows' hashes leaves no trace of their order, but does count a row that's doubled.
 // Different rows have the same sum with a chance of at most 1 in 2^64.
-pub data Fingerprint { rows: Size = 0, hash_sum: i128 = 0 }
+pub data Fingerprint {
+  rows: Size = 0,
+  // Of the rows as they're spelled, which is all that earlier releases saved.
+  hash_sum: i128 = 0,
+  // Of the rows with their numbers in their shortest form, such as 19.5 for 019.50. It's none if
+  // there are no rows, or an earlier release made this.
+  value_sum: i128? = none,
+}
 
-internal fn Fingerprint.add(edit self, hash: u64) {
+internal fn Fingerprint.add(edit self, hash: u64, value_hash: u64) {
   @rows += 1
   @hash_sum += hash
+  @value_sum = (@value_sum else 0) + value_hash
+}
+
+// Whether the rows are the same. An earlier release's rows can't be respelled, so they only match
+// rows that are spelled alike, either as they came or in their shortest form.
+internal fn Fingerprint.matches(self, other: Fingerprint) -> Bool {
+  @rows == other.rows and match (@value_sum, other.value_sum) {
+    (some(sum), some(other_sum)) => sum == other_sum
+    else =>
+      @hash_sum == other.hash_sum or @value_sum == other.hash_sum or @hash_sum == other.value_sum
+  }
 }
 
 // Saved profiles depend on this, so after a change to it no batch would be a copy of those.

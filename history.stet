@@ -61,7 +61,7 @@ pub fn History.accept(edit self, take batch: Batch) fails AcceptError {
 
   // The batch is kept as it was given, and no batch that was already there changes.
   claim if (old @accepted).get(old batch.id) is some(earlier) {
-    succeeds == (earlier == old batch) and identical(self, old self)
+    succeeds == is_same_batch(earlier, old batch) and identical(self, old self)
   } else if succeeds {
     identical(@accepted.get(old batch.id), some(old batch))
   }
@@ -72,12 +72,19 @@ pub fn History.accept(edit self, take batch: Batch) fails AcceptError {
 
   if @rejected.has(batch.id) { fail :was_rejected(batch.id) }
   if @accepted.get(batch.id) is some(earlier) {
-    if earlier != batch { fail :id_in_use(batch.id) }
+    if not is_same_batch(earlier, batch) { fail :id_in_use(batch.id) }
     return
   }
 
   id = copy batch.id
   @accepted[id] = batch
+}
+
+// An earlier release may have profiled either one.
+fn is_same_batch(first: Batch, second: Batch) -> Bool {
+  first == second
+    or first == Batch { ..second, profile: second.profile.without_value_sums() }
+    or second == Batch { ..first, profile: first.profile.without_value_sums() }
 }
 
 // Keeps a batch out of every baseline from now on, even if it had been accepted.

@@ -9,6 +9,17 @@ import ./summary { Summary }
 pub data Profile { rows: Size, fields: Map<Text, Field>, records: Records? = none }
   where fields.all((_, field) => adds_up(field, rows)), "must have counts that add up to its rows"
 
+// What a release that only compared numbers as they're spelled made of the same rows.
+internal fn Profile.without_value_sums(take self) -> Profile {
+  var profile = self
+  if edit profile.records is some(records) {
+    records.whole.value_sum = none
+    for _, edit fingerprint in records.groups { fingerprint.value_sum = none }
+  }
+
+  profile
+}
+
 pub data Field {
   blanks: Size,
   // How many rows have the value that's most common. A blank isn't a value.

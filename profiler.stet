@@ -49,6 +49,8 @@ type Recorder {
   key_positions: List<Size>,
   // Where each of the schema's columns is, in an order that doesn't depend on the header's.
   positions: List<Size>,
+  // For each of those, whether it's compared by value.
+  is_by_value: List<Bool>,
   keys: KeyTally,
   whole: Fingerprint = Fingerprint {},
   groups: Map<Group, Fingerprint> = Map(),
@@ -213,7 +215,9 @@ fn recorder_for(given: Schema, header: [Text]) -> Recorder? fails HeaderError {
   prove every name in watched { recount.watches(given, name) }
   prove every name in watched { header.count(column => column == name) == 1 }
   positions = key_positions + watched.map(name => position_of(name, header))
-  Recorder { schema, key_positions, positions, keys: KeyTally() }
+  is_by_value =
+    (schema.key + watched).map(name => schema.numbers.has(name) and not schema.key.has(name))
+  Recorder { schema, key_positions, positions, is_by_value, keys: KeyTally() }
 }
 
 fn Recorder.add(
@@ -234,8 +238,15 @@ fn Recorder.add(
   prove @keys.added == recount.keys_in(rows + [row], @schema.key, header)
 
   hash = hash_of(cells)
-  @whole.add(hash)
-  @groups.get_or_insert(group, Fingerprint {}).add(hash)
+  values = List.filled_by(cells.size, at => if @is_by_value[at] {
+    shortest_form(cells[at])
+  } else {
+    cells[at]
+  })
+
+  value_hash = if values == cells { hash } else { hash_of(values) }
+  @whole.add(hash, value_hash)
+  @groups.get_or_insert(group, Fingerprint {}).add(hash, value_hash)
   proof one_more_record(rows, row, @schema, header)
   prove every other: Group {
     recount.is_fingerprint(
@@ -252,6 +263,12 @@ fn labels_at(row: [Text], positions: [Size]) -> List<Text> {
   claim result == positions.map(position => recount.label_at(row, position))
 
   positions.map(position => label_of(row[position]))
+}
+
+// Spells a number with the fewest digits that read back as it, so each value has one spelling of
+// its own. A blank stays as it is.
+fn shortest_form(label: Str) -> Text {
+  if read_number(label) is some(number) { "{number}" } else { label }
 }
 
 fn Recorder.records(

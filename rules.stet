@@ -2,6 +2,7 @@
 // written apart from the checks, and share no code with them, so that one slip can't change both.
 
 import ./finding { Finding }
+import ./fingerprint { Fingerprint }
 import ./history { Batch, precedes }
 import ./judging { Report }
 import ./profile { Field, Group, Numbers, Part, PastField, Profile }
@@ -277,18 +278,27 @@ spec fn has_repeat(profile: Profile) -> Bool {
   profile.records is some(records) and records.repeats.count > 0
 }
 
-// Two batches have the same schema, and the same fingerprint for this part. proved.stet ties that
-// to their rows.
+// Two batches have the same schema, and fingerprints that are alike for this part. proved.stet ties
+// that to their rows.
 pub spec fn is_copy(part: Part, profile: Profile, other: Profile) -> Bool {
   profile.rows > 0
     and profile.records is some(records)
     and other.records is some(others)
     and records.schema == others.schema
     and match part {
-      :whole => records.whole == others.whole
-      :group(group) =>
-        records.groups.has(group) and records.groups.get(group) == others.groups.get(group)
+      :whole => are_alike(records.whole, others.whole)
+      :group(group) => records.groups.get(group) is some(first)
+        and others.groups.get(group) is some(second)
+        and are_alike(first, second)
     }
+}
+
+// They agree by value. If one has no sum by value, its sum as spelled is either of the other's.
+pub spec fn are_alike(first: Fingerprint, second: Fingerprint) -> Bool {
+  first.rows == second.rows
+    and ((first.value_sum else first.hash_sum) == (second.value_sum else second.hash_sum)
+      or (first.hash_sum == second.hash_sum
+        and (first.value_sum is none or second.value_sum is none)))
 }
 
 pub spec fn is_original(part: Part, batch: Batch, other: Batch) -> Bool {

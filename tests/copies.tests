@@ -69,7 +69,7 @@ test "a copy has each row as many times, cell for cell, and all blanks are alike
 
   var respelled = copy week[6]
   respelled[0][2] = "19.0"
-  expect judged_after(week, respelled).findings.all(finding => finding is not :copied_batch(_))
+  expect sentences(judged_after(week, respelled)) == copy_of("b7")
 }
 
 test "a batch with another's orders and regions, but other amounts, is normal" {

@@ -104,7 +104,18 @@ test "a saved history still finds repeats and copies" {
 // with Python's hashlib.
 test "a fingerprint is saved as it always was" {
   saved_text = json.encode(accepted([[["k1", "north", "19"], ["é", " ", "21"]]]))
-  expect saved_text.contains(`"whole":{"rows":2,"hash_sum":"27801535367948571381"}`)
+  expect saved_text.contains(
+    `"whole":{"rows":2,"hash_sum":"27801535367948571381","value_sum":"27801535367948571381"}`
+  )
+}
+
+// That goes for the shortest form of a number too.
+test "a fingerprint by value is saved as it always was" {
+  amounts: List<Text> = ["019.50", "-0.0", "1E21", ".00000010", " "]
+  saved_text = json.encode(accepted([amounts.map(amount => ["k", "north", amount])]))
+  expect saved_text.contains(
+    `"hash_sum":"48981801603245509134","value_sum":"39729204872424329338"}`
+  )
 }
 
 test "a history whose counts of records contradict each other isn't read" {
