@@ -4,14 +4,25 @@ import oddbatch { Batch, Finding, History, Options, Schema, judge, profile_of }
 import random
 import ./feeds { Rows }
 
-const header: List<Text> = ["order", "region", "note"]
+const header: List<Text> = ["order", "region", "note", "amount"]
 const options = Options { window: 5, min_history: 3 }
 
 const schemas: List<Schema> = [
+  Schema { groups: ["region"], numbers: ["amount"], texts: ["note"], key: ["order"] },
+  Schema { groups: ["region"], numbers: ["amount"], key: ["amount", "order"] },
+  Schema { groups: ["region"], texts: ["amount", "note"], key: ["order"] },
   Schema { groups: ["region"], texts: ["note"], key: ["order"] },
   Schema { groups: ["region"], categories: ["note"], key: ["order"] },
   Schema { groups: ["region"], texts: ["note"], key: ["note", "order"] },
   Schema { groups: ["region"], texts: ["note"] },
+]
+
+// Each list has the spellings of one value.
+const amounts: List<List<Text>> = [
+  ["19.5", "19.50", " +1.95e1"],
+  ["19.51", "019.510", "1951e-2 "],
+  ["0", "-0", "0.00"],
+  ["", "", ""],
 ]
 
 data Night { id: Text, day: Int, period: Text, schema: Schema, rows: Rows }
@@ -22,16 +33,32 @@ fn region_rows(region: Str, edition: Int, has_repeats: Bool) -> Rows {
   List.filled_by([10, 12, 9, 0, 11, 10][edition % 6], at => {
     order = if has_repeats { rng.below(9) } else { at }
     name: Text = if order == 0 { "" } else { "{region}{edition} {order}" }
-    [name, region, ["", "x"][rng.below(2)]]
+    [name, region, ["", "x"][rng.below(2)], amounts[rng.below(amounts.size)][0]]
   })
 }
 
-fn any_night(edit rng: random.Rng, id: Text, day: Int, editions: Int, repeat_rate: F64) -> Night {
+fn spellings_of(amount: Text) -> List<Text> {
+  amounts.first_where(spellings => spellings.has(amount)) else panic("that's an amount")
+}
+
+fn any_night(
+  edit rng: random.Rng,
+  id: Text,
+  day: Int,
+  editions: Int,
+  repeat_rate: F64,
+  usual_schema: Int,
+) -> Night {
   has_repeats = rng.chance(repeat_rate)
   var rows = region_rows("a", rng.below(editions), has_repeats)
     + region_rows("b", rng.below(editions), has_repeats)
   rng.shuffle(edit rows)
-  schema = schemas[if rng.chance(0.8) { 0 } else { rng.below(schemas.size) }]
+  if rng.chance(0.5) {
+    for edit row in rows { row[3] = spellings_of(row[3])[rng.below(3)] }
+  }
+
+  if not rows.is_empty() and rng.chance(0.1) { rows[0][3] = amounts[rng.below(amounts.size)][1] }
+  schema = schemas[if rng.chance(0.8) { usual_schema } else { rng.below(schemas.size) }]
   Night { id, day, period: if rng.chance(0.8) { "usual" } else { "other" }, schema, rows }
 }
 
@@ -58,7 +85,15 @@ fn count_repeats(night: Night) -> Int { keys_of(night).size - Set.of(keys_of(nig
 
 // With no region, that's all of the night's rows.
 fn rows_in(night: Night, region: Text?) -> Rows {
-  night.rows.filter(row => region is none or region == row[1]).sorted()
+  night.rows
+    .filter(row => region is none or region == row[1])
+    .map(row => List.filled_by(header.size, at => compared_cell(row[at], header[at], night.schema)))
+    .sorted()
+}
+
+fn compared_cell(cell: Text, name: Text, schema: Schema) -> Text {
+  if (schema.key + schema.groups + schema.categories + schema.texts).has(name) { return cell }
+  if schema.numbers.has(name) { spellings_of(cell)[0] } else { "unwatched" }
 }
 
 fn is_copy(night: Night, other: Night, region: Text?) -> Bool {
@@ -126,14 +161,16 @@ test "repeats and copies are what comparing the rows gives, and a key changes no
   set_time_limit(120s)
   var rng = random.new(seed), history = History(), accepted = List<Night>()
   (editions, repeat_rate) = (rng.between(2, 12), [0.0, 0.2][rng.below(2)])
+  usual_schema = rng.below(4)
   for at in 0..14 {
-    night = any_night(edit rng, "n{at}", rng.below(12), editions, repeat_rate)
+    night = any_night(edit rng, "n{at}", rng.below(12), editions, repeat_rate, usual_schema)
     history.accept(batch_of(night, rng.chance(0.5)))
     if rng.chance(0.1) { history.reject(night.id) } else { accepted.push(night) }
   }
 
   for _ in 0..4 {
-    tonight = any_night(edit rng, "n{rng.below(28)}", rng.between(6, 12), editions, 0.3)
+    tonight =
+      any_night(edit rng, "n{rng.below(28)}", rng.between(6, 12), editions, 0.3, usual_schema)
     is_flipped = rng.chance(0.5)
     report = judge(history, batch_of(tonight, is_flipped), options)
     keyless = Night { ..tonight, schema: Schema { ..tonight.schema, key: [] } }
