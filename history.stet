@@ -3,6 +3,7 @@
 import json { Json }
 import time
 import ./profile { Profile }
+import ./rules
 
 // `id` names one delivery, and `time` is the moment that it covers. Batches are comparable if they
 // have the same `period`, which can be any label, such as "weekday", "month end" or "14:00".
@@ -61,7 +62,7 @@ pub fn History.accept(edit self, take batch: Batch) fails AcceptError {
 
   // The batch is kept as it was given, and no batch that was already there changes.
   claim if (old @accepted).get(old batch.id) is some(earlier) {
-    succeeds == is_same_batch(earlier, old batch) and identical(self, old self)
+    succeeds == rules.is_same_batch(earlier, old batch) and identical(self, old self)
   } else if succeeds {
     identical(@accepted.get(old batch.id), some(old batch))
   }
@@ -82,6 +83,8 @@ pub fn History.accept(edit self, take batch: Batch) fails AcceptError {
 
 // An earlier release may have profiled either one.
 fn is_same_batch(first: Batch, second: Batch) -> Bool {
+  claim result == rules.is_same_batch(first, second)
+
   first == second
     or first == Batch { ..second, profile: second.profile.without_value_sums() }
     or second == Batch { ..first, profile: first.profile.without_value_sums() }

@@ -1,6 +1,7 @@
 // What's kept of a batch once its rows have been read.
 
 import ./fingerprint { Fingerprint }
+import ./rules
 import ./schema { Schema }
 import ./summary { Summary }
 
@@ -11,6 +12,8 @@ pub data Profile { rows: Size, fields: Map<Text, Field>, records: Records? = non
 
 // What a release that only compared numbers as they're spelled made of the same rows.
 internal fn Profile.without_value_sums(take self) -> Profile {
+  claim rules.is_earlier_form(result, old self)
+
   var profile = self
   if edit profile.records is some(records) {
     records.whole.value_sum = none

@@ -244,6 +244,7 @@ fn Recorder.add(
     cells[at]
   })
 
+  prove values == recount.respelled(cells, @schema)
   value_hash = if values == cells { hash } else { hash_of(values) }
   @whole.add(hash, value_hash)
   @groups.get_or_insert(group, Fingerprint {}).add(hash, value_hash)
@@ -252,6 +253,7 @@ fn Recorder.add(
     recount.is_fingerprint(
       @groups.get(other) else Fingerprint {},
       recount.records_in(rows_of(other, @schema.groups, header, rows + [row]), @schema, header),
+      @schema,
     )
   } by {
     before = rows_of(other, @schema.groups, header, rows)

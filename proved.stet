@@ -77,18 +77,101 @@ pub proof fn counts_in_findings_are_exact(
 }
 
 // A batch or a group with another's rows is a copy of it, in the sense of the claims on `judge`.
-// The order of the rows, of the columns and of the schema's lists makes no difference.
+// The order of the rows, of the columns and of the schema's lists makes no difference, and nor does
+// the spelling of numbers.
 pub proof fn same_rows_are_a_copy(sorted: Schema, first: Delivery, second: Delivery) {
   require not sorted.key.is_empty(), first.has_schema(sorted), second.has_schema(sorted)
   claim if not first.rows.is_empty()
-      and is_permutation(first.records(sorted), second.records(sorted)) {
+      and are_same_records(first.records(sorted), second.records(sorted), sorted) {
     rules.is_copy(:whole, first.profile, second.profile)
   }
 
   claim every group: List<Text> {
     if first.records_of(group, sorted).size >= 10
-        and is_permutation(first.records_of(group, sorted), second.records_of(group, sorted)) {
+        and are_same_records(
+          first.records_of(group, sorted),
+          second.records_of(group, sorted),
+          sorted,
+        ) {
       rules.is_copy(:group(group), first.profile, second.profile)
+    }
+  }
+
+  prove first.profile.records is some(records) and identical(records.schema, sorted)
+  prove second.profile.records is some(records) and identical(records.schema, sorted)
+
+  same_sum_by_value(first.records(sorted), second.records(sorted), sorted)
+  prove every group: List<Text> {
+    if first.records_of(group, sorted).size >= 10
+        and are_same_records(
+          first.records_of(group, sorted),
+          second.records_of(group, sorted),
+          sorted,
+        ) {
+      rules.is_copy(:group(group), first.profile, second.profile)
+    }
+  } by {
+    same_sum_by_value(first.records_of(group, sorted), second.records_of(group, sorted), sorted)
+  }
+}
+
+spec fn are_same_records(first: [List<Text>], second: [List<Text>], schema: Schema) -> Bool {
+  is_permutation(first, second)
+    or is_permutation(recount.all_respelled(first, schema), recount.all_respelled(second, schema))
+}
+
+proof fn same_sum_by_value(first: [List<Text>], second: [List<Text>], schema: Schema) {
+  claim if are_same_records(first, second, schema) {
+    first.size == second.size
+      and recount.sum_of_hashes(recount.all_respelled(first, schema))
+        == recount.sum_of_hashes(recount.all_respelled(second, schema))
+  }
+
+  order.same_sum(recount.all_respelled(first, schema), recount.all_respelled(second, schema))
+}
+
+// Two records are respelled alike if they only differ in how they spell the same numbers, outside
+// the key. Every other cell is left as it's spelled.
+pub proof fn only_spelling_of_numbers_is_ignored(schema: Schema, first: [Text], second: [Text]) {
+  spec names = schema.key + recount.names_in(schema)
+
+  require first.size == names.size, second.size == names.size
+
+  claim if every at, name in names {
+    first[at] == second[at]
+      or (schema.numbers.has(name)
+        and not schema.key.has(name)
+        and recount.value_of(first[at]) is some(number)
+        and recount.value_of(second[at]) == number)
+  } {
+    recount.respelled(first, schema) == recount.respelled(second, schema)
+  }
+
+  claim every at, name in names {
+    if schema.key.has(name) or not schema.numbers.has(name) {
+      recount.respelled(first, schema)[at] == first[at]
+    }
+  }
+}
+
+// The same rows, spelled the same, are also a copy of a batch that an earlier release profiled.
+pub proof fn same_spelling_is_a_copy_of_an_old_batch(
+  sorted: Schema,
+  first: Delivery,
+  second: Delivery,
+  saved: Profile,
+) {
+  require not sorted.key.is_empty(), first.has_schema(sorted), second.has_schema(sorted)
+  require rules.is_earlier_form(saved, second.profile)
+  claim if not first.rows.is_empty()
+      and is_permutation(first.records(sorted), second.records(sorted)) {
+    rules.is_copy(:whole, first.profile, saved)
+  }
+
+  claim every group: List<Text> {
+    if first.records_of(group, sorted).size >= 10
+        and is_permutation(first.records_of(group, sorted), second.records_of(group, sorted)) {
+      rules.is_copy(:group(group), first.profile, saved)
     }
   }
 
@@ -99,7 +182,7 @@ pub proof fn same_rows_are_a_copy(sorted: Schema, first: Delivery, second: Deliv
   prove every group: List<Text> {
     if first.records_of(group, sorted).size >= 10
         and is_permutation(first.records_of(group, sorted), second.records_of(group, sorted)) {
-      rules.is_copy(:group(group), first.profile, second.profile)
+      rules.is_copy(:group(group), first.profile, saved)
     }
   } by {
     order.same_sum(first.records_of(group, sorted), second.records_of(group, sorted))

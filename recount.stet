@@ -229,13 +229,17 @@ pub spec fn describes_records(
 
   is_sorted_form(records.schema, schema)
     and describes_repeats(records.repeats, keys_in(rows, records.schema.key, header))
-    and is_fingerprint(records.whole, records_in(rows, records.schema, header))
+    and is_fingerprint(records.whole, records_in(rows, records.schema, header), records.schema)
     and records.groups.keys().strictly_sorted((first, second) => first < second)
     and every group: Group {
       group_rows = rows_of(group, records.schema.groups, header, rows)
       if records.groups.get(group) is some(fingerprint) {
         group_rows.size >= 10
-          and is_fingerprint(fingerprint, records_in(group_rows, records.schema, header))
+          and is_fingerprint(
+            fingerprint,
+            records_in(group_rows, records.schema, header),
+            records.schema,
+          )
       } else {
         group_rows.size < 10
       }
@@ -303,8 +307,43 @@ pub spec fn records_in(rows: [List<Text>], schema: Schema, header: [Text]) -> [L
   rows.map(row => group_of(row, schema.key + names_in(schema), header))
 }
 
-pub spec fn is_fingerprint(fingerprint: Fingerprint, records: [List<Text>]) -> Bool {
-  fingerprint.rows == records.size and fingerprint.hash_sum == sum_of_hashes(records)
+// Whether a record's cell at this index is a number that isn't in the key.
+pub spec fn is_by_value(schema: Schema, at: Int) -> Bool {
+  (schema.key + names_in(schema)).get(at) is some(name)
+    and schema.numbers.has(name)
+    and not schema.key.has(name)
+}
+
+pub spec fn value_of(cell: Str) -> Number? {
+  if cell.size <= Size.max_items() { read_number(cell) } else { none }
+}
+
+// The record, with each number that's compared by value in its shortest form.
+pub spec fn respelled(cells: [Text], schema: Schema) -> [Text] {
+  opaque
+
+  range_list(0, cells.size).map(at => {
+    if is_by_value(schema, at) and value_of(cells[at]) is some(number) {
+      "{number}"
+    } else {
+      cells[at]
+    }
+  })
+}
+
+pub spec fn all_respelled(records: [List<Text>], schema: Schema) -> [List<Text>] {
+  records.map(cells => respelled(cells, schema))
+}
+
+pub spec fn is_fingerprint(
+  fingerprint: Fingerprint,
+  records: [List<Text>],
+  schema: Schema,
+) -> Bool {
+  fingerprint.rows == records.size
+    and fingerprint.hash_sum == sum_of_hashes(records)
+    and (fingerprint.value_sum is none) == records.is_empty()
+    and (fingerprint.value_sum else 0) == sum_of_hashes(all_respelled(records, schema))
 }
 
 pub spec fn sum_of_hashes(records: [List<Text>]) -> Int {

@@ -301,6 +301,36 @@ pub spec fn are_alike(first: Fingerprint, second: Fingerprint) -> Bool {
         and (first.value_sum is none or second.value_sum is none)))
 }
 
+// They're equal, or only differ in that an earlier release profiled one of them.
+pub spec fn is_same_batch(first: Batch, second: Batch) -> Bool {
+  first.id == second.id
+    and first.time == second.time
+    and first.period == second.period
+    and (first.profile == second.profile
+      or is_earlier_form(first.profile, second.profile)
+      or is_earlier_form(second.profile, first.profile))
+}
+
+// `earlier` is `profile` without its sums by value, and has all the rest.
+pub spec fn is_earlier_form(earlier: Profile, profile: Profile) -> Bool {
+  earlier.rows == profile.rows
+    and earlier.fields == profile.fields
+    and match (earlier.records, profile.records) {
+      (some(then), some(records)) => then.schema == records.schema
+        and then.repeats == records.repeats
+        and then.whole == as_spelled(records.whole)
+        and every group: List<Text> {
+          then.groups.get(group) == records.groups.get(group).map(each => as_spelled(each))
+        }
+      (none, none) => true
+      else => false
+    }
+}
+
+spec fn as_spelled(fingerprint: Fingerprint) -> Fingerprint {
+  Fingerprint { rows: fingerprint.rows, hash_sum: fingerprint.hash_sum }
+}
+
 pub spec fn is_original(part: Part, batch: Batch, other: Batch) -> Bool {
   other.id != batch.id and other.time <= batch.time and is_copy(part, batch.profile, other.profile)
 }

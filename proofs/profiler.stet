@@ -191,12 +191,15 @@ spec fn Recorder.has_read(self, rows: [List<Text>], header: [Text]) -> Bool {
   @key_positions == @schema.key.map(name => position_in(header, name))
     and @positions
       == (@schema.key + recount.names_in(@schema)).map(name => position_in(header, name))
+    and @is_by_value.size == @positions.size
+    and (every at in 0..@positions.size { @is_by_value[at] == recount.is_by_value(@schema, at) })
     and @keys.added == recount.keys_in(rows, @schema.key, header)
-    and recount.is_fingerprint(@whole, recount.records_in(rows, @schema, header))
+    and recount.is_fingerprint(@whole, recount.records_in(rows, @schema, header), @schema)
     and every group: Group {
       recount.is_fingerprint(
         @groups.get(group) else Fingerprint {},
         recount.records_in(rows_of(group, @schema.groups, header, rows), @schema, header),
+        @schema,
       )
     }
 }
@@ -205,4 +208,13 @@ proof fn one_more_record(rows: [List<Text>], row: [Text], schema: Schema, header
   claim recount.sum_of_hashes(recount.records_in(rows + [row], schema, header))
     == recount.sum_of_hashes(recount.records_in(rows, schema, header))
       + recount.hashed(group_of(row, schema.key + recount.names_in(schema), header))
+  claim recount.sum_of_hashes(
+    recount.all_respelled(recount.records_in(rows + [row], schema, header), schema)
+  )
+    == recount.sum_of_hashes(
+      recount.all_respelled(recount.records_in(rows, schema, header), schema)
+    )
+      + recount.hashed(
+        recount.respelled(group_of(row, schema.key + recount.names_in(schema), header), schema)
+      )
 }
