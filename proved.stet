@@ -126,8 +126,6 @@ proof fn same_sum_by_value(first: [List<Text>], second: [List<Text>], schema: Sc
       and recount.sum_of_hashes(recount.all_respelled(first, schema))
         == recount.sum_of_hashes(recount.all_respelled(second, schema))
   }
-
-  order.same_sum(recount.all_respelled(first, schema), recount.all_respelled(second, schema))
 }
 
 // Two records are respelled alike if they only differ in how they spell the same numbers, outside
