@@ -86,18 +86,23 @@ The calls are the same, and there are three more findings:
     the batch is a copy of b3, with the same 200 rows
     "north" is a copy from b7, with the same 100 rows
 
-Cells are compared as they're spelled, column by column, so 19.0 isn't 19. All blanks are alike, and a row whose key is wholly blank has no key.
+Cells are compared column by column. All blanks are alike, and a row whose key is wholly blank has no key.
+
+When looking for copies, the columns in `numbers` are compared by value. So 19, 19.00, +19, 019 and 1.9e1 are all alike, with or without spaces around them, and so are 0 and -0. There's no tolerance, so 19.5 isn't 19.51, and a blank isn't 0. Groups, categories and texts are compared as they're spelled. So is every column of the key, even one that's also in `numbers`, since order 007 isn't order 7.
 
 - **Repeats** are the rows that have a key, less the distinct keys. They're compared with the baseline batches that had rows and the same key. If none of those had a repeat, one is too many. Otherwise they're judged as a share of the batch by the usual rule, and only too many is a finding.
 - **A copy** has the same schema as another batch and the same rows, each as many times, in the key's columns and the watched ones. The order of rows, columns and the schema's lists doesn't matter. The original may be any other accepted batch that isn't later, whatever its period and the window. The latest is named, and of those the last by id. Groups are only named if the whole batch isn't a copy.
 - **A feed that stands still** is excused, once two baseline batches were each a copy of an accepted batch from a strictly earlier time. A group is excused if the whole batch is an excused copy, or if that group was such a copy in two baseline batches.
 - **A new key** needs `min_history` baseline batches that had rows and that key. Until then these checks aren't made, and its columns are unjudged. Batches that were profiled without it don't count. An empty batch is judged as it would be without a key.
 
-A profile keeps no rows, and at most three keys, unless you also watch the key as a category. It has a fingerprint of the batch and of each group of ten rows or more, which is the sum of 64 bits of each row's SHA-256. So there are limits:
+A profile keeps no rows, and at most three keys, unless you also watch the key as a category. It has a fingerprint of the batch and of each group of ten rows or more, which is the sum of 64 bits of each row's SHA-256, taken once as spelled and once by value. So there are limits:
 - A partial overlap with an earlier batch passes, unless a whole group is a copy. One changed row is enough, and so is a change to the schema.
+- A file passes if a spreadsheet has rounded one of its numbers, or respelled a cell that isn't compared by value, such as a date or an order's leading zeros.
+- Numbers are read to about 16 digits, so longer ones that differ may count as the same, and one as small as 1e-400 is 0. Put long ids in `texts` or the key.
+- A batch that was saved before numbers were compared by value only has its sums as spelled, as does one that such a release has saved again. A file that's spelled the same is still a copy of it. A respelled one is only a copy if the original had all its numbers in their shortest form, as JavaScript prints them, such as 19.5 and 21. So 19.5 isn't matched to an old 19.50, either as a copy or as an excuse. Accepting that batch again changes nothing, so to close the gap at once, profile the old files into a new history and repeat your rejections.
 - A copy of a batch that was forgotten, rejected or never accepted passes.
 - Once a baseline batch has had a repeat, 10 more than usual are normally put down to chance.
-- Different rows match by chance in at most 1 of 2^64 comparisons, or about 1 in 10^19. Someone who set out to forge a match could do so.
+- Different rows match by chance in at most 1 of 2^64 comparisons, or about 1 in 10^19. A batch that only has sums as spelled takes two comparisons. Someone who set out to forge a match could do so.
 
 ## What's surprising
 The baseline is the latest 12 accepted batches that came earlier and have the same period, and it needs at least 6. A measure is surprising if it's more than 5 typical deviations from the baseline's median, and has moved by more than a tenth of the usual count, or for a mean, a tenth of the values' standard deviation. Those four numbers are the `Options`: `window`, `min_history`, `threshold` and `min_change`. The typical deviation is the scaled median absolute deviation, and is raised where a short or quiet baseline would understate chance. NOTES.md has the finer rules.
@@ -131,7 +136,7 @@ These hold of the public calls, for every call that returns. That a call never p
 **History**
 - A batch is never in its own baseline. That's the latest `window` of the earlier, accepted batches of the same period, each once and just as it was accepted.
 - A rejected batch is in no baseline, can't be accepted afterward, and is never forgotten.
-- `accept` and `reject` leave every other batch alone. `accept` only refuses a rejected id, or one that a different batch has. `forget_before` keeps exactly the batches from its moment on.
+- `accept` and `reject` leave every other batch alone. `accept` only refuses a rejected id, or one that a different batch has. A batch isn't different just because one of its two profiles lacks the sums by value. `forget_before` keeps exactly the batches from its moment on.
 
 **Profiles,** from `profile_of` or a `Profiler`
 - A profile has just the schema's fields, each of its own kind.
@@ -148,7 +153,7 @@ These hold of the public calls, for every call that returns. That a call never p
 - A batch that has lost many of a field's regular categories is never normal, even if some of the field's batches, fewer than half, were wholly blank. Each one is named, if the field has enough history.
 
 **Repeats and copies**
-- With a key and enough history, a batch is unusual if it, or a group of ten rows or more, is a copy that isn't excused. The same rows under the same schema always count as a copy, in any order of rows, columns or lists. That different rows don't count rests on the chance above. That's only tested, and so is that every copied group is named.
+- With a key and enough history, a batch is unusual if it, or a group of ten rows or more, is a copy that isn't excused. The same rows under the same schema always count as a copy, in any order of rows, columns or lists, and however they spell the same numbers outside the key. If the original only has sums as spelled, that's proved for rows that are spelled the same. That different rows don't count rests on the chance above, and on different numbers having different shortest forms. That's only tested, and so are which spellings are read as the same number, and that every copied group is named.
 - A copy is only reported if it isn't excused, and a group only if the whole batch isn't a copy. The original is the latest accepted one that isn't later, and is never the batch itself or a rejected one.
 - With enough history, a batch with a repeat is unusual if no baseline batch with rows and the same key had one. How many are too many otherwise is only tested.
 - A batch with no key, no rows or too little history of its key gets none of these three findings.
@@ -166,5 +171,5 @@ Reading a saved history checks that no batch is both accepted and rejected, and 
 - That a key leaves the other findings as they were. That and the rules for repeats and copies are tried against a model that keeps every row.
 - That a single value which repeats a baseline batch's isn't a shift.
 - The rates of false alarms. slow/false_alarms.stet holds 36,000 nights of each simulated feed to them. It takes minutes, so run it by hand after a change to the statistics. The ordinary tests try fewer nights, with looser limits.
-- The sentences for findings, a report's JSON, that a saved history reads back the same, and that one from before there were keys still opens.
+- The sentences for findings, a report's JSON, that a saved history reads back the same, and that one from before there were keys or sums by value still opens.
 - That `Batch.daily` gives a batch its day of the week.
