@@ -133,35 +133,45 @@ A million rows of four fields take about 2 seconds to profile. A profiler holds 
 ## What's proved
 These hold of the public calls, for every call that returns. That a call never panics is only tested. The claims are in oddbatch.stet, proved.stet, history.stet and on `Profiler`, and their terms are in rules.stet and recount.stet.
 
+What counts as surprising is only tested. So it isn't proved that a healthy batch is normal, that a real shift is found, or that a change of mix isn't blamed on the values. REVIEWS.md has feeds on which each of those fails.
+
 **History**
-- A batch is never in its own baseline. That's the latest `window` of the earlier, accepted batches of the same period, each once and just as it was accepted.
-- A rejected batch is in no baseline, can't be accepted afterward, and is never forgotten.
-- `accept` and `reject` leave every other batch alone. `accept` only refuses a rejected id, or one that a different batch has. A batch isn't different just because one of its two profiles lacks the sums by value. `forget_before` keeps exactly the batches from its moment on.
+- A batch is never in its own baseline. The baseline is the latest `window` accepted batches that are earlier and have the same period. Each is there once, just as it was accepted.
+- A rejected batch is in no baseline, and can't be accepted afterward. A rejection is never forgotten.
+- `accept` and `reject` leave every other batch alone, and `forget_before` keeps exactly the batches from its moment on.
+- `accept` only refuses a rejected id, or one that a different batch has. A batch that was first profiled before numbers were compared by value still counts as the same batch.
 
 **Profiles,** from `profile_of` or a `Profiler`
 - A profile has just the schema's fields, each of its own kind.
-- Its counts of rows, blanks, categories and numbers, in all and by group, are those of the rows. So are each field's sole value and the count of its commonest, and a number's least and greatest. Reading a cell as a number, and working out means and deviations, are only tested.
-- It has repeats and fingerprints just if its schema has a key. Its repeats, its count of keys that recur and the three commonest are those of the rows.
-- A header is refused just when the schema lists a name twice among its fields or twice in its key, or the header doesn't have it exactly once. A row is refused just when it has the wrong width or a number that can't be read, and it leaves the profiler as it was.
+- Its counts of rows, blanks and categories are exact, and so is a number's count of values, in all and by group. So are the count of a field's commonest value, its value if it has just one, and a number's least and greatest. Reading a cell as a number, and working out means and deviations, are only tested.
+- It has repeats and fingerprints just if its schema has a key. Its repeats, its count of keys that recur and the three commonest keys are exact.
+- A header is refused just when one of the schema's columns is missing from it or doubled, or the schema lists a name twice among its fields or twice in its key. A row is refused just when it has the wrong width or a number that can't be read, and it leaves the profiler as it was.
 - The same rows in any order give the same profile and the same report. If they're refused in one order they aren't accepted in another, though the error may be about a different row.
 
 **Verdicts**
 - With fewer comparable batches than `min_history`, the answer is undecided. Otherwise it's unusual if there's a finding, undecided if a field or a key's column is unjudged, and normal if neither.
-- A key's columns are unjudged if the batch has rows, and fewer than `min_history` baseline batches had rows and the same key. Apart from that, a field is unjudged exactly when it's compared with fewer than `min_history` batches, or is a number with more than a quarter of its values in groups of ten or more that have too little history. Only batches with values in the field count for a number that has some, for a field that has lost many categories, or for one that has varied before and now has three or more values that are all alike. Given a full enough baseline, an empty batch's field is only unjudged if it has also lost many categories.
-- A batch is only normal if its volume was checked and, unless it's empty, every check for each field's kind was made and found nothing. What those checks call surprising is only tested. A group with too little history isn't checked by itself, and only stops a batch from being normal as above.
+- A key's columns are unjudged if the batch has rows, and fewer than `min_history` baseline batches had rows and the same key.
+- Apart from that, a field is unjudged just when one of these holds:
+  - It's compared with fewer than `min_history` batches.
+  - Fewer than that many had a value in it, and tonight it's a number with values, or has lost many categories, or has three or more values that are all alike though it has varied before.
+  - It's a number, and more than a quarter of its values are in groups of ten or more that have too little history.
+- An empty batch needs less. Once there are `min_history` comparable batches, its field is only unjudged if it has also lost many categories.
+- A batch is only normal if its volume was checked and, unless it's empty, every check for each field's kind was made and found nothing. That doesn't cover each group: one with too little history, or with fewer than ten values, isn't checked for a shift by itself.
 - A batch is never normal if its rows, a category's rows or a field's values are under their floor. Which finding says so, and its usual range, are only tested.
 - A batch that has lost many of a field's regular categories is never normal, even if some of the field's batches, fewer than half, were wholly blank. Each one is named, if the field has enough history.
 
 **Repeats and copies**
-- With a key and enough history, a batch is unusual if it, or a group of ten rows or more, is a copy that isn't excused. The same rows under the same schema always count as a copy, in any order of rows, columns or lists, and however they spell the same numbers outside the key. If the original only has sums as spelled, that's proved for rows that are spelled the same. That different rows don't count rests on the chance above, and on different numbers having different shortest forms. That's only tested, and so are which spellings are read as the same number, and that every copied group is named.
+- With a key and enough history, a batch is unusual if it, or a group of ten rows or more, is a copy that isn't excused. That each such copy gets its own finding is only tested.
+- The same rows under the same schema always count as a copy, in any order of rows, columns or lists, and however they spell the same numbers outside the key. If the original was saved before numbers were compared by value, that's only proved for rows that are spelled the same.
+- It's only tested which spellings are read as the same number, and that different rows aren't a copy, beyond the chance match above.
 - A copy is only reported if it isn't excused, and a group only if the whole batch isn't a copy. The original is the latest accepted one that isn't later, and is never the batch itself or a rejected one.
 - With enough history, a batch with a repeat is unusual if no baseline batch with rows and the same key had one. How many are too many otherwise is only tested.
 - A batch with no key, no rows or too little history of its key gets none of these three findings.
 
 **Findings**
-- Every count of rows in a finding is what counting the rows gives, and so are the repeats and the keys shown, a frozen field's value and an odd range's `low` and `high`. That's for a profile that this package made. For one that you build or edit, the counts are the profile's own.
+- A finding's counts of the batch's rows are exact. So are the repeats and the keys shown, a frozen field's value and an odd range's `low` and `high`. That's for a profile that this package made. For one that you build or edit, the counts are the profile's own. Means and usual ranges are only tested.
 - A vanished category's `seen_in` and `batches` are counted from the baseline batches that its field is compared with. Its `median_rows` is only tested.
-- A shift's cause is never `mix` if its `within` and `unexplained` parts come to more than a quarter of its part from the mix, and is always `within_groups` or `both` if it names a group. Working out those parts is only tested, and so is that a change of mix isn't blamed on the values.
+- A shift's cause is never `mix` if its `within` and `unexplained` parts come to more than a quarter of its part from the mix, and is always `within_groups` or `both` if it names a group. Working out those parts is only tested. Rises in some groups cancel falls in others, so a real shift that names no group can still be put down to the mix.
 
 ## What's checked as it runs
 Reading a saved history checks that no batch is both accepted and rejected, and that each is under its own id. Every profile that's made or read is checked for fields whose counts add up. Its counts of repeats and its fingerprints' rows are checked against each other, but not against its own `rows`.
