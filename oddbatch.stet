@@ -108,6 +108,13 @@ pub fn judge(past: History, batch: Batch, options: Options = Options {}) -> Repo
   // A batch, a category or a field that has fallen under its floor is never normal.
   claim if rules.has_fallen_under_floor(batch.profile, baseline) { result.verdict != :normal }
 
+  // Nor is one that lacks a category which always had 40 rows, apart from a few blank nights.
+  claim every name, field in batch.profile.fields {
+    if rules.lacks_large_category(field, rules.earlier(name, field, baseline)) {
+      result.verdict != :normal
+    }
+  }
+
   // A shift is only put down to the mix if its other parts come to at most a quarter of the mix's,
   // and no group has shifted by itself.
   claim every found in result.findings {

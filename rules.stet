@@ -51,8 +51,8 @@ pub spec fn counts_baseline(finding: Finding, profile: Profile, baseline: [read 
   }
 }
 
-// The earlier batches that say which categories are regular, and whether many are lost. If more
-// than half of them had a value in the field, it's just those.
+// The earlier batches that say which categories are regular, which are lost, and what their floors
+// are. If more than half of them had a value in the field, it's just those.
 pub spec fn deciding(past: [PastField]) -> [PastField] {
   with_values = past.filter(then => then.field.blanks < then.rows)
   if 2 * with_values.size > past.size { with_values } else { past }
@@ -238,8 +238,21 @@ pub spec fn has_fallen_under_floor(profile: Profile, baseline: [read Batch]) -> 
 
 pub spec fn is_field_under_floor(field: Field, rows: Int, past: [PastField]) -> Bool {
   are_values_under_floor(rows - field.blanks, rows, past)
-    or (field.values is :categories(counts)
-      and any category: Text { is_category_under_floor(category, counts, rows, past) })
+    or (field.values is :categories(counts) and any category: Text {
+      is_category_under_floor(category, counts, rows, deciding(past))
+    })
+}
+
+// Rule 16: the field lacks a category that every night with values had in 40 rows or more, and
+// fewer than half of its nights were blank.
+pub spec fn lacks_large_category(field: Field, past: [PastField]) -> Bool {
+  2 * past.count(then => then.field.blanks >= then.rows) < past.size
+    and field.values is :categories(counts)
+    and any category: Text {
+      lacks(counts, category) and every then in past {
+        then.field.blanks >= then.rows or (categories_of(then.field).get(category) else 0) >= 40
+      }
+    }
 }
 
 // Whether an earlier batch had rows, and the same key as this one.

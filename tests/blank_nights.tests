@@ -1,6 +1,7 @@
 // A night on which a field was wholly blank doesn't hide the loss of a category.
 
-import oddbatch { Profile, Schema }
+import oddbatch { Options, Profile, Report, Schema }
+import random
 import ./feeds { column, judged, sentences }
 
 fn regions(counts: [(Text, Int)]) -> Profile {
@@ -39,4 +40,55 @@ test "a loss that only five nights with values show leaves the field unjudged" {
   report = judged(each(compass(0, 0), compass(49, 500)), past)
   expect report.verdict == :undecided and report.unjudged == ["region"]
   expect judged(compass(500, 500), past).verdict == :normal
+}
+
+// The regions that have vanished, or have under a quarter of the fewest rows that they ever had.
+fn lost_in(report: Report, nights: [List<Int>]) -> List<Text> {
+  report.findings.filter_map(finding => match finding {
+    :vanished_category(found) => found.category
+    :odd_category(found) if is_under_floor(found.category, found.count, found.rows, nights) =>
+      found.category
+    else => none
+  })
+}
+
+fn is_under_floor(region: Str, count: Int, rows: Int, nights: [List<Int>]) -> Bool {
+  at = region.to_int() else panic("regions are numbered")
+  nights.all(
+    then => then[at] >= 40 and 4 * count < then[at] and 4 * count * then.sum() < then[at] * rows
+  )
+}
+
+fn numbered(counts: [Int]) -> Profile {
+  regions(List.filled_by(counts.size, at => ("{at}", counts[at])))
+}
+
+test "any loss that's found without the blank nights is found with them, or leaves the field unjudged" (
+  seed: Int,
+) {
+  var rng = random.new(seed)
+  sizes = List.filled_by(rng.between(2, 8), _ => [1, 4, 12, 60][rng.below(4)])
+  swing = rng.between(1, 5)
+  nights = List.filled_by(rng.between(4, 9), _ => {
+    [30] + sizes.map(size => if rng.chance(0.03) { 0 } else { size * rng.between(1, swing) })
+  })
+
+  clean = nights.map(counts => numbered(counts))
+  var past = copy clean
+  for _ in 0..rng.between(2, nights.size - 1) {
+    past.insert(rng.below(past.size + 1), regions([("", 200)]))
+  }
+
+  for _ in 0..5 {
+    tonight = numbered([30] + sizes.map(size => [0, size / 5, size, size][rng.below(4)]))
+    lost = lost_in(judged(tonight, clean, Options { min_history: 3 }), nights)
+    report = judged(tonight, past, Options { window: 20 })
+    if nights.size >= 6 {
+      expect report.unjudged.is_empty() and Set.of(lost_in(report, nights)).has_all(Set.of(lost))
+    } else if lost.is_empty() {
+      expect report.unjudged.is_empty()
+    } else if not Set.of(lost_in(report, nights)).has_all(Set.of(lost)) {
+      expect report.unjudged == ["region"]
+    }
+  }
 }
