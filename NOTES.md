@@ -1,7 +1,7 @@
 # Notes
 
 ## Open questions about the spec
-- **Should a batch be undecided while its history has profiles from before numbers were compared by value?** Those only have fingerprints of their cells as spelled, and their rows are gone, so a file with 19.5 can't be matched to one of them that had 19.50. Here it passes, as it did, since only the findings of copies were to change. That's a gap in rule 10 until those batches are forgotten. README.md says which copies of them are found.
+- **Does rule 16 cover an empty batch?** The ticket says "never normal", though an earlier one let an empty batch pass where empty nights are usual. Here it's covered, as it is by rule 6. So a feed with a category of 40 rows needs another period for its nights that are rightly empty.
 
 ## Rules that must always hold
 1. A batch is never part of the baseline that judges it.
@@ -19,6 +19,7 @@
 13. A profile keeps no rows, and no keys beyond the three that a finding shows, unless I also watch the key as a category.
 14. Rows whose numbers differ in value aren't a copy, beyond the chance match that README.md allows.
 15. How a number is spelled doesn't hide a copy, unless it's in the key or the original was profiled before numbers were compared by value. A file that's sent again just as it was is a copy even of such a batch.
+16. A batch that lacks a category which every night with values had, in 40 rows or more, is never normal while blank nights are fewer than half of the field's batches.
 
 ## Other rules
 - The caller labels each batch with its period, and batches with the same label are comparable. A daily batch is labeled with its day of the week.
@@ -29,20 +30,21 @@
 - Accepting the same batch twice changes nothing, even if it was first profiled before numbers were compared by value. But a different batch can't take an accepted id, and with a key, one whose numbers are spelled another way is different.
 - A batch with the same time isn't earlier, so a copy under another id isn't in its original's baseline. With a key, each is still a copy of the other, once the other is accepted. A baseline has no age limit.
 - A field is compared with the baseline batches that had rows, and had it under the same name and as the same kind. A number that has values is only compared with the batches in which it had some. A field that's dropped from the schema is no longer checked.
-- An empty batch is judged only by its volume, and by whether it has lost many regular categories. It's unusual if no baseline batch was empty. Its loss of many categories isn't excused where empty nights are usual, so nights that are rightly empty need a period of their own. If it has lost many by a field's history, but that history is too short, the field is unjudged.
+- An empty batch is judged only by its volume, and by rules 6 and 16. It's unusual if no baseline batch was empty. The categories of rule 16 are only named if its volume isn't odd. If it breaks either rule by a field's history, but that history is too short, the field is unjudged.
 - Counts are compared by their square roots. A change of 10 rows or fewer is put down to chance, unless the count has been all but constant at 10 or more. Even then, the whole numbers on either side of the usual count are no surprise, unless they're under a floor.
 - A finding's usual range leaves out the count that it reports. It ends at the floor if only the floor finds the count too few, or is 0 to 0 if most baseline batches were empty. A category that's under its floor with no rows at all has vanished.
 - Blanks and categories are judged as shares of the batch. A category whose share only changed because others did isn't reported. Its own count has to account for half of the surprise, or have fallen by half and by more than 10 rows, unless it's under its floor.
 - However small a batch is, it's unusual if a field that was never blank is wholly blank, or if a field that never repeated a value has three or more that are all alike.
 - However erratic its blanks are, a field can't be wholly blank if every baseline batch had a value in it, and a batch of this size would typically have 10.
-- A category has vanished if having no rows is a surprise by the usual rule. So has one of many lost regular categories. So has one that every baseline batch had, blank nights included, if it typically had 10 rows, if such absentees together had surprisingly many, or if its count never varied in a field where no batch lacked a category that all of the others had.
+- A category has vanished if having no rows is a surprise by the usual rule. So has one of many lost regular categories. So has any regular one, if it typically had 10 rows, if such absentees together had surprisingly many, or if its count never varied in a field where no batch lacked a category that all of the others had.
 - The threshold rises a little with the number of categories or groups, and each is taken to vary at least as much as others of its size.
 - A group needs 10 values to be named in a shift. Smaller ones are judged together. The part of a shift that's from a group with too little history is reported as unexplained, whether or not it leaves the number unjudged. That's how far its values are from what it had before, or from the usual mean if it's new.
 - A group's history is the batches that were grouped by the same fields, and in which it had a value. A number with no groups is never unjudged for them, even if it had some until last night.
 - If a batch or a group has more values than it had in the whole baseline, its mean may stray as far as chance would take the mean of so few.
 - A finding's sentence says why its cause is unknown. `Cause.explanation` can't, so it only says that the reason isn't clear.
 - A few wild values aren't a shifted mean. They're an odd range if they're over three times as far from the usual mean as any value in the baseline, and the batch's extreme is a surprise by the usual rule.
-- A blank night is only left out of rule 6. It still counts toward a floor, and toward the rules for a smaller loss.
+- Blank nights still count toward a category's usual range. If only two nights had values, the absence of any category that both had is taken as a loss that they show.
+- Profiles from before numbers were compared by value don't make a batch undecided.
 - A number has "just one value" if one row has a value. Many rows that are all alike are judged by the usual rule.
 - Two keys are the same if they have the same columns, in any order. A key's cells are shown and sorted in the order of its columns' names, as a group's are, and a blank one is empty.
 - Repeats are a share of all of a batch's rows, including those with no key. Their usual range may start above 0, though too few are never a finding.

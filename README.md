@@ -58,7 +58,7 @@ demo/main.stet is a longer example, which reads CSV a row at a time with a `Prof
 
 A row that's refused leaves the profiler as it was, so an error's row number doesn't count refused rows. If you skip bad rows and go on, a bad second row and a bad third are both called row 2.
 
-A verdict is `unusual` if there's any finding. Otherwise it's `undecided` if the batch, its key or one of its fields has too little history, and `normal` if not. An empty batch only needs the history of a field that seems to have lost many categories. That loss is never normal, so give nights that are rightly empty a period of their own.
+A verdict is `unusual` if there's any finding. Otherwise it's `undecided` if the batch, its key or one of its fields has too little history, and `normal` if not. An empty batch only needs the history of a field that seems to have lost many categories, or one that always had 40 rows. Such a loss is never normal, so give nights that are rightly empty a period of their own.
 
 | Finding | Meaning |
 |-|-|
@@ -108,17 +108,19 @@ A profile keeps no rows, and at most three keys, unless you also watch the key a
 The baseline is the latest 12 accepted batches that came earlier and have the same period, and it needs at least 6. A measure is surprising if it's more than 5 typical deviations from the baseline's median, and has moved by more than a tenth of the usual count, or for a mean, a tenth of the values' standard deviation. Those four numbers are the `Options`: `window`, `min_history`, `threshold` and `min_change`. The typical deviation is the scaled median absolute deviation, and is raised where a short or quiet baseline would understate chance. NOTES.md has the finer rules.
 
 However erratic a feed is, and whatever `threshold` and `min_change` are, a count has a floor. Take its least among the baseline batches that had rows. If that's at least 40, anything under a quarter of it is too few.
-- For a batch's rows, that's an odd volume. An empty batch has no floor, so it can be normal once an empty one is in the baseline.
+- For a batch's rows, that's an odd volume. An empty batch has no floor, so it can be normal once an empty one is in the baseline, unless it lacks a category that always had 40 rows.
 - For a category's rows it's an odd category, or a vanished one if none are left, and for a field's values it's odd blanks. The field needs `min_history` batches, and the count's share of the batch has to be under a quarter of its least share too.
 
-So an erratic feed can still fall to a quarter of its least unnoticed. One accepted batch with a count under 40 takes that count's floor away while it's in the baseline, and a night on which a field was wholly blank does so for the field and all of its categories.
+So an erratic feed can still fall to a quarter of its least unnoticed. One accepted batch with a count under 40 takes that count's floor away while it's in the baseline, and a night on which a field was wholly blank does so for the field's values.
+
+Blank nights don't hide the loss of a category, while they're fewer than half of the field's batches. A category's floor goes by the other nights, and it has vanished if it would have without the blank ones. If fewer than `min_history` others remain, a loss that only those show leaves the field unjudged. A finding's `seen_in`, `batches` and `median_rows` still count the blank nights.
 
 A field's regular categories are those that were in every baseline batch that it's compared with. If more than half of those batches had a value in the field, the others are left out, both here and in the list below. However few rows they usually have, each regular category that a batch lacks has vanished if it lacks many. That means all of these:
 - at least five;
 - at least a quarter of the regular categories;
 - more than twice as many as any one of those batches lacked, of the categories that all of the others had.
 
-If many are lost and fewer than `min_history` batches remain, the field is unjudged. A finding's `seen_in`, `batches` and `median_rows` still count the blank nights. A smaller loss of rare categories may pass as chance, and so may any loss of them if the field was wholly blank in half of its batches or more.
+If many are lost and fewer than `min_history` batches remain, the field is unjudged. A smaller loss of rare categories may pass as chance, and so may any loss if the field was wholly blank in half of its batches or more.
 
 A noisy or short history can hide a real shift within groups. So the cause of a shift is the mix alone only if the part within groups, together with the unexplained part from groups with too little history, is at most a quarter of the part from the mix, ignoring signs. If it's more than that, but the part within groups is neither a surprise nor the larger part, the cause is unknown.
 
@@ -154,10 +156,12 @@ What counts as surprising is only tested. So it isn't proved that a healthy batc
 - Apart from that, a field is unjudged just when one of these holds:
   - It's compared with fewer than `min_history` batches.
   - Fewer than that many had a value in it, and tonight it's a number with values, or has lost many categories, or has three or more values that are all alike though it has varied before.
+  - Fewer than that many had a value in it, and they show a category's loss that isn't reported. Which losses they show is only tested, apart from floors.
   - It's a number, and more than a quarter of its values are in groups of ten or more that have too little history.
-- An empty batch needs less. Once there are `min_history` comparable batches, its field is only unjudged if it has also lost many categories.
+- An empty batch needs less. Once there are `min_history` comparable batches, its field is only unjudged if it has also lost many categories, or one that always had 40 rows.
 - A batch is only normal if its volume was checked and, unless it's empty, every check for each field's kind was made and found nothing. That doesn't cover each group: one with too little history, or with fewer than ten values, isn't checked for a shift by itself.
 - A batch is never normal if its rows, a category's rows or a field's values are under their floor. Which finding says so, and its usual range, are only tested.
+- A batch is never normal, even if it's empty, if it lacks a category that every night with values had in 40 rows or more, while fewer than half of the field's batches were blank. Nor do those blank nights take away a category's floor.
 - A batch that has lost many of a field's regular categories is never normal, even if some of the field's batches, fewer than half, were wholly blank. Each one is named, if the field has enough history.
 
 **Repeats and copies**

@@ -5,9 +5,9 @@ part proofs/categories
 import ./finding { Finding, OddCategory, VanishedCategory }
 import ./floors
 import ./peers { Peer, shared_variations }
-import ./profile { PastField }
+import ./profile { Field, PastField }
 import ./rules { categories_of, counts_batches, lacks, names_lost }
-import ./usual { CountLevel, Options, Share, Usual, median, share_level, telling_rows, usual_count }
+import ./usual { Options, Share, Usual, median, share_level, telling_rows, usual_count }
 
 // A category's rows in each batch of the baseline.
 data Track { category: Text, counts: List<Size> }
@@ -22,8 +22,26 @@ fn Track.is_regular(self, deciding: [PastField]) -> Bool {
 
 fn Track.is_absent(self, counts: Map<Text, Size>) -> Bool { (counts.get(@category) else 0) == 0 }
 
+// Whether every night with values had enough of its rows to give it a floor.
+fn Track.is_large(self, past: [PastField]) -> Bool {
+  claim result == rules.is_large(@category, past)
+
+  past.all(then => {
+    then.field.blanks >= then.rows
+      or (counts_in(then).get(@category) else 0) >= floors.least_with_floor
+  })
+}
+
 fn Track.shares(self, past: [PastField]) -> List<Share> {
   List.filled_by(past.size, at => Share { count: @counts[at], rows: past[at].rows })
+}
+
+fn Track.is_under_floor(self, counts: Map<Text, Size>, rows: Size, past: [PastField]) -> Bool {
+  claim if @follows(past) {
+    result == rules.is_category_under_floor(@category, counts, rows, past)
+  }
+
+  (counts.get(@category) else 0) < floors.of_part(@shares(past), rows)
 }
 
 fn Track.vanished(self, field: Str) -> Finding {
@@ -51,15 +69,21 @@ pub fn check(
   }
 
   claim every category: Text {
-    if rules.is_category_under_floor(category, counts, rows, past) { not result.is_empty() }
+    if rules.deciding(past).size >= options.min_history
+        and rules.is_category_under_floor(category, counts, rows, rules.deciding(past)) {
+      not result.is_empty()
+    }
   }
 
   tracks = tracks_of(counts, past)
   deciding = deciding_batches(past)
   are_many_lost = deciding.size >= options.min_history and has_lost_many(tracks, counts, past)
-  losses = losses_of(tracks, counts, past.size, options)
-  strict = options.for_each_of(tracks.size)
-  levels = levels_of(tracks, rows, past)
+  usual = usual_counts(tracks, rows, past, options)
+  var lost = lost_among(tracks, usual, counts, rows, past, options)
+  if options.min_history <= deciding.size < past.size {
+    lost.add_all(lost_since(deciding, counts, rows, options))
+  }
+
   var findings = List<Finding>()
   for at, track in tracks {
     invariant every finding in findings {
@@ -73,24 +97,21 @@ pub fn check(
     }
 
     invariant every each in tracks[..at] {
-      if rules.is_category_under_floor(each.category, counts, rows, past) {
-        not findings.is_empty()
-      }
+      if lost.has(each.category) { not findings.is_empty() }
     }
 
     proof track_counts_batches(track, past)
     (category, count) = (track.category, counts.get(track.category) else 0)
-    expected = levels[at].usual(strict).at_most(rows)
-    floor = floors.of_part(track.shares(past), rows)
+    expected = usual[at]
     if count == 0 {
-      is_one_of_many = are_many_lost and track.is_regular(deciding)
-      if expected.excludes(0.0) or floor > 0 or is_one_of_many or is_missed(track, losses) {
+      if lost.has(category) or (are_many_lost and track.is_regular(deciding)) {
         findings.push(track.vanished(field))
       }
     } else if expected.excludes(F64(count))
         and moved_by_itself(F64(count), expected.median, track.typical()) {
       findings.push(:odd_category(OddCategory { field, category, count, rows, usual: expected }))
-    } else if count < floor {
+    } else if lost.has(category) {
+      floor = floors.of_part(track_of(category, deciding).shares(deciding), rows)
       above_floor = Usual { ..expected, low: max(expected.low, F64(floor)) }
       findings.push(:odd_category(OddCategory { field, category, count, rows, usual: above_floor }))
     }
@@ -100,21 +121,120 @@ pub fn check(
   findings
 }
 
-// An empty batch has no shares to compare, but it has lost every regular category.
-pub fn check_empty(field: Str, counts: Map<Text, Size>, past: [PastField]) -> List<Finding> {
+// Returns the categories that have vanished or are under their floor, each judged by itself.
+fn lost_among(
+  tracks: [Track],
+  usual: [Usual],
+  counts: Map<Text, Size>,
+  rows: Size,
+  past: [PastField],
+  options: Options,
+) -> Set<Text> {
+  proved require every track in tracks { track.follows(past) }
+  proved require are_for_each_category(tracks, counts, past)
+  claim every category: Text {
+    if rules.is_category_under_floor(category, counts, rows, past) { result.has(category) }
+  }
+
+  losses = losses_of(tracks, counts, past.size, options)
+  var lost = Set<Text>()
+  for at, track in tracks {
+    invariant every each in tracks[..at] {
+      if rules.is_category_under_floor(each.category, counts, rows, past) {
+        lost.has(each.category)
+      }
+    }
+
+    has_vanished = track.is_absent(counts) and (usual[at].excludes(0.0) or is_missed(track, losses))
+    if has_vanished or track.is_under_floor(counts, rows, past) { lost.add(track.category) }
+  }
+
+  lost
+}
+
+// Returns the categories that would be lost if these were the only earlier batches.
+fn lost_since(
+  past: [PastField],
+  counts: Map<Text, Size>,
+  rows: Size,
+  options: Options,
+) -> Set<Text> {
+  claim every category: Text {
+    if rules.is_category_under_floor(category, counts, rows, past) { result.has(category) }
+  }
+
+  tracks = tracks_of(counts, past)
+  if past.size >= 3 {
+    return lost_among(
+      tracks,
+      usual_counts(tracks, rows, past, options),
+      counts,
+      rows,
+      past,
+      options,
+    )
+  }
+
+  // So few have no typical deviation, and can't put a regular category's absence down to chance.
+  lost = tracks.filter(track => {
+    (track.is_absent(counts) and track.is_regular(past)) or track.is_under_floor(counts, rows, past)
+  })
+
+  Set.of(lost.map(track => track.category))
+}
+
+// Whether the nights with values show a loss that `check` doesn't report, because they're too few.
+pub fn has_unreported_loss(
+  field: Str,
+  counts: Map<Text, Size>,
+  rows: Size,
+  past: [PastField],
+  options: Options,
+) -> Bool {
+  claim if result { rules.deciding(past).size < options.min_history <= past.size }
+  claim every category: Text {
+    if rules.deciding(past).size < options.min_history <= past.size
+        and rules.is_category_under_floor(category, counts, rows, rules.deciding(past)) {
+      result or not check(field, counts, rows, past, options).is_empty()
+    }
+  }
+
+  deciding = deciding_batches(past)
+  if not (deciding.size < options.min_history <= past.size) { return false }
+  reported: List<Text> = check(field, counts, rows, past, options)
+    .filter_map(finding => match finding {
+      :vanished_category(found) => found.category
+      :odd_category(found) => found.category
+      else => none
+    })
+
+  not Set.of(reported).has_all(lost_since(deciding, counts, rows, options))
+}
+
+// An empty batch has no shares to compare, but it has lost every regular category. If they aren't
+// many, the large ones are still named, unless an odd volume already shows that they're gone.
+pub fn check_empty(
+  field: Str,
+  counts: Map<Text, Size>,
+  past: [PastField],
+  is_volume_odd: Bool,
+) -> List<Finding> {
   claim every finding in result { finding.counts_category(field, counts, 0) }
   claim every finding in result { counts_batches(finding, past) }
   claim if is_plainly_empty(counts, past) {
     if rules.has_lost_many(counts, rules.deciding(past)) {
       names_lost(result, field, counts, rules.deciding(past)) and not result.is_empty()
     } else {
-      result.is_empty()
+      result.is_empty() == (is_volume_odd or not rules.lacks_large_category(counts, past))
     }
   }
 
   tracks = tracks_of(counts, past)
-  if not has_lost_many(tracks, counts, past) { return [] }
   prove every track in tracks { track.counts_batches(past) }
+  if not has_lost_many(tracks, counts, past) {
+    if is_volume_odd { return [] }
+    return large_absentees(counts, past).map(track => track.vanished(field))
+  }
 
   deciding = deciding_batches(past)
   lost = tracks.filter(track => track.is_regular(deciding) and track.is_absent(counts))
@@ -125,6 +245,23 @@ pub fn check_empty(field: Str, counts: Map<Text, Size>, past: [PastField]) -> Li
 
   proof lost_tracks_are_named(tracks, findings, field, counts, past, deciding)
   findings
+}
+
+// Whether an empty batch seems to lack a large category, but too few batches had values to say so.
+pub fn may_lack_large(counts: Map<Text, Size>, past: [PastField], options: Options) -> Bool {
+  claim result
+    == (rules.deciding(past).size < options.min_history
+      and rules.lacks_large_category(counts, past))
+
+  deciding_batches(past).size < options.min_history and not large_absentees(counts, past).is_empty()
+}
+
+fn large_absentees(counts: Map<Text, Size>, past: [PastField]) -> List<Track> {
+  claim every track in result { track.counts_batches(past) and lacks(counts, track.category) }
+  claim result.is_empty() == not rules.lacks_large_category(counts, past)
+
+  if 2 * past.count(then => then.field.blanks < then.rows) <= past.size { return [] }
+  tracks_of(counts, past).filter(track => track.is_absent(counts) and track.is_large(past))
 }
 
 // Whether a batch seems to have lost many categories, but too few batches had values to say so.
@@ -140,7 +277,7 @@ pub fn may_have_lost_many(counts: Map<Text, Size>, past: [PastField], options: O
 }
 
 // A night on which the field was wholly blank would leave no category regular. So such nights have
-// no say in that, or in whether many are lost, unless they're at least half of the field's history.
+// no say in that, or in which are lost, unless they're at least half of the field's history.
 fn deciding_batches(past: [PastField]) -> List<PastField> {
   claim identical(result, rules.deciding(past))
 
@@ -165,10 +302,11 @@ fn tracks_of(counts: Map<Text, Size>, past: [PastField]) -> List<Track> {
   in_order = categories.keys().sorted()
   prove in_order.all_distinct(category => category)
   prove every category: Text { in_order.has(category) == is_known(category, counts, past) }
-  in_order.map(category => Track {
-    category,
-    counts: past.map(then => counts_in(then).get(category) else 0),
-  })
+  in_order.map(category => track_of(category, past))
+}
+
+fn track_of(category: Str, past: [PastField]) -> Track {
+  Track { category, counts: past.map(then => counts_in(then).get(category) else 0) }
 }
 
 fn counts_in(then: PastField) -> read Map<Text, Size> {
@@ -177,7 +315,7 @@ fn counts_in(then: PastField) -> read Map<Text, Size> {
 }
 
 // Returns what to expect of each category in a batch that has `rows` in all.
-fn levels_of(tracks: [Track], rows: Size, past: [PastField]) -> List<CountLevel> {
+fn usual_counts(tracks: [Track], rows: Size, past: [PastField], options: Options) -> List<Usual> {
   var levels = tracks.map(track => share_level(track.shares(past), rows))
   shared = shared_variations(levels.map(level => Peer {
     rows: level.median,
@@ -185,7 +323,8 @@ fn levels_of(tracks: [Track], rows: Size, past: [PastField]) -> List<CountLevel>
   }))
 
   for at, edit level in levels { level.root_deviation = max(level.root_deviation, shared[at]) }
-  levels
+  strict = options.for_each_of(tracks.size)
+  levels.map(level => level.usual(strict).at_most(rows))
 }
 
 data Losses {

@@ -5,7 +5,7 @@ import ./rules
 import ./usual { Share }
 
 // A count that has been smaller than this could fall to a quarter by chance.
-const least_with_floor = 40
+pub const least_with_floor = 40
 
 // A quarter of the least rows that a batch had, leaving out the empty ones.
 pub fn of_volume(past_rows: [Size]) -> Int {

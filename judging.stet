@@ -53,6 +53,10 @@ pub fn judge(history: History, batch: Batch, options: Options) -> Report {
 
   claim if result.verdict == :normal { passes_every_check(batch.profile, compared, options) }
   claim if rules.has_fallen_under_floor(batch.profile, compared) { result.verdict != :normal }
+  claim every name, field in batch.profile.fields {
+    if rules.has_lost_large(name, field, compared) { result.verdict != :normal }
+  }
+
   claim every finding in result.findings { finding.is_exact(batch.profile) }
   claim every finding in result.findings { rules.counts_baseline(finding, batch.profile, compared) }
   claim every finding in result.findings {
@@ -91,10 +95,8 @@ pub fn judge(history: History, batch: Batch, options: Options) -> Report {
   }
 
   var findings = List<Finding>(), unjudged = List<Text>()
-  if counts.check_volume(profile.rows, baseline.map(past => past.profile.rows), options)
-      is some(found) {
-    findings.push(:odd_volume(found))
-  }
+  odd_volume = counts.check_volume(profile.rows, baseline.map(past => past.profile.rows), options)
+  if odd_volume is some(found) { findings.push(:odd_volume(found)) }
 
   for name, _ in profile.fields {
     invariant every done, field in profile.fields {
@@ -127,9 +129,16 @@ pub fn judge(history: History, batch: Batch, options: Options) -> Report {
         }
     }
 
+    invariant odd_volume is none or not findings.is_empty()
+    invariant if findings.is_empty() and unjudged.is_empty() {
+      every done, field in profile.fields {
+        _rest.has(done) or not rules.has_lost_large(done, field, baseline)
+      }
+    }
+
     invariant every finding in findings { not rules.needs_key(finding) }
 
-    report = judge_field(name, profile, baseline, options)
+    report = judge_field(name, profile, baseline, options, is_volume_odd: odd_volume is not none)
     proof appending_keeps_names(findings, report.findings)
     findings.append(report.findings)
     if report.is_unjudged { unjudged.push(name) }
@@ -219,6 +228,7 @@ fn judge_field(
   profile: Profile,
   baseline: [read Batch],
   options: Options,
+  is_volume_odd: Bool,
 ) -> FieldReport {
   require profile.fields.has(name)
   claim every finding in result.findings { finding.is_exact(profile) }
@@ -238,6 +248,10 @@ fn judge_field(
       profile.rows,
       rules.earlier(name, profile.fields[name], baseline),
     )
+  }
+
+  claim if result.findings.is_empty() and not result.is_unjudged and not is_volume_odd {
+    not rules.has_lost_large(name, profile.fields[name], baseline)
   }
 
   claim if result.findings.is_empty() and not result.is_unjudged and profile.rows > 0 {
@@ -261,6 +275,7 @@ fn judge_field(
 
   field = profile.fields[name]
   past = past_fields(name, field, baseline)
+  proof categories.large_loss_is_under_floor(field, profile.rows, past)
   if profile.rows > 0 {
     has_history = past.size >= options.min_history
     return FieldReport {
@@ -268,6 +283,7 @@ fn judge_field(
       is_unjudged: batches_to_judge(field, profile.rows, past) < options.min_history
         or match field.values {
           :categories(by_category) => categories.may_have_lost_many(by_category, past, options)
+            or categories.has_unreported_loss(name, by_category, profile.rows, past, options)
           :numbers(numbers) => shifts.rests_on_young_groups(numbers, past, options)
           :texts => false
         },
@@ -277,10 +293,11 @@ fn judge_field(
   // All that an empty batch says about its fields is that their categories are gone.
   :categories(by_category) = field.values else return FieldReport {}
   prove by_category.is_empty()
-  if categories.may_have_lost_many(by_category, past, options) {
+  if categories.may_have_lost_many(by_category, past, options)
+      or categories.may_lack_large(by_category, past, options) {
     FieldReport { is_unjudged: true }
   } else {
-    FieldReport { findings: categories.check_empty(name, by_category, past) }
+    FieldReport { findings: categories.check_empty(name, by_category, past, is_volume_odd) }
   }
 }
 
@@ -351,7 +368,16 @@ fn check_field(name: Str, profile: Profile, past: [PastField], options: Options)
     not result.is_empty() and rules.names_lost(result, name, by_category, rules.deciding(past))
   }
 
-  claim if rules.is_field_under_floor(profile.fields[name], profile.rows, past) {
+  claim if rules.are_values_under_floor(
+    profile.rows - profile.fields[name].blanks,
+    profile.rows,
+    past,
+  ) {
+    not result.is_empty()
+  }
+
+  claim if rules.deciding(past).size >= options.min_history
+      and rules.is_field_under_floor(profile.fields[name], profile.rows, past) {
     not result.is_empty()
   }
 

@@ -110,9 +110,7 @@ pub fn judge(past: History, batch: Batch, options: Options = Options {}) -> Repo
 
   // Nor is one that lacks a category which always had 40 rows, apart from a few blank nights.
   claim every name, field in batch.profile.fields {
-    if rules.lacks_large_category(field, rules.earlier(name, field, baseline)) {
-      result.verdict != :normal
-    }
+    if rules.has_lost_large(name, field, baseline) { result.verdict != :normal }
   }
 
   // A shift is only put down to the mix if its other parts come to at most a quarter of the mix's,

@@ -1,6 +1,8 @@
 // The terms in which the claims on `judge` state the rules of README.md and NOTES.md. They're
 // written apart from the checks, and share no code with them, so that one slip can't change both.
+// The exception is `has_unreported_loss`, which rests on statistics that are only tested.
 
+import ./categories
 import ./finding { Finding }
 import ./fingerprint { Fingerprint }
 import ./history { Batch, precedes }
@@ -118,7 +120,7 @@ pub spec fn reports_losses(
 }
 
 // Whether a field has too little history for some check. Numbers need batches that had some, and so
-// do values that may be frozen, and categories of which many seem to be lost. An empty batch needs
+// do values that may be frozen, and categories that seem to be lost. An empty batch needs
 // no other history of its fields. A number's larger groups need history too.
 pub spec fn is_unjudged(
   name: Str,
@@ -129,7 +131,7 @@ pub spec fn is_unjudged(
   field = profile.fields.get(name) else return false
   past = earlier(name, field, baseline)
   if baseline.size < options.min_history { return true }
-  if may_have_lost_many(field, past, options) { return true }
+  if may_have_lost(name, field, profile.rows, past, options) { return true }
   if profile.rows == 0 { return false }
   if has_a_number(field) {
     past.count(then => has_a_number(then.field)) < options.min_history
@@ -139,10 +141,21 @@ pub spec fn is_unjudged(
   }
 }
 
-spec fn may_have_lost_many(field: Field, past: [PastField], options: Options) -> Bool {
+spec fn may_have_lost(
+  name: Str,
+  field: Field,
+  rows: Size,
+  past: [PastField],
+  options: Options,
+) -> Bool {
   deciding(past).size < options.min_history
     and field.values is :categories(counts)
-    and has_lost_many(counts, deciding(past))
+    and (has_lost_many(counts, deciding(past))
+      or if rows == 0 {
+        lacks_large_category(counts, past)
+      } else {
+        categories.has_unreported_loss(name, counts, rows, past, options)
+      })
 }
 
 // More than a quarter of a number's values are in groups that each have ten or more values, and
@@ -245,14 +258,22 @@ pub spec fn is_field_under_floor(field: Field, rows: Int, past: [PastField]) -> 
 
 // Rule 16: the field lacks a category that every night with values had in 40 rows or more, and
 // fewer than half of its nights were blank.
-pub spec fn lacks_large_category(field: Field, past: [PastField]) -> Bool {
-  2 * past.count(then => then.field.blanks >= then.rows) < past.size
-    and field.values is :categories(counts)
-    and any category: Text {
-      lacks(counts, category) and every then in past {
-        then.field.blanks >= then.rows or (categories_of(then.field).get(category) else 0) >= 40
-      }
-    }
+pub spec fn lacks_large_category(counts: Map<Text, Size>, past: [PastField]) -> Bool {
+  opaque
+
+  2 * past.count(then => then.field.blanks < then.rows) > past.size
+    and any category: Text { lacks(counts, category) and is_large(category, past) }
+}
+
+pub spec fn is_large(category: Str, past: [PastField]) -> Bool {
+  every then in past {
+    if then.field.blanks < then.rows { (categories_of(then.field).get(category) else 0) >= 40 }
+  }
+}
+
+pub spec fn has_lost_large(name: Str, field: Field, baseline: [read Batch]) -> Bool {
+  field.values is :categories(counts)
+    and lacks_large_category(counts, earlier(name, field, baseline))
 }
 
 // Whether an earlier batch had rows, and the same key as this one.

@@ -170,3 +170,20 @@ proof fn lost_tracks_are_named(
 
   prove every category in rules.regular(deciding) { is_known(category, counts, past) }
 }
+
+// A batch with rows that lacks a large category is under its floor, and an empty one has no floors.
+pub proof fn large_loss_is_under_floor(field: Field, rows: Size, past: [PastField]) {
+  claim if rows == 0 {
+    field.blanks > 0 or not rules.is_field_under_floor(field, rows, past)
+  } else if field.values is :categories(counts) and rules.lacks_large_category(counts, past) {
+    rules.is_field_under_floor(field, rows, past)
+  }
+
+  if rows > 0 and field.values is :categories(counts) and rules.lacks_large_category(counts, past) {
+    prove every category: Text {
+      if lacks(counts, category) and rules.is_large(category, past) {
+        rules.is_category_under_floor(category, counts, rows, rules.deciding(past))
+      }
+    }
+  }
+}

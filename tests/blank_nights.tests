@@ -86,9 +86,21 @@ test "any loss that's found without the blank nights is found with them, or leav
     if nights.size >= 6 {
       expect report.unjudged.is_empty() and Set.of(lost_in(report, nights)).has_all(Set.of(lost))
     } else if lost.is_empty() {
-      expect report.unjudged.is_empty()
+      // With so few nights, a field that's left with one region may be frozen.
+      expect report.unjudged.is_empty() == (tonight.fields["region"].sole_value is none)
     } else if not Set.of(lost_in(report, nights)).has_all(Set.of(lost)) {
       expect report.unjudged == ["region"]
     }
   }
+}
+
+test "two nights with values are enough to leave a field unjudged" {
+  (past, options) = (twelve_nights()[2..5], Options { min_history: 3 })
+  expect judged(each(compass(0, 0), compass(9, 500)), past, options).unjudged == ["region"]
+  expect judged(compass(500, 500), past, options).verdict == :normal
+}
+
+test "a loss that shows even with the blank night is reported, however few the others are" {
+  report = judged(compass(0, 500), List.filled(5, compass(100, 500)) + [regions([("", 1600)])])
+  expect report.findings is [:vanished_category(_)] and report.unjudged.is_empty()
 }

@@ -64,12 +64,22 @@ test "a night with no stores at all names them, even where empty nights are usua
 }
 
 test "an empty night has no other findings about its stores" {
-  (empty, few) = (night([], 0), List.filled(6, night(stores(1, 4), 100)))
-  expect judged(empty, few).findings is [:odd_volume(_)]
+  (empty, few) = (night([], 0), List.filled(6, night(stores(1, 4), 39)))
+  expect judged(empty, each(few, List.filled(6, night(stores(1, 4), 100)))).findings
+    is [:odd_volume(_)]
   expect judged(empty, few + List.filled(6, empty)).verdict == :normal
 
   // Five nights with rows are too little history for the field.
   expect vanished(judged(empty, [empty] + six_nights()[1..])).is_empty()
+}
+
+test "an empty night lacks the stores that always had 40 rows, even where empty nights are usual" {
+  (empty, large) = (night([], 0), night(stores(1, 4), each(40, 100)))
+  (others, options) = (List.filled(8, empty) + [each(empty, blank_night())], Options { window: 16 })
+  expect vanished(judged(empty, others + List.filled(6, large), options)) == stores(1, 4)
+
+  report = judged(empty, others + List.filled(5, large), options)
+  expect report.verdict == :undecided and report.unjudged == ["store"]
 }
 
 test "an empty night isn't normal while the stores that it lacks have too little history" {
