@@ -1,0 +1,104 @@
+// Amounts that arrive in the wrong unit, though their mean is too erratic or too near 0 to show it.
+
+import oddbatch { Cause, Profile, Report, Schema, Shift, profile_of }
+import random
+import ./feeds { Rows, judged }
+import ./noisy { wander }
+
+const grouped = Schema { groups: ["region"], numbers: ["amount"] }
+const ungrouped = Schema { numbers: ["amount"] }
+
+// Each run is a region, an amount and how many rows have them.
+type Runs = List<(Text, F64, Int)>
+
+fn night(runs: Runs, schema: Schema = grouped) -> Profile {
+  var rows = Rows()
+  for (region, amount, count) in runs { rows.grow_by(count, [region, "{amount}"]) }
+  profile_of(schema, ["region", "amount"], rows)
+}
+
+fn both_at(low: F64, high: F64) -> Runs {
+  [("north", low, 500), ("north", high, 500), ("south", low, 500), ("south", high, 500)]
+}
+
+fn shift_in(report: Report) -> Shift? {
+  report.findings
+    .filter_map(finding => if finding is :shifted_values(shift) { shift } else { none })
+    .first()
+}
+
+fn named(report: Report) -> List<Text> {
+  shift = shift_in(report) else return []
+  shift.groups.map(each => each.group[0])
+}
+
+fn with_a_rise() -> List<Profile> {
+  List.filled(6, night(both_at(19.0, 21.0))) + List.filled(6, night(both_at(25.0, 27.0)))
+}
+
+test "amounts are a hundredth of prices that have risen" {
+  rising = List.filled_by(12, day => night(both_at(F64(38 + 2 * day), F64(40 + 2 * day))))
+  (past, tonight) = each((with_a_rise(), both_at(0.25, 0.27)), (rising, both_at(0.62, 0.64)))
+  report = judged(night(tonight), past)
+  expect shift_in(report)?.cause == Cause.within_groups and named(report) == ["north", "south"]
+}
+
+test "the prices from before the rise and after it are both normal" {
+  tonight = each(both_at(19.0, 21.0), both_at(25.0, 27.0))
+  expect judged(night(tonight), with_a_rise()).verdict == :normal
+}
+
+// Ten credits and ten debits of each amount from 1 to 100 units.
+fn ledger(region: Text, unit: F64) -> Runs {
+  List.filled_by(200, at => (region, F64(at / 2 + 1) * [unit, -unit][at % 2], 10))
+}
+
+test "a ledger's amounts are a hundredth, and still cancel" {
+  schema = each(grouped, ungrouped)
+  report =
+    judged(night(ledger("all", 0.01), schema), List.filled(12, night(ledger("all", 1.0), schema)))
+  expect shift_in(report)?.field == "amount"
+}
+
+fn skewed(edit rng: random.Rng, region: Text, around: F64, count: Int) -> Runs {
+  List.filled_by(count, _ => (region, around * wander(edit rng, 1.2), 1))
+}
+
+test "sixty skewed amounts are a hundredth" {
+  var rng = random.new(1), found = 0
+  for _ in 0..100 {
+    past = List.filled_by(12, _ => night(skewed(edit rng, "all", 20.0, 60)))
+    if judged(night(skewed(edit rng, "all", 0.2, 60)), past).verdict == :unusual { found += 1 }
+  }
+
+  expect found >= 90
+}
+
+// One row in ten is 20 times as dear as the rest.
+fn country(name: Text, price: F64, rows: Int) -> Runs {
+  [(name, price, rows / 10 * 9), (name, 20.0 * price, rows / 10)]
+}
+
+fn two_currencies() -> List<Profile> {
+  List.filled(12, night(country("US", 10.0, 100) + country("JP", 1500.0, 1000)))
+}
+
+test "one group's skewed amounts are in cents, beside a larger currency" {
+  tonight = night(country("US", 1000.0, 100) + country("JP", 1500.0, 1000))
+  expect named(judged(tonight, two_currencies())) == ["US"]
+}
+
+test "a move from one currency to the other is a change of mix" {
+  report = judged(night(country("US", 10.0, 1090) + country("JP", 1500.0, 10)), two_currencies())
+  expect report.findings.filter(finding => finding is not :odd_category(_))
+      is [:shifted_values(shift)]
+    and shift.cause == :mix
+}
+
+test "wild rows don't hide that all of the others are in cents, and aren't a shift themselves" {
+  usual = both_at(19.0, 21.0)
+  past = List.filled(11, night(usual)) + [night(usual + [("north", 999_999.0, 1)])]
+  wild: Runs = [("north", 999_999.0, 1), ("south", 999_999.0, 1)]
+  expect judged(night(usual + wild), past).verdict == :normal
+  expect named(judged(night(both_at(1900.0, 2100.0) + wild), past)) == ["north", "south"]
+}
