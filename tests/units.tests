@@ -102,3 +102,54 @@ test "wild rows don't hide that all of the others are in cents, and aren't a shi
   expect judged(night(usual + wild), past).verdict == :normal
   expect named(judged(night(both_at(1900.0, 2100.0) + wild), past)) == ["north", "south"]
 }
+
+type Amounts = tight | skewed | canceling | mostly_zero | two_prices
+
+fn Amounts.draw(self, edit rng: random.Rng) -> F64 {
+  match self {
+    :tight => wander(edit rng, 0.05)
+    :skewed => wander(edit rng, 1.2)
+    :canceling => rng.normal()
+    :mostly_zero => if rng.chance(0.7) { 0.0 } else { -wander(edit rng, 0.5) }
+    :two_prices => if rng.chance(0.05) { 20.0 } else { 1.0 }
+  }
+}
+
+// Region "0" has the first price and count of rows, and so on. Prices wander by 20% a night, and
+// half of the nights have a wild row.
+fn drawn(edit rng: random.Rng, amounts: Amounts, regions: [(F64, Int)]) -> Profile {
+  level = wander(edit rng, 0.2)
+  var runs: Runs = [("0", 999_999.0, rng.below(2))]
+  for at, (price, rows) in regions {
+    for _ in 0..rows {
+      runs.push(("{at}", price * level * amounts.draw(edit rng), 1))
+    }
+  }
+
+  night(runs)
+}
+
+test "just the groups whose unit has changed are named, whatever their amounts are like" {
+  var rng = random.new(each(0..10))
+  amounts = each(Amounts.all)
+  past = List.filled_by(12, _ => drawn(edit rng, amounts, [(20.0, 100), (3000.0, 300)]))
+  for unit in [0.001, 0.01, 100.0] {
+    one = drawn(edit rng, amounts, [(20.0 * unit, 100), (3000.0, 300)])
+    both = drawn(edit rng, amounts, [(20.0 * unit, 100), (3000.0 * unit, 300)])
+    expect named(judged(one, past)) == ["0"] and named(judged(both, past)) == ["0", "1"]
+  }
+}
+
+test "where every group is small, a change of unit is put down to the values, and one of mix isn't" {
+  var rng = random.new(each(0..10))
+  amounts = each(Amounts.all)
+  usual = List.filled(30, (20.0, 2)) + List.filled(60, (3000.0, 8))
+  past = List.filled_by(12, _ => drawn(edit rng, amounts, usual))
+  for unit in [0.01, 100.0] {
+    tonight = drawn(edit rng, amounts, usual.map(((price, rows)) => (price * unit, rows)))
+    expect shift_in(judged(tonight, past))?.cause is some(:within_groups | :both)
+  }
+
+  remixed = drawn(edit rng, amounts, List.filled(30, (20.0, 8)))
+  expect shift_in(judged(remixed, past))?.cause is none | some(:mix)
+}
