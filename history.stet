@@ -85,9 +85,10 @@ pub fn History.accept(edit self, take batch: Batch) fails AcceptError {
 fn is_same_batch(first: Batch, second: Batch) -> Bool {
   claim result == rules.is_same_batch(first, second)
 
-  first == second
-    or first == Batch { ..second, profile: second.profile.without_value_sums() }
-    or second == Batch { ..first, profile: first.profile.without_value_sums() }
+  first.id == second.id
+    and first.time == second.time
+    and first.period == second.period
+    and (first.profile.is_form_of(second.profile) or second.profile.is_form_of(first.profile))
 }
 
 // Keeps a batch out of every baseline from now on, even if it had been accepted.

@@ -28,6 +28,7 @@ pub type Repeats = profile.Repeats
 pub type RecurringKey = profile.RecurringKey
 pub type Fingerprint = fingerprint.Fingerprint
 pub type Summary = summary.Summary
+pub type Magnitudes = summary.Magnitudes
 pub type Number = summary.Number
 
 pub type Batch = history.Batch

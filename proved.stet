@@ -160,7 +160,7 @@ pub proof fn same_spelling_is_a_copy_of_an_old_batch(
   saved: Profile,
 ) {
   require not sorted.key.is_empty(), first.has_schema(sorted), second.has_schema(sorted)
-  require rules.is_earlier_form(saved, second.profile)
+  require rules.is_form_of(saved, second.profile)
   claim if not first.rows.is_empty()
       and is_permutation(first.records(sorted), second.records(sorted)) {
     rules.is_copy(:whole, first.profile, saved)

@@ -7,7 +7,8 @@ import ./finding { Finding }
 import ./fingerprint { Fingerprint }
 import ./history { Batch, precedes }
 import ./judging { Report }
-import ./profile { Field, Group, Numbers, Part, PastField, Profile }
+import ./profile { Field, Group, Numbers, Part, PastField, Profile, Records }
+import ./summary { Summary }
 import ./usual { Options }
 
 // What a field is compared with: itself in each baseline batch that had rows, and had it as the
@@ -340,25 +341,55 @@ pub spec fn is_same_batch(first: Batch, second: Batch) -> Bool {
   first.id == second.id
     and first.time == second.time
     and first.period == second.period
-    and (first.profile == second.profile
-      or is_earlier_form(first.profile, second.profile)
-      or is_earlier_form(second.profile, first.profile))
+    and (is_form_of(first.profile, second.profile) or is_form_of(second.profile, first.profile))
 }
 
-// `earlier` is `profile` without its sums by value, and has all the rest.
-pub spec fn is_earlier_form(earlier: Profile, profile: Profile) -> Bool {
+// `earlier` is `profile`, though it may be without its magnitudes or its sums by value.
+pub spec fn is_form_of(earlier: Profile, profile: Profile) -> Bool {
   earlier.rows == profile.rows
-    and earlier.fields == profile.fields
-    and match (earlier.records, profile.records) {
-      (some(then), some(records)) => then.schema == records.schema
-        and then.repeats == records.repeats
-        and then.whole == as_spelled(records.whole)
+    and (earlier.fields == profile.fields or lack_magnitudes(earlier.fields, profile.fields))
+    and (earlier.records == profile.records or lacks_value_sums(earlier.records, profile.records))
+}
+
+pub spec fn lack_magnitudes(earlier: Map<Text, Field>, fields: Map<Text, Field>) -> Bool {
+  opaque
+
+  (every name, _ in earlier { fields.has(name) }) and every name, field in fields {
+    earlier.get(name) is some(then) and lacks_magnitudes(then, field)
+  }
+}
+
+// `earlier` is `field` without its magnitudes, and has all the rest.
+pub spec fn lacks_magnitudes(earlier: Field, field: Field) -> Bool {
+  opaque
+
+  earlier.blanks == field.blanks
+    and earlier.commonest == field.commonest
+    and earlier.sole_value == field.sole_value
+    and match (earlier.values, field.values) {
+      (:numbers(then), :numbers(numbers)) => then.grouped_by == numbers.grouped_by
+        and then.all == numbers.all.map(each => bare(each))
         and every group: List<Text> {
-          then.groups.get(group) == records.groups.get(group).map(each => as_spelled(each))
+          then.groups.get(group) == numbers.groups.get(group).map(each => bare(each))
         }
-      (none, none) => true
-      else => false
+      else => earlier.values == field.values
     }
+}
+
+spec fn bare(summary: Summary) -> Summary { Summary { ..summary, magnitudes: none } }
+
+// `earlier` is `later` without its sums by value, and has all the rest.
+pub spec fn lacks_value_sums(earlier: Records?, later: Records?) -> Bool {
+  match (earlier, later) {
+    (some(then), some(records)) => then.schema == records.schema
+      and then.repeats == records.repeats
+      and then.whole == as_spelled(records.whole)
+      and every group: List<Text> {
+        then.groups.get(group) == records.groups.get(group).map(each => as_spelled(each))
+      }
+    (none, none) => true
+    else => false
+  }
 }
 
 spec fn as_spelled(fingerprint: Fingerprint) -> Fingerprint {

@@ -8,9 +8,20 @@ pub const max_magnitude = 1e100
 
 pub type Number = F64 where -max_magnitude <= it <= max_magnitude
 
-// `deviation` is the standard deviation of the values.
-pub data Summary { count: Size, low: Number, high: Number, mean: Number, deviation: F64 }
-  where count > 0 and low <= mean <= high and 0.0 <= deviation <= high - low
+pub data Summary {
+  count: Size,
+  low: Number,
+  high: Number,
+  mean: Number,
+  // The standard deviation of the values.
+  deviation: F64,
+  // It's none if every value is 0, or an earlier release made this.
+  magnitudes: Magnitudes? = none,
+} where count > 0 and low <= mean <= high and 0.0 <= deviation <= high - low
+
+// Of the `count` values that aren't 0, the middle half run from `low` to `high`, ignoring signs.
+pub data Magnitudes { count: Size, low: F64, high: F64 }
+  where count > 0 and 0.0 < low <= high <= max_magnitude
 
 // Reads a decimal number such as 12, -0.5 or 1e6, which may have spaces around it.
 pub fn read_number(cell: Str) -> Number? {
@@ -28,8 +39,9 @@ pub fn summarize(values: [Number]) -> Summary? {
   claim recount.spans(result, values)
 
   (low, high, count) = (try values.min(), try values.max(), values.size)
+  magnitudes = magnitudes_of(values)
   if low == high {
-    return Summary { count, low, high, mean: low, deviation: 0.0 }
+    return Summary { count, low, high, mean: low, deviation: 0.0, magnitudes }
   }
 
   var above_low = math.ExactSum.new()
@@ -45,5 +57,14 @@ pub fn summarize(values: [Number]) -> Summary? {
     high,
     mean,
     deviation: (high - low) * (squares.value() / F64(count)).sqrt(),
+    magnitudes,
   }
+}
+
+fn magnitudes_of(values: [Number]) -> Magnitudes? {
+  var ascending = values.filter_map(value => if value == 0.0 { none } else { value.abs() })
+  if ascending.is_empty() { return none }
+  ascending.sort()
+  last = ascending.size - 1
+  Magnitudes { count: ascending.size, low: ascending[last / 4], high: ascending[last - last / 4] }
 }

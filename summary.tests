@@ -23,3 +23,9 @@ test "only a finite number of a workable size is read" {
   expect read_number("-0")?.bits() == 0
   expect read_number(each("nan", "inf", "1e101", "1,5", "$3")) is none
 }
+
+test "the middle half of the magnitudes leaves out zeros, signs and a few wild values" {
+  expect summarize([0.0, -7.0, 1e-9, 0.0, 3.0, -1e9, 5.0])?.magnitudes
+    == Magnitudes { count: 5, low: 3.0, high: 7.0 }
+  expect summarize([0.0, 0.0]) is some(zeros) and zeros.magnitudes is none
+}

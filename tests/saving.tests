@@ -1,7 +1,7 @@
 import json
 import oddbatch { Batch, History, Profile, Schema, judge, profile_of }
-import ./feeds { batch_on, history_of, judged }
-import ./orders { accepted, fresh, fresh_in, fresh_week, keyed, night, with_orders }
+import ./feeds { batch_on, history_of, judged, saved_without_magnitudes }
+import ./orders { accepted, fresh, fresh_in, fresh_week, keyed, night, with_amounts, with_orders }
 
 fn sample(price: F64) -> Profile {
   schema = Schema { groups: ["region"], numbers: ["price"], texts: ["note"] }
@@ -49,6 +49,8 @@ test "a history that breaks the rules isn't read" {
     (`"blanks":2`, `"blanks":4`),
     (`"north":2`, `"north":1`),
     (`"low":0.1`, `"low":50`),
+    (`"all":{"count":3,"low":0.1`, `"all":{"count":3,"low":50`),
+    (`"magnitudes":{"count":3,"low":0.1`, `"magnitudes":{"count":3,"low":0`),
   )
 
   expect saved().contains(good)
@@ -86,10 +88,19 @@ fn old_history() -> Text {
 test "a history from before there were keys still opens, and leaves a key unjudged" {
   history = json.decode<History>(old_history())
   keyless = Schema { ..keyed, key: [] }
-  expect json.encode(accepted(fresh_week(), keyless)) == old_history()
+  expect saved_without_magnitudes(accepted(fresh_week(), keyless)) == old_history()
   expect judge(history, night(8, fresh(7), keyless)).verdict == :normal
   report = judge(history, night(8, fresh(7)))
   expect (report.verdict, report.findings, report.unjudged) == (:undecided, [], ["order"])
+}
+
+test "a batch that was saved without magnitudes can be accepted again, which changes nothing" {
+  schema = each(keyed, Schema { ..keyed, key: [] })
+  old_text = saved_without_magnitudes(accepted(fresh_week(), schema))
+  var history = json.decode<History>(old_text)
+  history.accept(night(3, fresh(3), schema))
+  expect json.encode(history) == old_text
+  expect history.accept(night(3, with_amounts(fresh(3), "18", "22"), schema)) fails :id_in_use("b3")
 }
 
 test "a saved history still finds repeats and copies" {
