@@ -27,7 +27,7 @@
 - A rejection is final, so a corrected delivery needs a new id.
 - A cell is blank if it's empty or only Unicode white space, which includes no-break and zero-width spaces. Categories are compared exactly as they're spelled, and rows with a blank group form a group of their own.
 - A row is refused, and leaves the profiler as it was, if it has the wrong number of cells or a number that can't be read, such as one with a no-break space beside it. So is a number beyond ±1e100, whose sums could overflow. Numbers are kept to about 16 digits, so longer ones that differ may count as the same.
-- Accepting the same batch twice changes nothing, even if it was first profiled before numbers were compared by value. But a different batch can't take an accepted id, and with a key, one whose numbers are spelled another way is different.
+- Accepting the same batch twice changes nothing, even if an earlier release first profiled it. But a different batch can't take an accepted id, and with a key, one whose numbers are spelled another way is different.
 - A batch with the same time isn't earlier, so a copy under another id isn't in its original's baseline. With a key, each is still a copy of the other, once the other is accepted. A baseline has no age limit.
 - A field is compared with the baseline batches that had rows, and had it under the same name and as the same kind. A number that has values is only compared with the batches in which it had some. A field that's dropped from the schema is no longer checked.
 - An empty batch is judged only by its volume, and by rules 6 and 16. It's unusual if no baseline batch was empty. The categories of rule 16 are only named if its volume isn't odd. If it breaks either rule by a field's history, but that history is too short, the field is unjudged.
@@ -42,6 +42,7 @@
 - A group's history is the batches that were grouped by the same fields, and in which it had a value. A number with no groups is never unjudged for them, even if it had some until last night.
 - If a batch or a group has more values than it had in the whole baseline, its mean may stray as far as chance would take the mean of so few.
 - A finding's sentence says why its cause is unknown. `Cause.explanation` can't, so it only says that the reason isn't clear.
+- A group is named for its typical size only if it has 10 values that aren't 0. A shift that only the whole number's typical size shows has an unknown cause if the number has no groups.
 - A few wild values aren't a shifted mean. They're an odd range if they're over three times as far from the usual mean as any value in the baseline, and the batch's extreme is a surprise by the usual rule.
 - Blank nights still count toward a category's usual range. If only two nights had values, the absence of any category that both had is taken as a loss that they show.
 - Profiles from before numbers were compared by value don't make a batch undecided.

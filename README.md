@@ -67,7 +67,7 @@ A verdict is `unusual` if there's any finding. Otherwise it's `undecided` if the
 | `vanished_category` | A dependable category has no rows. |
 | `odd_category` | A category, perhaps a new one, has too many rows or too few. |
 | `frozen_field` | A field that usually varies has one value throughout. |
-| `shifted_values` | A number's mean has moved, overall or within groups. Its `cause` is `within_groups`, `mix`, `both`, or `unknown` if the groups have too little history to tell, or if the mix changed and the values may have shifted too. It also says how much of the change is due to each. |
+| `shifted_values` | A number's mean or its typical size has moved, overall or within groups. Its `cause` is `within_groups`, `mix`, `both`, or `unknown` if the groups have too little history to tell, or if the mix changed and the values may have shifted too. It also says how much of the change is due to each. |
 | `odd_range` | A number has a value far beyond any in the baseline. |
 | `repeated_keys` | Too many rows repeat a key within the batch. This and the next two need a `key`. |
 | `copied_batch` | The batch has the same rows as an accepted one. |
@@ -122,6 +122,16 @@ A field's regular categories are those that were in every baseline batch that it
 
 If many are lost and fewer than `min_history` batches remain, the field is unjudged. A smaller loss of rare categories may pass as chance, and so may any loss if the field was wholly blank in half of its batches or more.
 
+A mean can hide a change of unit, so a number and each of its groups also have a typical size. That's the range of the middle half of their values, ignoring zeros and signs. It has shifted if both of its ends are more than ten times those of every baseline batch, or under a tenth of them, and it overlaps none of those ranges. This takes ten values that aren't 0, and `min_history` batches that had any, whatever `threshold` and `min_change` are. Where the mean doesn't show the shift, the finding or its group has a `rescaling`, which the sentence gives:
+
+    amount has a typical size of 0.25 to 0.27 in 2000 rows, where 19 to 27 is usual: its values shifted within groups; …
+
+A change of mix can move a whole number's typical size too. So that's ignored if half of its values are in groups that haven't moved that far from their own median night. It's put down to the values if more than half are in groups that have, with enough history, and otherwise it doesn't say why. The rule has limits:
+- A change of tenfold or less, such as pounds for kilograms, is left to the mean and the range. So is a change of sign, one to 0, or one in under three quarters of the values.
+- It misses a change that's smaller than the middle half is wide, as with two currencies in equal parts of one group.
+- One accepted batch at about the new size hides a change while it's in the baseline, even if it had a single value.
+- Profiles that were saved before this rule have no typical size. They don't count for it, and don't make a batch undecided, so it starts once `min_history` newer ones are in the baseline. Accepting an old batch again changes nothing, so to start at once, profile the old files into a new history and repeat your rejections.
+
 A noisy or short history can hide a real shift within groups. So the cause of a shift is the mix alone only if the part within groups, together with the unexplained part from groups with too little history, is at most a quarter of the part from the mix, ignoring signs. If it's more than that, but the part within groups is neither a surprise nor the larger part, the cause is unknown.
 
 A group that's in fewer than `min_history` baseline batches has too little history to be checked, as every group has after a change to `groups`. A number is unjudged if more than a quarter of its values are in such groups that each have ten or more values. Its findings still stand. Up to a quarter, or in smaller groups, only the overall mean and range watch those values, so a real shift there can pass. A feed whose large groups are always new is never normal, so put such a field in `texts`.
@@ -141,11 +151,11 @@ What counts as surprising is only tested. So it isn't proved that a healthy batc
 - A batch is never in its own baseline. The baseline is the latest `window` accepted batches that are earlier and have the same period. Each is there once, just as it was accepted.
 - A rejected batch is in no baseline, and can't be accepted afterward. A rejection is never forgotten.
 - `accept` and `reject` leave every other batch alone, and `forget_before` keeps exactly the batches from its moment on.
-- `accept` only refuses a rejected id, or one that a different batch has. A batch that was first profiled before numbers were compared by value still counts as the same batch.
+- `accept` only refuses a rejected id, or one that a different batch has. A batch that was first profiled without sums by value or typical sizes still counts as the same batch.
 
 **Profiles,** from `profile_of` or a `Profiler`
 - A profile has just the schema's fields, each of its own kind.
-- Its counts of rows, blanks and categories are exact, and so is a number's count of values, in all and by group. So are the count of a field's commonest value, its value if it has just one, and a number's least and greatest. Reading a cell as a number, and working out means and deviations, are only tested.
+- Its counts of rows, blanks and categories are exact, and so is a number's count of values, in all and by group. So are the count of a field's commonest value, its value if it has just one, and a number's least and greatest. Reading a cell as a number, and working out means, deviations and typical sizes, are only tested.
 - It has repeats and fingerprints just if its schema has a key. Its repeats, its count of keys that recur and the three commonest keys are exact.
 - A header is refused just when one of the schema's columns is missing from it or doubled, or the schema lists a name twice among its fields or twice in its key. A row is refused just when it has the wrong width or a number that can't be read, and it leaves the profiler as it was.
 - The same rows in any order give the same profile and the same report. If they're refused in one order they aren't accepted in another, though the error may be about a different row.
@@ -173,17 +183,17 @@ What counts as surprising is only tested. So it isn't proved that a healthy batc
 - A batch with no key, no rows or too little history of its key gets none of these three findings.
 
 **Findings**
-- A finding's counts of the batch's rows are exact. So are the repeats and the keys shown, a frozen field's value and an odd range's `low` and `high`. That's for a profile that this package made. For one that you build or edit, the counts are the profile's own. Means and usual ranges are only tested.
+- A finding's counts of the batch's rows are exact. So are the repeats and the keys shown, a frozen field's value and an odd range's `low` and `high`. That's for a profile that this package made. For one that you build or edit, the counts are the profile's own. Means, typical sizes and usual ranges are only tested.
 - A vanished category's `seen_in` and `batches` are counted from the baseline batches that its field is compared with. Its `median_rows` is only tested.
 - A shift's cause is never `mix` if its `within` and `unexplained` parts come to more than a quarter of its part from the mix, and is always `within_groups` or `both` if it names a group. Working out those parts is only tested. Rises in some groups cancel falls in others, so a real shift that names no group can still be put down to the mix.
 
 ## What's checked as it runs
-Reading a saved history checks that no batch is both accepted and rejected, and that each is under its own id. Every profile that's made or read is checked for fields whose counts add up. Its counts of repeats and its fingerprints' rows are checked against each other, but not against its own `rows`.
+Reading a saved history checks that no batch is both accepted and rejected, and that each is under its own id. Every profile that's made or read is checked for fields whose counts add up. Its counts of repeats and its fingerprints' rows are checked against each other, but not against its own `rows`. A number's count of values that aren't 0 isn't checked against the others.
 
 ## What's only tested
 - Everything statistical: medians and deviations, what counts as surprising, and which cause a shift has, apart from the limits above. These are tested on examples, generated batches and simulated feeds.
 - That a key leaves the other findings as they were. That and the rules for repeats and copies are tried against a model that keeps every row.
 - That a single value which repeats a baseline batch's isn't a shift.
 - The rates of false alarms. slow/false_alarms.stet holds 36,000 nights of each simulated feed to them. It takes minutes, so run it by hand after a change to the statistics. The ordinary tests try fewer nights, with looser limits.
-- The sentences for findings, a report's JSON, that a saved history reads back the same, and that one from before there were keys or sums by value still opens.
+- The sentences for findings, a report's JSON, that a saved history reads back the same, and that one from before there were keys, sums by value or typical sizes still opens.
 - That `Batch.daily` gives a batch its day of the week.

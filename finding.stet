@@ -38,7 +38,8 @@ pub data OddCategory { field: Text, category: Text, count: Size, rows: Size, usu
 // A field that usually varies has this value in `count` rows, and is blank in any others.
 pub data FrozenField { field: Text, value: Text, count: Size }
 
-// The mean of a field's `count` values has shifted, overall or within groups.
+// A field's `count` values have shifted in their mean or their magnitudes, overall or within
+// groups.
 pub data Shift {
   field: Text,
   count: Size,
@@ -53,9 +54,21 @@ pub data Shift {
   unexplained: F64,
   // The groups that have shifted enough to be a surprise by themselves.
   groups: List<GroupShift>,
+  // This is only there if the magnitudes show a shift that the mean doesn't. So is a group's.
+  rescaling: Rescaling? = none,
 }
 
-pub data GroupShift { group: Group, count: Size, mean: F64, usual: Usual }
+pub data GroupShift {
+  group: Group,
+  count: Size,
+  mean: F64,
+  usual: Usual,
+  rescaling: Rescaling? = none,
+}
+
+// Ignoring zeros and signs, the middle half of the values run from `low` to `high`. In each
+// baseline batch, they were between `usual_low` and `usual_high`.
+pub data Rescaling { low: F64, high: F64, usual_low: F64, usual_high: F64 }
 
 pub table Cause | explanation: Str {
   within_groups | "its values shifted within groups"
@@ -209,9 +222,11 @@ fn repeats_text(found: RepeatedKeys) -> Text {
 }
 
 fn shift_text(shift: Shift) -> Text {
-  var text = "{shift.field} {mean_text(shift.mean, shift.count, shift.usual)}: {cause_text(shift)}"
+  overall = change_text(shift.mean, shift.count, shift.usual, shift.rescaling)
+  var text = "{shift.field} {overall}: {cause_text(shift)}"
   for each in shift.groups {
-    text.add("; {cells_text(each.group)} {mean_text(each.mean, each.count, each.usual)}")
+    change = change_text(each.mean, each.count, each.usual, each.rescaling)
+    text.add("; {cells_text(each.group)} {change}")
   }
 
   text
@@ -219,16 +234,27 @@ fn shift_text(shift: Shift) -> Text {
 
 fn cause_text(shift: Shift) -> Text {
   if shift.cause != :unknown { return shift.cause.explanation }
-  if lacks_history(shift.within, shift.mix, shift.unexplained, shift.usual) {
+  if shift.rescaling is not none
+      or lacks_history(shift.within, shift.mix, shift.unexplained, shift.usual) {
     "it shifted, and there's too little history of its groups to say why"
   } else {
     "the mix of groups changed, and the values may have shifted within groups too"
   }
 }
 
-fn mean_text(mean: F64, count: Size, usual: Usual) -> Text {
-  "averages {rounded(mean, usual.high - usual.low)} in {rows_text(count)}, "
-    + bounds_text(usual.low, usual.high)
+fn change_text(mean: F64, count: Size, usual: Usual, rescaling: Rescaling?) -> Text {
+  if rescaling is some(found) {
+    "has a typical size of {sizes_text(found.low, found.high)} in {rows_text(count)}, "
+      + "where {sizes_text(found.usual_low, found.usual_high)} is usual"
+  } else {
+    "averages {rounded(mean, usual.high - usual.low)} in {rows_text(count)}, "
+      + bounds_text(usual.low, usual.high)
+  }
+}
+
+fn sizes_text(low: F64, high: F64) -> Text {
+  (least, most) = (rounded(low, low), rounded(high, high))
+  if least == most { least } else { "{least} to {most}" }
 }
 
 fn bounds_text(low: F64, high: F64) -> Text {

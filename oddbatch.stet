@@ -47,6 +47,7 @@ pub type OddCategory = finding.OddCategory
 pub type FrozenField = finding.FrozenField
 pub type Shift = finding.Shift
 pub type GroupShift = finding.GroupShift
+pub type Rescaling = finding.Rescaling
 pub type Cause = finding.Cause
 pub type OddRange = finding.OddRange
 pub type RepeatedKeys = finding.RepeatedKeys

@@ -1,15 +1,16 @@
-// Finds a number whose mean has shifted, and works out whether its values did or only the mix of
-// groups.
+// Finds a number whose mean or magnitudes have shifted, and works out whether its values did or
+// only the mix of groups.
 
-import ./finding { Cause, GroupShift, Shift, lacks_history }
+import ./finding { Cause, GroupShift, Rescaling, Shift, lacks_history }
 import ./peers { Peer, shared_variations }
 import ./profile { Group, Numbers, PastField }
 import ./rules
 import ./summary { Summary }
+import ./units
 import ./usual { Level, Options, Usual, level_of, median, telling_rows }
 
 // A group that's in this batch, and in enough of the baseline to have a usual mean.
-data Familiar { group: Group, now: Summary, level: Level }
+data Familiar { group: Group, now: Summary, level: Level, rescaling: Rescaling? }
 
 // `past` has the field from each baseline batch that had a value in it.
 pub fn check(field: Str, numbers: Numbers, past: [Numbers], options: Options) -> Shift? {
@@ -27,10 +28,12 @@ pub fn check(field: Str, numbers: Numbers, past: [Numbers], options: Options) ->
   familiar = familiar_groups(numbers, alike, options)
   groups = shifted_groups(familiar, options)
   parts = split_change(numbers, all, level, familiar, alike, options)
-  has_shifted_within = parts.has_shifted_within or not groups.is_empty()
-  if not has_shifted_within and not has_shifted(all.mean, standard_error(all), level, options) {
-    return none
-  }
+  rescaling = units.check(all, earlier, options)
+  source = rescaling.map(_ => units.source_of(numbers, alike, options))
+  is_rescaled = source is some(:values | :unknown)
+  has_shifted_within = parts.has_shifted_within or not groups.is_empty() or source is some(:values)
+  has_mean_shifted = has_shifted(all.mean, standard_error(all), level, options)
+  if not has_shifted_within and not has_mean_shifted and not is_rescaled { return none }
 
   // A few wild values aren't a shift by themselves, but they do stop one being put down to the mix.
   values_moved = has_shifted_within or not parts.is_usual_within
@@ -40,11 +43,16 @@ pub fn check(field: Str, numbers: Numbers, past: [Numbers], options: Options) ->
     count: all.count,
     mean: all.mean,
     usual: overall,
-    cause: cause_of(parts, values_moved, overall),
+    cause: if values_moved or has_mean_shifted {
+      cause_of(parts, values_moved, overall)
+    } else {
+      :unknown
+    },
     within: parts.within,
     mix: parts.mix,
     unexplained: parts.unexplained,
     groups,
+    rescaling: if is_rescaled and not has_mean_shifted { rescaling } else { none },
   }
 }
 
@@ -126,7 +134,12 @@ fn familiar_groups(numbers: Numbers, past: [Numbers], options: Options) -> List<
   for group, now in numbers.groups {
     seen = past.filter_map(then => then.groups.get(group))
     if seen.size >= options.min_history {
-      familiar.push(Familiar { group, now, level: level_of_mean(now, seen) })
+      familiar.push(Familiar {
+        group,
+        now,
+        level: level_of_mean(now, seen),
+        rescaling: units.check(now, seen, options),
+      })
     }
   }
 
@@ -146,14 +159,17 @@ fn shifted_groups(familiar: [Familiar], options: Options) -> List<GroupShift> {
   }
 
   strict = options.for_each_of(large.size)
-  large
-    .filter(each => has_shifted(each.now.mean, standard_error(each.now), each.level, strict))
-    .map(each => GroupShift {
+  large.filter_map(each => {
+    has_mean_shifted = has_shifted(each.now.mean, standard_error(each.now), each.level, strict)
+    if not has_mean_shifted and each.rescaling is none { return none }
+    GroupShift {
       group: each.group,
       count: each.now.count,
       mean: each.now.mean,
       usual: each.level.usual(strict),
-    })
+      rescaling: if has_mean_shifted { none } else { each.rescaling },
+    }
+  })
 }
 
 // Groups may be in different units, so each one's variation is a fraction of its own spread.

@@ -1,8 +1,9 @@
 // Amounts that arrive in the wrong unit, though their mean is too erratic or too near 0 to show it.
 
-import oddbatch { Cause, Profile, Report, Schema, Shift, profile_of }
+import json
+import oddbatch { Cause, History, Options, Profile, Report, Schema, Shift, judge, profile_of }
 import random
-import ./feeds { Rows, judged }
+import ./feeds { Rows, batch_on, history_of, judged, saved_without_magnitudes, sentences }
 import ./noisy { wander }
 
 const grouped = Schema { groups: ["region"], numbers: ["amount"] }
@@ -152,4 +153,65 @@ test "where every group is small, a change of unit is put down to the values, an
 
   remixed = drawn(edit rng, amounts, List.filled(30, (20.0, 8)))
   expect shift_in(judged(remixed, past))?.cause is none | some(:mix)
+}
+
+test "the sentence gives typical sizes where the mean doesn't show the change" {
+  expect sentences(judged(night(ledger("all", 0.01)), List.filled(12, night(ledger("all", 1.0)))))
+    == [
+      "amount has a typical size of 0.25 to 0.76 in 2000 rows, where 25 to 76 is usual: its values shifted within groups; "
+        + `"all" has a typical size of 0.25 to 0.76 in 2000 rows, where 25 to 76 is usual`,
+    ]
+
+  tonight = night(country("US", 1000.0, 100) + country("JP", 1500.0, 1000))
+  expect sentences(judged(tonight, two_currencies())) is [sentence]
+    and sentence.ends_with(`; "US" has a typical size of 1000 in 100 rows, where 10 is usual`)
+}
+
+test "without groups or a history of them, there's no saying why the magnitudes changed" {
+  past = List.filled(12, night(ledger("all", 1.0), ungrouped))
+  report = judged(night(ledger("all", 0.01), each(ungrouped, grouped)), past)
+  expect shift_in(report)?.cause == Cause.unknown
+  expect sentences(report)[0].ends_with("there's too little history of its groups to say why")
+}
+
+test "a ledger that moves to its other currency hasn't shifted" {
+  (dollars, yen) = (ledger("US", 1.0), ledger("JP", 150.0))
+  past = List.filled(12, night(dollars + yen + yen + yen + yen + yen))
+  expect shift_in(judged(night(dollars), past)) is none
+}
+
+// With these options a mean is never a surprise.
+fn is_rescaled(tonight: Runs, past: [Profile]) -> Bool {
+  shift_in(judged(night(tonight), past, Options { threshold: 1e9 })) is not none
+}
+
+fn halves(low: F64, high: F64) -> Runs { [("all", low, 5), ("all", high, 5)] }
+
+test "both ends of the middle half have to move more than tenfold, and leave no overlap" {
+  (usual, moved, is_found) = each(
+    (halves(1.0, 2.0), halves(11.0, 21.0), true),
+    (halves(1.0, 2.0), halves(10.0, 21.0), false),
+    (halves(1.0, 2.0), halves(11.0, 20.0), false),
+    (halves(1.0, 99.0), halves(100.0, 9900.0), true),
+    (halves(1.0, 100.0), halves(100.0, 10_000.0), false),
+  )
+
+  expect is_rescaled(moved, List.filled(6, night(usual))) == is_found
+  expect is_rescaled(usual, List.filled(6, night(moved))) == is_found
+  expect not is_rescaled(moved, List.filled(11, night(usual)) + [night(moved)])
+}
+
+test "it takes ten values that aren't 0, and six batches that had any" {
+  (values, batches) = (each(9, 10), each(5, 6))
+  zeros: Runs = [("all", 0.0, 100)]
+  past = List.filled(batches, night(zeros + [("all", 1.0, 1)])) + [night(zeros)]
+  expect is_rescaled(zeros + [("all", 100.0, values)], past) == (values == 10 and batches == 6)
+}
+
+test "a history that was saved without magnitudes finds a change of unit after six new batches" {
+  var history = json.decode<History>(saved_without_magnitudes(history_of(with_a_rise())))
+  expect judge(history, batch_on(12, night(both_at(25.0, 27.0)))).verdict == :normal
+
+  for day in 12..18 { history.accept(batch_on(day, night(both_at(19.0, 21.0)))) }
+  expect named(judge(history, batch_on(18, night(both_at(0.19, 0.21))))) == ["north", "south"]
 }
