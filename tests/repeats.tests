@@ -3,7 +3,9 @@
 import json
 import oddbatch { Schema, Usual, judge }
 import ./feeds { Rows, sentences }
-import ./orders { accepted, fresh, fresh_week, header, judged_after, keyed, night, with_orders }
+import ./orders {
+  accepted, fresh, fresh_in, fresh_week, header, judged_after, keyed, night, with_orders,
+}
 
 test "a fresh batch is normal, even with some of its orders blank" {
   rows = with_orders(fresh(8), List.filled(each(0, 10), ""))
@@ -51,6 +53,21 @@ test "one baseline batch with a repeat is enough for the usual rule" {
   week[0] = paired(1, 1)
   expect judged_after(week, paired(8, 10)).verdict == :normal
   expect judged_after(week, paired(8, 11)).findings is [:repeated_keys(_)]
+}
+
+// Of 2,000 rows, this many repeat another's order.
+fn large_night(day: Int, repeats: Int) -> Rows {
+  rows = fresh_in("north", day, 1000) + fresh_in("south", day, 1000)
+  with_orders(rows, List.filled_by(2 * repeats, at => "{day} pair {at / 2}"))
+}
+
+test "a doubled file has too many repeats, though only some baseline batches had any" {
+  history = accepted(List.filled_by(12, day => large_night(day, 60 * (day % 2))))
+  expect judge(history, night(13, large_night(13, 240))).verdict == :normal
+  for repeats in [241, 1000] {
+    expect sentences(judge(history, night(13, large_night(13, repeats)))) is [sentence]
+      and sentence.starts_with("order has {repeats} repeats in 2000 rows, where 0 to 240 is usual")
+  }
 }
 
 test "a key of two columns is the same key in either order" {
