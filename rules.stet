@@ -309,6 +309,22 @@ pub spec fn has_first_repeat(profile: Profile, baseline: [read Batch]) -> Bool {
   }
 }
 
+// Rule 17: a batch has more than 10 repeats, and their share of it is over four times their share of
+// each baseline batch that had rows and the same key.
+pub spec fn has_too_many_repeats(profile: Profile, baseline: [read Batch]) -> Bool {
+  repeats_in(profile) > 10 and every then in baseline {
+    if shares_key(then.profile, profile) {
+      has_quadrupled(repeats_in(profile), profile.rows, repeats_in(then.profile), then.profile.rows)
+    }
+  }
+}
+
+pub spec fn has_quadrupled(count: Int, rows: Int, count_then: Int, rows_then: Int) -> Bool {
+  count * rows_then > 4 * count_then * rows
+}
+
+spec fn repeats_in(profile: Profile) -> Int { profile.records?.repeats.count else 0 }
+
 spec fn has_repeat(profile: Profile) -> Bool {
   profile.records is some(records) and records.repeats.count > 0
 }
@@ -456,7 +472,7 @@ pub spec fn has_unexcused_copy(
   any part: Part { is_unexcused_copy(part, batch, baseline, accepted) }
 }
 
-// With enough history of its key, a batch has an unexcused copy or the baseline's first repeat.
+// With enough history of its key, a batch has an unexcused copy, the baseline's first repeat or too many.
 pub spec fn has_arrived_twice(
   batch: Batch,
   baseline: [read Batch],
@@ -465,7 +481,7 @@ pub spec fn has_arrived_twice(
 ) -> Bool {
   has_key_history(batch.profile, baseline, options)
     and batch.profile.rows > 0
-    and (has_unexcused_copy(batch, baseline, accepted) or has_first_repeat(batch.profile, baseline))
+    and (has_unexcused_copy(batch, baseline, accepted) or has_first_repeat(batch.profile, baseline) or has_too_many_repeats(batch.profile, baseline))
 }
 
 // A finding of a copy is of one that isn't excused, and names its latest original. It only names a

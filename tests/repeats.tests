@@ -1,7 +1,8 @@
 // A key that's in too many rows of one batch.
 
 import json
-import oddbatch { Schema, Usual, judge }
+import oddbatch { Options, Schema, Usual, judge }
+import random
 import ./feeds { Rows, sentences }
 import ./orders {
   accepted, fresh, fresh_in, fresh_week, header, judged_after, keyed, night, with_orders,
@@ -68,6 +69,33 @@ test "a doubled file has too many repeats, though only some baseline batches had
     expect sentences(judge(history, night(13, large_night(13, repeats)))) is [sentence]
       and sentence.starts_with("order has {repeats} repeats in 2000 rows, where 0 to 240 is usual")
   }
+}
+
+test "too many repeats are always found, and are never in the usual range" (seed: Int) {
+  var rng = random.new(seed)
+
+  // Each night is its count of repeats, and of rows.
+  nights = List.filled_by(6, _ => (rng.below(2) * rng.below(9), rng.between(20, 100)))
+  history = accepted(List.filled_by(6, day => with_repeats(day, nights[day].0, nights[day].1)))
+  rows = rng.between(20, 150)
+  var most = 10
+  while nights.any(((repeats, all)) => (most + 1) * all <= 4 * repeats * rows) { most += 1 }
+  if most + 1 >= rows { return }
+
+  for repeats in [most + 1, rows - 1] {
+    tonight = night(7, with_repeats(7, repeats, rows))
+    for options in [Options {}, Options { threshold: 1000.0, min_change: 0.99 }] {
+      expect judge(history, tonight, options).findings.last() is some(:repeated_keys(found))
+        and found.usual.median <= found.usual.high <= F64(most)
+        and (options.threshold < 1000.0
+          or found.usual.high == F64(most)
+          or nights.all(then => then.0 == 0))
+    }
+  }
+}
+
+fn with_repeats(day: Int, repeats: Int, rows: Int) -> Rows {
+  with_orders(fresh_in("north", day, rows), List.filled(repeats + 1, "{day} again"))
 }
 
 test "a key of two columns is the same key in either order" {
