@@ -20,6 +20,7 @@
 14. Rows whose numbers differ in value aren't a copy, beyond the chance match that README.md allows.
 15. How a number is spelled doesn't hide a copy, unless it's in the key or the original was profiled before numbers were compared by value. A file that's sent again just as it was is a copy even of such a batch.
 16. A batch that lacks a category which every night with values had, in 40 rows or more, is never normal while blank nights are fewer than half of the field's batches.
+17. With enough history, a batch is never normal if it has more than 10 repeats, at over four times the greatest share among the batches that they're compared with.
 
 ## Other rules
 - The caller labels each batch with its period, and batches with the same label are comparable. A daily batch is labeled with its day of the week.

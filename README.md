@@ -90,7 +90,7 @@ Cells are compared column by column. All blanks are alike, and a row whose key i
 
 When looking for copies, the columns in `numbers` are compared by value. So 19, 19.00, +19, 019 and 1.9e1 are all alike, with or without spaces around them, and so are 0 and -0. There's no tolerance, so 19.5 isn't 19.51, and a blank isn't 0. Groups, categories and texts are compared as they're spelled. So is every column of the key, even one that's also in `numbers`, since order 007 isn't order 7.
 
-- **Repeats** are the rows that have a key, less the distinct keys. They're compared with the baseline batches that had rows and the same key. If none of those had a repeat, one is too many. Otherwise they're judged as a share of the batch by the usual rule, and only too many is a finding.
+- **Repeats** are the rows that have a key, less the distinct keys. They're compared with the baseline batches that had rows and the same key. If none of those had a repeat, one is too many. Otherwise they're judged as a share of the batch by the usual rule, and only too many is a finding. Whatever `threshold` and `min_change` are, more than 10 are too many if their share is over four times the greatest in those batches, and the usual range ends there.
 - **A copy** has the same schema as another batch and the same rows, each as many times, in the key's columns and the watched ones. The order of rows, columns and the schema's lists doesn't matter. The original may be any other accepted batch that isn't later, whatever its period and the window. The latest is named, and of those the last by id. Groups are only named if the whole batch isn't a copy.
 - **A feed that stands still** is excused, once two baseline batches were each a copy of an accepted batch from a strictly earlier time. A group is excused if the whole batch is an excused copy, or if that group was such a copy in two baseline batches.
 - **A new key** needs `min_history` baseline batches that had rows and that key. Until then these checks aren't made, and its columns are unjudged. Batches that were profiled without it don't count. An empty batch is judged as it would be without a key.
@@ -101,7 +101,7 @@ A profile keeps no rows, and at most three keys, unless you also watch the key a
 - Numbers are read to about 16 digits, so longer ones that differ may count as the same, and one as small as 1e-400 is 0. Put long ids in `texts` or the key.
 - A batch that was saved before numbers were compared by value only has its sums as spelled, as does one that such a release has saved again. A file that's spelled the same is still a copy of it. A respelled one is only a copy if the original had all its numbers in their shortest form, as JavaScript prints them, such as 19.5 and 21. So 19.5 isn't matched to an old 19.50, either as a copy or as an excuse. Accepting that batch again changes nothing, so to close the gap at once, profile the old files into a new history and repeat your rejections.
 - A copy of a batch that was forgotten, rejected or never accepted passes.
-- Once a baseline batch has had a repeat, 10 more than usual are normally put down to chance.
+- Once a baseline batch has had a repeat, 10 more than usual are normally put down to chance. If their repeats were erratic, up to four times the greatest share may pass, which is a doubled file once that share is an eighth.
 - Different rows match by chance in at most 1 of 2^64 comparisons, or about 1 in 10^19. A batch that only has sums as spelled takes two comparisons. Someone who set out to forge a match could do so.
 
 ## What's surprising
@@ -179,7 +179,7 @@ What counts as surprising is only tested. So it isn't proved that a healthy batc
 - The same rows under the same schema always count as a copy, in any order of rows, columns or lists, and however they spell the same numbers outside the key. If the original was saved before numbers were compared by value, that's only proved for rows that are spelled the same.
 - It's only tested which spellings are read as the same number, and that different rows aren't a copy, beyond the chance match above.
 - A copy is only reported if it isn't excused, and a group only if the whole batch isn't a copy. The original is the latest accepted one that isn't later, and is never the batch itself or a rejected one.
-- With enough history, a batch with a repeat is unusual if no baseline batch with rows and the same key had one. How many are too many otherwise is only tested.
+- With enough history, a batch with a repeat is unusual if no baseline batch with rows and the same key had one. So is one with more than 10, at over four times the greatest share of those batches. When fewer are too many is only tested, and so is their usual range.
 - A batch with no key, no rows or too little history of its key gets none of these three findings.
 
 **Findings**

@@ -213,6 +213,12 @@ fn past_repeats(profile: Profile, baseline: [read Batch]) -> List<Share> {
     every share in result { share.count == 0 }
   }
 
+  claim if profile.records is some(records) and rules.has_too_many_repeats(profile, baseline) {
+    every share in result {
+      rules.has_quadrupled(records.repeats.count, profile.rows, share.count, share.rows)
+    }
+  }
+
   baseline.filter_map(batch => {
     records = try profile.records
     then = try batch.profile.records

@@ -122,8 +122,8 @@ pub fn judge(past: History, batch: Batch, options: Options = Options {}) -> Repo
   }
 
   // With a key and enough history, a batch is unusual if it or a group is a copy that isn't
-  // excused, if it has a repeat where its baseline had none, or if it has more than 10 and over four
-  // times the baseline's greatest share.
+  // excused, if it has a repeat where its baseline had none, or if it has more than 10 and over
+  // four times the baseline's greatest share.
   claim if rules.has_arrived_twice(batch, baseline, accepted, options) {
     result.verdict == :unusual
   }

@@ -309,8 +309,8 @@ pub spec fn has_first_repeat(profile: Profile, baseline: [read Batch]) -> Bool {
   }
 }
 
-// Rule 17: a batch has more than 10 repeats, and their share of it is over four times their share of
-// each baseline batch that had rows and the same key.
+// Rule 17: a batch has more than 10 repeats, and their share of it is over four times their share
+// of each baseline batch that had rows and the same key.
 pub spec fn has_too_many_repeats(profile: Profile, baseline: [read Batch]) -> Bool {
   repeats_in(profile) > 10 and every then in baseline {
     if shares_key(then.profile, profile) {
@@ -472,7 +472,8 @@ pub spec fn has_unexcused_copy(
   any part: Part { is_unexcused_copy(part, batch, baseline, accepted) }
 }
 
-// With enough history of its key, a batch has an unexcused copy, the baseline's first repeat or too many.
+// With enough history of its key, a batch has an unexcused copy, the baseline's first repeat or too
+// many.
 pub spec fn has_arrived_twice(
   batch: Batch,
   baseline: [read Batch],
@@ -481,7 +482,9 @@ pub spec fn has_arrived_twice(
 ) -> Bool {
   has_key_history(batch.profile, baseline, options)
     and batch.profile.rows > 0
-    and (has_unexcused_copy(batch, baseline, accepted) or has_first_repeat(batch.profile, baseline) or has_too_many_repeats(batch.profile, baseline))
+    and (has_unexcused_copy(batch, baseline, accepted)
+      or has_first_repeat(batch.profile, baseline)
+      or has_too_many_repeats(batch.profile, baseline))
 }
 
 // A finding of a copy is of one that isn't excused, and names its latest original. It only names a
