@@ -73,3 +73,14 @@ pub fn night(edit rng: random.Rng, shape: Shape, fault: Fault = :healthy) -> Pro
 
   profiler.profile()
 }
+
+// Each order is at any of the stores, and has from the first number of `lines` to the second.
+pub fn orders(edit rng: random.Rng, count: Int, stores: Int, lines: (Int, Int)) -> Profile {
+  var profiler = Profiler(Schema { groups: ["store"] }, ["store"])
+  for _ in 0..count {
+    store = "s{rng.below(stores)}"
+    for _ in 0..rng.between(lines.0, lines.1) { profiler.add([store]) }
+  }
+
+  profiler.profile()
+}
