@@ -22,6 +22,8 @@ table Feed        | limit_with_6: Int | limit_with_12: Int {
   small_stores    | 14                | 14
   swinging_stores | 60                | 60
   resent_orders   | 30                | 9
+  three_lines     | 30                | 30
+  several_lines   | 30                | 30
 }
 
 fn Feed.night(self, edit rng: random.Rng) -> Profile {
@@ -34,6 +36,8 @@ fn Feed.night(self, edit rng: random.Rng) -> Profile {
     :small_stores => scattered(edit rng, swing: 0.0)
     :swinging_stores => scattered(edit rng, swing: 0.3)
     :resent_orders => resent(edit rng)
+    :three_lines => noisy.orders(edit rng, 200, stores: 50, lines: (3, 3))
+    :several_lines => noisy.orders(edit rng, 200, stores: 50, lines: (1, 5))
   }
 }
 

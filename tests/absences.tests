@@ -23,6 +23,22 @@ test "at most 3% of nights raise an alarm where orders have several lines" {
   expect count_alarms(nights, window: each(6, 12)) <= 60
 }
 
+test "stores that often go missing by chance seldom vanish, however many rows an order has" {
+  set_time_limit(120s)
+  var rng = random.new(1)
+  (count, orders_each, lines) = (each(50, 150), each(1, 2, 3), each((2, 2), (5, 5), (1, 12)))
+  nights = List.filled_by(212, _ => orders(edit rng, count * orders_each, count, lines))
+  for window in [6, 12] {
+    var alarms = 0
+    for day in 12..nights.size {
+      report = judged(nights[day], nights[day - window..day])
+      if report.findings.any(finding => finding is :vanished_category(_)) { alarms += 1 }
+    }
+
+    expect alarms <= 6
+  }
+}
+
 test "a night whose orders are all at half of the stores is still unusual" {
   var rng = random.new(each(0..20))
   lines = each((3, 3), (1, 5))
