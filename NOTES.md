@@ -37,7 +37,7 @@
 - Blanks and categories are judged as shares of the batch. A category whose share only changed because others did isn't reported. Its own count has to account for half of the surprise, or have fallen by half and by more than 10 rows, unless it's under its floor.
 - However small a batch is, it's unusual if a field that was never blank is wholly blank, or if a field that never repeated a value has three or more that are all alike.
 - However erratic its blanks are, a field can't be wholly blank if every baseline batch had a value in it, and a batch of this size would typically have 10.
-- A category has vanished if having no rows is a surprise by the usual rule. So has one of many lost regular categories. So has any regular one, if it typically had 10 rows, if such absentees together had surprisingly many, or if its count never varied in a field where no batch lacked a category that all of the others had.
+- A category has vanished if having no rows is a surprise by the usual rule. So has one of many lost regular categories. So has any regular one, if it typically had 10 rows, if such absentees together had surprisingly many, or if its count never varied in a field where no batch lacked a category that all of the others had. Unless it's one of many or has a floor, README.md's rule for chance absences excuses it.
 - The threshold rises a little with the number of categories or groups, and each is taken to vary at least as much as others of its size.
 - A group needs 10 values to be named in a shift. Smaller ones are judged together. The part of a shift that's from a group with too little history is reported as unexplained, whether or not it leaves the number unjudged. That's how far its values are from what it had before, or from the usual mean if it's new.
 - A group's history is the batches that were grouped by the same fields, and in which it had a value. A number with no groups is never unjudged for them, even if it had some until last night.

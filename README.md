@@ -122,6 +122,13 @@ A field's regular categories are those that were in every baseline batch that it
 
 If many are lost and fewer than `min_history` batches remain, the field is unjudged. A smaller loss of rare categories may pass as chance, and so may any loss if the field was wholly blank in half of its batches or more.
 
+An absence is put down to chance where categories of about that size often go missing, as small stores do if an order has several rows. Floors and the loss of many outrank this.
+- A category goes missing when a batch lacks it, and the one before had it. It's of about this one's size if its median rows are more than half of this one's, and less than double.
+- That's often if it happened, while this one had rows, in a quarter of the field's batches, rounded down but at least one. So it takes 3 of 12, or 1 of 6.
+- It isn't chance if more of them go missing tonight than twice the most in any of those batches, plus one.
+
+So a few real losses of small categories can pass if just one like them comes and goes, or closed once in a baseline of under eight batches.
+
 A mean can hide a change of unit, so a number and each of its groups also have a typical size. That's the range of the middle half of their values, ignoring zeros and signs. It has shifted if both of its ends are more than ten times those of every baseline batch, or under a tenth of them, and it overlaps none of those ranges. This takes ten values that aren't 0, and `min_history` batches that had any, whatever `threshold` and `min_change` are. Where the mean doesn't show the shift, the finding or its group has a `rescaling`, which the sentence gives:
 
     amount has a typical size of 0.25 to 0.27 in 2000 rows, where 19 to 27 is usual: its values shifted within groups; …
@@ -138,9 +145,23 @@ A group that's in fewer than `min_history` baseline batches has too little histo
 
 A number that's filled in just one row of a batch hasn't shifted if that was also its one value in some baseline batch. So a wild value that you accept may come again unnoticed while it's in the baseline. Any other value is judged by the usual rule, so if most baseline batches had the same single value, it's a shift however close it is.
 
-On simulated noisy feeds, up to 3% of healthy nights raised an alarm with 6 batches of history, and under 1% with 12. Those are long-run rates, and the worst feed's 2.8% was from 2.2% to 3.7% in runs of 3,000 nights. A feed of 200 rows scattered over 50 stores had about 1% with either, and 5 to 6% if its volume also swung by 30% from night to night. A feed with about 3% of its keys repeated had about 1% with 6 batches, and 0.3% with 12. A repeat where the baseline had none isn't counted as a false alarm. Small or very skewed batches only show large shifts: a 30% rise in prices was found every time in 2,000 rows, half the time if the prices were very skewed, and seldom in 60 rows.
+On simulated noisy feeds, up to 3% of healthy nights raised an alarm with 6 batches of history, and under 1% with 12. Those are long-run rates, and the worst feed's 2.8% was from 2.2% to 3.7% in runs of 3,000 nights. A feed of 200 rows scattered over 50 stores had under 1% with either, and up to 3% if its volume also swung by 30% from night to night. With 200 orders of three rows, or of one to five, it had under 3%. A feed with about 3% of its keys repeated had about 1% with 6 batches, and 0.3% with 12. These rates are for feeds of a few fields, whose larger categories come every night. A repeat where the baseline had none isn't counted as a false alarm. Small or very skewed batches only show large shifts: a 30% rise in prices was found every time in 2,000 rows, half the time if the prices were very skewed, and seldom in 60 rows.
 
 A million rows of four fields take about 2 seconds to profile. A profiler holds each number and each distinct text in memory, while a profile only keeps an entry for each category and group. With a key they take 2 to 3 seconds, and the profiler also holds each distinct key. Looking for copies compares each group with every accepted batch, so 10,000 groups against 365 batches take about 2 seconds, or 6 if they're all copies.
+
+## Known bugs
+These limits remain from the reviews. REVIEWS.md has their inputs, and some gaps that may be deliberate.
+
+Damage that can pass:
+- Fewer than five erratic categories can be missing, once a baseline night that had values lacked them too.
+- A steady category can lose over nine tenths of its rows, if another is erratic.
+- Wild or very large rows can hide a shift of tenfold or less, such as a rise of 50%. An uneven history of prices can hide that every amount but one is 0.
+- In groups of under ten values, rises and falls cancel. So every price can change, and be called normal or a change of mix.
+
+False alarms:
+- A change of mix can be blamed on the values, if small groups with just two prices get busy.
+- Each field adds its own. With 20 numbers, 5% of healthy nights were unusual, or 18% with 6 batches of history.
+- A large category that only comes on most nights can be said to have vanished on the others.
 
 ## What's proved
 These hold of the public calls, for every call that returns. That a call never panics is only tested. The claims are in oddbatch.stet, proved.stet, history.stet and on `Profiler`, and their terms are in rules.stet and recount.stet.

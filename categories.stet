@@ -137,6 +137,7 @@ fn lost_among(
   }
 
   losses = losses_of(tracks, counts, past.size, options)
+  dropouts = dropouts_of(tracks, counts, past.size)
   var lost = Set<Text>()
   for at, track in tracks {
     invariant every each in tracks[..at] {
@@ -145,7 +146,9 @@ fn lost_among(
       }
     }
 
-    has_vanished = track.is_absent(counts) and (usual[at].excludes(0.0) or is_missed(track, losses))
+    has_vanished = track.is_absent(counts)
+      and (usual[at].excludes(0.0) or is_missed(track, losses))
+      and not is_absent_by_chance(track, dropouts)
     if has_vanished or track.is_under_floor(counts, rows, past) { lost.add(track.category) }
   }
 
@@ -404,6 +407,50 @@ fn is_missed(track: Track, losses: Losses) -> Bool {
   if track.absences() > 0 { return false }
   is_fixture = losses.are_unheard_of and track.counts.min() == track.counts.max()
   track.typical() >= telling_rows or losses.are_surprising or is_fixture
+}
+
+// A category goes missing when a batch lacks it, and the one before had it. These are the typical
+// rows of those that did, in ascending order, for each earlier batch and for this one.
+data Dropouts { before: List<List<F64>>, tonight: List<F64> }
+
+fn dropouts_of(tracks: [Track], counts: Map<Text, Size>, batches: Size) -> Dropouts {
+  var before = List.filled(batches, List<F64>()), tonight = List<F64>()
+  for track in tracks {
+    is_absent = track.is_absent(counts)
+    if not is_absent and track.absences() == 0 { continue }
+    typical = track.typical()
+    for at in 1..batches {
+      if track.counts[at] == 0 and track.counts[at - 1] > 0 { before[at].push(typical) }
+    }
+
+    if is_absent and track.counts[batches - 1] > 0 { tonight.push(typical) }
+  }
+
+  for edit sizes in before { sizes.sort() }
+  tonight.sort()
+  Dropouts { before, tonight }
+}
+
+// Rows may come several at a time, so a category's own don't say how likely it is to have none.
+// Others of its size do, unless far more of them are missing tonight than ever were.
+fn is_absent_by_chance(track: Track, dropouts: Dropouts) -> Bool {
+  typical = track.typical()
+  var nights = 0, most = 0
+  for at, sizes in dropouts.before {
+    // Categories that were once lost together mustn't excuse each other.
+    if track.counts[at] == 0 { continue }
+    missing = count_near(typical, sizes)
+    if missing > 0 { nights += 1 }
+    most = max(most, missing)
+  }
+
+  nights >= max(track.counts.size / 4, 1) and count_near(typical, dropouts.tonight) <= 2 * most + 1
+}
+
+// Counts the sizes that are more than half of `size` and less than double it.
+fn count_near(size: F64, ascending: [F64]) -> Int {
+  larger = ascending[ascending.partition_point(other => other <= size / 2.0)..]
+  larger.partition_point(other => other < 2.0 * size)
 }
 
 // When other categories vanish, this one's share grows though nothing has happened to it. So a

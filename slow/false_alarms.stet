@@ -19,8 +19,8 @@ table Feed        | limit_with_6: Int | limit_with_12: Int {
   skewed          | 30                | 9
   small_groups    | 30                | 9
   erratic         | 30                | 9
-  small_stores    | 14                | 14
-  swinging_stores | 60                | 60
+  small_stores    | 9                 | 9
+  swinging_stores | 30                | 30
   resent_orders   | 30                | 9
   three_lines     | 30                | 30
   several_lines   | 30                | 30
