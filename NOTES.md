@@ -1,8 +1,5 @@
 # Notes
 
-## Open questions about the spec
-- **Does rule 16 cover an empty batch?** The ticket says "never normal", though an earlier one let an empty batch pass where empty nights are usual. Here it's covered, as it is by rule 6. So a feed with a category of 40 rows needs another period for its nights that are rightly empty.
-
 ## Rules that must always hold
 1. A batch is never part of the baseline that judges it.
 2. A batch that I rejected never enters a baseline, even if I had accepted it before.
@@ -10,17 +7,15 @@
 4. With too little history, the answer is undecided.
 5. The order of the rows never affects a verdict.
 6. A feed that has lost many of its regular categories, as README.md counts them, is never normal, even with a blank night in its baseline. Each one is named, if the field has enough history.
-7. A change in the mix of groups isn't blamed on the values, and a real shift isn't excused as a change of mix. I'm never told that a shift is only apparent when its part within groups is more than a quarter of its part from the mix.
+7. A change in the mix of groups isn't blamed on the values, and a real shift isn't excused as a change of mix. I'm never told that a shift is only apparent when its part within groups and its unexplained part together come to more than a quarter of its part from the mix, ignoring signs.
 8. Healthy nights raise false alarms no more often than README.md says. Its present figures are the limit, and about 1% is fine for a feed of small stores. A repeated key is no false alarm if the baseline had none.
-9. A batch, a category or a field that has fallen under its floor is never normal.
-10. With a key and enough history, a batch is never normal if it, or a group of ten rows or more, is a copy that isn't excused.
-11. A batch is never called a copy of itself or of a rejected batch.
-12. A schema without a key gets no finding about repeats or copies, and a history that was saved without one still opens.
+9. A batch, a category or a field that has fallen under its floor is never normal. Nor is a batch, even an empty one, that lacks a category which every night with values had in 40 rows or more, while blank nights are fewer than half of the field's batches.
+10. With a key and enough history, a batch is never normal if it, or a group of ten rows or more, is a copy that isn't excused. How a number is spelled doesn't hide a copy, unless it's in the key or the original was profiled before numbers were compared by value. A file that's sent again just as it was is a copy even of such a batch.
+11. A batch is never called a copy of itself or of a rejected batch, nor of rows whose numbers differ in value, beyond the chance match that README.md allows.
+12. With enough history, a batch is never normal if it has more than 10 repeats, at over four times the greatest share among the batches that they're compared with.
 13. A profile keeps no rows, and no keys beyond the three that a finding shows, unless I also watch the key as a category.
-14. Rows whose numbers differ in value aren't a copy, beyond the chance match that README.md allows.
-15. How a number is spelled doesn't hide a copy, unless it's in the key or the original was profiled before numbers were compared by value. A file that's sent again just as it was is a copy even of such a batch.
-16. A batch that lacks a category which every night with values had, in 40 rows or more, is never normal while blank nights are fewer than half of the field's batches.
-17. With enough history, a batch is never normal if it has more than 10 repeats, at over four times the greatest share among the batches that they're compared with.
+14. A schema without a key gets no finding about repeats or copies.
+15. Every saved history still opens.
 
 ## Other rules
 - The caller labels each batch with its period, and batches with the same label are comparable. A daily batch is labeled with its day of the week.
@@ -31,7 +26,7 @@
 - Accepting the same batch twice changes nothing, even if an earlier release first profiled it. But a different batch can't take an accepted id, and with a key, one whose numbers are spelled another way is different.
 - A batch with the same time isn't earlier, so a copy under another id isn't in its original's baseline. With a key, each is still a copy of the other, once the other is accepted. A baseline has no age limit.
 - A field is compared with the baseline batches that had rows, and had it under the same name and as the same kind. A number that has values is only compared with the batches in which it had some. A field that's dropped from the schema is no longer checked.
-- An empty batch is judged only by its volume, and by rules 6 and 16. It's unusual if no baseline batch was empty. The categories of rule 16 are only named if its volume isn't odd. If it breaks either rule by a field's history, but that history is too short, the field is unjudged.
+- An empty batch is judged only by its volume, and by rules 6 and 9. It's unusual if no baseline batch was empty. The categories of rule 9 are only named if its volume isn't odd. If it breaks either rule by a field's history, but that history is too short, the field is unjudged.
 - Counts are compared by their square roots. A change of 10 rows or fewer is put down to chance, unless the count has been all but constant at 10 or more. Even then, the whole numbers on either side of the usual count are no surprise, unless they're under a floor.
 - A finding's usual range leaves out the count that it reports. It ends at the floor if only the floor finds the count too few, or is 0 to 0 if most baseline batches were empty. A category that's under its floor with no rows at all has vanished.
 - Blanks and categories are judged as shares of the batch. A category whose share only changed because others did isn't reported. Its own count has to account for half of the surprise, or have fallen by half and by more than 10 rows, unless it's under its floor.

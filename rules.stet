@@ -257,7 +257,7 @@ pub spec fn is_field_under_floor(field: Field, rows: Int, past: [PastField]) -> 
     })
 }
 
-// Rule 16: the field lacks a category that every night with values had in 40 rows or more, and
+// Rule 9: the field lacks a category that every night with values had in 40 rows or more, and
 // fewer than half of its nights were blank.
 pub spec fn lacks_large_category(counts: Map<Text, Size>, past: [PastField]) -> Bool {
   opaque
@@ -309,7 +309,7 @@ pub spec fn has_first_repeat(profile: Profile, baseline: [read Batch]) -> Bool {
   }
 }
 
-// Rule 17: a batch has more than 10 repeats, and their share of it is over four times their share
+// Rule 12: a batch has more than 10 repeats, and their share of it is over four times their share
 // of each baseline batch that had rows and the same key.
 pub spec fn has_too_many_repeats(profile: Profile, baseline: [read Batch]) -> Bool {
   repeats_in(profile) > 10 and every then in baseline {
