@@ -1,19 +1,9 @@
 // A small store may have no orders tonight, though it usually has a dozen rows.
 
-import oddbatch { Profile, Report, Schema }
+import oddbatch { Profile, Schema }
 import random
-import ./feeds { column, judged }
+import ./feeds { column, count_alarms, judged, nightly_reports, vanished }
 import ./noisy { orders }
-
-// Counts the nights after the first twelve that aren't normal.
-fn count_alarms(nights: [Profile], window: Int) -> Int {
-  var alarms = 0
-  for day in 12..nights.size {
-    if judged(nights[day], nights[day - window..day]).verdict != :normal { alarms += 1 }
-  }
-
-  alarms
-}
 
 test "at most 3% of nights raise an alarm where orders have several lines" {
   set_time_limit(120s)
@@ -29,13 +19,7 @@ test "stores that often go missing by chance seldom vanish, however many rows an
   (count, orders_each, lines) = (each(50, 150), each(1, 2, 3), each((2, 2), (5, 5), (1, 12)))
   nights = List.filled_by(212, _ => orders(edit rng, count * orders_each, count, lines))
   for window in [6, 12] {
-    var alarms = 0
-    for day in 12..nights.size {
-      report = judged(nights[day], nights[day - window..day])
-      if report.findings.any(finding => finding is :vanished_category(_)) { alarms += 1 }
-    }
-
-    expect alarms <= 6
+    expect nightly_reports(nights, window).count(report => not vanished(report).is_empty()) <= 6
   }
 }
 
@@ -59,14 +43,6 @@ test "a store has still vanished if none like it was ever missing" {
   past = List.filled_by(12, day => night(stores(by_turns(day))))
   expect judged(night(stores(12, shut: [7])), past).findings is [:vanished_category(found)]
     and found.category == "s7"
-}
-
-fn vanished(report: Report) -> List<Text> {
-  report.findings.filter_map(finding => if finding is :vanished_category(found) {
-    found.category
-  } else {
-    none
-  })
 }
 
 // Store 1 is shut on night 1, store 2 on night 2, and so on up to `closures`.

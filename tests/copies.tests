@@ -2,11 +2,7 @@
 
 import oddbatch { Batch, Options, Schema, judge }
 import ./feeds { Rows, sentences }
-import ./orders { accepted, fresh, fresh_week, judged_after, keyed, night, with_orders }
-
-fn copy_of(original: Str) -> List<Text> {
-  ["the batch is a copy of {original}, with the same 200 rows"]
-}
+import ./orders { accepted, copy_of, fresh, fresh_week, judged_after, keyed, night, with_orders }
 
 test "a copy is found whatever its order, its other columns and its original's period" {
   var history = accepted([fresh(1), fresh(2)])

@@ -1,8 +1,8 @@
 // A feed that loses many of its regular categories at once, though each has only a few rows.
 
-import oddbatch { Options, Profile, Report, Schema, Verdict }
+import oddbatch { Options, Profile, Schema, Verdict }
 import random
-import ./feeds { column, judged, sentences }
+import ./feeds { column, count_alarms, judged, sentences, vanished }
 
 const by_store = Schema { groups: ["store"] }
 
@@ -24,14 +24,6 @@ fn six_nights() -> List<Profile> {
     night(stores(1, 2) + stores(5, 50), 3),
     night(stores(1, 4) + stores(8, 50), 5),
   ]
-}
-
-fn vanished(report: Report) -> List<Text> {
-  report.findings.filter_map(finding => if finding is :vanished_category(found) {
-    found.category
-  } else {
-    none
-  })
 }
 
 test "half of the stores are missing, with their rows or without" {
@@ -184,12 +176,7 @@ test "about one in a hundred of that feed's healthy nights raises an alarm" {
   var rng = random.new(1)
   nights = List.filled_by(1012, _ => night(scattered(edit rng, stores(1, 50), 200), 1))
   (window, most_alarms) = each((6, 8), (12, 11))
-  var alarms = 0
-  for day in 12..1012 {
-    if judged(nights[day], nights[day - window..day]).verdict != :normal { alarms += 1 }
-  }
-
-  expect alarms <= most_alarms
+  expect count_alarms(nights, window) <= most_alarms
 }
 
 fn blank_night() -> Profile { night([""], 200) }

@@ -49,3 +49,8 @@ pub fn accepted(nights: [Rows], schema: Schema = keyed, columns: [Text] = header
 pub fn judged_after(nights: [Rows], rows: Rows) -> Report {
   judge(accepted(nights), night(nights.size + 1, rows))
 }
+
+// The sentences of a report whose one finding is a copy of a whole fresh night.
+pub fn copy_of(original: Str) -> List<Text> {
+  ["the batch is a copy of {original}, with the same 200 rows"]
+}

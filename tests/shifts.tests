@@ -1,18 +1,6 @@
-import oddbatch { Cause, Finding, Profile, Report, Schema, Shift, profile_of }
-import ./feeds { Rows, judged, sentences }
-
-const by_channel = Schema { groups: ["channel"], numbers: ["price"] }
-
-// Each channel is given with its number of rows and its mean price. Half of its prices are 2 below
-// that, and half are 2 above.
-fn sales(channels: [(Text, Int, Int)], schema: Schema = by_channel) -> Profile {
-  var rows = Rows()
-  for (channel, count, mean) in channels {
-    for row in 0..count { rows.push([channel, "{mean - 2 + 4 * (row % 2)}"]) }
-  }
-
-  profile_of(schema, ["channel", "price"], rows)
-}
+import oddbatch { Cause, Finding, Profile, Schema, Shift, profile_of }
+import ./channels { by_channel, sales, ungrouped }
+import ./feeds { Rows, judged, sentences, shift_in }
 
 fn two(web: (Int, Int), shop: (Int, Int), schema: Schema = by_channel) -> Profile {
   sales([("web", web.0, web.1), ("shop", shop.0, shop.1)], schema)
@@ -21,14 +9,6 @@ fn two(web: (Int, Int), shop: (Int, Int), schema: Schema = by_channel) -> Profil
 // The mean price is 60.
 fn usual(schema: Schema = by_channel) -> List<Profile> {
   List.filled(6, two((500, 20), (500, 100), schema))
-}
-
-fn shift_in(report: Report) -> Shift? {
-  for finding in report.findings {
-    if finding is :shifted_values(shift) { return shift }
-  }
-
-  none
 }
 
 fn is_split(shift: Shift, within: F64, mix: F64, unexplained: F64) -> Bool {
@@ -99,7 +79,6 @@ test "a shift in a group with no history isn't excused as a change of mix" {
 }
 
 test "the cause is unknown without groups, or without a history of them" {
-  ungrouped = Schema { categories: ["channel"], numbers: ["price"] }
   today = two((800, 20), (200, 100), each(ungrouped, by_channel))
   expect shift_in(judged(today, usual(ungrouped))) is some(shift)
     and shift.cause == :unknown
@@ -133,12 +112,7 @@ test "wild values that move the mean aren't hidden by a larger change of mix" {
 // Each region is given as its number of rows and its mean price. Half of its prices are 1 below
 // that, and half are 1 above.
 fn regions(north: (Int, Int), south: (Int, Int)) -> Profile {
-  var rows = Rows()
-  for (region, (count, mean)) in [("north", north), ("south", south)] {
-    for row in 0..count { rows.push([region, "{mean - 1 + 2 * (row % 2)}"]) }
-  }
-
-  profile_of(Schema { groups: ["region"], numbers: ["price"] }, ["region", "price"], rows)
+  sales([("north", north.0, north.1), ("south", south.0, south.1)], spread: 1)
 }
 
 // Judges a night against six whose prices wander by 5%, which is too noisy to be sure of much.
@@ -251,11 +225,11 @@ test "a mean has to move by a tenth of the values' deviation, however many there
 }
 
 test "a mean of a few values may stray by chance, whether it's this batch's or the baseline's" {
-  ungrouped = Schema { numbers: ["price"] }
-  expect shift_in(judged(two((4, 20), (0, 100), ungrouped), usual(ungrouped))) is none
+  schema = Schema { numbers: ["price"] }
+  expect shift_in(judged(two((4, 20), (0, 100), schema), usual(schema))) is none
 
-  small = List.filled(6, two((2, 20), (2, 100), ungrouped))
-  expect shift_in(judged(two((500, 40), (500, 120), ungrouped), small)) is none
+  small = List.filled(6, two((2, 20), (2, 100), schema))
+  expect shift_in(judged(two((500, 40), (500, 120), schema), small)) is none
 }
 
 // Six nights of the web and the shop. A kiosk is in the last five, which is too few to judge it.

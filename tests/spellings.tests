@@ -2,7 +2,9 @@
 
 import oddbatch { Schema, judge }
 import ./feeds { Rows, sentences }
-import ./orders { accepted, header, judged_after, keyed, night, padded, with_amounts, with_orders }
+import ./orders {
+  accepted, copy_of, header, judged_after, keyed, night, padded, with_amounts, with_orders,
+}
 
 // The rows of b1 to b7.
 fn padded_week() -> List<Rows> { List.filled_by(7, at => padded(at + 1)) }
@@ -14,10 +16,6 @@ fn with_first_amount(take rows: Rows, amount: Str) -> Rows {
   var changed = rows
   changed[0][2] = amount
   changed
-}
-
-fn copy_of(original: Str) -> List<Text> {
-  ["the batch is a copy of {original}, with the same 200 rows"]
 }
 
 fn copy_from_b7(region: Str) -> List<Text> {

@@ -1,9 +1,9 @@
 // Amounts that arrive in the wrong unit, though their mean is too erratic or too near 0 to show it.
 
 import json
-import oddbatch { Cause, History, Options, Profile, Report, Schema, Shift, judge, profile_of }
+import oddbatch { Cause, History, Options, Profile, Report, Schema, judge, profile_of }
 import random
-import ./feeds { Rows, batch_on, history_of, judged, saved_without_magnitudes, sentences }
+import ./feeds { Rows, batch_on, history_of, judged, saved_without_magnitudes, sentences, shift_in }
 import ./noisy { wander }
 
 const grouped = Schema { groups: ["region"], numbers: ["amount"] }
@@ -20,12 +20,6 @@ fn night(runs: Runs, schema: Schema = grouped) -> Profile {
 
 fn both_at(low: F64, high: F64) -> Runs {
   [("north", low, 500), ("north", high, 500), ("south", low, 500), ("south", high, 500)]
-}
-
-fn shift_in(report: Report) -> Shift? {
-  report.findings
-    .filter_map(finding => if finding is :shifted_values(shift) { shift } else { none })
-    .first()
 }
 
 fn named(report: Report) -> List<Text> {

@@ -1,22 +1,9 @@
 // A number can't be called normal if much of it is in groups that have too little history.
 
-import oddbatch { Profile, Report, Schema, profile_of }
+import oddbatch { Report }
 import random
-import ./feeds { Rows, judged }
-
-const grouped = Schema { groups: ["channel"], numbers: ["price"] }
-const ungrouped = Schema { categories: ["channel"], numbers: ["price"] }
-
-// Each channel is given with its number of rows and its mean price. Half of its prices are 1 below
-// that, and half are 1 above.
-fn sales(channels: [(Text, Int, Int)], schema: Schema = grouped) -> Profile {
-  var rows = Rows()
-  for (channel, count, mean) in channels {
-    for row in 0..count { rows.push([channel, "{mean - 1 + 2 * (row % 2)}"]) }
-  }
-
-  profile_of(schema, ["channel", "price"], rows)
-}
+import ./channels { by_channel, sales, ungrouped }
+import ./feeds { judged }
 
 test "prices that are swapped on the night of a regrouping aren't normal" {
   past = List.filled(6, sales([("web", 100, 20), ("shop", 100, 60)], ungrouped))
@@ -50,7 +37,7 @@ test "a number is unjudged just when over a quarter of it is in large groups wit
         sizes.size,
         at => ("c{at}", if opened[at] <= day { sizes[at] } else { 0 }, 60),
       ),
-      if day < regrouped { ungrouped } else { grouped },
+      if day < regrouped { ungrouped } else { by_channel },
     )
   })
 
