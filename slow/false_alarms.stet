@@ -26,13 +26,13 @@ table Feed        | limit_with_6: Int | limit_with_12: Int {
   several_lines   | 30                | 30
 }
 
-fn Feed.night(self, edit rng: random.Rng) -> Profile {
+fn Feed.draw(self, edit rng: random.Rng) -> Profile {
   match self {
-    :tiny => noisy.night(edit rng, noisy.tiny)
-    :long_tail => noisy.night(edit rng, noisy.long_tail)
-    :skewed => noisy.night(edit rng, noisy.skewed)
-    :small_groups => noisy.night(edit rng, noisy.small_groups)
-    :erratic => noisy.night(edit rng, noisy.erratic)
+    :tiny => noisy.draw(edit rng, noisy.tiny)
+    :long_tail => noisy.draw(edit rng, noisy.long_tail)
+    :skewed => noisy.draw(edit rng, noisy.skewed)
+    :small_groups => noisy.draw(edit rng, noisy.small_groups)
+    :erratic => noisy.draw(edit rng, noisy.erratic)
     :small_stores => scattered(edit rng, swing: 0.0)
     :swinging_stores => scattered(edit rng, swing: 0.3)
     :resent_orders => resent(edit rng)
@@ -67,7 +67,7 @@ fn count_alarms(feed: Feed, seed: Int) -> Alarms {
   var rng = random.new(seed), history = History(), alarms = Alarms {}
   for day in 0..nights_each + 12 {
     time = Moment.epoch() + 24h * day
-    batch = Batch { id: "{day}", time, period: "any", profile: feed.night(edit rng) }
+    batch = Batch { id: "{day}", time, period: "any", profile: feed.draw(edit rng) }
     if day >= 12 {
       if judge(history, batch, Options { window: 6 }).verdict != :normal { alarms.with_6 += 1 }
       if judge(history, batch).verdict != :normal { alarms.with_12 += 1 }

@@ -11,7 +11,7 @@ const schema = Schema {
   texts: ["id"],
 }
 
-fn night(stores: Int) -> Profile {
+fn profile_sales(stores: Int) -> Profile {
   var profiler = Profiler(schema, ["id", "store", "product", "price"]), rng = random.new(1)
   for row in 0..stores * 1000 {
     profiler.add([
@@ -31,13 +31,13 @@ fn batch(day: Int, take profile: Profile) -> Batch {
 
 fn main() -> u8 {
   start = Clock.monotonic()
-  whole = night(stores: 1000)
+  whole = profile_sales(stores: 1000)
   Log.line("profiled in {Clock.monotonic() - start}")
 
   var history = History()
   for day in 0..12 { history.accept(batch(day, whole)) }
   loaded = json.decode<History>(json.encode(history))
-  half = batch(12, night(stores: 500))
+  half = batch(12, profile_sales(stores: 500))
 
   judging = Clock.monotonic()
   healthy = judge(loaded, batch(12, whole))

@@ -6,7 +6,7 @@ const schema = Schema { groups: ["store"], numbers: ["price"], key: ["order", "l
 const stores = 100_000
 
 // Each store has ten rows. `order_of` gives a row's order, and every price ends in `cents`.
-fn night(cents: Str, order_of: fn(Int) -> Text) -> Profile {
+fn profile_orders(cents: Str, order_of: fn(Int) -> Text) -> Profile {
   var profiler = Profiler(schema, ["order", "line", "store", "price"])
   for row in 0..10 * stores {
     profiler.add([order_of(row), "1", "store {row % stores}", "{row / stores}.{cents}"])
@@ -21,7 +21,7 @@ fn batch(day: Int, take profile: Profile) -> Batch {
 
 fn main() -> u8 {
   start = Clock.monotonic()
-  usual = night("90", row => "order {row}")
+  usual = profile_orders("90", row => "order {row}")
   Log.line("profiled in {Clock.monotonic() - start}")
 
   // These are all at one time, so they don't excuse a copy.
@@ -32,7 +32,12 @@ fn main() -> u8 {
 
   // The even stores are sent again with their prices trimmed, and the odd ones have each of their
   // new orders twice.
-  mixed = night("9", row => if row % 2 == 0 { "order {row}" } else { "new {row % (5 * stores)}" })
+  mixed = profile_orders("9", row => if row % 2 == 0 {
+    "order {row}"
+  } else {
+    "new {row % (5 * stores)}"
+  })
+
   judging = Clock.monotonic()
   findings = judge(history, batch(1, mixed)).findings
   Log.line("judged in {Clock.monotonic() - judging}")

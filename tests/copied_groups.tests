@@ -3,7 +3,9 @@
 import json
 import oddbatch { Batch, Schema, judge }
 import ./feeds { Rows, sentences }
-import ./orders { accepted, fresh, fresh_in, fresh_week, judged_after, keyed, night, with_orders }
+import ./orders {
+  accepted, fresh, fresh_in, fresh_week, judged_after, keyed, order_batch, with_orders,
+}
 
 // The north rows of one night, and the south rows of another.
 fn mixed(north: Int, south: Int) -> Rows { fresh_in("north", north) + fresh_in("south", south) }
@@ -29,9 +31,9 @@ test "groups from different batches are each named, in order" {
 
 test "a group isn't a copy from its own batch, a later one or a rejected one" {
   var history = accepted(fresh_week() + [mixed(7, 8)])
-  expect judge(history, night(7, fresh(7))).verdict == :normal
+  expect judge(history, order_batch(7, fresh(7))).verdict == :normal
   history.reject("b7")
-  expect judge(history, night(8, mixed(7, 8))).verdict == :normal
+  expect judge(history, order_batch(8, mixed(7, 8))).verdict == :normal
 }
 
 test "a group that stands still is excused, and the others aren't" {
@@ -51,11 +53,11 @@ test "a group under other fields doesn't excuse one that has the same labels" {
   var history = accepted([])
   zoned = Schema { ..keyed, groups: ["zone"] }
   for day in 1..=3 {
-    history.accept(night(day, mixed(0, day), zoned, ["order", "zone", "amount"]))
+    history.accept(order_batch(day, mixed(0, day), zoned, ["order", "zone", "amount"]))
   }
 
-  for day in 4..=9 { history.accept(night(day, fresh(day))) }
-  expect judge(history, night(10, mixed(9, 10))).findings is [:copied_group(_)]
+  for day in 4..=9 { history.accept(order_batch(day, fresh(day))) }
+  expect judge(history, order_batch(10, mixed(9, 10))).findings is [:copied_group(_)]
 }
 
 fn isle(day: Int, rows: Int) -> Rows {
@@ -84,6 +86,6 @@ test "groups are found in a feed with no numbers, and blank ones are a group" {
   schema = Schema { ..keyed, numbers: [] }
   week = List.filled_by(7, at => fresh(at + 1) + fresh_in("", at + 1))
   rows: Rows = fresh(8) + fresh_in("", 7).map(row => [row[0], " ", "unwatched"])
-  expect sentences(judge(accepted(week, schema), night(8, rows, schema)))
+  expect sentences(judge(accepted(week, schema), order_batch(8, rows, schema)))
     == [`"" is a copy from b7, with the same 100 rows`]
 }

@@ -10,24 +10,24 @@ fn stores(first: Int, last: Int) -> List<Text> {
   List.filled_by(last + 1 - first, at => "s{first + at}")
 }
 
-fn night(open: [Text], rows_each: Int) -> Profile {
+fn open_stores(open: [Text], rows_each: Int) -> Profile {
   column(by_store, "store", open.map(store => (store, rows_each)))
 }
 
 // Of the 50 stores, s8 to s50 are regular.
 fn six_nights() -> List<Profile> {
   [
-    night(stores(1, 50), 4),
-    night(stores(1, 50), 3),
-    night(stores(2, 50), 5),
-    night(stores(1, 1) + stores(3, 50), 4),
-    night(stores(1, 2) + stores(5, 50), 3),
-    night(stores(1, 4) + stores(8, 50), 5),
+    open_stores(stores(1, 50), 4),
+    open_stores(stores(1, 50), 3),
+    open_stores(stores(2, 50), 5),
+    open_stores(stores(1, 1) + stores(3, 50), 4),
+    open_stores(stores(1, 2) + stores(5, 50), 3),
+    open_stores(stores(1, 4) + stores(8, 50), 5),
   ]
 }
 
 test "half of the stores are missing, with their rows or without" {
-  report = judged(night(stores(1, 25), each(4, 8)), six_nights())
+  report = judged(open_stores(stores(1, 25), each(4, 8)), six_nights())
   expect report.verdict == :unusual
   expect sentences(report) == stores(26, 50).map(store => {
     "store \"{store}\" has vanished: it was in 6 of 6 earlier batches, typically in 4 of their rows"
@@ -35,29 +35,29 @@ test "half of the stores are missing, with their rows or without" {
 }
 
 test "all but ten stores are missing" {
-  report = judged(night(stores(1, 10), 4), six_nights())
+  report = judged(open_stores(stores(1, 10), 4), six_nights())
   expect report.verdict == :unusual and vanished(report) == stores(11, 50)
 }
 
 test "just over a quarter of the regular stores are missing" {
-  report = judged(night(stores(1, 39), 4), six_nights())
+  report = judged(open_stores(stores(1, 39), 4), six_nights())
   expect report.verdict == :unusual and vanished(report) == stores(40, 50)
 }
 
 test "a smaller loss passes as chance" {
   open = each(stores(1, 7) + stores(10, 50), stores(1, 40))
-  expect judged(night(open, 4), six_nights()).verdict == :normal
+  expect judged(open_stores(open, 4), six_nights()).verdict == :normal
 }
 
 test "a night with no stores at all names them, even where empty nights are usual" {
-  empty = night([], 0)
+  empty = open_stores([], 0)
   report = judged(empty, List.filled(each(0, 1, 6), empty) + six_nights())
   expect report.verdict == :unusual and vanished(report) == stores(8, 50).sorted()
 }
 
 test "an empty night has no other findings about its stores" {
-  (empty, few) = (night([], 0), List.filled(6, night(stores(1, 4), 39)))
-  expect judged(empty, each(few, List.filled(6, night(stores(1, 4), 100)))).findings
+  (empty, few) = (open_stores([], 0), List.filled(6, open_stores(stores(1, 4), 39)))
+  expect judged(empty, each(few, List.filled(6, open_stores(stores(1, 4), 100)))).findings
     is [:odd_volume(_)]
   expect judged(empty, few + List.filled(6, empty)).verdict == :normal
 
@@ -66,7 +66,7 @@ test "an empty night has no other findings about its stores" {
 }
 
 test "an empty night lacks the stores that always had 40 rows, even where empty nights are usual" {
-  (empty, large) = (night([], 0), night(stores(1, 4), each(40, 100)))
+  (empty, large) = (open_stores([], 0), open_stores(stores(1, 4), each(40, 100)))
   (others, options) = (List.filled(8, empty) + [each(empty, blank_night())], Options { window: 16 })
   expect vanished(judged(empty, others + List.filled(6, large), options)) == stores(1, 4)
 
@@ -75,12 +75,13 @@ test "an empty night lacks the stores that always had 40 rows, even where empty 
 }
 
 test "an empty night isn't normal while the stores that it lacks have too little history" {
-  (empty, with_rows) = (night([], 0), each(1..=5))
-  report = judged(empty, List.filled(7, empty) + List.filled(with_rows, night(stores(1, 50), 4)))
+  (empty, with_rows) = (open_stores([], 0), each(1..=5))
+  report =
+    judged(empty, List.filled(7, empty) + List.filled(with_rows, open_stores(stores(1, 50), 4)))
   expect report.verdict == :undecided and report.unjudged == ["store"]
 
   // Four stores could never be many, however much history they had.
-  few = List.filled(with_rows, night(stores(1, 4), 4))
+  few = List.filled(with_rows, open_stores(stores(1, 4), 4))
   expect judged(empty, List.filled(7, empty) + few).verdict == :normal
 }
 
@@ -131,10 +132,10 @@ test "any feed that has lost many of its regular stores is unusual, and each is 
 
   // With fewer than six nights to go by, a field isn't judged.
   if history.count(then => not then.is_empty()) < 6 { return }
-  past = history.map(then => night(then, 1))
+  past = history.map(then => open_stores(then, 1))
   for closed in [0.15, 0.3, 0.5, 0.8, 1.0] {
     tonight = feed.draw(edit rng, closed)
-    report = judged(night(tonight, 1), past)
+    report = judged(open_stores(tonight, 1), past)
     for store in must_be_named(tonight, history) {
       expect report.verdict == :unusual and vanished(report).has(store)
     }
@@ -146,10 +147,11 @@ test "a loss is reported from just where the rule says" {
   (regular, closed_once) = (each(10, 19, 20, 21, 36, 37, 41), each(0..=5))
   all = stores(1, regular + closed_once)
   history = [stores(1, regular), all, all, all, all, all + all]
-  past = history.map(then => night(then, 1))
+  past = history.map(then => open_stores(then, 1))
   for lost in 0..=10 {
     tonight = all[lost..]
-    expect vanished(judged(night(tonight, 1), past)) == must_be_named(tonight, history).sorted()
+    expect vanished(judged(open_stores(tonight, 1), past))
+      == must_be_named(tonight, history).sorted()
   }
 }
 
@@ -164,7 +166,7 @@ test "of 200 rows scattered over 50 stores, half of the stores are always missed
   for _ in 0..100 {
     history = List.filled_by(12, _ => scattered(edit rng, stores(1, 50), 200))
     tonight = scattered(edit rng, stores(1, 25), rows)
-    report = judged(night(tonight, 1), history.map(then => night(then, 1)))
+    report = judged(open_stores(tonight, 1), history.map(then => open_stores(then, 1)))
     regular = stores(26, 50).filter(store => history.all(then => then.has(store)))
     expect report.verdict == :unusual and regular.all(store => vanished(report).has(store))
   }
@@ -174,31 +176,33 @@ test "of 200 rows scattered over 50 stores, half of the stores are always missed
 test "about one in a hundred of that feed's healthy nights raises an alarm" {
   set_time_limit(120s)
   var rng = random.new(1)
-  nights = List.filled_by(1012, _ => night(scattered(edit rng, stores(1, 50), 200), 1))
+  nights = List.filled_by(1012, _ => open_stores(scattered(edit rng, stores(1, 50), 200), 1))
   (window, most_alarms) = each((6, 8), (12, 11))
   expect count_alarms(nights, window) <= most_alarms
 }
 
-fn blank_night() -> Profile { night([""], 200) }
+fn blank_night() -> Profile { open_stores([""], 200) }
 
-fn full_nights() -> List<Profile> { [4, 3, 5, 4, 3, 5].map(rows => night(stores(1, 50), rows)) }
+fn full_nights() -> List<Profile> {
+  [4, 3, 5, 4, 3, 5].map(rows => open_stores(stores(1, 50), rows))
+}
 
 test "a night with the store blank doesn't hide the loss of half of the stores" {
   past = full_nights() + [blank_night()]
-  report = judged(night(stores(1, 25), 8), past)
+  report = judged(open_stores(stores(1, 25), 8), past)
   expect report.verdict == :unusual and report.unjudged.is_empty()
   expect sentences(report) == stores(26, 50).map(store => {
     "store \"{store}\" has vanished: it was in 6 of 7 earlier batches, typically in 4 of their rows"
   })
 
-  expect judged(night(stores(1, 50), 4), past).verdict == :normal
+  expect judged(open_stores(stores(1, 50), 4), past).verdict == :normal
 }
 
 test "the field is unjudged if it has lost many, and too few nights had stores" {
   past = full_nights()[..5] + [blank_night()]
-  report = judged(night(stores(1, 25), 8), past)
+  report = judged(open_stores(stores(1, 25), 8), past)
   expect report.verdict == :undecided and report.unjudged == ["store"]
-  expect judged(night(stores(1, 50), 4), past).verdict == :normal
+  expect judged(open_stores(stores(1, 50), 4), past).verdict == :normal
 }
 
 type BlankNights = Int where 1 <= it <= 6
@@ -214,14 +218,14 @@ test "blank nights never hide the loss of many stores, while they're under half 
     .filled_by(feed.nights - 2, _ => feed.draw(edit rng, feed.closures.chance))
     .filter(then => not then.is_empty())
   if blank_nights >= history.size or history.size + blank_nights < 6 { return }
-  var past = history.map(then => night(then, 1))
+  var past = history.map(then => open_stores(then, 1))
   for _ in 0..blank_nights { past.insert(rng.below(past.size + 1), blank_night()) }
-  past.grow_by(feed.empty_nights, night([], 0))
+  past.grow_by(feed.empty_nights, open_stores([], 0))
 
   // Tonight's batch may be empty, or have rows with the store blank.
   for (closed, blanks) in [(0.15, 0), (0.3, 0), (0.5, 0), (0.8, 20), (1.0, 0), (1.0, 200)] {
     tonight = feed.draw(edit rng, closed)
-    report = judged(night(tonight + List.filled(blanks, ""), 1), past, Options { window: 16 })
+    report = judged(open_stores(tonight + List.filled(blanks, ""), 1), past, Options { window: 16 })
     for store in must_be_named(tonight, history) {
       expect report.verdict != :normal
       expect if history.size >= 6 {
@@ -236,12 +240,14 @@ test "blank nights never hide the loss of many stores, while they're under half 
 test "blank nights are only left out while they're under half of the field's history" {
   (blank_nights, verdict) = each((5, Verdict.unusual), (6, Verdict.normal))
   past = full_nights() + List.filled(blank_nights, blank_night())
-  expect judged(night(stores(1, 25), 8), past).verdict == verdict
+  expect judged(open_stores(stores(1, 25), 8), past).verdict == verdict
 }
 
 test "a field that's unjudged for its losses keeps its other findings" {
-  report =
-    judged(night(stores(1, 25) + List.filled(100, "new"), 1), full_nights()[..5] + [blank_night()])
+  report = judged(
+    open_stores(stores(1, 25) + List.filled(100, "new"), 1),
+    full_nights()[..5] + [blank_night()],
+  )
   expect report.unjudged == ["store"] and vanished(report).is_empty()
   expect report.findings.any(finding => finding is :odd_category(found) and found.category == "new")
 }

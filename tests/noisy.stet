@@ -48,7 +48,7 @@ const schema = Schema {
 
 pub fn wander(edit rng: random.Rng, by: F64) -> F64 { (rng.normal() * by).exp() }
 
-pub fn night(edit rng: random.Rng, shape: Shape, fault: Fault = :healthy) -> Profile {
+pub fn draw(edit rng: random.Rng, shape: Shape, fault: Fault = :healthy) -> Profile {
   var profiler = Profiler(schema, ["region", "product", "price", "note"])
   per_region = shape.rows / F64(shape.regions) * wander(edit rng, shape.wobble)
   blank_rate = 0.1 * wander(edit rng, shape.wobble)

@@ -34,7 +34,12 @@ pub fn with_amounts(rows: Rows, first: Str, second: Str) -> Rows {
 
 pub fn padded(day: Int) -> Rows { with_amounts(fresh(day), "19.50", "21.00") }
 
-pub fn night(day: Int, rows: Rows, schema: Schema = keyed, columns: [Text] = header) -> Batch {
+pub fn order_batch(
+  day: Int,
+  rows: Rows,
+  schema: Schema = keyed,
+  columns: [Text] = header,
+) -> Batch {
   profile = profile_of(schema, columns, rows)
   Batch { id: "b{day}", time: Moment.epoch() + 24h * day, period: "any", profile }
 }
@@ -42,12 +47,12 @@ pub fn night(day: Int, rows: Rows, schema: Schema = keyed, columns: [Text] = hea
 // Accepts them as b1, b2 and so on.
 pub fn accepted(nights: [Rows], schema: Schema = keyed, columns: [Text] = header) -> History {
   var history = History()
-  for at, rows in nights { history.accept(night(at + 1, rows, schema, columns)) }
+  for at, rows in nights { history.accept(order_batch(at + 1, rows, schema, columns)) }
   history
 }
 
 pub fn judged_after(nights: [Rows], rows: Rows) -> Report {
-  judge(accepted(nights), night(nights.size + 1, rows))
+  judge(accepted(nights), order_batch(nights.size + 1, rows))
 }
 
 // The sentences of a report whose one finding is a copy of a whole fresh night.

@@ -5,7 +5,7 @@ import oddbatch { Options, Schema, Usual, judge }
 import random
 import ./feeds { Rows, sentences }
 import ./orders {
-  accepted, fresh, fresh_in, fresh_week, header, judged_after, keyed, night, with_orders,
+  accepted, fresh, fresh_in, fresh_week, header, judged_after, keyed, order_batch, with_orders,
 }
 
 test "a fresh batch is normal, even with some of its orders blank" {
@@ -64,9 +64,9 @@ fn large_night(day: Int, repeats: Int) -> Rows {
 
 test "a doubled file has too many repeats, though only some baseline batches had any" {
   history = accepted(List.filled_by(12, day => large_night(day, 60 * (day % 2))))
-  expect judge(history, night(13, large_night(13, 240))).verdict == :normal
+  expect judge(history, order_batch(13, large_night(13, 240))).verdict == :normal
   for repeats in [241, 1000] {
-    expect sentences(judge(history, night(13, large_night(13, repeats)))) is [sentence]
+    expect sentences(judge(history, order_batch(13, large_night(13, repeats)))) is [sentence]
       and sentence.starts_with("order has {repeats} repeats in 2000 rows, where 0 to 240 is usual")
   }
 }
@@ -83,7 +83,7 @@ test "too many repeats are always found, and are never in the usual range" (seed
   if most + 1 >= rows { return }
 
   for repeats in [most + 1, rows - 1] {
-    tonight = night(7, with_repeats(7, repeats, rows))
+    tonight = order_batch(7, with_repeats(7, repeats, rows))
     for options in [Options {}, Options { threshold: 1000.0, min_change: 0.99 }] {
       expect judge(history, tonight, options).findings.last() is some(:repeated_keys(found))
         and found.usual.median <= found.usual.high <= F64(most)
@@ -110,40 +110,41 @@ test "a key of two columns is the same key in either order" {
   var rows = with_lines(with_orders(fresh(8), ["1", "12"]))
   rows[0][3] = "23"
   rows[1][3] = "3"
-  expect judge(history, night(8, rows, schema, columns)).verdict == :normal
+  expect judge(history, order_batch(8, rows, schema, columns)).verdict == :normal
 
   rows[1][0] = "1"
   rows[1][3] = "23"
-  expect sentences(judge(history, night(8, rows, schema, columns))) == [
+  expect sentences(judge(history, order_batch(8, rows, schema, columns))) == [
     `line/order has 1 repeat in 200 rows, where 0 is usual: 1 key recurs; "23"/"1" is in 2 rows`,
   ]
 
-  expect night(8, fresh(8), schema, header) fails _
+  expect order_batch(8, fresh(8), schema, header) fails _
 }
 
 fn with_lines(rows: Rows) -> Rows { rows.map(row => row + ["1"]) }
 
 test "a key is unjudged until six baseline batches had rows and the same key" {
   var history = accepted(fresh_week()[..5])
-  history.accept(night(6, fresh(6), Schema { ..keyed, key: each([], ["order", "region"]) }))
-  history.accept(night(7, []))
-  report = judge(history, night(9, paired(9, 50)))
+  history.accept(order_batch(6, fresh(6), Schema { ..keyed, key: each([], ["order", "region"]) }))
+  history.accept(order_batch(7, []))
+  report = judge(history, order_batch(9, paired(9, 50)))
   expect (report.verdict, report.findings, report.unjudged) == (:undecided, [], ["order"])
 
-  history.accept(night(8, fresh(8)))
-  expect judge(history, night(9, paired(9, 50))).findings is [:repeated_keys(_)]
+  history.accept(order_batch(8, fresh(8)))
+  expect judge(history, order_batch(9, paired(9, 50))).findings is [:repeated_keys(_)]
 }
 
 test "a key that's unjudged doesn't hold back other findings, and each column is listed once" {
   schema = Schema { ..keyed, key: ["region", "order"] }
-  report = judge(accepted(fresh_week()), night(8, fresh(8) + fresh(9), schema))
+  report = judge(accepted(fresh_week()), order_batch(8, fresh(8) + fresh(9), schema))
   expect report.findings is [:odd_volume(_)] and report.unjudged == ["order", "region"]
-  expect judge(accepted([]), night(8, fresh(8), schema)).unjudged == ["region", "amount", "order"]
+  expect judge(accepted([]), order_batch(8, fresh(8), schema)).unjudged
+    == ["region", "amount", "order"]
 }
 
 test "an empty batch is judged as it is without a key" {
   keyless = Schema { ..keyed, key: [] }
   nights = each(fresh_week(), fresh_week() + [[]], List.filled(7, Rows()), List<Rows>())
-  expect judge(accepted(nights, each(keyed, keyless)), night(9, []))
-    == judge(accepted(nights, keyless), night(9, [], keyless))
+  expect judge(accepted(nights, each(keyed, keyless)), order_batch(9, []))
+    == judge(accepted(nights, keyless), order_batch(9, [], keyless))
 }

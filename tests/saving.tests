@@ -1,7 +1,9 @@
 import json
 import oddbatch { Batch, History, Profile, Schema, judge, profile_of }
 import ./feeds { batch_on, history_of, judged, saved_without_magnitudes }
-import ./orders { accepted, fresh, fresh_in, fresh_week, keyed, night, with_amounts, with_orders }
+import ./orders {
+  accepted, fresh, fresh_in, fresh_week, keyed, order_batch, with_amounts, with_orders,
+}
 
 fn sample(price: F64) -> Profile {
   schema = Schema { groups: ["region"], numbers: ["price"], texts: ["note"] }
@@ -89,8 +91,8 @@ test "a history from before there were keys still opens, and leaves a key unjudg
   history = json.decode<History>(old_history())
   keyless = Schema { ..keyed, key: [] }
   expect saved_without_magnitudes(accepted(fresh_week(), keyless)) == old_history()
-  expect judge(history, night(8, fresh(7), keyless)).verdict == :normal
-  report = judge(history, night(8, fresh(7)))
+  expect judge(history, order_batch(8, fresh(7), keyless)).verdict == :normal
+  report = judge(history, order_batch(8, fresh(7)))
   expect (report.verdict, report.findings, report.unjudged) == (:undecided, [], ["order"])
 }
 
@@ -98,15 +100,19 @@ test "a batch that was saved without magnitudes can be accepted again, which cha
   schema = each(keyed, Schema { ..keyed, key: [] })
   old_text = saved_without_magnitudes(accepted(fresh_week(), schema))
   var history = json.decode<History>(old_text)
-  history.accept(night(3, fresh(3), schema))
+  history.accept(order_batch(3, fresh(3), schema))
   expect json.encode(history) == old_text
-  expect history.accept(night(3, with_amounts(fresh(3), "18", "22"), schema)) fails :id_in_use("b3")
+  expect history.accept(
+    order_batch(3, with_amounts(fresh(3), "18", "22"), schema)
+  ) fails :id_in_use("b3")
 }
 
 test "a saved history still finds repeats and copies" {
   history = accepted(fresh_week())
-  batch =
-    night(8, each(fresh(3), fresh_in("north", 3) + with_orders(fresh_in("south", 8), ["k", "k"])))
+  batch = order_batch(
+    8,
+    each(fresh(3), fresh_in("north", 3) + with_orders(fresh_in("south", 8), ["k", "k"])),
+  )
   report = judge(json.decode<History>(json.encode(history)), batch)
   expect report.verdict == :unusual and report == judge(history, batch)
 }

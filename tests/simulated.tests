@@ -3,13 +3,13 @@
 import oddbatch { Report }
 import random
 import ./feeds { count_alarms, judged, shift_in }
-import ./noisy { Fault, Shape, erratic, long_tail, night, skewed, small_groups, tiny }
+import ./noisy { Fault, Shape, draw, erratic, long_tail, skewed, small_groups, tiny }
 
 test "few healthy nights raise an alarm" {
   set_time_limit(120s)
   shape = each(tiny, long_tail, skewed, small_groups, erratic)
   var rng = random.new(1)
-  nights = List.filled_by(112, _ => night(edit rng, shape))
+  nights = List.filled_by(112, _ => draw(edit rng, shape))
   expect count_alarms(nights, window: 6) <= 5
   expect count_alarms(nights, window: 12) <= 2
 }
@@ -17,8 +17,8 @@ test "few healthy nights raise an alarm" {
 // Returns the reports on ten nights that have the fault.
 fn reports(shape: Shape, fault: Fault) -> List<Report> {
   var rng = random.new(2)
-  past = List.filled_by(21, _ => night(edit rng, shape))
-  List.filled_by(10, day => judged(night(edit rng, shape, fault), past[day..day + 12]))
+  past = List.filled_by(21, _ => draw(edit rng, shape))
+  List.filled_by(10, day => judged(draw(edit rng, shape, fault), past[day..day + 12]))
 }
 
 test "a night with half of its regions missing is never normal" {

@@ -3,7 +3,7 @@
 import oddbatch { Schema, judge }
 import ./feeds { Rows, sentences }
 import ./orders {
-  accepted, copy_of, header, judged_after, keyed, night, padded, with_amounts, with_orders,
+  accepted, copy_of, header, judged_after, keyed, order_batch, padded, with_amounts, with_orders,
 }
 
 // The rows of b1 to b7.
@@ -71,8 +71,8 @@ test "order 007 isn't order 7" {
 test "a number that's in the key is compared as it's spelled" {
   schema = Schema { ..keyed, key: ["order", "amount"] }
   history = accepted(padded_week(), schema)
-  expect judge(history, night(8, trimmed(7), schema)).verdict == :normal
-  expect sentences(judge(history, night(8, padded(7), schema))) == copy_of("b7")
+  expect judge(history, order_batch(8, trimmed(7), schema)).verdict == :normal
+  expect sentences(judge(history, order_batch(8, padded(7), schema))) == copy_of("b7")
 }
 
 fn with_codes(rows: Rows, first: Text, second: Text) -> Rows {
@@ -82,14 +82,14 @@ fn with_codes(rows: Rows, first: Text, second: Text) -> Rows {
 test "a text is compared as it's spelled" {
   (schema, columns) = (Schema { ..keyed, texts: ["code"] }, header + ["code"])
   history = accepted(padded_week().map(rows => with_codes(rows, "1.0", "2.0")), schema, columns)
-  expect judge(history, night(8, with_codes(padded(7), "1", "2"), schema, columns)).verdict
+  expect judge(history, order_batch(8, with_codes(padded(7), "1", "2"), schema, columns)).verdict
     == :normal
 }
 
 // Whether a batch of one row is a copy of another, whose last cell is spelled as `earlier`.
 fn is_copy(cell: Text, earlier: Text, schema: Schema = keyed) -> Bool {
   history = accepted(List.filled_by(6, at => [["{at}", "north", earlier]]), schema)
-  judge(history, night(7, [["5", "north", cell]], schema)).findings
+  judge(history, order_batch(7, [["5", "north", cell]], schema)).findings
     .any(found => found is :copied_batch(_))
 }
 

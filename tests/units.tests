@@ -12,7 +12,7 @@ const ungrouped = Schema { numbers: ["amount"] }
 // Each run is a region, an amount and how many rows have them.
 type Runs = List<(Text, F64, Int)>
 
-fn night(runs: Runs, schema: Schema = grouped) -> Profile {
+fn from_runs(runs: Runs, schema: Schema = grouped) -> Profile {
   var rows = Rows()
   for (region, amount, count) in runs { rows.grow_by(count, [region, "{amount}"]) }
   profile_of(schema, ["region", "amount"], rows)
@@ -28,19 +28,19 @@ fn named(report: Report) -> List<Text> {
 }
 
 fn with_a_rise() -> List<Profile> {
-  List.filled(6, night(both_at(19.0, 21.0))) + List.filled(6, night(both_at(25.0, 27.0)))
+  List.filled(6, from_runs(both_at(19.0, 21.0))) + List.filled(6, from_runs(both_at(25.0, 27.0)))
 }
 
 test "amounts are a hundredth of prices that have risen" {
-  rising = List.filled_by(12, day => night(both_at(F64(38 + 2 * day), F64(40 + 2 * day))))
+  rising = List.filled_by(12, day => from_runs(both_at(F64(38 + 2 * day), F64(40 + 2 * day))))
   (past, tonight) = each((with_a_rise(), both_at(0.25, 0.27)), (rising, both_at(0.62, 0.64)))
-  report = judged(night(tonight), past)
+  report = judged(from_runs(tonight), past)
   expect shift_in(report)?.cause == Cause.within_groups and named(report) == ["north", "south"]
 }
 
 test "the prices from before the rise and after it are both normal" {
   tonight = each(both_at(19.0, 21.0), both_at(25.0, 27.0))
-  expect judged(night(tonight), with_a_rise()).verdict == :normal
+  expect judged(from_runs(tonight), with_a_rise()).verdict == :normal
 }
 
 // Ten credits and ten debits of each amount from 1 to 100 units.
@@ -50,8 +50,10 @@ fn ledger(region: Text, unit: F64) -> Runs {
 
 test "a ledger's amounts are a hundredth, and still cancel" {
   schema = each(grouped, ungrouped)
-  report =
-    judged(night(ledger("all", 0.01), schema), List.filled(12, night(ledger("all", 1.0), schema)))
+  report = judged(
+    from_runs(ledger("all", 0.01), schema),
+    List.filled(12, from_runs(ledger("all", 1.0), schema)),
+  )
   expect shift_in(report)?.field == "amount"
 }
 
@@ -62,8 +64,8 @@ fn skewed(edit rng: random.Rng, region: Text, around: F64, count: Int) -> Runs {
 test "sixty skewed amounts are a hundredth" {
   var rng = random.new(1), found = 0
   for _ in 0..100 {
-    past = List.filled_by(12, _ => night(skewed(edit rng, "all", 20.0, 60)))
-    if judged(night(skewed(edit rng, "all", 0.2, 60)), past).verdict == :unusual { found += 1 }
+    past = List.filled_by(12, _ => from_runs(skewed(edit rng, "all", 20.0, 60)))
+    if judged(from_runs(skewed(edit rng, "all", 0.2, 60)), past).verdict == :unusual { found += 1 }
   }
 
   expect found >= 90
@@ -75,16 +77,17 @@ fn country(name: Text, price: F64, rows: Int) -> Runs {
 }
 
 fn two_currencies() -> List<Profile> {
-  List.filled(12, night(country("US", 10.0, 100) + country("JP", 1500.0, 1000)))
+  List.filled(12, from_runs(country("US", 10.0, 100) + country("JP", 1500.0, 1000)))
 }
 
 test "one group's skewed amounts are in cents, beside a larger currency" {
-  tonight = night(country("US", 1000.0, 100) + country("JP", 1500.0, 1000))
+  tonight = from_runs(country("US", 1000.0, 100) + country("JP", 1500.0, 1000))
   expect named(judged(tonight, two_currencies())) == ["US"]
 }
 
 test "a move from one currency to the other is a change of mix" {
-  report = judged(night(country("US", 10.0, 1090) + country("JP", 1500.0, 10)), two_currencies())
+  report =
+    judged(from_runs(country("US", 10.0, 1090) + country("JP", 1500.0, 10)), two_currencies())
   expect report.findings.filter(finding => finding is not :odd_category(_))
       is [:shifted_values(shift)]
     and shift.cause == :mix
@@ -92,10 +95,10 @@ test "a move from one currency to the other is a change of mix" {
 
 test "wild rows don't hide that all of the others are in cents, and aren't a shift themselves" {
   usual = both_at(19.0, 21.0)
-  past = List.filled(11, night(usual)) + [night(usual + [("north", 999_999.0, 1)])]
+  past = List.filled(11, from_runs(usual)) + [from_runs(usual + [("north", 999_999.0, 1)])]
   wild: Runs = [("north", 999_999.0, 1), ("south", 999_999.0, 1)]
-  expect judged(night(usual + wild), past).verdict == :normal
-  expect named(judged(night(both_at(1900.0, 2100.0) + wild), past)) == ["north", "south"]
+  expect judged(from_runs(usual + wild), past).verdict == :normal
+  expect named(judged(from_runs(both_at(1900.0, 2100.0) + wild), past)) == ["north", "south"]
 }
 
 type Amounts = tight | skewed | canceling | mostly_zero | two_prices
@@ -121,7 +124,7 @@ fn drawn(edit rng: random.Rng, amounts: Amounts, regions: [(F64, Int)]) -> Profi
     }
   }
 
-  night(runs)
+  from_runs(runs)
 }
 
 test "just the groups whose unit has changed are named, whatever their amounts are like" {
@@ -150,33 +153,35 @@ test "where every group is small, a change of unit is put down to the values, an
 }
 
 test "the sentence gives typical sizes where the mean doesn't show the change" {
-  expect sentences(judged(night(ledger("all", 0.01)), List.filled(12, night(ledger("all", 1.0)))))
+  expect sentences(
+    judged(from_runs(ledger("all", 0.01)), List.filled(12, from_runs(ledger("all", 1.0))))
+  )
     == [
       "amount has a typical size of 0.25 to 0.76 in 2000 rows, where 25 to 76 is usual: its values shifted within groups; "
         + `"all" has a typical size of 0.25 to 0.76 in 2000 rows, where 25 to 76 is usual`,
     ]
 
-  tonight = night(country("US", 1000.0, 100) + country("JP", 1500.0, 1000))
+  tonight = from_runs(country("US", 1000.0, 100) + country("JP", 1500.0, 1000))
   expect sentences(judged(tonight, two_currencies())) is [sentence]
     and sentence.ends_with(`; "US" has a typical size of 1000 in 100 rows, where 10 is usual`)
 }
 
 test "without groups or a history of them, there's no saying why the magnitudes changed" {
-  past = List.filled(12, night(ledger("all", 1.0), ungrouped))
-  report = judged(night(ledger("all", 0.01), each(ungrouped, grouped)), past)
+  past = List.filled(12, from_runs(ledger("all", 1.0), ungrouped))
+  report = judged(from_runs(ledger("all", 0.01), each(ungrouped, grouped)), past)
   expect shift_in(report)?.cause == Cause.unknown
   expect sentences(report)[0].ends_with("there's too little history of its groups to say why")
 }
 
 test "a ledger that moves to its other currency hasn't shifted" {
   (dollars, yen) = (ledger("US", 1.0), ledger("JP", 150.0))
-  past = List.filled(12, night(dollars + yen + yen + yen + yen + yen))
-  expect shift_in(judged(night(dollars), past)) is none
+  past = List.filled(12, from_runs(dollars + yen + yen + yen + yen + yen))
+  expect shift_in(judged(from_runs(dollars), past)) is none
 }
 
 // With these options a mean is never a surprise.
 fn is_rescaled(tonight: Runs, past: [Profile]) -> Bool {
-  shift_in(judged(night(tonight), past, Options { threshold: 1e9 })) is not none
+  shift_in(judged(from_runs(tonight), past, Options { threshold: 1e9 })) is not none
 }
 
 fn halves(low: F64, high: F64) -> Runs { [("all", low, 5), ("all", high, 5)] }
@@ -190,22 +195,25 @@ test "both ends of the middle half have to move more than tenfold, and leave no 
     (halves(1.0, 100.0), halves(100.0, 10_000.0), false),
   )
 
-  expect is_rescaled(moved, List.filled(6, night(usual))) == is_found
-  expect is_rescaled(usual, List.filled(6, night(moved))) == is_found
-  expect not is_rescaled(moved, List.filled(11, night(usual)) + [night(moved)])
+  expect is_rescaled(moved, List.filled(6, from_runs(usual))) == is_found
+  expect is_rescaled(usual, List.filled(6, from_runs(moved))) == is_found
+  expect not is_rescaled(moved, List.filled(11, from_runs(usual)) + [from_runs(moved)])
 }
 
 test "it takes ten values that aren't 0, and six batches that had any" {
   (values, batches) = (each(9, 10), each(5, 6))
   zeros: Runs = [("all", 0.0, 100)]
-  past = List.filled(batches, night(zeros + [("all", 1.0, 1)])) + [night(zeros)]
+  past = List.filled(batches, from_runs(zeros + [("all", 1.0, 1)])) + [from_runs(zeros)]
   expect is_rescaled(zeros + [("all", 100.0, values)], past) == (values == 10 and batches == 6)
 }
 
 test "a history that was saved without magnitudes finds a change of unit after six new batches" {
   var history = json.decode<History>(saved_without_magnitudes(history_of(with_a_rise())))
-  expect judge(history, batch_on(12, night(both_at(25.0, 27.0)))).verdict == :normal
+  expect judge(history, batch_on(12, from_runs(both_at(25.0, 27.0)))).verdict == :normal
 
-  for day in 12..18 { history.accept(batch_on(day, night(both_at(19.0, 21.0)))) }
-  expect named(judge(history, batch_on(18, night(both_at(0.19, 0.21))))) == ["north", "south"]
+  for day in 12..18 {
+    history.accept(batch_on(day, from_runs(both_at(19.0, 21.0))))
+  }
+
+  expect named(judge(history, batch_on(18, from_runs(both_at(0.19, 0.21))))) == ["north", "south"]
 }
