@@ -1,9 +1,9 @@
 // A small store may have no orders tonight, though it usually has a dozen rows.
 
-import oddbatch { Profile, Schema }
 import random
-import ./feeds { column, count_alarms, judged, nightly_reports, vanished }
+import ./feeds { count_alarms, judged, nightly_reports, vanished }
 import ./noisy { orders }
+import ./stores { by_turns, fifty_stores, store_rows, with_closures }
 
 test "at most 3% of nights raise an alarm where orders have several lines" {
   set_time_limit(120s)
@@ -30,50 +30,38 @@ test "a night whose orders are all at half of the stores is still unusual" {
   expect judged(orders(edit rng, 200, stores: 25, lines: lines), past).verdict == :unusual
 }
 
-// Each of 50 stores has this many rows, unless it's shut.
-fn stores(rows: Int, shut: [Int] = []) -> List<(Text, Int)> {
-  List.filled_by(50, at => ("s{at}", if shut.has(at) { 0 } else { rows }))
-}
-
-fn store_rows(counts: [(Text, Int)]) -> Profile {
-  column(Schema { groups: ["store"] }, "store", counts)
-}
-
-fn by_turns(day: Int) -> Int { 9 + 3 * (day % 3) }
-
 test "a store has still vanished if none like it was ever missing" {
-  past = List.filled_by(12, day => store_rows(stores(by_turns(day))))
-  expect judged(store_rows(stores(12, shut: [7])), past).findings is [:vanished_category(found)]
+  past = List.filled_by(12, day => store_rows(fifty_stores(by_turns(day))))
+  expect judged(store_rows(fifty_stores(12, shut: [7])), past).findings
+      is [:vanished_category(found)]
     and found.category == "s7"
-}
-
-// Store 1 is shut on night 1, store 2 on night 2, and so on up to `closures`.
-fn with_closures(closures: Int, nights: Int = 12, scale: Int = 1) -> List<Profile> {
-  List.filled_by(nights, day => {
-    store_rows(stores(scale * by_turns(day), [day].filter(at => 1 <= at <= closures)))
-  })
 }
 
 test "an absence is chance once others like it went missing on a quarter of the nights" {
   (nights, enough) = each((6, 1), (7, 1), (8, 2), (12, 3))
-  tonight = store_rows(stores(12, shut: [20]))
+  tonight = store_rows(fifty_stores(12, shut: [20]))
   expect judged(tonight, with_closures(enough, nights)).verdict == :normal
   expect vanished(judged(tonight, with_closures(enough - 1, nights))) == ["s20"]
 }
 
 test "it isn't chance if far more are missing than ever were" {
-  expect judged(store_rows(stores(12, shut: [20, 21, 22])), with_closures(3)).verdict == :normal
-  expect vanished(judged(store_rows(stores(12, shut: [20, 21, 22, 23])), with_closures(3))).size
-    == 4
+  expect judged(store_rows(fifty_stores(12, shut: [20, 21, 22])), with_closures(3)).verdict
+    == :normal
+  expect vanished(
+    judged(store_rows(fifty_stores(12, shut: [20, 21, 22, 23])), with_closures(3))
+  ).size == 4
 }
 
 test "only categories of about its size count" {
   (rows, is_chance) = each((6, false), (7, true), (23, true), (24, false))
   past = List.filled_by(
     12,
-    day => store_rows(stores(by_turns(day)) + [("kiosk", if day % 4 == 1 { 0 } else { rows })]),
+    day => store_rows(
+      fifty_stores(by_turns(day)) + [("kiosk", if day % 4 == 1 { 0 } else { rows })]
+    ),
   )
-  expect vanished(judged(store_rows(stores(12, shut: [20]) + [("kiosk", rows)]), past)).is_empty()
+  expect vanished(judged(store_rows(fifty_stores(12, shut: [20]) + [("kiosk", rows)]), past))
+      .is_empty()
     == is_chance
 }
 
@@ -81,31 +69,24 @@ test "a store that opens late or closes for good doesn't often go missing" {
   (first, last) = each((0, 3), (8, 11))
   past = List.filled_by(
     12,
-    day => store_rows(stores(by_turns(day), [0].filter(_ => first <= day <= last))),
+    day => store_rows(fifty_stores(by_turns(day), [0].filter(_ => first <= day <= last))),
   )
-  expect vanished(judged(store_rows(stores(12, shut: [20])), past)) == ["s20"]
+  expect vanished(judged(store_rows(fifty_stores(12, shut: [20])), past)) == ["s20"]
 }
 
 test "stores that were once lost together don't excuse each other" {
-  (whole, short) = (store_rows(stores(100)), store_rows(stores(100, shut: [1, 2])))
+  (whole, short) = (store_rows(fifty_stores(100)), store_rows(fifty_stores(100, shut: [1, 2])))
   expect vanished(judged(short, [whole, short, whole, whole, whole, whole])) == ["s1", "s2"]
 }
 
 test "a floor outranks chance" {
-  expect vanished(judged(store_rows(stores(60, shut: [20])), with_closures(11, scale: 5)))
+  expect vanished(judged(store_rows(fifty_stores(60, shut: [20])), with_closures(11, scale: 5)))
     == ["s20"]
 }
 
 test "so does the loss of many" {
   flaky = List.filled_by(30, at => at)
-  past = List.filled_by(12, day => store_rows(stores(12, flaky.filter(_ => day % 4 == 1))))
-  expect vanished(judged(store_rows(stores(12, shut: [40, 41, 42, 43])), past)).is_empty()
-  expect vanished(judged(store_rows(stores(12, shut: [40, 41, 42, 43, 44])), past)).size == 5
-}
-
-test "a blank night neither excuses an absence nor ends its excuse" {
-  (closures, is_chance) = each((0, false), (3, true))
-  var past = with_closures(closures, nights: 6)
-  past.insert(each(0..=6), store_rows([("", 600)]))
-  expect (judged(store_rows(stores(12, shut: [20])), past).verdict == :normal) == is_chance
+  past = List.filled_by(12, day => store_rows(fifty_stores(12, flaky.filter(_ => day % 4 == 1))))
+  expect vanished(judged(store_rows(fifty_stores(12, shut: [40, 41, 42, 43])), past)).is_empty()
+  expect vanished(judged(store_rows(fifty_stores(12, shut: [40, 41, 42, 43, 44])), past)).size == 5
 }

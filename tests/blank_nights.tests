@@ -1,8 +1,11 @@
 // A night on which a field was wholly blank doesn't hide the loss of a category.
 
-import oddbatch { Options, Profile, Report, Schema }
+import oddbatch { Options, Profile, Report, Schema, Verdict }
 import random
-import ./feeds { column, judged, sentences }
+import ./feeds { column, judged, sentences, vanished }
+import ./stores {
+  Feed, blank_night, fifty_stores, must_be_named, open_stores, store_rows, stores, with_closures,
+}
 
 fn regions(counts: [(Text, Int)]) -> Profile {
   column(Schema { groups: ["region"] }, "region", counts)
@@ -103,4 +106,80 @@ test "two nights with values are enough to leave a field unjudged" {
 test "a loss that shows even with the blank night is reported, however few the others are" {
   report = judged(compass(0, 500), List.filled(5, compass(100, 500)) + [regions([("", 1600)])])
   expect report.findings is [:vanished_category(_)] and report.unjudged.is_empty()
+}
+
+fn full_nights() -> List<Profile> {
+  [4, 3, 5, 4, 3, 5].map(rows => open_stores(stores(1, 50), rows))
+}
+
+test "a night with the store blank doesn't hide the loss of half of the stores" {
+  past = full_nights() + [blank_night()]
+  report = judged(open_stores(stores(1, 25), 8), past)
+  expect report.verdict == :unusual and report.unjudged.is_empty()
+  expect sentences(report) == stores(26, 50).map(store => {
+    "store \"{store}\" has vanished: it was in 6 of 7 earlier batches, typically in 4 of their rows"
+  })
+
+  expect judged(open_stores(stores(1, 50), 4), past).verdict == :normal
+}
+
+test "the field is unjudged if it has lost many, and too few nights had stores" {
+  past = full_nights()[..5] + [blank_night()]
+  report = judged(open_stores(stores(1, 25), 8), past)
+  expect report.verdict == :undecided and report.unjudged == ["store"]
+  expect judged(open_stores(stores(1, 50), 4), past).verdict == :normal
+}
+
+type BlankNights = Int where 1 <= it <= 6
+
+// What has to be named is worked out from the history as it would be without its blank nights.
+test "blank nights never hide the loss of many stores, while they're under half of the history" (
+  feed: Feed,
+  blank_nights: BlankNights,
+  seed: Int,
+) {
+  var rng = random.new(seed)
+  history = List
+    .filled_by(feed.nights - 2, _ => feed.draw(edit rng, feed.closures.chance))
+    .filter(then => not then.is_empty())
+  if blank_nights >= history.size or history.size + blank_nights < 6 { return }
+  var past = history.map(then => open_stores(then, 1))
+  for _ in 0..blank_nights { past.insert(rng.below(past.size + 1), blank_night()) }
+  past.grow_by(feed.empty_nights, open_stores([], 0))
+
+  // Tonight's batch may be empty, or have rows with the store blank.
+  for (closed, blanks) in [(0.15, 0), (0.3, 0), (0.5, 0), (0.8, 20), (1.0, 0), (1.0, 200)] {
+    tonight = feed.draw(edit rng, closed)
+    report = judged(open_stores(tonight + List.filled(blanks, ""), 1), past, Options { window: 16 })
+    for store in must_be_named(tonight, history) {
+      expect report.verdict != :normal
+      expect if history.size >= 6 {
+        vanished(report).has(store)
+      } else {
+        report.unjudged == ["store"]
+      }
+    }
+  }
+}
+
+test "blank nights are only left out while they're under half of the field's history" {
+  (blank_nights, verdict) = each((5, Verdict.unusual), (6, Verdict.normal))
+  past = full_nights() + List.filled(blank_nights, blank_night())
+  expect judged(open_stores(stores(1, 25), 8), past).verdict == verdict
+}
+
+test "a field that's unjudged for its losses keeps its other findings" {
+  report = judged(
+    open_stores(stores(1, 25) + List.filled(100, "new"), 1),
+    full_nights()[..5] + [blank_night()],
+  )
+  expect report.unjudged == ["store"] and vanished(report).is_empty()
+  expect report.findings.any(finding => finding is :odd_category(found) and found.category == "new")
+}
+
+test "a blank night neither excuses an absence nor ends its excuse" {
+  (closures, is_chance) = each((0, false), (3, true))
+  var past = with_closures(closures, nights: 6)
+  past.insert(each(0..=6), store_rows([("", 600)]))
+  expect (judged(store_rows(fifty_stores(12, shut: [20])), past).verdict == :normal) == is_chance
 }
