@@ -110,14 +110,55 @@ test "a batch that's just like its baseline is normal" (runs: List<Run>) {
   expect judged(same, List.filled(6, same)).verdict == :normal
 }
 
-test "losing a region that every baseline batch had in numbers is never normal" (
+fn in_region(region: Label, length: u8) -> Run {
+  Run { region, status: :a, price: 1.0, note: :a, length }
+}
+
+// A region's rows on each of three nights.
+fn rows_by_night(region: Str, nights: [Rows]) -> List<Int> {
+  nights.map(rows => cells(rows, "region").count(cell => cell == region))
+}
+
+// Whether README.md lets region "a" be absent by chance. Over three nights, it takes just one other
+// of about its size that went missing. Three regions are too few to be many, or far more than one.
+fn may_be_absent(nights: [Rows]) -> Bool {
+  own = rows_by_night("a", nights)
+  if own.all(count => count >= 40) { return false }
+  size = own.sorted()[1]
+  ["b", "c"].any(region => {
+    other = rows_by_night(region, nights)
+    went_missing = (other[0] > 0 and other[1] == 0) or (other[1] > 0 and other[2] == 0)
+    went_missing and size < 2 * other.sorted()[1] < 4 * size
+  })
+}
+
+test "a region that every baseline batch had in numbers has vanished, unless that may be chance" (
   runs: List<Run>,
   past: Past,
 ) {
-  regular = Run { region: :a, status: :a, price: 1.0, note: :a, length: 10 }
-  today = profile(rows_of(runs.filter(run => run.region != :a)))
-  baseline = past.own.map(run => profile(rows_of(past.shared + [run, regular])))
-  expect judged(today, baseline, Options { min_history: 3 }).verdict == :unusual
+  // Drawn runs seldom make a region that comes and goes, so one may be added.
+  flaky = in_region(:b, each(0, 10, 40))
+  regular = in_region(:a, each(10, 40))
+  nights = List.filled_by(3, at => {
+    rows_of(past.shared + [past.own[at], regular] + if at == 1 { [] } else { [flaky] })
+  })
+
+  rows = rows_of(runs.filter(run => run.region != :a))
+  report = judged(profile(rows), nights.map(profile), Options { min_history: 3 })
+  has_vanished = report.findings.any(finding => {
+    finding is :vanished_category(found) and found.field == "region" and found.category == "a"
+  })
+
+  expect rows.is_empty() or has_vanished == not may_be_absent(nights)
+  expect report.verdict == :unusual or (not rows.is_empty() and may_be_absent(nights))
+}
+
+test "a region of ten rows can be absent, if another like it has been" {
+  (a, b) = (rows_of([in_region(:a, 10)]), rows_of([in_region(:b, 10)]))
+  report = judged(profile(b), [a + b, a, a + b].map(profile), Options { min_history: 3 })
+
+  // Two batches are too little history for the other region's prices.
+  expect (report.verdict, report.findings, report.unjudged) == (:undecided, [], ["price"])
 }
 
 type Price = Int where 0 <= it <= 1000
