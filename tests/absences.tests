@@ -65,6 +65,17 @@ test "only categories of about its size count" {
     == is_chance
 }
 
+test "a small store's chance absence doesn't excuse a hub's" {
+  past = List.filled_by(12, day => {
+    store_rows(fifty_stores(by_turns(day), [day].filter(at => 1 <= at <= 3)) + [("hub", 100)])
+  })
+
+  open = fifty_stores(12, shut: [20])
+  expect judged(store_rows(open + [("hub", 100)]), past).verdict == :normal
+  expect judged(store_rows(open), past).findings is [:vanished_category(found)]
+    and found.category == "hub"
+}
+
 test "a store that opens late or closes for good doesn't often go missing" {
   (first, last) = each((0, 3), (8, 11))
   past = List.filled_by(

@@ -1,8 +1,8 @@
 // A night on which a field was wholly blank doesn't hide the loss of a category.
 
-import oddbatch { Options, Profile, Report, Schema, Verdict }
+import oddbatch { Options, Profile, Report, Schema, Verdict, profile_of }
 import random
-import ./feeds { column, judged, sentences, vanished }
+import ./feeds { Rows, column, judged, sentences, vanished }
 import ./stores {
   Feed, blank_night, fifty_stores, must_be_named, open_stores, store_rows, stores, with_closures,
 }
@@ -182,4 +182,28 @@ test "a blank night neither excuses an absence nor ends its excuse" {
   var past = with_closures(closures, nights: 6)
   past.insert(each(0..=6), store_rows([("", 600)]))
   expect (judged(store_rows(fifty_stores(12, shut: [20])), past).verdict == :normal) == is_chance
+}
+
+// No note is blank, and either all are alike or none is repeated.
+fn with_notes(counts: [(Text, Int)], is_frozen: Bool = false) -> Profile {
+  var rows = Rows()
+  for (region, count) in counts {
+    for _ in 0..count {
+      rows.push([region, if is_frozen { "x" } else { "n{rows.size}" }])
+    }
+  }
+
+  profile_of(Schema { groups: ["region"], texts: ["note"] }, ["region", "note"], rows)
+}
+
+test "a field that's unjudged for its losses doesn't hold back another field's finding" {
+  steady: List<(Text, Int)> = [("north", 500), ("south", 500)]
+  past = List.filled_by(6, day => {
+    rows = [200, 500, 900][day % 3]
+    with_notes(if day == 4 { [("", 2000)] } else { steady + [("east", rows), ("west", rows)] })
+  })
+
+  report = judged(with_notes(steady, is_frozen: true), past)
+  expect report.verdict == :unusual and report.unjudged == ["region"]
+  expect sentences(report) == [`note is frozen at "x", in all 1000 rows that have a value`]
 }

@@ -1,8 +1,8 @@
 // A feed that loses many of its regular categories at once, though each has only a few rows.
 
-import oddbatch { Options, Profile }
+import oddbatch { Options, Profile, Schema }
 import random
-import ./feeds { count_alarms, judged, sentences, vanished }
+import ./feeds { column, count_alarms, judged, sentences, vanished }
 import ./stores { Feed, blank_night, must_be_named, open_stores, stores }
 
 // Of the 50 stores, s8 to s50 are regular.
@@ -63,6 +63,20 @@ test "an empty night lacks the stores that always had 40 rows, even where empty 
 
   report = judged(empty, others + List.filled(5, large), options)
   expect report.verdict == :undecided and report.unjudged == ["store"]
+}
+
+test "an empty night names a region of 40 rows and not one of 39, unless its volume is odd" {
+  schema = Schema { groups: ["region"] }
+  (empty, full) =
+    (column(schema, "region", []), column(schema, "region", [("north", 40), ("south", 39)]))
+  expect sentences(judged(empty, List.filled(6, full) + List.filled(6, empty))) == [
+    `region "north" has vanished: it was in 6 of 6 earlier batches, typically in 40 of their rows`,
+  ]
+
+  report = judged(empty, List.filled(5, full) + List.filled(7, empty))
+  expect report.verdict == :undecided and report.unjudged == ["region"]
+  expect sentences(judged(empty, List.filled(6, full)))
+    == ["the batch has 0 rows, where 72 to 86 is usual"]
 }
 
 test "an empty night isn't normal while the stores that it lacks have too little history" {

@@ -71,6 +71,14 @@ test "a doubled file has too many repeats, though only some baseline batches had
   }
 }
 
+test "ten repeats are under the ceiling and eleven aren't, however few the baseline had" {
+  history = accepted(List.filled_by(12, day => large_night(day, if day == 0 { 1 } else { 0 })))
+  options = Options { threshold: 1000.0, min_change: 0.99 }
+  expect judge(history, order_batch(13, large_night(13, 10)), options).verdict == :normal
+  expect sentences(judge(history, order_batch(13, large_night(13, 11)), options)) is [sentence]
+    and sentence.starts_with("order has 11 repeats in 2000 rows, where 0 to 10 is usual")
+}
+
 test "too many repeats are always found, and are never in the usual range" (seed: Int) {
   var rng = random.new(seed)
 

@@ -217,3 +217,31 @@ test "a history that was saved without magnitudes finds a change of unit after s
 
   expect named(judge(history, batch_on(18, from_runs(both_at(0.19, 0.21))))) == ["north", "south"]
 }
+
+// Each of two regions has a web and a shop, with a credit and a debit of each amount from 1 to 100.
+fn four_ledgers(north_web_divisor: F64) -> Profile {
+  var rows = Rows()
+  for region in ["north", "south"] {
+    for channel in ["web", "shop"] {
+      divisor = if region == "north" and channel == "web" { north_web_divisor } else { 1.0 }
+      for amount in -100..=100 {
+        if amount != 0 { rows.push([region, channel, "{F64(amount) / divisor}"]) }
+      }
+    }
+  }
+
+  schema = Schema { groups: ["region", "channel"], numbers: ["amount"] }
+  profile_of(schema, ["region", "channel", "amount"], rows)
+}
+
+test "only the group has a rescaling, if the whole number's typical size is usual" {
+  report = judged(four_ledgers(100.0), List.filled(12, four_ledgers(1.0)))
+  expect sentences(report) == [
+    "amount averages 0 in 800 rows, where -10.3 to 10.3 is usual: its values shifted within groups; "
+      + `"web"/"north" has a typical size of 0.25 to 0.76 in 200 rows, where 25 to 76 is usual`,
+  ]
+
+  sent = json.encode(report)
+  expect sent.count(`"rescaling"`) == 1
+  expect sent.contains(`"rescaling":{"low":0.25,"high":0.76,"usual_low":25,"usual_high":76}}]`)
+}
