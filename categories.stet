@@ -27,8 +27,7 @@ fn Track.is_large(self, past: [PastField]) -> Bool {
   claim result == rules.is_large(@category, past)
 
   past.all(then => {
-    then.field.blanks >= then.rows
-      or (counts_in(then).get(@category) else 0) >= floors.least_with_floor
+    not then.had_values() or (counts_in(then).get(@category) else 0) >= floors.least_with_floor
   })
 }
 
@@ -263,7 +262,7 @@ fn large_absentees(counts: Map<Text, Size>, past: [PastField]) -> List<Track> {
   claim every track in result { track.counts_batches(past) and lacks(counts, track.category) }
   claim result.is_empty() == not rules.lacks_large_category(counts, past)
 
-  if 2 * past.count(then => then.field.blanks < then.rows) <= past.size { return [] }
+  if 2 * past.count(then => then.had_values()) <= past.size { return [] }
   tracks_of(counts, past).filter(track => track.is_absent(counts) and track.is_large(past))
 }
 
@@ -284,7 +283,7 @@ pub fn may_have_lost_many(counts: Map<Text, Size>, past: [PastField], options: O
 fn deciding_batches(past: [PastField]) -> List<PastField> {
   claim identical(result, rules.deciding(past))
 
-  with_values = past.filter(then => then.field.blanks < then.rows)
+  with_values = past.filter(then => then.had_values())
   if 2 * with_values.size > past.size { with_values } else { copy past }
 }
 

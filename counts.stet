@@ -55,7 +55,7 @@ pub fn check_blanks(
 }
 
 fn filled_shares(past: [PastField]) -> List<Share> {
-  past.map(then => Share { count: then.rows - then.field.blanks, rows: then.rows })
+  past.map(then => Share { count: then.filled(), rows: then.rows })
 }
 
 // This goes by whichever are rarer, the blanks or the values, since a change shows most in those.
@@ -78,7 +78,7 @@ fn usual_blanks(rows: Size, past: [PastField], options: Options) -> Usual {
 // one that's never blank, it is however small the batch is.
 fn should_have_values(typical_values: F64, past: [PastField]) -> Bool {
   past.all(then => then.field.blanks == 0)
-    or (typical_values >= telling_rows and past.all(then => then.field.blanks < then.rows))
+    or (typical_values >= telling_rows and past.all(then => then.had_values()))
 }
 
 pub fn check_frozen(
@@ -102,9 +102,8 @@ fn should_vary(count: Size, past: [PastField], options: Options) -> Bool {
   // Each share is of the values that differed from their batch's commonest.
   var shares = List<Share>()
   for then in past {
-    filled = then.rows - then.field.blanks
-    if filled > 0 {
-      shares.push(Share { count: filled - then.field.commonest, rows: filled })
+    if then.had_values() {
+      shares.push(Share { count: then.filled() - then.field.commonest, rows: then.filled() })
     }
   }
 

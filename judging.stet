@@ -330,7 +330,7 @@ fn batches_to_judge(field: Field, rows: Size, past: [PastField]) -> Size {
   if has_numbers(field) {
     past.count(then => has_numbers(then.field))
   } else if looks_frozen(field, rows, past) {
-    past.count(then => then.field.blanks < then.rows)
+    past.count(then => then.had_values())
   } else {
     past.size
   }
@@ -339,7 +339,7 @@ fn batches_to_judge(field: Field, rows: Size, past: [PastField]) -> Size {
 // A value or two, or a flag that has never varied, shouldn't hold back a field that's seldom
 // filled.
 fn looks_frozen(field: Field, rows: Size, past: [PastField]) -> Bool {
-  has_varied = past.any(then => then.field.blanks < then.rows and then.field.sole_value is none)
+  has_varied = past.any(then => then.had_values() and then.field.sole_value is none)
   has_varied and field.sole_value is not none and rows - field.blanks >= 3
 }
 

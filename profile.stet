@@ -74,6 +74,12 @@ pub type Kind = categories | numbers | texts
 // A field as it was in an earlier batch, which had `rows` rows.
 pub data PastField { rows: Size, field: read Field }
 
+// How many of its rows had a value.
+internal fn PastField.filled(self) -> Int { @rows - @field.blanks }
+
+// A night on which the field had no values is called a blank night.
+internal fn PastField.had_values(self) -> Bool { @field.blanks < @rows }
+
 // A row's cells in the fields that the batch is grouped by. A blank one is empty.
 pub type Group = List<Text>
 
