@@ -8,6 +8,7 @@ import ./copies
 import ./counts
 import ./finding { Finding }
 import ./history { Batch, History }
+import ./outcome { Outcome }
 import ./profile { Field, Numbers, PastField, Profile }
 import ./ranges
 import ./repeats
@@ -85,11 +86,12 @@ pub fn judge(history: History, batch: Batch, options: Options) -> Report {
   ids = baseline.map(past => past.id)
   profile = batch.profile
   of_key = judge_key(history, batch, baseline, options)
+  unjudged_key = if of_key.is_unjudged { key_of(profile) } else { [] }
   if baseline.size < options.min_history {
     return Report {
       verdict: :undecided,
       findings: [],
-      unjudged: joined(profile.fields.keys(), of_key.unjudged),
+      unjudged: joined(profile.fields.keys(), unjudged_key),
       baseline: ids,
     }
   }
@@ -138,17 +140,19 @@ pub fn judge(history: History, batch: Batch, options: Options) -> Report {
 
     invariant every finding in findings { not rules.needs_key(finding) }
 
-    report = judge_field(name, profile, baseline, options, is_volume_odd: odd_volume is not none)
-    proof appending_keeps_names(findings, report.findings)
-    findings.append(report.findings)
-    if report.is_unjudged { unjudged.push(name) }
+    of_field = judge_field(name, profile, baseline, options, is_volume_odd: odd_volume is not none)
+    proof appending_keeps_names(findings, of_field.findings)
+    findings.append(of_field.findings)
+    if of_field.is_unjudged { unjudged.push(name) }
   }
 
   proof appending_keeps_names(findings, of_key.findings)
   findings.append(of_key.findings)
-  unjudged = joined(unjudged, of_key.unjudged)
+  unjudged = joined(unjudged, unjudged_key)
   Report { verdict: verdict_of(findings.size, unjudged.size), findings, unjudged, baseline: ids }
 }
+
+fn key_of(profile: Profile) -> List<Text> { profile.records?.schema.key else [] }
 
 // A column that's both a field and in the key is only listed once.
 fn joined(fields: [Text], key: [Text]) -> List<Text> {
@@ -165,18 +169,12 @@ table verdict_of(findings: Size, unjudged: Size) -> Verdict {
   _ | _ => :unusual
 }
 
-data KeyReport { findings: List<Finding> = [], unjudged: List<Text> = [] }
-
-fn judge_key(
-  history: History,
-  batch: Batch,
-  baseline: [read Batch],
-  options: Options,
-) -> KeyReport {
+fn judge_key(history: History, batch: Batch, baseline: [read Batch], options: Options) -> Outcome {
   spec accepted = history.latest_first()
 
   claim every name: Text {
-    result.unjudged.has(name) == rules.is_unjudged_in_key(name, batch.profile, baseline, options)
+    (result.is_unjudged and key_of(batch.profile).has(name))
+      == rules.is_unjudged_in_key(name, batch.profile, baseline, options)
   }
 
   claim if rules.has_arrived_twice(batch, baseline, accepted, options) {
@@ -193,17 +191,17 @@ fn judge_key(
     rules.is_true_of_copy(finding, batch, baseline, accepted)
   }
 
-  records = batch.profile.records else return KeyReport {}
-  if batch.profile.rows == 0 { return KeyReport {} }
+  records = batch.profile.records else return Outcome {}
+  if batch.profile.rows == 0 { return Outcome {} }
   past = past_repeats(batch.profile, baseline)
-  if past.size < options.min_history { return KeyReport { unjudged: records.schema.key } }
+  if past.size < options.min_history { return Outcome { is_unjudged: true } }
 
   var findings = List<Finding>()
   if repeats.check(records, batch.profile.rows, past, options) is some(found) {
     findings.push(:repeated_keys(found))
   }
 
-  KeyReport { findings: findings + copies.check(batch, baseline, history.latest_first()) }
+  Outcome { findings: findings + copies.check(batch, baseline, history.latest_first()) }
 }
 
 // Returns the repeats of each baseline batch that had rows and the same key.
@@ -227,15 +225,13 @@ fn past_repeats(profile: Profile, baseline: [read Batch]) -> List<Share> {
   })
 }
 
-data FieldReport { findings: List<Finding> = [], is_unjudged: Bool = false }
-
 fn judge_field(
   name: Str,
   profile: Profile,
   baseline: [read Batch],
   options: Options,
   is_volume_odd: Bool,
-) -> FieldReport {
+) -> Outcome {
   require profile.fields.has(name)
   claim every finding in result.findings { finding.is_exact(profile) }
   claim every finding in result.findings { not rules.needs_key(finding) }
@@ -284,7 +280,7 @@ fn judge_field(
   proof categories.large_loss_is_under_floor(field, profile.rows, past)
   if profile.rows > 0 {
     has_history = past.size >= options.min_history
-    return FieldReport {
+    return Outcome {
       findings: if has_history { check_field(name, profile, past, options) } else { [] },
       is_unjudged: batches_to_judge(field, profile.rows, past) < options.min_history
         or match field.values {
@@ -297,13 +293,13 @@ fn judge_field(
   }
 
   // All that an empty batch says about its fields is that their categories are gone.
-  :categories(by_category) = field.values else return FieldReport {}
+  :categories(by_category) = field.values else return Outcome {}
   prove by_category.is_empty()
   if categories.may_have_lost_many(by_category, past, options)
       or categories.may_lack_large(by_category, past, options) {
-    FieldReport { is_unjudged: true }
+    Outcome { is_unjudged: true }
   } else {
-    FieldReport { findings: categories.check_empty(name, by_category, past, is_volume_odd) }
+    Outcome { findings: categories.check_empty(name, by_category, past, is_volume_odd) }
   }
 }
 
