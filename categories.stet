@@ -2,54 +2,41 @@
 
 part proofs/categories
 
+import ./absences { is_plainly_empty }
 import ./finding { Finding, OddCategory, VanishedCategory }
 import ./floors
 import ./peers { Peer, shared_variations }
 import ./profile { Field, PastField }
 import ./rules { categories_of, counts_batches, lacks, names_lost }
-import ./usual { Options, Share, Usual, median, share_level, telling_rows, usual_count }
-
-// A category's rows in each batch of the baseline.
-data Track { category: Text, counts: List<Size> }
-
-fn Track.typical(self) -> F64 { median(@counts.map(count => F64(count))) }
-fn Track.absences(self) -> Int { @counts.count(count => count == 0) }
-
-// A regular category is one that all of the deciding batches had.
-fn Track.is_regular(self, deciding: [PastField]) -> Bool {
-  deciding.all(then => (counts_in(then).get(@category) else 0) > 0)
+import ./track {
+  Track, are_for_each_category, counts_in, is_known, track_counts_batches, track_of, tracks_of,
 }
-
-fn Track.is_absent(self, counts: Map<Text, Size>) -> Bool { (counts.get(@category) else 0) == 0 }
+import ./usual { Options, Usual, share_level, telling_rows }
 
 // Whether every night with values had enough of its rows to give it a floor.
-fn Track.is_large(self, past: [PastField]) -> Bool {
-  claim result == rules.is_large(@category, past)
+fn is_large(track: Track, past: [PastField]) -> Bool {
+  claim result == rules.is_large(track.category, past)
 
   past.all(then => {
-    not then.had_values() or (counts_in(then).get(@category) else 0) >= floors.least_with_floor
+    not then.had_values() or (counts_in(then).get(track.category) else 0) >= floors.least_with_floor
   })
 }
 
-fn Track.shares(self, past: [PastField]) -> List<Share> {
-  List.filled_by(past.size, at => Share { count: @counts[at], rows: past[at].rows })
-}
-
-fn Track.is_under_floor(self, counts: Map<Text, Size>, rows: Size, past: [PastField]) -> Bool {
-  claim if @follows(past) {
-    result == rules.is_category_under_floor(@category, counts, rows, past)
+fn is_under_floor(track: Track, counts: Map<Text, Size>, rows: Size, past: [PastField]) -> Bool {
+  claim if track.follows(past) {
+    result == rules.is_category_under_floor(track.category, counts, rows, past)
   }
 
-  (counts.get(@category) else 0) < floors.of_part(@shares(past), rows)
+  (counts.get(track.category) else 0) < floors.of_part(track.shares(past), rows)
 }
 
-fn Track.vanished(self, field: Str) -> Finding {
+fn vanished(track: Track, field: Str) -> Finding {
   :vanished_category(VanishedCategory {
     field,
-    category: @category,
-    seen_in: @counts.size - @absences(),
-    batches: @counts.size,
-    median_rows: @typical(),
+    category: track.category,
+    seen_in: track.counts.size - track.absences(),
+    batches: track.counts.size,
+    median_rows: track.typical(),
   })
 }
 
@@ -90,7 +77,7 @@ pub fn check(
     }
 
     invariant every each in tracks[..at] {
-      if are_many_lost and each.is_lost_from(deciding, counts) {
+      if are_many_lost and is_lost_from(each, deciding, counts) {
         rules.names(findings, field, each.category)
       }
     }
@@ -104,7 +91,7 @@ pub fn check(
     expected = usual[at]
     if count == 0 {
       if lost.has(category) or (are_many_lost and track.is_regular(deciding)) {
-        findings.push(track.vanished(field))
+        findings.push(vanished(track, field))
       }
     } else if expected.excludes(F64(count))
         and moved_by_itself(F64(count), expected.median, track.typical()) {
@@ -135,9 +122,7 @@ fn lost_among(
     if rules.is_category_under_floor(category, counts, rows, past) { result.has(category) }
   }
 
-  losses = losses_of(tracks, counts, past.size, options)
-  dropouts = dropouts_of(tracks, counts, past.size)
-  var lost = Set<Text>()
+  var lost = absences.beyond_chance(tracks, usual, counts, past.size, options)
   for at, track in tracks {
     invariant every each in tracks[..at] {
       if rules.is_category_under_floor(each.category, counts, rows, past) {
@@ -145,10 +130,7 @@ fn lost_among(
       }
     }
 
-    has_vanished = track.is_absent(counts)
-      and (usual[at].excludes(0.0) or is_missed(track, losses))
-      and not is_absent_by_chance(track, dropouts)
-    if has_vanished or track.is_under_floor(counts, rows, past) { lost.add(track.category) }
+    if is_under_floor(track, counts, rows, past) { lost.add(track.category) }
   }
 
   lost
@@ -179,7 +161,8 @@ fn lost_since(
 
   // So few have no typical deviation, and can't put a regular category's absence down to chance.
   lost = tracks.filter(track => {
-    (track.is_absent(counts) and track.is_regular(past)) or track.is_under_floor(counts, rows, past)
+    (track.is_absent(counts) and track.is_regular(past))
+      or is_under_floor(track, counts, rows, past)
   })
 
   Set.of(lost.map(track => track.category))
@@ -235,14 +218,14 @@ pub fn check_empty(
   prove every track in tracks { track.counts_batches(past) }
   if not has_lost_many(tracks, counts, past) {
     if is_volume_odd { return [] }
-    return large_absentees(counts, past).map(track => track.vanished(field))
+    return large_absentees(counts, past).map(track => vanished(track, field))
   }
 
   deciding = deciding_batches(past)
   lost = tracks.filter(track => track.is_regular(deciding) and track.is_absent(counts))
-  findings = lost.map(track => track.vanished(field))
+  findings = lost.map(track => vanished(track, field))
   prove every track in tracks {
-    if track.is_lost_from(deciding, counts) { rules.names(findings, field, track.category) }
+    if is_lost_from(track, deciding, counts) { rules.names(findings, field, track.category) }
   }
 
   proof lost_tracks_are_named(tracks, findings, field, counts, past, deciding)
@@ -263,7 +246,7 @@ fn large_absentees(counts: Map<Text, Size>, past: [PastField]) -> List<Track> {
   claim result.is_empty() == not rules.lacks_large_category(counts, past)
 
   if 2 * past.count(then => then.had_values()) <= past.size { return [] }
-  tracks_of(counts, past).filter(track => track.is_absent(counts) and track.is_large(past))
+  tracks_of(counts, past).filter(track => track.is_absent(counts) and is_large(track, past))
 }
 
 // Whether a batch seems to have lost many categories, but too few batches had values to say so.
@@ -287,35 +270,6 @@ fn deciding_batches(past: [PastField]) -> List<PastField> {
   if 2 * with_values.size > past.size { with_values } else { copy past }
 }
 
-// Returns a track for each category that's in this batch or the baseline, in order.
-fn tracks_of(counts: Map<Text, Size>, past: [PastField]) -> List<Track> {
-  claim every track in result { track.follows(past) }
-  claim are_for_each_category(result, counts, past)
-
-  var categories = Set.of(counts.keys())
-  for at, then in past {
-    invariant every category: Text {
-      categories.has(category) == is_known(category, counts, past[..at])
-    }
-
-    categories.extend(counts_in(then).keys())
-  }
-
-  in_order = categories.keys().sorted()
-  prove in_order.all_distinct(category => category)
-  prove every category: Text { in_order.has(category) == is_known(category, counts, past) }
-  in_order.map(category => track_of(category, past))
-}
-
-fn track_of(category: Str, past: [PastField]) -> Track {
-  Track { category, counts: past.map(then => counts_in(then).get(category) else 0) }
-}
-
-fn counts_in(then: PastField) -> read Map<Text, Size> {
-  :categories(counts) = then.field.values else panic("a field is only compared with its own kind")
-  counts
-}
-
 // Returns what to expect of each category in a batch that has `rows` in all.
 fn usual_counts(tracks: [Track], rows: Size, past: [PastField], options: Options) -> List<Usual> {
   var levels = tracks.map(track => share_level(track.shares(past), rows))
@@ -329,33 +283,6 @@ fn usual_counts(tracks: [Track], rows: Size, past: [PastField], options: Options
   levels.map(level => level.usual(strict).at_most(rows))
 }
 
-data Losses {
-  // No batch of the baseline lacked a category that all of the others had.
-  are_unheard_of: Bool,
-  // Together, the categories that only this batch lacks have too many rows to be chance.
-  are_surprising: Bool,
-}
-
-// A field with many rare categories loses some every time, so this batch's losses are compared with
-// what each earlier one lacked of the categories that all of the others had.
-fn losses_of(tracks: [Track], counts: Map<Text, Size>, batches: Size, options: Options) -> Losses {
-  proved require every track in tracks { track.counts.size == batches }
-
-  var lost = 0.0, lost_before = List.filled(batches, 0.0)
-  for track in tracks {
-    if track.counts.find(0) is some(batch) {
-      if track.absences() == 1 { lost_before[batch] += track.typical() }
-    } else if track.is_absent(counts) {
-      lost += track.typical()
-    }
-  }
-
-  Losses {
-    are_unheard_of: lost_before.all(rows => rows == 0.0),
-    are_surprising: lost > usual_count(lost_before, options).high,
-  }
-}
-
 // `tracks` follow all of `past`, and are only made again if some of it is left out, as that's slow.
 fn has_lost_many(tracks: [Track], counts: Map<Text, Size>, past: [PastField]) -> Bool {
   proved require every track in tracks { track.follows(past) }
@@ -366,90 +293,15 @@ fn has_lost_many(tracks: [Track], counts: Map<Text, Size>, past: [PastField]) ->
 
   deciding = deciding_batches(past)
   if deciding.size == past.size {
-    proof tracks_count_losses(tracks, counts, past)
-    return are_many_absent(tracks, counts, past.size)
+    proof absences.tracks_count_losses(tracks, counts, past)
+    return absences.are_many(tracks, counts, past.size)
   }
 
   shorter = tracks_of(counts, deciding)
-  proof tracks_count_losses(shorter, counts, deciding)  // The same argument, on fewer batches.
-  are_many_absent(shorter, counts, deciding.size)
-}
 
-// This counts categories and not rows, since a few closures in the baseline can make the rows that
-// go missing so erratic that no loss of them is a surprise.
-fn are_many_absent(tracks: [Track], counts: Map<Text, Size>, batches: Size) -> Bool {
-  proved require every track in tracks { track.counts.size == batches }
-  claim result == tracks_have_lost_many(tracks, counts, batches)
-
-  var regular = 0, lost = 0, lost_before = List.filled(batches, 0)
-  for at, track in tracks {
-    invariant regular == tracks[..at].count(each => not each.counts.has(0))
-    invariant lost == tracks[..at].count(each => each.is_lost(counts))
-    invariant lost_before.size == batches
-    invariant every batch in 0..batches {
-      lost_before[batch] == tracks[..at].count(each => each.is_only_absent_from(batch))
-    }
-
-    if track.counts.find(0) is some(batch) {
-      if track.absences() == 1 { lost_before[batch] += 1 }
-    } else {
-      regular += 1
-      if track.is_absent(counts) { lost += 1 }
-    }
-  }
-
-  lost >= 5 and 4 * lost >= regular and lost_before.all(before => lost > 2 * before)
-}
-
-// Whether a category that's absent was too dependable for that to be chance.
-fn is_missed(track: Track, losses: Losses) -> Bool {
-  if track.absences() > 0 { return false }
-  is_fixture = losses.are_unheard_of and track.counts.min() == track.counts.max()
-  track.typical() >= telling_rows or losses.are_surprising or is_fixture
-}
-
-// A category goes missing when a batch lacks it, and the one before had it. These are the typical
-// rows of those that did, in ascending order, for each earlier batch and for this one.
-data Dropouts { before: List<List<F64>>, tonight: List<F64> }
-
-fn dropouts_of(tracks: [Track], counts: Map<Text, Size>, batches: Size) -> Dropouts {
-  var before = List.filled(batches, List<F64>()), tonight = List<F64>()
-  for track in tracks {
-    is_absent = track.is_absent(counts)
-    if not is_absent and track.absences() == 0 { continue }
-    typical = track.typical()
-    for at in 1..batches {
-      if track.counts[at] == 0 and track.counts[at - 1] > 0 { before[at].push(typical) }
-    }
-
-    if is_absent and track.counts[batches - 1] > 0 { tonight.push(typical) }
-  }
-
-  for edit sizes in before { sizes.sort() }
-  tonight.sort()
-  Dropouts { before, tonight }
-}
-
-// Rows may come several at a time, so a category's own don't say how likely it is to have none.
-// Others of its size do, unless far more of them are missing tonight than ever were.
-fn is_absent_by_chance(track: Track, dropouts: Dropouts) -> Bool {
-  typical = track.typical()
-  var nights = 0, most = 0
-  for at, sizes in dropouts.before {
-    // Categories that were once lost together mustn't excuse each other.
-    if track.counts[at] == 0 { continue }
-    missing = count_near(typical, sizes)
-    if missing > 0 { nights += 1 }
-    most = max(most, missing)
-  }
-
-  nights >= max(track.counts.size / 4, 1) and count_near(typical, dropouts.tonight) <= 2 * most + 1
-}
-
-// Counts the sizes that are more than half of `size` and less than double it.
-fn count_near(size: F64, ascending: [F64]) -> Int {
-  larger = ascending[ascending.partition_point(other => other <= size / 2.0)..]
-  larger.partition_point(other => other < 2.0 * size)
+  // The same argument, on fewer batches.
+  proof absences.tracks_count_losses(shorter, counts, deciding)
+  absences.are_many(shorter, counts, deciding.size)
 }
 
 // When other categories vanish, this one's share grows though nothing has happened to it. So a
