@@ -9,10 +9,16 @@ import ./usual { Options, Usual, telling_rows, usual_count }
 
 // This counts categories and not rows, since a few closures in the baseline can make the rows that
 // go missing so erratic that no loss of them is a surprise.
-pub fn are_many(tracks: [Track], counts: Map<Text, Size>, batches: Size) -> Bool {
-  proved require every track in tracks { track.counts.size == batches }
-  claim result == tracks_have_lost_many(tracks, counts, batches)
+pub fn are_many(tracks: [Track], counts: Map<Text, Size>, past: [PastField]) -> Bool {
+  proved require every track in tracks { track.follows(past) }
+  proved require are_for_each_category(tracks, counts, past)
+  claim result == tracks_have_lost_many(tracks, counts, past.size)
+  claim if past.size >= 2 or is_plainly_empty(counts, past) {
+    result == rules.has_lost_many(counts, past)
+  }
 
+  proof tracks_count_losses(tracks, counts, past)
+  batches = past.size
   var regular = 0, absent = 0, absent_before = List.filled(batches, 0)
   for at, track in tracks {
     invariant regular == tracks[..at].count(each => not each.counts.has(0))
@@ -60,7 +66,7 @@ pub fn beyond_chance(
 
 // Whether a category was too dependable to be absent, going by its own rows.
 fn is_dependable(track: Track, gaps: Gaps) -> Bool {
-  if track.absences() > 0 { return false }
+  if not track.is_regular() { return false }
   is_fixture = gaps.are_unheard_of and track.counts.min() == track.counts.max()
   track.typical() >= telling_rows or gaps.are_surprising or is_fixture
 }
@@ -101,7 +107,7 @@ fn dropouts_of(tracks: [Track], counts: Map<Text, Size>, batches: Size) -> Dropo
   var before = List.filled(batches, List<F64>()), tonight = List<F64>()
   for track in tracks {
     is_absent = track.is_absent(counts)
-    if not is_absent and track.absences() == 0 { continue }
+    if not is_absent and track.is_regular() { continue }
     typical = track.typical()
     for at in 1..batches {
       if track.counts[at] == 0 and track.counts[at - 1] > 0 { before[at].push(typical) }

@@ -279,35 +279,28 @@ fn judge_field(
   past = past_fields(name, field, baseline)
   proof categories.large_loss_is_under_floor(field, profile.rows, past)
   if profile.rows > 0 {
-    has_history = past.size >= options.min_history
+    if past.size < options.min_history { return Outcome { is_unjudged: true } }
+    checked = check_field(name, profile, past, options)
     return Outcome {
-      findings: if has_history { check_field(name, profile, past, options) } else { [] },
-      is_unjudged: batches_to_judge(field, profile.rows, past) < options.min_history
-        or match field.values {
-          :categories(by_category) => categories.may_have_lost_many(by_category, past, options)
-            or categories.has_unreported_loss(name, by_category, profile.rows, past, options)
-          :numbers(numbers) => shifts.rests_on_young_groups(numbers, past, options)
-          :texts => false
-        },
+      findings: checked.findings,
+      is_unjudged: checked.is_unjudged
+        or batches_to_judge(field, profile.rows, past) < options.min_history
+        or (field.values is :numbers(numbers)
+          and shifts.rests_on_young_groups(numbers, past, options)),
     }
   }
 
   // All that an empty batch says about its fields is that their categories are gone.
   :categories(by_category) = field.values else return Outcome {}
   prove by_category.is_empty()
-  if categories.may_have_lost_many(by_category, past, options)
-      or categories.may_lack_large(by_category, past, options) {
-    Outcome { is_unjudged: true }
-  } else {
-    Outcome { findings: categories.check_empty(name, by_category, past, is_volume_odd) }
-  }
+  categories.check_empty(name, by_category, past, options, is_volume_odd)
 }
 
 // Returns the field as it was in each baseline batch that had rows, and had it as the same kind.
 fn past_fields(name: Str, field: Field, baseline: [read Batch]) -> List<PastField> {
   claim identical(result, rules.earlier(name, field, baseline))
   claim every then in result {
-    every _, count in rules.categories_of(then.field) { count > 0 }
+    every _, count in rules.categories_of(then.field) { 0 < count <= then.rows - then.field.blanks }
   }
 
   var past = List<PastField>()
@@ -350,24 +343,25 @@ fn past_numbers(past: [PastField]) -> List<Numbers> {
   })
 }
 
-fn check_field(name: Str, profile: Profile, past: [PastField], options: Options) -> List<Finding> {
+fn check_field(name: Str, profile: Profile, past: [PastField], options: Options) -> Outcome {
   require profile.fields.has(name)
-  claim every finding in result { finding.is_exact(profile) }
-  claim every finding in result { not rules.needs_key(finding) }
-  claim every finding in result {
+  claim every finding in result.findings { finding.is_exact(profile) }
+  claim every finding in result.findings { not rules.needs_key(finding) }
+  claim every finding in result.findings {
     if finding is :vanished_category(found) {
       found.field == name and rules.counts_batches(finding, past)
     }
   }
 
-  claim every finding in result {
+  claim every finding in result.findings {
     if finding is :shifted_values(shift) { shift.is_fair() }
   }
 
   claim if profile.fields[name].values is :categories(by_category)
       and rules.deciding(past).size >= options.min_history
       and rules.has_lost_many(by_category, rules.deciding(past)) {
-    not result.is_empty() and rules.names_lost(result, name, by_category, rules.deciding(past))
+    not result.findings.is_empty()
+      and rules.names_lost(result.findings, name, by_category, rules.deciding(past))
   }
 
   claim if rules.are_values_under_floor(
@@ -375,21 +369,21 @@ fn check_field(name: Str, profile: Profile, past: [PastField], options: Options)
     profile.rows,
     past,
   ) {
-    not result.is_empty()
+    not result.findings.is_empty()
   }
 
   claim if rules.deciding(past).size >= options.min_history
       and rules.is_field_under_floor(profile.fields[name], profile.rows, past) {
-    not result.is_empty()
+    not result.findings.is_empty()
   }
 
-  claim if result.is_empty()
+  claim if result.findings.is_empty()
       and batches_to_judge(profile.fields[name], profile.rows, past) >= options.min_history {
     passes_field(name, profile.fields[name], profile.rows, past, options)
   }
 
   field = profile.fields[name]
-  var findings = List<Finding>()
+  var findings = List<Finding>(), is_unjudged = false
   if counts.check_blanks(name, field.blanks, profile.rows, past, options) is some(found) {
     findings.push(:odd_blanks(found))
   }
@@ -399,7 +393,9 @@ fn check_field(name: Str, profile: Profile, past: [PastField], options: Options)
   }
 
   if field.values is :categories(by_category) {
-    findings.append(categories.check(name, by_category, profile.rows, past, options))
+    checked = categories.check(name, by_category, profile.rows, past, options)
+    findings.append(checked.findings)
+    is_unjudged = checked.is_unjudged
   }
 
   earlier = past_numbers(past)
@@ -415,7 +411,7 @@ fn check_field(name: Str, profile: Profile, past: [PastField], options: Options)
     }
   }
 
-  findings
+  Outcome { findings, is_unjudged }
 }
 
 // No check was skipped: the volume's and those of each field were all made, and found nothing.
@@ -443,7 +439,7 @@ spec fn passes_field(
     and counts.check_frozen(name, field, rows, past, options) is none
     and match field.values {
       :categories(by_category) =>
-        categories.check(name, by_category, rows, past, options).is_empty()
+        categories.check(name, by_category, rows, past, options).findings.is_empty()
       :numbers(numbers) => if numbers.all is some(all) {
         earlier = past_numbers(past)
         shifts.check(name, numbers, earlier, options) is none

@@ -127,7 +127,7 @@ pub data RecurringKey { key: RowKey, rows: Size }
 
 fn adds_up(field: Field, rows: Size) -> Bool {
   claim if result and field.values is :categories(counts) {
-    every _, count in counts { 0 < count <= rows }
+    every _, count in counts { 0 < count <= rows - field.blanks }
   }
 
   filled = rows - field.blanks

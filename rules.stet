@@ -1,6 +1,7 @@
 // The terms in which the claims on `judge` state the rules of README.md and NOTES.md. They're
 // written apart from the checks, and share no code with them, so that one slip can't change both.
-// The exception is `has_unreported_loss`, which rests on statistics that are only tested.
+// The exception is a shortfall that goes unreported, which rests on statistics that are only
+// tested.
 
 import ./categories
 import ./finding { Finding }
@@ -121,7 +122,7 @@ pub spec fn reports_losses(
 }
 
 // Whether a field has too little history for some check. Numbers need batches that had some, and so
-// do values that may be frozen, and categories that seem to be lost. An empty batch needs
+// do values that may be frozen, and categories that seem to fall short. An empty batch needs
 // no other history of its fields. A number's larger groups need history too.
 pub spec fn is_unjudged(
   name: Str,
@@ -132,7 +133,7 @@ pub spec fn is_unjudged(
   field = profile.fields.get(name) else return false
   past = earlier(name, field, baseline)
   if baseline.size < options.min_history { return true }
-  if may_have_lost(name, field, profile.rows, past, options) { return true }
+  if may_fall_short(name, field, profile.rows, past, options) { return true }
   if profile.rows == 0 { return false }
   if has_a_number(field) {
     past.count(then => has_a_number(then.field)) < options.min_history
@@ -142,7 +143,8 @@ pub spec fn is_unjudged(
   }
 }
 
-spec fn may_have_lost(
+// The deciding batches show that categories are absent or too small, but are too few to say so.
+spec fn may_fall_short(
   name: Str,
   field: Field,
   rows: Size,
@@ -155,8 +157,39 @@ spec fn may_have_lost(
       or if rows == 0 {
         lacks_large_category(counts, past)
       } else {
-        categories.has_unreported_loss(name, counts, rows, past, options)
+        past.size >= options.min_history
+          and has_unreported_shortfall(
+            categories.check(name, counts, rows, past, options).findings,
+            counts,
+            rows,
+            past,
+            options,
+          )
       })
+}
+
+pub spec fn has_unreported_shortfall(
+  findings: [Finding],
+  counts: Map<Text, Size>,
+  rows: Size,
+  past: [PastField],
+  options: Options,
+) -> Bool {
+  any category, _ in categories.shortfalls_against(deciding(past), counts, rows, options).floors {
+    not mentions(findings, category)
+  }
+}
+
+pub spec fn mentions(findings: [Finding], category: Str) -> Bool {
+  any finding in findings { category_in(finding) == category }
+}
+
+pub spec fn category_in(finding: Finding) -> Text? {
+  match finding {
+    :vanished_category(found) => some(found.category)
+    :odd_category(found) => some(found.category)
+    else => none
+  }
 }
 
 // More than a quarter of a number's values are in groups that each have ten or more values, and

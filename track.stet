@@ -12,10 +12,8 @@ pub data Track { category: Text, counts: List<Size> }
 pub fn Track.typical(self) -> F64 { median(@counts.map(count => F64(count))) }
 pub fn Track.absences(self) -> Int { @counts.count(count => count == 0) }
 
-// A regular category is one that all of the deciding batches had.
-pub fn Track.is_regular(self, deciding: [PastField]) -> Bool {
-  deciding.all(then => (counts_in(then).get(@category) else 0) > 0)
-}
+// A regular category is one that all of the batches had.
+pub fn Track.is_regular(self) -> Bool { not @counts.has(0) }
 
 pub fn Track.is_absent(self, counts: Map<Text, Size>) -> Bool {
   (counts.get(@category) else 0) == 0
@@ -49,7 +47,7 @@ pub fn track_of(category: Str, past: [PastField]) -> Track {
   Track { category, counts: past.map(then => counts_in(then).get(category) else 0) }
 }
 
-pub fn counts_in(then: PastField) -> read Map<Text, Size> {
+fn counts_in(then: PastField) -> read Map<Text, Size> {
   :categories(counts) = then.field.values else panic("a field is only compared with its own kind")
   counts
 }

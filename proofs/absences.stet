@@ -2,10 +2,11 @@
 
 part of absences
 
-// The batch has no categories, and the earlier ones list only those that had rows.
+// The batch has no categories, and the earlier ones list only those that had rows, so a
+// blank night lists none.
 pub spec fn is_plainly_empty(counts: Map<Text, Size>, past: [PastField]) -> Bool {
   counts.is_empty() and every then in past {
-    every _, count in categories_of(then.field) { count > 0 }
+    every _, count in categories_of(then.field) { 0 < count <= then.rows - then.field.blanks }
   }
 }
 
@@ -29,7 +30,7 @@ spec fn tracks_have_lost_many(tracks: [Track], counts: Map<Text, Size>, batches:
 
 // With one earlier batch, the code would count the categories that are new in this one as lacked.
 // Only an empty batch is compared with so few.
-pub proof fn tracks_count_losses(tracks: [Track], counts: Map<Text, Size>, past: [PastField]) {
+proof fn tracks_count_losses(tracks: [Track], counts: Map<Text, Size>, past: [PastField]) {
   require every track in tracks { track.follows(past) }
   require are_for_each_category(tracks, counts, past)
   claim if past.size >= 2 or is_plainly_empty(counts, past) {

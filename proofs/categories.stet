@@ -2,27 +2,19 @@
 
 part of categories
 
-spec fn is_lost_from(track: Track, deciding: [PastField], counts: Map<Text, Size>) -> Bool {
-  rules.is_regular(track.category, deciding) and lacks(counts, track.category)
-}
-
-proof fn lost_tracks_are_named(
-  tracks: [Track],
-  findings: [Finding],
-  field: Str,
+// They have each category that's under its floor or among many, and only ones that have a track.
+spec fn Shortfalls.are_complete(
+  self,
   counts: Map<Text, Size>,
-  past: [PastField],
+  rows: Int,
   deciding: [PastField],
-) {
-  require are_for_each_category(tracks, counts, past), identical(deciding, rules.deciding(past))
-  claim if every track in tracks {
-    if is_lost_from(track, deciding, counts) { rules.names(findings, field, track.category) }
-  } {
-    names_lost(findings, field, counts, deciding)
-      and if rules.has_lost_many(counts, deciding) { not findings.is_empty() }
+) -> Bool {
+  (every category, _ in @floors { is_known(category, counts, deciding) }) and every category: Text {
+    if rules.is_category_under_floor(category, counts, rows, deciding)
+        or (@are_many_absent and rules.is_regular(category, deciding) and lacks(counts, category)) {
+      @floors.has(category)
+    }
   }
-
-  prove every category in rules.regular(deciding) { is_known(category, counts, past) }
 }
 
 // A batch with rows that lacks a large category is under its floor, and an empty one has no floors.
