@@ -38,7 +38,7 @@ pub data OddCategory { field: Text, category: Text, count: Size, rows: Size, usu
 // A field that usually varies has this value in `count` rows, and is blank in any others.
 pub data FrozenField { field: Text, value: Text, count: Size }
 
-// A field's `count` values have shifted in their mean or their magnitudes, overall or within
+// A field's `count` values have shifted in their mean or their typical size, overall or within
 // groups.
 pub data Shift {
   field: Text,
@@ -54,7 +54,7 @@ pub data Shift {
   unexplained: F64,
   // The groups that have shifted enough to be a surprise by themselves.
   groups: List<GroupShift>,
-  // This is only there if the magnitudes show a shift that the mean doesn't. So is a group's.
+  // This is only there if the typical size shows a shift that the mean doesn't. So is a group's.
   rescaling: Rescaling? = none,
 }
 
@@ -66,8 +66,8 @@ pub data GroupShift {
   rescaling: Rescaling? = none,
 }
 
-// Ignoring zeros and signs, the middle half of the values run from `low` to `high`. In each
-// baseline batch, they were between `usual_low` and `usual_high`.
+// A change of typical size. Ignoring zeros and signs, the middle half of the values run from `low`
+// to `high`. In each baseline batch, they were between `usual_low` and `usual_high`.
 pub data Rescaling { low: F64, high: F64, usual_low: F64, usual_high: F64 }
 
 pub table Cause | explanation: Str {

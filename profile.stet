@@ -91,7 +91,7 @@ pub data Records {
   schema: Schema,
   repeats: Repeats,
   whole: Fingerprint,
-  // Only the groups that are large enough to be called a copy.
+  // Only the groups that have enough rows to be called a copy.
   groups: Map<Group, Fingerprint>,
 }
   where repeats.count + repeats.recurring <= whole.rows

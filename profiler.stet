@@ -286,32 +286,32 @@ fn Recorder.records(
     schema: @schema,
     repeats: @keys.repeats(),
     whole: @whole,
-    groups: large_groups(@groups),
+    groups: copyable_groups(@groups),
   }
 }
 
 // They're sorted, which leaves no trace of the order of the rows.
-fn large_groups(groups: Map<Group, Fingerprint>) -> Map<Group, Fingerprint> {
+fn copyable_groups(groups: Map<Group, Fingerprint>) -> Map<Group, Fingerprint> {
   claim result.keys().strictly_sorted((first, second) => first < second)
   claim every group: Group {
     result.get(group)
       == if groups.get(group) is some(found) and found.rows >= 10 { some(found) } else { none }
   }
 
-  var large = Map<Group, Fingerprint>()
+  var copyable = Map<Group, Fingerprint>()
   names = groups.keys().sorted()
   prove names.all_distinct(group => group)
   prove names.strictly_sorted((first, second) => first < second)
   for at, group in names {
-    invariant large.keys().strictly_sorted((first, second) => first < second)
-    invariant every done, fingerprint in large {
+    invariant copyable.keys().strictly_sorted((first, second) => first < second)
+    invariant every done, fingerprint in copyable {
       names[..at].has(done) and groups.get(done) == fingerprint and fingerprint.rows >= 10
     }
 
-    if groups[group].rows >= least_copied_rows { large[group] = groups[group] }
+    if groups[group].rows >= least_copied_rows { copyable[group] = groups[group] }
   }
 
-  large
+  copyable
 }
 
 fn LabelColumn.add(edit self, cell: Str) {

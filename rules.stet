@@ -123,7 +123,7 @@ pub spec fn reports_losses(
 
 // Whether a field has too little history for some check. Numbers need batches that had some, and so
 // do values that may be frozen, and categories that seem to fall short. An empty batch needs
-// no other history of its fields. A number's larger groups need history too.
+// no other history of its fields. So do a number's groups of ten values or more.
 pub spec fn is_unjudged(
   name: Str,
   profile: Profile,
@@ -199,13 +199,13 @@ pub spec fn rests_on_young_groups(numbers: Numbers, past: [PastField], options: 
 
   in_young_groups = numbers.groups.entry_list()
     .filter(
-      entry => is_large_and_young(entry.key, entry.value.count, numbers.grouped_by, past, options)
+      entry => awaits_history(entry.key, entry.value.count, numbers.grouped_by, past, options)
     )
     .sum(entry => entry.value.count)
   not numbers.grouped_by.is_empty() and 4 * in_young_groups > (numbers.all?.count else 0)
 }
 
-pub spec fn is_large_and_young(
+pub spec fn awaits_history(
   group: Group,
   values: Int,
   grouped_by: [Text],

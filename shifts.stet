@@ -1,4 +1,4 @@
-// Finds a number whose mean or magnitudes have shifted, and works out whether its values did or
+// Finds a number whose mean or typical size has shifted, and works out whether its values did or
 // only the mix of groups.
 
 import ./finding { Cause, GroupShift, Rescaling, Shift, lacks_history }
@@ -6,7 +6,7 @@ import ./peers { Peer, shared_variations }
 import ./profile { Group, Numbers, PastField }
 import ./rules
 import ./summary { Summary }
-import ./units
+import ./typical_size
 import ./usual { Level, Options, Usual, level_of, median, telling_rows }
 
 // A group that's in this batch, and in enough of the baseline to have a usual mean.
@@ -28,8 +28,8 @@ pub fn check(field: Str, numbers: Numbers, past: [Numbers], options: Options) ->
   familiar = familiar_groups(numbers, alike, options)
   groups = shifted_groups(familiar, options)
   parts = split_change(numbers, all, level, familiar, alike, options)
-  rescaling = units.check(all, earlier, options)
-  source = rescaling.map(_ => units.source_of(numbers, alike, options))
+  rescaling = typical_size.check(all, earlier, options)
+  source = rescaling.map(_ => typical_size.source_of(numbers, alike, options))
   is_rescaled = source is some(:values | :unknown)
   has_shifted_within = parts.has_shifted_within or not groups.is_empty() or source is some(:values)
   has_mean_shifted = has_shifted(all.mean, standard_error(all), level, options)
@@ -64,20 +64,21 @@ pub fn rests_on_young_groups(numbers: Numbers, past: [PastField], options: Optio
   if numbers.grouped_by.is_empty() { return false }
   unchecked = numbers.groups.entry_list()
     .filter(
-      entry => is_large_and_young(entry.key, entry.value.count, numbers.grouped_by, past, options)
+      entry => awaits_history(entry.key, entry.value.count, numbers.grouped_by, past, options)
     )
     .sum(entry => entry.value.count)
   4 * unchecked > (numbers.all?.count else 0)
 }
 
-fn is_large_and_young(
+// Whether a group has enough values to be judged alone, but too little history.
+fn awaits_history(
   group: Group,
   values: Size,
   grouped_by: [Text],
   past: [PastField],
   options: Options,
 ) -> Bool {
-  claim result == rules.is_large_and_young(group, values, grouped_by, past, options)
+  claim result == rules.awaits_history(group, values, grouped_by, past, options)
 
   if F64(values) < telling_rows { return false }
 
@@ -138,7 +139,7 @@ fn familiar_groups(numbers: Numbers, past: [Numbers], options: Options) -> List<
         group,
         now,
         level: level_of_mean(now, seen),
-        rescaling: units.check(now, seen, options),
+        rescaling: typical_size.check(now, seen, options),
       })
     }
   }
@@ -152,14 +153,14 @@ fn shifted_groups(familiar: [Familiar], options: Options) -> List<GroupShift> {
     any each in familiar { each.group == shift.group and each.now.count == shift.count }
   }
 
-  var large = familiar.filter(each => F64(each.now.count) >= telling_rows)
-  shared = shared_variations(large.map(as_peer))
-  for at, edit each in large {
+  var judged = familiar.filter(each => F64(each.now.count) >= telling_rows)
+  shared = shared_variations(judged.map(as_peer))
+  for at, edit each in judged {
     each.level.deviation = max(each.level.deviation, shared[at] * each.level.spread)
   }
 
-  strict = options.for_each_of(large.size)
-  large.filter_map(each => {
+  strict = options.for_each_of(judged.size)
+  judged.filter_map(each => {
     has_mean_shifted = has_shifted(each.now.mean, standard_error(each.now), each.level, strict)
     if not has_mean_shifted and each.rescaling is none { return none }
     GroupShift {

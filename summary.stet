@@ -19,7 +19,8 @@ pub data Summary {
   magnitudes: Magnitudes? = none,
 } where count > 0 and low <= mean <= high and 0.0 <= deviation <= high - low
 
-// Of the `count` values that aren't 0, the middle half run from `low` to `high`, ignoring signs.
+// A typical size, which typical_size.stet judges. Of the `count` values that aren't 0, the middle
+// half run from `low` to `high`, ignoring signs.
 pub data Magnitudes { count: Size, low: F64, high: F64 }
   where count > 0 and 0.0 < low <= high <= max_magnitude
 

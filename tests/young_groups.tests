@@ -24,7 +24,7 @@ test "a new kiosk only holds a feed back if it has more than a quarter of the va
 }
 
 // The channels open on different nights, and some of the earliest nights aren't grouped.
-test "a number is unjudged just when over a quarter of it is in large groups with short histories" (
+test "a number is unjudged just when over a quarter of it is in groups of ten or more with short histories" (
   seed: Int,
 ) {
   var rng = random.new(seed)

@@ -1,5 +1,9 @@
 // Finds values that are all far larger or smaller than before, as after a change of unit. A mean
-// can hide that if it's erratic or near 0, so this goes by magnitudes, whatever the threshold is.
+// can hide that if it's erratic or near 0, so this goes by their typical size, whatever the
+// threshold is.
+//
+// The public types have two more names for it. A summary keeps a typical size as its `Magnitudes`,
+// and a finding shows a change in one as its `Rescaling`.
 
 import ./finding { Rescaling }
 import ./profile { Numbers }
@@ -36,9 +40,9 @@ fn dwarfs(larger: Magnitudes, smaller: Magnitudes) -> Bool {
 
 pub type Source = values | mix | unknown
 
-// Says why a whole field's magnitudes have changed, by the groups that most of them are in. Each is
-// compared with its median night, since the extremes of a group with a value or two are too far
-// apart.
+// Says why a whole field's typical size has changed, by the groups that most of its values are in.
+// Each is compared with its median night, since the extremes of a group with a value or two are too
+// far apart.
 pub fn source_of(numbers: Numbers, past: [Numbers], options: Options) -> Source {
   if numbers.grouped_by.is_empty() { return :unknown }
   var all = 0.0, steady = 0.0, rescaled = 0.0

@@ -166,7 +166,7 @@ test "the sentence gives typical sizes where the mean doesn't show the change" {
     and sentence.ends_with(`; "US" has a typical size of 1000 in 100 rows, where 10 is usual`)
 }
 
-test "without groups or a history of them, there's no saying why the magnitudes changed" {
+test "without groups or a history of them, there's no saying why the typical size changed" {
   past = List.filled(12, from_runs(ledger("all", 1.0), ungrouped))
   report = judged(from_runs(ledger("all", 0.01), each(ungrouped, grouped)), past)
   expect shift_in(report)?.cause == Cause.unknown
