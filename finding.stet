@@ -1,6 +1,7 @@
 // What can be unusual about a batch. Each Size is an exact count of the batch's rows.
 
 import json { Json }
+import ./causes
 import ./profile { Group, Numbers, Profile, RecurringKey }
 import ./usual { Usual }
 
@@ -75,11 +76,6 @@ pub table Cause | explanation: Str {
   mix           | "it only appears to have shifted, because the mix of groups changed"
   both          | "its values shifted within groups, and the mix of groups changed too"
   unknown       | "it shifted, and it isn't clear why"
-}
-
-// Whether too much of a change is in groups with too little history to say what caused it.
-internal fn lacks_history(within: F64, mix: F64, unexplained: F64, overall: Usual) -> Bool {
-  unexplained.abs() > min(overall.high - overall.median, max(within.abs(), mix.abs()))
 }
 
 // A field's values run from `low` to `high`, and weren't expected outside `floor` to `ceiling`.
@@ -223,23 +219,13 @@ fn repeats_text(found: RepeatedKeys) -> Text {
 
 fn shift_text(shift: Shift) -> Text {
   overall = change_text(shift.mean, shift.count, shift.usual, shift.rescaling)
-  var text = "{shift.field} {overall}: {cause_text(shift)}"
+  var text = "{shift.field} {overall}: {causes.explanation_of(shift)}"
   for each in shift.groups {
     change = change_text(each.mean, each.count, each.usual, each.rescaling)
     text.add("; {cells_text(each.group)} {change}")
   }
 
   text
-}
-
-fn cause_text(shift: Shift) -> Text {
-  if shift.cause != :unknown { return shift.cause.explanation }
-  if shift.rescaling is not none
-      or lacks_history(shift.within, shift.mix, shift.unexplained, shift.usual) {
-    "it shifted, and there's too little history of its groups to say why"
-  } else {
-    "the mix of groups changed, and the values may have shifted within groups too"
-  }
 }
 
 fn change_text(mean: F64, count: Size, usual: Usual, rescaling: Rescaling?) -> Text {

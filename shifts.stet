@@ -1,13 +1,14 @@
 // Finds a number whose mean or typical size has shifted, and works out whether its values did or
 // only the mix of groups.
 
-import ./finding { Cause, GroupShift, Rescaling, Shift, lacks_history }
+import ./causes { Movement, cause_of }
+import ./finding { GroupShift, Rescaling, Shift }
 import ./peers { Peer, shared_variations }
 import ./profile { Group, Numbers, PastField }
 import ./rules
 import ./summary { Summary }
 import ./typical_size
-import ./usual { Level, Options, Usual, level_of, median, telling_rows }
+import ./usual { Level, Options, level_of, median, telling_rows }
 
 // A group that's in this batch, and in enough of the baseline to have a usual mean.
 data Familiar { group: Group, now: Summary, level: Level, rescaling: Rescaling? }
@@ -22,38 +23,39 @@ pub fn check(field: Str, numbers: Numbers, past: [Numbers], options: Options) ->
   if repeats_single_value(all, earlier) { return none }
 
   level = level_of_mean(all, earlier)
-  overall = level.usual(options)
-
   alike = past.filter(then => then.grouped_by == numbers.grouped_by)
   familiar = familiar_groups(numbers, alike, options)
   groups = shifted_groups(familiar, options)
   parts = split_change(numbers, all, level, familiar, alike, options)
-  rescaling = typical_size.check(all, earlier, options)
-  source = rescaling.map(_ => typical_size.source_of(numbers, alike, options))
-  is_rescaled = source is some(:values | :unknown)
-  has_shifted_within = parts.has_shifted_within or not groups.is_empty() or source is some(:values)
   has_mean_shifted = has_shifted(all.mean, standard_error(all), level, options)
-  if not has_shifted_within and not has_mean_shifted and not is_rescaled { return none }
+  resized = typical_size.check(all, earlier, options)
+  source = resized.map(_ => typical_size.source_of(numbers, alike, options))
 
-  // A few wild values aren't a shift by themselves, but they do stop one being put down to the mix.
-  values_moved = has_shifted_within or not parts.is_usual_within
+  // A change of typical size is only shown if the mean hides it, and it isn't due to the mix.
+  rescaling = if has_mean_shifted or source is some(:mix) { none } else { resized }
+  movement = if not groups.is_empty() or source is some(:values) {
+    Movement.shifted
+  } else {
+    parts.movement
+  }
 
-  Shift {
+  if not has_mean_shifted and rescaling is none and movement != :shifted { return none }
+
+  var shift = Shift {
     field,
     count: all.count,
     mean: all.mean,
-    usual: overall,
-    cause: if values_moved or has_mean_shifted {
-      cause_of(parts, values_moved, overall)
-    } else {
-      :unknown
-    },
+    usual: level.usual(options),
+    cause: :unknown,
     within: parts.within,
     mix: parts.mix,
     unexplained: parts.unexplained,
     groups,
-    rescaling: if is_rescaled and not has_mean_shifted { rescaling } else { none },
+    rescaling,
   }
+
+  shift.cause = cause_of(shift, movement)
+  shift
 }
 
 // Whether over a quarter of the values are in groups that would be judged alone, if they had enough
@@ -182,13 +184,7 @@ fn as_peer(group: Familiar) -> Peer {
 }
 
 // The three amounts add up to the change in the mean.
-data Parts {
-  within: F64,
-  mix: F64,
-  unexplained: F64,
-  is_usual_within: Bool,
-  has_shifted_within: Bool,
-}
+data Parts { within: F64, mix: F64, unexplained: F64, movement: Movement }
 
 // Gives each baseline batch this one's mix of familiar groups. How far that moves their means is
 // due to the mix, and how far this batch is from them even then is due to the values.
@@ -202,13 +198,7 @@ fn split_change(
 ) -> Parts {
   change = all.mean - level.median
   if familiar.is_empty() {
-    return Parts {
-      within: 0.0,
-      mix: 0.0,
-      unexplained: change,
-      is_usual_within: true,
-      has_shifted_within: false,
-    }
+    return Parts { within: 0.0, mix: 0.0, unexplained: change, movement: :steady }
   }
 
   var now = 0.0, mix = 0.0, chance = 0.0, error = 0.0, remixed = List.filled(past.size, 0.0)
@@ -234,8 +224,13 @@ fn split_change(
     within: now - offset.median,
     mix: mix + offset.median,
     unexplained: if is_all_familiar { 0.0 } else { change - now - mix },
-    is_usual_within: not offset.usual(options).excludes(now),
-    has_shifted_within: has_shifted(now, error, offset, options),
+    movement: if has_shifted(now, error, offset, options) {
+      :shifted
+    } else if offset.usual(options).excludes(now) {
+      :strayed
+    } else {
+      :steady
+    },
   }
 }
 
@@ -258,20 +253,4 @@ fn mix_of_young_groups(
   }
 
   mix
-}
-
-fn cause_of(parts: Parts, values_moved: Bool, overall: Usual) -> Cause {
-  claim if values_moved { result == :within_groups or result == :both }
-
-  (within, mix) = (parts.within.abs(), parts.mix.abs())
-  if values_moved {
-    return if mix > overall.high - overall.median { :both } else { :within_groups }
-  }
-
-  if lacks_history(parts.within, parts.mix, parts.unexplained, overall) { return :unknown }
-  if mix <= within { return :within_groups }
-
-  // A noisy or short history can hide a real shift, so the mix is only the cause if it's far
-  // larger.
-  if within + parts.unexplained.abs() <= mix / 4.0 { :mix } else { :unknown }
 }
