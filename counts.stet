@@ -97,6 +97,15 @@ pub fn check_frozen(
   if should_vary(count, past, options) { FrozenField { field: name, value, count } } else { none }
 }
 
+// Whether a field looks frozen, but too few batches had values to say that it usually varies. A
+// value or two, or a flag that has never varied, shouldn't hold back a field that's seldom filled.
+pub fn may_be_frozen(field: Field, rows: Size, past: [PastField], options: Options) -> Bool {
+  field.sole_value is not none
+    and rows - field.blanks >= 3
+    and past.count(then => then.had_values()) < options.min_history
+    and past.any(then => then.had_values() and then.field.sole_value is none)
+}
+
 // Whether it would be a surprise for this many values to be all alike.
 fn should_vary(count: Size, past: [PastField], options: Options) -> Bool {
   // Each share is of the values that differed from their batch's commonest.

@@ -4,17 +4,15 @@ part proofs/judging
 
 import json { Json }
 import ./categories
-import ./copies
 import ./counts
 import ./finding { Finding }
 import ./history { Batch, History }
+import ./keys
+import ./numbers
 import ./outcome { Outcome }
-import ./profile { Field, Numbers, PastField, Profile }
-import ./ranges
-import ./repeats
+import ./profile { Field, PastField, Profile }
 import ./rules
-import ./shifts
-import ./usual { Options, Share }
+import ./usual { Options }
 
 pub type Verdict = normal | unusual | undecided
 
@@ -85,8 +83,8 @@ pub fn judge(history: History, batch: Batch, options: Options) -> Report {
   baseline = history.baseline(batch, options.window)
   ids = baseline.map(past => past.id)
   profile = batch.profile
-  of_key = judge_key(history, batch, baseline, options)
-  unjudged_key = if of_key.is_unjudged { key_of(profile) } else { [] }
+  of_key = keys.check(history, batch, baseline, options)
+  unjudged_key = if of_key.is_unjudged { keys.columns_of(profile) } else { [] }
   if baseline.size < options.min_history {
     return Report {
       verdict: :undecided,
@@ -152,8 +150,6 @@ pub fn judge(history: History, batch: Batch, options: Options) -> Report {
   Report { verdict: verdict_of(findings.size, unjudged.size), findings, unjudged, baseline: ids }
 }
 
-fn key_of(profile: Profile) -> List<Text> { profile.records?.schema.key else [] }
-
 // A column that's both a field and in the key is only listed once.
 fn joined(fields: [Text], key: [Text]) -> List<Text> {
   claim every name: Text { result.has(name) == (fields.has(name) or key.has(name)) }
@@ -167,62 +163,6 @@ table verdict_of(findings: Size, unjudged: Size) -> Verdict {
   0 | 0 => :normal
   0 | _ => :undecided
   _ | _ => :unusual
-}
-
-fn judge_key(history: History, batch: Batch, baseline: [read Batch], options: Options) -> Outcome {
-  spec accepted = history.latest_first()
-
-  claim every name: Text {
-    (result.is_unjudged and key_of(batch.profile).has(name))
-      == rules.is_unjudged_in_key(name, batch.profile, baseline, options)
-  }
-
-  claim if rules.has_arrived_twice(batch, baseline, accepted, options) {
-    not result.findings.is_empty()
-  }
-
-  claim result.findings.is_empty()
-    or (batch.profile.rows > 0 and rules.has_key_history(batch.profile, baseline, options))
-  claim every finding in result.findings {
-    rules.needs_key(finding) and finding.is_exact(batch.profile)
-  }
-
-  claim every finding in result.findings {
-    rules.is_true_of_copy(finding, batch, baseline, accepted)
-  }
-
-  records = batch.profile.records else return Outcome {}
-  if batch.profile.rows == 0 { return Outcome {} }
-  past = past_repeats(batch.profile, baseline)
-  if past.size < options.min_history { return Outcome { is_unjudged: true } }
-
-  var findings = List<Finding>()
-  if repeats.check(records, batch.profile.rows, past, options) is some(found) {
-    findings.push(:repeated_keys(found))
-  }
-
-  Outcome { findings: findings + copies.check(batch, baseline, history.latest_first()) }
-}
-
-// Returns the repeats of each baseline batch that had rows and the same key.
-fn past_repeats(profile: Profile, baseline: [read Batch]) -> List<Share> {
-  claim result.size == baseline.count(then => rules.shares_key(then.profile, profile))
-  claim if rules.has_first_repeat(profile, baseline) {
-    every share in result { share.count == 0 }
-  }
-
-  claim if profile.records is some(records) and rules.has_too_many_repeats(profile, baseline) {
-    every share in result {
-      rules.has_quadrupled(records.repeats.count, profile.rows, share.count, share.rows)
-    }
-  }
-
-  baseline.filter_map(batch => {
-    records = try profile.records
-    then = try batch.profile.records
-    if batch.profile.rows == 0 or then.schema.key != records.schema.key { return none }
-    Share { count: then.repeats.count, rows: batch.profile.rows }
-  })
 }
 
 fn judge_field(
@@ -280,14 +220,7 @@ fn judge_field(
   proof categories.large_loss_is_under_floor(field, profile.rows, past)
   if profile.rows > 0 {
     if past.size < options.min_history { return Outcome { is_unjudged: true } }
-    checked = check_field(name, profile, past, options)
-    return Outcome {
-      findings: checked.findings,
-      is_unjudged: checked.is_unjudged
-        or batches_to_judge(field, profile.rows, past) < options.min_history
-        or (field.values is :numbers(numbers)
-          and shifts.rests_on_young_groups(numbers, past, options)),
-    }
+    return check_field(name, profile, past, options)
   }
 
   // All that an empty batch says about its fields is that their categories are gone.
@@ -312,35 +245,6 @@ fn past_fields(name: Str, field: Field, baseline: [read Batch]) -> List<PastFiel
   }
 
   past
-}
-
-// Numbers can only be compared with the batches that had some, and so can values that look frozen.
-fn batches_to_judge(field: Field, rows: Size, past: [PastField]) -> Size {
-  if has_numbers(field) {
-    past.count(then => has_numbers(then.field))
-  } else if looks_frozen(field, rows, past) {
-    past.count(then => then.had_values())
-  } else {
-    past.size
-  }
-}
-
-// A value or two, or a flag that has never varied, shouldn't hold back a field that's seldom
-// filled.
-fn looks_frozen(field: Field, rows: Size, past: [PastField]) -> Bool {
-  has_varied = past.any(then => then.had_values() and then.field.sole_value is none)
-  has_varied and field.sole_value is not none and rows - field.blanks >= 3
-}
-
-fn has_numbers(field: Field) -> Bool {
-  field.values is :numbers(numbers) and numbers.all is not none
-}
-
-fn past_numbers(past: [PastField]) -> List<Numbers> {
-  past.filter_map(then => match then.field.values {
-    :numbers(numbers) if numbers.all is not none => numbers
-    else => none
-  })
 }
 
 fn check_field(name: Str, profile: Profile, past: [PastField], options: Options) -> Outcome {
@@ -377,13 +281,12 @@ fn check_field(name: Str, profile: Profile, past: [PastField], options: Options)
     not result.findings.is_empty()
   }
 
-  claim if result.findings.is_empty()
-      and batches_to_judge(profile.fields[name], profile.rows, past) >= options.min_history {
+  claim if result.findings.is_empty() and not result.is_unjudged {
     passes_field(name, profile.fields[name], profile.rows, past, options)
   }
 
   field = profile.fields[name]
-  var findings = List<Finding>(), is_unjudged = false
+  var findings = List<Finding>()
   if counts.check_blanks(name, field.blanks, profile.rows, past, options) is some(found) {
     findings.push(:odd_blanks(found))
   }
@@ -392,26 +295,14 @@ fn check_field(name: Str, profile: Profile, past: [PastField], options: Options)
     findings.push(:frozen_field(found))
   }
 
-  if field.values is :categories(by_category) {
-    checked = categories.check(name, by_category, profile.rows, past, options)
-    findings.append(checked.findings)
-    is_unjudged = checked.is_unjudged
+  of_values = match field.values {
+    :categories(by_category) => categories.check(name, by_category, profile.rows, past, options)
+    :numbers(summaries) => numbers.check(name, summaries, past, options)
+    :texts => Outcome {}
   }
 
-  earlier = past_numbers(past)
-  if field.values is :numbers(numbers)
-      and numbers.all is some(all)
-      and earlier.size >= options.min_history {
-    if shifts.check(name, numbers, earlier, options) is some(shift) {
-      findings.push(:shifted_values(shift))
-    }
-
-    if ranges.check(name, all, earlier.filter_map(then => then.all), options) is some(found) {
-      findings.push(:odd_range(found))
-    }
-  }
-
-  Outcome { findings, is_unjudged }
+  is_unjudged = of_values.is_unjudged or counts.may_be_frozen(field, profile.rows, past, options)
+  Outcome { findings: findings + of_values.findings, is_unjudged }
 }
 
 // No check was skipped: the volume's and those of each field were all made, and found nothing.
@@ -440,11 +331,7 @@ spec fn passes_field(
     and match field.values {
       :categories(by_category) =>
         categories.check(name, by_category, rows, past, options).findings.is_empty()
-      :numbers(numbers) => if numbers.all is some(all) {
-        earlier = past_numbers(past)
-        shifts.check(name, numbers, earlier, options) is none
-          and ranges.check(name, all, earlier.filter_map(then => then.all), options) is none
-      }
+      :numbers(summaries) => numbers.passes(name, summaries, past, options)
       :texts => true
     }
 }

@@ -4,8 +4,7 @@
 import ./causes { Movement, cause_of }
 import ./finding { GroupShift, Rescaling, Shift }
 import ./peers { Peer, shared_variations }
-import ./profile { Group, Numbers, PastField }
-import ./rules
+import ./profile { Group, Numbers }
 import ./summary { Summary }
 import ./typical_size
 import ./usual { Level, Options, level_of, median, telling_rows }
@@ -56,46 +55,6 @@ pub fn check(field: Str, numbers: Numbers, past: [Numbers], options: Options) ->
 
   shift.cause = cause_of(shift, movement)
   shift
-}
-
-// Whether over a quarter of the values are in groups that would be judged alone, if they had enough
-// history. A smaller part passes, so that one new store doesn't hold a feed back.
-pub fn rests_on_young_groups(numbers: Numbers, past: [PastField], options: Options) -> Bool {
-  claim result == rules.rests_on_young_groups(numbers, past, options)
-
-  if numbers.grouped_by.is_empty() { return false }
-  unchecked = numbers.groups.entry_list()
-    .filter(
-      entry => awaits_history(entry.key, entry.value.count, numbers.grouped_by, past, options)
-    )
-    .sum(entry => entry.value.count)
-  4 * unchecked > (numbers.all?.count else 0)
-}
-
-// Whether a group has enough values to be judged alone, but too little history.
-fn awaits_history(
-  group: Group,
-  values: Size,
-  grouped_by: [Text],
-  past: [PastField],
-  options: Options,
-) -> Bool {
-  claim result == rules.awaits_history(group, values, grouped_by, past, options)
-
-  if F64(values) < telling_rows { return false }
-
-  // With many groups the lookups are slow, so they stop as soon as there's enough history.
-  var seen = 0
-  for then in past {
-    if then.field.values is :numbers(numbers)
-        and numbers.grouped_by == grouped_by
-        and numbers.groups.has(group) {
-      seen += 1
-      if seen == options.min_history { return false }
-    }
-  }
-
-  true
 }
 
 // One value has no spread, so where most batches tie, even an accepted one would be a surprise.
