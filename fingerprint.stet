@@ -1,6 +1,7 @@
 // Reduces rows to a few bytes that say whether other rows are the same, in any order.
 
 import sha256
+import ./old_profiles
 import ./recount
 
 // Summing the rows' hashes leaves no trace of their order, but does count a row that's doubled.
@@ -20,13 +21,11 @@ internal fn Fingerprint.add(edit self, hash: u64, value_hash: u64) {
   @value_sum = (@value_sum else 0) + value_hash
 }
 
-// Whether the rows are the same. An earlier release's rows can't be respelled, so they only match
-// rows that are spelled alike, either as they came or in their shortest form.
+// Whether the rows are the same.
 internal fn Fingerprint.matches(self, other: Fingerprint) -> Bool {
   @rows == other.rows and match (@value_sum, other.value_sum) {
     (some(sum), some(other_sum)) => sum == other_sum
-    else =>
-      @hash_sum == other.hash_sum or @value_sum == other.hash_sum or @hash_sum == other.value_sum
+    else => old_profiles.match_as_spelled(self, other)
   }
 }
 

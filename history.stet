@@ -2,6 +2,7 @@
 
 import json { Json }
 import time
+import ./old_profiles { is_form_of }
 import ./profile { Profile }
 import ./rules
 
@@ -88,7 +89,7 @@ fn is_same_batch(first: Batch, second: Batch) -> Bool {
   first.id == second.id
     and first.time == second.time
     and first.period == second.period
-    and (first.profile.is_form_of(second.profile) or second.profile.is_form_of(first.profile))
+    and (is_form_of(first.profile, second.profile) or is_form_of(second.profile, first.profile))
 }
 
 // Keeps a batch out of every baseline from now on, even if it had been accepted.

@@ -1,53 +1,13 @@
 // What's kept of a batch once its rows have been read.
 
 import ./fingerprint { Fingerprint }
-import ./rules
 import ./schema { Schema }
 import ./summary { Summary }
 
 // A profile may have been read from a file, so its counts are checked against each other.
-// It only has `records` if its schema had a key.
+// It only has `records` if its schema had a key. old_profiles.stet lists what older ones lack.
 pub data Profile { rows: Size, fields: Map<Text, Field>, records: Records? = none }
   where fields.all((_, field) => adds_up(field, rows)), "must have counts that add up to its rows"
-
-// Whether this is `profile`, or what an earlier release kept of the same rows.
-internal fn Profile.is_form_of(self, profile: Profile) -> Bool {
-  claim result == rules.is_form_of(self, profile)
-
-  @rows == profile.rows
-    and (@fields == profile.fields or lack_magnitudes(@fields, profile.fields))
-    and (@records == profile.records or @records == without_value_sums(profile.records))
-}
-
-fn lack_magnitudes(earlier: Map<Text, Field>, fields: Map<Text, Field>) -> Bool {
-  claim result == rules.lack_magnitudes(earlier, fields)
-
-  earlier.all((name, _) => fields.has(name))
-    and fields.all(
-      (name, field) => earlier.get(name) is some(then) and then == field.without_magnitudes()
-    )
-}
-
-fn Field.without_magnitudes(take self) -> Field {
-  claim rules.lacks_magnitudes(result, old self)
-
-  var field = self
-  if edit field.values is :numbers(numbers) {
-    if edit numbers.all is some(all) { all.magnitudes = none }
-    for _, edit summary in numbers.groups { summary.magnitudes = none }
-  }
-
-  field
-}
-
-fn without_value_sums(take given: Records?) -> Records? {
-  claim rules.lacks_value_sums(result, old given)
-
-  var records = try given
-  records.whole.value_sum = none
-  for _, edit fingerprint in records.groups { fingerprint.value_sum = none }
-  records
-}
 
 pub data Field {
   blanks: Size,

@@ -396,20 +396,22 @@ pub spec fn is_same_batch(first: Batch, second: Batch) -> Bool {
 // `earlier` is `profile`, though it may be without its magnitudes or its sums by value.
 pub spec fn is_form_of(earlier: Profile, profile: Profile) -> Bool {
   earlier.rows == profile.rows
-    and (earlier.fields == profile.fields or lack_magnitudes(earlier.fields, profile.fields))
-    and (earlier.records == profile.records or lacks_value_sums(earlier.records, profile.records))
+    and (earlier.fields == profile.fields or predate_magnitudes(earlier.fields, profile.fields))
+    and (earlier.records == profile.records
+      or is_without_value_sums(earlier.records, profile.records))
 }
 
-pub spec fn lack_magnitudes(earlier: Map<Text, Field>, fields: Map<Text, Field>) -> Bool {
+// `earlier` has the same fields, and each is without its magnitudes.
+pub spec fn predate_magnitudes(earlier: Map<Text, Field>, fields: Map<Text, Field>) -> Bool {
   opaque
 
   (every name, _ in earlier { fields.has(name) }) and every name, field in fields {
-    earlier.get(name) is some(then) and lacks_magnitudes(then, field)
+    earlier.get(name) is some(then) and is_without_magnitudes(then, field)
   }
 }
 
 // `earlier` is `field` without its magnitudes, and has all the rest.
-pub spec fn lacks_magnitudes(earlier: Field, field: Field) -> Bool {
+pub spec fn is_without_magnitudes(earlier: Field, field: Field) -> Bool {
   opaque
 
   earlier.blanks == field.blanks
@@ -428,7 +430,7 @@ pub spec fn lacks_magnitudes(earlier: Field, field: Field) -> Bool {
 spec fn bare(summary: Summary) -> Summary { Summary { ..summary, magnitudes: none } }
 
 // `earlier` is `later` without its sums by value, and has all the rest.
-pub spec fn lacks_value_sums(earlier: Records?, later: Records?) -> Bool {
+pub spec fn is_without_value_sums(earlier: Records?, later: Records?) -> Bool {
   match (earlier, later) {
     (some(then), some(records)) => then.schema == records.schema
       and then.repeats == records.repeats

@@ -1,6 +1,5 @@
 // Helpers that make batches and read reports, for the other tests.
 
-import json
 import oddbatch { Batch, History, Options, Profile, Report, Schema, Shift, judge, profile_of }
 
 pub type Rows = List<List<Text>>
@@ -51,11 +50,4 @@ pub fn column(schema: Schema, name: Text, counts: [(Text, Int)]) -> Profile {
   var rows = Rows()
   for (value, count) in counts { rows.grow_by(count, [value]) }
   profile_of(schema, [name], rows)
-}
-
-// What a release that didn't keep magnitudes would have saved.
-pub fn saved_without_magnitudes(history: History) -> Text {
-  pieces = json.encode(history).split_text(`,"magnitudes":`).list()
-  pieces[0]
-    + pieces[1..].map(piece => piece.cut('}').1 else panic("they end with a brace")).join("")
 }

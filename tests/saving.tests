@@ -1,6 +1,6 @@
 import json
 import oddbatch { Batch, History, Profile, Schema, judge, profile_of }
-import ./feeds { batch_on, history_of, judged, saved_without_magnitudes }
+import ./feeds { batch_on, history_of, judged }
 import ./orders {
   accepted, fresh, fresh_in, fresh_week, keyed, order_batch, with_amounts, with_orders,
 }
@@ -72,39 +72,6 @@ test "times that are distant or finely divided are saved too" {
   var loaded = json.decode<History>(json.encode(history))
   loaded.accept(Batch { id: "a", time, period: "any", profile: sample(1.0) })
   expect loaded.is_accepted("a")
-}
-
-// A fresh night of orders, as it was saved before a schema could have a key.
-const old_profile = `{"rows":200,"fields":{"region":{"blanks":0,"commonest":100,"values":{"categories":{"north":100,"south":100}}},"amount":{"blanks":0,"commonest":100,"values":{"numbers":{"all":{"count":200,"low":19,"high":21,"mean":20,"deviation":1},"grouped_by":["region"],"groups":[[["north"],{"count":100,"low":19,"high":21,"mean":20,"deviation":1}],[["south"],{"count":100,"low":19,"high":21,"mean":20,"deviation":1}]]}}}}}`
-
-fn old_history() -> Text {
-  batches: List<Text> = List.filled_by(7, at => {
-    id = "\"b{at + 1}\""
-    time = "\"1970-01-0{at + 2}T00:00:00.000Z\""
-    id + `:{"id":` + id + `,"time":` + time + `,"period":"any","profile":` + old_profile + "}"
-  })
-
-  `{"accepted":{` + batches.join(",") + `},"rejected":[]}`
-}
-
-test "a history from before there were keys still opens, and leaves a key unjudged" {
-  history = json.decode<History>(old_history())
-  keyless = Schema { ..keyed, key: [] }
-  expect saved_without_magnitudes(accepted(fresh_week(), keyless)) == old_history()
-  expect judge(history, order_batch(8, fresh(7), keyless)).verdict == :normal
-  report = judge(history, order_batch(8, fresh(7)))
-  expect (report.verdict, report.findings, report.unjudged) == (:undecided, [], ["order"])
-}
-
-test "a batch that was saved without magnitudes can be accepted again, which changes nothing" {
-  schema = each(keyed, Schema { ..keyed, key: [] })
-  old_text = saved_without_magnitudes(accepted(fresh_week(), schema))
-  var history = json.decode<History>(old_text)
-  history.accept(order_batch(3, fresh(3), schema))
-  expect json.encode(history) == old_text
-  expect history.accept(
-    order_batch(3, with_amounts(fresh(3), "18", "22"), schema)
-  ) fails :id_in_use("b3")
 }
 
 test "a saved history still finds repeats and copies" {

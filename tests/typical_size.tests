@@ -1,35 +1,13 @@
 // Amounts that arrive in the wrong unit, though their mean is too erratic or too near 0 to show it.
 
 import json
-import oddbatch { Cause, History, Options, Profile, Report, Schema, judge, profile_of }
+import oddbatch { Cause, Options, Profile, Schema, profile_of }
 import random
-import ./feeds { Rows, batch_on, history_of, judged, saved_without_magnitudes, sentences, shift_in }
+import ./amounts { Runs, both_at, from_runs, grouped, named, with_a_rise }
+import ./feeds { Rows, judged, sentences, shift_in }
 import ./noisy { wander }
 
-const grouped = Schema { groups: ["region"], numbers: ["amount"] }
 const ungrouped = Schema { numbers: ["amount"] }
-
-// Each run is a region, an amount and how many rows have them.
-type Runs = List<(Text, F64, Int)>
-
-fn from_runs(runs: Runs, schema: Schema = grouped) -> Profile {
-  var rows = Rows()
-  for (region, amount, count) in runs { rows.grow_by(count, [region, "{amount}"]) }
-  profile_of(schema, ["region", "amount"], rows)
-}
-
-fn both_at(low: F64, high: F64) -> Runs {
-  [("north", low, 500), ("north", high, 500), ("south", low, 500), ("south", high, 500)]
-}
-
-fn named(report: Report) -> List<Text> {
-  shift = shift_in(report) else return []
-  shift.groups.map(each => each.group[0])
-}
-
-fn with_a_rise() -> List<Profile> {
-  List.filled(6, from_runs(both_at(19.0, 21.0))) + List.filled(6, from_runs(both_at(25.0, 27.0)))
-}
 
 test "amounts are a hundredth of prices that have risen" {
   rising = List.filled_by(12, day => from_runs(both_at(F64(38 + 2 * day), F64(40 + 2 * day))))
@@ -205,17 +183,6 @@ test "it takes ten values that aren't 0, and six batches that had any" {
   zeros: Runs = [("all", 0.0, 100)]
   past = List.filled(batches, from_runs(zeros + [("all", 1.0, 1)])) + [from_runs(zeros)]
   expect is_rescaled(zeros + [("all", 100.0, values)], past) == (values == 10 and batches == 6)
-}
-
-test "a history that was saved without magnitudes finds a change of unit after six new batches" {
-  var history = json.decode<History>(saved_without_magnitudes(history_of(with_a_rise())))
-  expect judge(history, batch_on(12, from_runs(both_at(25.0, 27.0)))).verdict == :normal
-
-  for day in 12..18 {
-    history.accept(batch_on(day, from_runs(both_at(19.0, 21.0))))
-  }
-
-  expect named(judge(history, batch_on(18, from_runs(both_at(0.19, 0.21))))) == ["north", "south"]
 }
 
 // Each of two regions has a web and a shop, with a credit and a debit of each amount from 1 to 100.
