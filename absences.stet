@@ -7,18 +7,24 @@ import ./rules { categories_of, lacks }
 import ./track { Track, are_for_each_category }
 import ./usual { Options, Usual, telling_rows, usual_count }
 
-// This counts categories and not rows, since a few closures in the baseline can make the rows that
-// go missing so erratic that no loss of them is a surprise.
+// Whether many of the regular categories are absent, as rule 6 of NOTES.md has it.
 pub fn are_many(tracks: [Track], counts: Map<Text, Size>, past: [PastField]) -> Bool {
   proved require every track in tracks { track.follows(past) }
   proved require are_for_each_category(tracks, counts, past)
-  claim result == tracks_have_lost_many(tracks, counts, past.size)
   claim if past.size >= 2 or is_plainly_empty(counts, past) {
     result == rules.has_lost_many(counts, past)
   }
 
   proof tracks_count_losses(tracks, counts, past)
-  batches = past.size
+  are_many_in(tracks, counts, past.size)
+}
+
+// This counts categories and not rows, since a few closures in the baseline can make the rows that
+// go missing so erratic that no loss of them is a surprise.
+fn are_many_in(tracks: [Track], counts: Map<Text, Size>, batches: Size) -> Bool {
+  proved require every track in tracks { track.counts.size == batches }
+  claim result == tracks_have_lost_many(tracks, counts, batches)
+
   var regular = 0, absent = 0, absent_before = List.filled(batches, 0)
   for at, track in tracks {
     invariant regular == tracks[..at].count(each => not each.counts.has(0))

@@ -70,6 +70,23 @@ pub fn check(
       finding.counts_category(field, counts, rows) and counts_batches(finding, past)
     }
 
+    invariant every finding in findings {
+      any each in tracks[..at] { rules.category_in(finding) == each.category }
+    }
+
+    invariant every each in tracks[..at] {
+      if has_history and shortfalls.floors.has(each.category) {
+        not findings.is_empty()
+          and if lacks(counts, each.category) { rules.names(findings, field, each.category) }
+      }
+    }
+
+    invariant is_unjudged
+      == (not has_history
+        and (shortfalls.are_many_absent or any each in tracks[..at] {
+          shortfalls.floors.has(each.category) and not rules.mentions(findings, each.category)
+        }))
+
     proof track_counts_batches(track, past)
     (category, count, expected) = (track.category, counts.get(track.category) else 0, usual[at])
     if count == 0 and missed.has(category) {
@@ -86,6 +103,12 @@ pub fn check(
         findings.push(:odd_category(OddCategory { field, category, count, rows, usual: floored }))
       }
     }
+  }
+
+  proof deciding_are_known(counts, past)
+  proof many_include_one(counts, deciding)
+  prove every category, _ in shortfalls.floors {
+    any track in tracks { track.category == category }
   }
 
   Outcome { findings, is_unjudged }
@@ -119,13 +142,18 @@ pub fn check_empty(
   deciding = deciding_batches(past)
   tracks = tracks_of(counts, deciding)
   are_many_absent = absences.are_many(tracks, counts, deciding)
+  proof large_tracks(tracks, counts, past)
   if deciding.size < options.min_history {
     return Outcome { is_unjudged: are_many_absent or tracks.any(is_large) }
   }
 
   if is_volume_odd and not are_many_absent { return Outcome {} }
   named = tracks.filter(track => if are_many_absent { track.is_regular() } else { is_large(track) })
-  Outcome { findings: named.map(track => vanished(track_of(track.category, past), field)) }
+  findings = named.map(track => vanished(track_of(track.category, past), field))
+  proof many_include_one(counts, deciding)
+  prove every track in named { rules.names(findings, field, track.category) }
+  proof regular_are_tracked(tracks, counts, deciding)
+  Outcome { findings }
 }
 
 // A blank night would leave no category regular, and none with a floor. So such nights have no say
@@ -192,7 +220,15 @@ fn shortfalls_among(
   claim result.are_many_absent == are_many_absent and result.are_complete(counts, rows, deciding)
 
   var shortfalls = Shortfalls { are_many_absent, floors: Map() }
-  for track in tracks {
+  for at, track in tracks {
+    invariant shortfalls.are_many_absent == are_many_absent
+    invariant every category, _ in shortfalls.floors { is_known(category, counts, deciding) }
+    invariant every each in tracks[..at] {
+      if must_fall_short(each.category, counts, rows, deciding, are_many_absent) {
+        shortfalls.floors.has(each.category)
+      }
+    }
+
     count = counts.get(track.category) else 0
     floor = floors.of_part(track.shares(deciding), rows)
     is_among_many = are_many_absent and count == 0 and track.is_regular()

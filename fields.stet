@@ -96,6 +96,10 @@ fn past_fields(name: Str, field: Field, baseline: [read Batch]) -> List<PastFiel
     every _, count in rules.categories_of(then.field) { 0 < count <= then.rows - then.field.blanks }
   }
 
+  claim every then in result {
+    if field.values is :numbers(_) { rules.has_a_number(then.field) == then.had_values() }
+  }
+
   var past = List<PastField>()
   for batch in baseline {
     then = batch.profile.fields.get(name) else continue

@@ -44,6 +44,8 @@ pub fn tracks_of(counts: Map<Text, Size>, past: [PastField]) -> List<Track> {
 }
 
 pub fn track_of(category: Str, past: [PastField]) -> Track {
+  claim result.category == category and result.follows(past) and result.counts_batches(past)
+
   Track { category, counts: past.map(then => counts_in(then).get(category) else 0) }
 }
 

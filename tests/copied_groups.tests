@@ -1,7 +1,7 @@
 // A group that has the rows that it had in another batch.
 
 import json
-import oddbatch { Batch, Schema, judge }
+import oddbatch { Schema, judge }
 import ./feeds { Rows, sentences }
 import ./orders {
   accepted, fresh, fresh_in, fresh_week, judged_after, keyed, order_batch, with_orders,

@@ -1,9 +1,7 @@
 import json
 import oddbatch { Batch, History, Profile, Schema, judge, profile_of }
 import ./feeds { batch_on, history_of, judged }
-import ./orders {
-  accepted, fresh, fresh_in, fresh_week, keyed, order_batch, with_amounts, with_orders,
-}
+import ./orders { accepted, fresh, fresh_in, fresh_week, order_batch, with_orders }
 
 fn sample(price: F64) -> Profile {
   schema = Schema { groups: ["region"], numbers: ["price"], texts: ["note"] }
