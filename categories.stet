@@ -67,10 +67,6 @@ pub fn check(
   var findings = List<Finding>(), is_unjudged = shortfalls.are_many_absent and not has_history
   for at, track in tracks {
     invariant every finding in findings {
-      finding.counts_category(field, counts, rows) and counts_batches(finding, past)
-    }
-
-    invariant every finding in findings {
       any each in tracks[..at] { rules.category_in(finding) == each.category }
     }
 

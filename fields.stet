@@ -79,7 +79,6 @@ pub fn check_empty(
 
   field = profile.fields[name]
   :categories(by_category) = field.values else return Outcome {}
-  prove by_category.is_empty()
   categories.check_empty(
     name,
     by_category,

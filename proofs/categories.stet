@@ -49,7 +49,6 @@ proof fn regular_are_tracked(tracks: [Track], counts: Map<Text, Size>, deciding:
     any track in tracks { track.category == category and track.is_regular() }
   }
 
-  many_include_one(counts, deciding)
   prove every track in tracks {
     if rules.is_regular(track.category, deciding) { track.is_regular() }
   }
