@@ -5,8 +5,11 @@
 //
 // 1. Going by all of the field's batches, it's absent beyond chance, or its count is a surprise.
 // 2. Going by the deciding batches, which leave out a few blank nights, it falls short. That is,
-//    it's under its floor, one of many that are absent, or absent beyond chance. So chance excuses
-//    neither of the first two. If those batches are too few, the field is unjudged instead.
+//    it's under its floor, one of many that are absent, or absent beyond chance. So a floor and the
+//    loss of many both outrank chance.
+//
+// With too few deciding batches, the second rule leaves the field unjudged and reports nothing. The
+// loss of many does so even if the first rule has named them all.
 //
 // An empty batch has no shares to compare, so `check_empty` has rules of its own.
 

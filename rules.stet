@@ -1,7 +1,6 @@
 // The terms in which the claims on `judge` state the rules of README.md and NOTES.md. They're
 // written apart from the checks, and share no code with them, so that one slip can't change both.
-// The exception is a shortfall that goes unreported, which rests on statistics that are only
-// tested.
+// The exception is `has_unreported_shortfall`, which rests on statistics that are only tested.
 
 import ./categories
 import ./finding { Finding }
@@ -122,8 +121,8 @@ pub spec fn reports_losses(
 }
 
 // Whether a field has too little history for some check. Numbers need batches that had some, and so
-// do values that may be frozen, and categories that seem to fall short. An empty batch needs
-// no other history of its fields. So do a number's groups of ten values or more.
+// do values that may be frozen, and categories that seem to fall short. A number's groups of ten
+// values or more need history too. An empty batch only needs it for the categories that it lacks.
 pub spec fn is_unjudged(
   name: Str,
   profile: Profile,
@@ -168,6 +167,7 @@ spec fn may_fall_short(
       })
 }
 
+// The deciding batches say that a category falls short, and no finding is about it.
 pub spec fn has_unreported_shortfall(
   findings: [Finding],
   counts: Map<Text, Size>,

@@ -185,7 +185,7 @@ test "a blank night neither excuses an absence nor ends its excuse" {
 }
 
 // No note is blank, and either all are alike or none is repeated.
-fn with_notes(counts: [(Text, Int)], is_frozen: Bool = false) -> Profile {
+fn noted_regions(counts: [(Text, Int)], is_frozen: Bool = false) -> Profile {
   var rows = Rows()
   for (region, count) in counts {
     for _ in 0..count {
@@ -200,10 +200,10 @@ test "a field that's unjudged for its losses doesn't hold back another field's f
   steady: List<(Text, Int)> = [("north", 500), ("south", 500)]
   past = List.filled_by(6, day => {
     rows = [200, 500, 900][day % 3]
-    with_notes(if day == 4 { [("", 2000)] } else { steady + [("east", rows), ("west", rows)] })
+    noted_regions(if day == 4 { [("", 2000)] } else { steady + [("east", rows), ("west", rows)] })
   })
 
-  report = judged(with_notes(steady, is_frozen: true), past)
+  report = judged(noted_regions(steady, is_frozen: true), past)
   expect report.verdict == :unusual and report.unjudged == ["region"]
   expect sentences(report) == [`note is frozen at "x", in all 1000 rows that have a value`]
 }
