@@ -147,10 +147,16 @@ pub fn check_empty(
   }
 
   if is_volume_odd and not are_many_absent { return Outcome {} }
-  named = tracks.filter(track => if are_many_absent { track.is_regular() } else { is_large(track) })
-  findings = named.map(track => vanished(track_of(track.category, past), field))
+  findings = tracks.filter_map(track => {
+    has_vanished = if are_many_absent { track.is_regular() } else { is_large(track) }
+    if has_vanished { some(vanished(track_of(track.category, past), field)) } else { none }
+  })
+
   proof many_include_one(counts, deciding)
-  prove every track in named { rules.names(findings, field, track.category) }
+  prove every track in tracks {
+    if are_many_absent and track.is_regular() { rules.names(findings, field, track.category) }
+  }
+
   proof regular_are_tracked(tracks, counts, deciding)
   Outcome { findings }
 }
@@ -230,10 +236,9 @@ fn shortfalls_among(
 
     count = counts.get(track.category) else 0
     floor = floors.of_part(track.shares(deciding), rows)
-    is_among_many = are_many_absent and count == 0 and track.is_regular()
-    if count < floor or is_among_many or missed.has(track.category) {
-      shortfalls.floors[track.category] = floor
-    }
+    is_missed =
+      count == 0 and ((are_many_absent and track.is_regular()) or missed.has(track.category))
+    if count < floor or is_missed { shortfalls.floors[track.category] = floor }
   }
 
   shortfalls
