@@ -61,10 +61,27 @@ proof fn large_tracks(tracks: [Track], counts: Map<Text, Size>, past: [PastField
   require are_for_each_category(tracks, counts, rules.deciding(past))
   claim tracks.any(is_large) == rules.lacks_large_category(counts, past)
 
+  prove every track in tracks { is_known(track.category, counts, rules.deciding(past)) }
   prove every track in tracks {
     is_large(track)
       == (2 * past.count(then => then.field.blanks < then.rows) > past.size
         and rules.is_large(track.category, past))
+  } by {
+    large_track(track, counts, past)
+  }
+}
+
+proof fn large_track(track: Track, counts: Map<Text, Size>, past: [PastField]) {
+  require is_plainly_empty(counts, past), track.follows(rules.deciding(past))
+  require is_known(track.category, counts, rules.deciding(past))
+  claim is_large(track)
+    == (2 * past.count(then => then.field.blanks < then.rows) > past.size
+      and rules.is_large(track.category, past))
+
+  prove not past.is_empty()
+
+  if is_large(track) and 2 * past.count(then => then.field.blanks < then.rows) <= past.size {
+    prove every at, then in past { track.counts[at] >= 40 and then.field.blanks < then.rows }
   }
 }
 
