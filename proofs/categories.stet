@@ -61,7 +61,6 @@ proof fn large_tracks(tracks: [Track], counts: Map<Text, Size>, past: [PastField
   require are_for_each_category(tracks, counts, rules.deciding(past))
   claim tracks.any(is_large) == rules.lacks_large_category(counts, past)
 
-  prove every track in tracks { is_known(track.category, counts, rules.deciding(past)) }
   prove every track in tracks {
     is_large(track)
       == (2 * past.count(then => then.field.blanks < then.rows) > past.size
@@ -79,10 +78,6 @@ proof fn large_track(track: Track, counts: Map<Text, Size>, past: [PastField]) {
       and rules.is_large(track.category, past))
 
   prove not past.is_empty()
-
-  if is_large(track) and 2 * past.count(then => then.field.blanks < then.rows) <= past.size {
-    prove every at, then in past { track.counts[at] >= 40 and then.field.blanks < then.rows }
-  }
 }
 
 // A batch with rows that lacks a large category is under its floor, and an empty one has no floors.
