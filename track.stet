@@ -34,7 +34,7 @@ pub fn tracks_of(counts: Map<Text, Size>, past: [PastField]) -> List<Track> {
       categories.has(category) == is_known(category, counts, past[..at])
     }
 
-    categories.extend(counts_in(then).keys())
+    for category, _ in counts_in(then) { categories.add(category) }
   }
 
   in_order = categories.keys().sorted()
