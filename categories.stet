@@ -21,7 +21,7 @@ import ./floors
 import ./outcome { Outcome }
 import ./peers { Peer, shared_variations }
 import ./profile { Field, PastField }
-import ./rules { categories_of, counts_batches, lacks, names_lost }
+import ./rules { counts_batches, lacks, names_lost }
 import ./track { Track, are_for_each_category, is_known, track_counts_batches, track_of, tracks_of }
 import ./usual { Options, Usual, share_level, telling_rows }
 
